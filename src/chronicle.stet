@@ -1,0 +1,152 @@
+// The record of the year: where everybody was, what happened, and who remembers what.
+//
+// This is the only module that can make a memory, so its claims hold for the whole game.
+import ./calendar { Watch }
+import ./folk { Person, Place, Whereabouts }
+import ./story { Bend, Story }
+
+// Positions in the chronicle's lists, which only grow.
+pub type EventId = Size
+pub type MemoryId = Size
+
+// Something that really happened.
+pub data Event { when: Watch, place: Place, story: Story }
+
+pub type Source =
+  | saw(EventId)
+  | told(parent: MemoryId, bend: Bend)  // The parent is the teller's own memory.
+  | invented
+
+pub data Memory {
+  holder: Person,
+  when: Watch,
+  story: Story,
+  source: Source,
+  // When the story's subject denied it to the holder's face.
+  denied: Watch? = none,
+}
+
+pub type Chronicle {
+  // One for each watch so far. The last is the present one.
+  pub readonly watches: List<Whereabouts>,
+  pub readonly events: List<Event> = [],
+  pub readonly memories: List<Memory> = [],
+}
+  claim 1 <= @watches.size <= calendar.year_end + 1
+  claim every id in 0..@memories.size { is_accounted_for(@watches, @events, @memories, id) }
+
+fn were_together(watches: [Whereabouts], when: Watch, one: Person, other: Person) -> Bool {
+  when < watches.size and watches[when].places[Int(one)] == watches[when].places[Int(other)]
+}
+
+// Whether a memory has an honest pedigree. Only claims use this, and loading a saved game.
+fn is_accounted_for(watches: [Whereabouts], events: [Event], memories: [Memory], id: Size) -> Bool {
+  if id >= memories.size { return false }
+  memory = memories[id]
+  if memory.when >= watches.size { return false }
+  if memory.denied is some(when)
+      and not were_together(watches, when, memory.holder, memory.story.about) {
+    return false
+  }
+
+  match memory.source {
+    :saw(event) => event < events.size
+      and events[event].when == memory.when
+      and events[event].place == watches[memory.when].places[Int(memory.holder)]
+      and events[event].story == memory.story
+    :told(parent, bend) => parent < id
+      and memories[parent].when <= memory.when
+      and memories[parent].holder != memory.holder
+      and were_together(watches, memory.when, memories[parent].holder, memory.holder)
+      and memories[parent].story.bent(bend) == memory.story
+    :invented => memory.holder is :you
+  }
+}
+
+pub fn Chronicle.new(first: Whereabouts) -> Chronicle { Chronicle { watches: [first] } }
+
+pub fn Chronicle.now(self) -> Watch { @watches.size - 1 }
+
+// Where somebody is now.
+pub fn Chronicle.place_of(self, person: Person) -> Place { @watches[@now()].place_of(person) }
+
+// Everybody who is where this person is now, including them.
+pub fn Chronicle.company_of(self, person: Person) -> List<Person> {
+  @watches[@now()].people_at(@place_of(person))
+}
+
+pub fn Chronicle.are_together(self, one: Person, other: Person) -> Bool {
+  @place_of(one) == @place_of(other)
+}
+
+pub fn Chronicle.begin_watch(edit self, whereabouts: Whereabouts) {
+  require @watches.size <= calendar.year_end
+
+  @watches.push(whereabouts)
+}
+
+// Records something that happens now. Only those of `onlookers` who are at the place can see it.
+pub fn Chronicle.happen(edit self, place: Place, story: Story, onlookers: [Person]) {
+  event = @events.size
+  @events.push(Event { when: @now(), place, story })
+  for holder in onlookers {
+    if @place_of(holder) == place { @witness(event, holder) }
+  }
+}
+
+fn Chronicle.witness(edit self, event: EventId, holder: Person) {
+  require event < @events.size
+  require @events[event].when == @now() and @events[event].place == @place_of(holder)
+
+  @memories.push(Memory { holder, when: @now(), story: @events[event].story, source: :saw(event) })
+}
+
+// The holder of `parent` tells it to somebody who is with them. Returns the listener's new memory.
+pub fn Chronicle.tell(edit self, parent: MemoryId, listener: Person, bend: Bend) -> MemoryId {
+  require parent < @memories.size and @memories[parent].holder != listener
+  require @are_together(@memories[parent].holder, listener)
+
+  story = @memories[parent].story.bent(bend)
+  @memories.push(Memory { holder: listener, when: @now(), story, source: :told(parent, bend) })
+  @memories.size - 1
+}
+
+// The matchmaker makes something up.
+pub fn Chronicle.invent(edit self, story: Story) -> MemoryId {
+  @memories.push(Memory { holder: :you, when: @now(), story, source: :invented })
+  @memories.size - 1
+}
+
+// The subject of this memory denies it to its holder.
+pub fn Chronicle.deny(edit self, id: MemoryId) {
+  require id < @memories.size and @are_together(@memories[id].holder, @memories[id].story.about)
+
+  @memories[id].denied = @now()
+}
+
+pub fn Memory.parent(self) -> MemoryId? {
+  if @source is :told(parent, _) { parent } else { none }
+}
+
+// The memories by which a story reached this one, from it back to a witness or to the liar.
+pub fn Chronicle.trail(self, id: MemoryId) -> List<MemoryId> {
+  require id < @memories.size
+  claim terminates
+  claim result.size > 0 and result[0] == id
+  claim every step in result { step < @memories.size }
+  claim every at in 1..result.size { @memories[result[at - 1]].parent() == result[at] }
+  claim @memories[result[result.size - 1]].source is :saw(_) | :invented
+
+  var trail: List<MemoryId> = [id], last = id
+  while @memories[last].parent() is some(parent) {
+    invariant trail.size > 0 and trail[0] == id and trail[trail.size - 1] == last
+    invariant every step in trail { step < @memories.size }
+    invariant every at in 1..trail.size { @memories[trail[at - 1]].parent() == trail[at] }
+    decreases last
+
+    trail.push(parent)
+    last = parent
+  }
+
+  trail
+}
