@@ -1,0 +1,140 @@
+// What one villager believes, and how much each belief counts with them.
+//
+// A villager's every decision is a function of their Mind, which holds nothing of anybody else's.
+import ./calendar { Watch }
+import ./chronicle { Chronicle, Memory, MemoryId }
+import ./folk { Person, Virtue }
+import ./story { Story }
+
+// `is_sworn` means that the teller claimed to know it at first hand.
+pub type Basis = seen | heard(teller: Person, is_sworn: Bool)
+
+// A memory as its holder knows it. They can't tell who had it before the teller, or how it bent.
+pub data Belief { id: MemoryId, story: Story, when: Watch, basis: Basis, is_denied: Bool = false }
+
+// How firmly something is believed.
+pub const full_credence = 3
+pub type Credence = Int where 0 <= it <= full_credence
+
+// A belief loses a point of credence each time this many watches go by.
+pub const fading_time = calendar.watches_per_season
+
+pub type Mind {
+  pub readonly who: Person,
+  pub readonly prizes: Virtue,
+  pub readonly now: Watch,
+  pub readonly beliefs: List<Belief>,
+  // In each Person's word, by their position.
+  faith: List<Credence>,
+}
+
+pub fn Mind.new(who: Person, prizes: Virtue, now: Watch, take beliefs: List<Belief>) -> Mind {
+  faith = Person.all.map(teller => faith_in(teller, who, now, beliefs))
+  Mind { who, prizes, now, beliefs, faith }
+}
+
+// Whether this belief is one of that person's own memories, as it was seen or told.
+pub spec fn is_own(record: Chronicle, who: Person, belief: Belief) -> Bool {
+  belief.id < record.memories.size
+    and record.memories[belief.id].holder == who
+    and record.memories[belief.id].story == belief.story
+    and record.memories[belief.id].when == belief.when
+}
+
+pub fn recall(record: Chronicle, who: Person, prizes: Virtue) -> Mind {
+  claim result.who == who
+  claim every belief in result.beliefs { is_own(record, who, belief) }
+  claim result.beliefs.size == record.memories.count(memory => memory.holder == who)
+
+  var beliefs = List<Belief>()
+  for id, memory in record.memories {
+    if memory.holder == who { beliefs.push(belief_in(record, id)) }
+  }
+
+  Mind.new(who, prizes, record.now(), beliefs)
+}
+
+pub fn belief_in(record: Chronicle, id: MemoryId) -> Belief {
+  memory: Memory = record.memories[id]
+  basis: Basis = match memory.parent() {
+    some(parent) => :heard(record.memories[parent].holder, record.memories[parent].parent() is none)
+    none => :seen
+  }
+
+  Belief { id, story: memory.story, when: memory.when, basis, is_denied: memory.denied is not none }
+}
+
+pub fn Belief.teller(self) -> Person? {
+  if @basis is :heard(teller, _) { teller } else { none }
+}
+
+// Whether it's a wrong that was done to this person's face.
+pub fn Belief.is_grudge_of(self, who: Person) -> Bool {
+  @basis is :seen and @story.other() == who and @story.tone < 0
+}
+
+fn faith_in(teller: Person, who: Person, now: Watch, beliefs: [Belief]) -> Credence {
+  if teller is :you { return faith_in_matchmaker(now, beliefs) }
+  if beliefs.any(belief => belief.story.about == teller and belief.is_grudge_of(who)) { return 1 }
+  if teller.is_kin(who) { 3 } else { 2 }
+}
+
+// What a lie costs. Each one that they saw exposed takes two points for a season and one for good,
+// and mere talk of a lie takes one for a season.
+fn faith_in_matchmaker(now: Watch, beliefs: [Belief]) -> Credence {
+  var doubt = 0, has_heard_talk = false
+  for belief in beliefs {
+    if belief.story.topic is not :lying or belief.story.tone > -2 { continue }
+    is_recent = now - belief.when < fading_time
+    if belief.basis is :seen {
+      doubt += if is_recent { 2 } else { 1 }
+    } else if is_recent {
+      has_heard_talk = true
+    }
+  }
+
+  if doubt == 0 and has_heard_talk { doubt = 1 }
+  max(full_credence - doubt, 0)
+}
+
+// It applies to everything that the matchmaker has ever told them, so one lie taints the rest.
+pub fn Mind.trust(self) -> Credence { @faith[Int(Person.you)] }
+
+pub fn Mind.age_of(self, belief: Belief) -> Size { max(@now - belief.when, 0) }
+
+// Hearsay fades to nothing, what was seen never quite does, and a grudge doesn't fade at all.
+pub fn Mind.credence(self, belief: Belief) -> Credence {
+  if belief.is_denied { return 0 }
+  if belief.is_grudge_of(@who) { return full_credence }
+  faded = @age_of(belief) / fading_time
+  match belief.basis {
+    :seen => max(full_credence - faded, 1)
+    :heard(teller, _) => max(@faith[Int(teller)] - faded, 0)
+  }
+}
+
+// How much such a story matters to them. It's negative if they're jealous of it.
+fn Mind.care(self, told: Story) -> Int {
+  match told.topic {
+    :deed(tale) => if tale.virtue == @prizes { 3 } else { 1 }
+    :lying => 2
+    :feeling(other) | :troth(other) if other == @who => 2
+    :feeling(other) if told.tone < 0 => if other.is_kin(@who) { 1 } else { 0 }
+    :feeling(_) => if told.tone >= 2 and @who.may_marry(told.about) { -1 } else { 0 }
+    :troth(_) => if told.tone == story.jilted { 1 } else { 0 }
+  }
+}
+
+// What a belief does for its subject in this villager's eyes.
+pub fn Mind.weigh(self, belief: Belief) -> Int {
+  claim -27 <= result <= 27
+
+  belief.story.tone * @care(belief.story) * @credence(belief)
+}
+
+// Whether they heard or saw just this lately, so that it would be no news to them.
+pub fn Mind.knows(self, told: Story) -> Bool {
+  @beliefs.any(
+    belief => belief.story == told and (belief.is_denied or @age_of(belief) < fading_time)
+  )
+}

@@ -1,0 +1,55 @@
+import ./folk { Whereabouts }
+import ./minds { deed, feeling, heard, mind_of, seen }
+
+const scandal = Story { about: :you, topic: :lying, tone: -2 }
+
+fn weight(belief: Belief, others: [Belief] = []) -> Int { mind_of(:ada, copy others).weigh(belief) }
+
+test "a mind holds its own memories, and knows only who told it" {
+  var record = Chronicle.new(Whereabouts.at_home())
+  record.happen(:rose, deed(:bram, :rent, 2), [:bram])
+  ivys = record.tell(0, :ivy, :faithful)
+  adas = record.tell(ivys, :ada, :soured)
+  expect recall(record, :ada, :courage).beliefs
+    == [Belief { id: adas, story: deed(:bram, :rent, -2), when: 0, basis: :heard(:ivy, false) }]
+  expect recall(record, :ivy, :courage).beliefs[0].basis == :heard(:bram, true)
+  expect recall(record, :cora, :courage).beliefs.is_empty()
+}
+
+test "the virtue that they prize counts three times" {
+  expect weight(seen(deed(:dunn, :wolf, 2))) == 18 and weight(seen(deed(:dunn, :rent, 2))) == 6
+  expect weight(seen(deed(:dunn, :wolf, -1))) == -9
+}
+
+test "kin are believed more than neighbors, and neighbors more than enemies" {
+  gift = deed(:dunn, :rent, 1)
+  expect weight(heard(:bram, gift)) == 3 and weight(heard(:cora, gift)) == 2
+  expect weight(heard(:cora, gift), [seen(feeling(:cora, :ada, -1))]) == 1
+  expect weight(Belief { ..heard(:bram, gift), is_denied: true }) == 0
+}
+
+test "hearsay fades away, a sight fades a little, and a grudge stays" {
+  gift = deed(:dunn, :rent, 1)
+  expect weight(heard(:cora, gift, fading_time - 1)) == 2
+    and weight(heard(:cora, gift, fading_time)) == 1
+  expect weight(heard(:cora, gift, 4 * fading_time)) == 0
+    and weight(seen(gift, 4 * fading_time)) == 1
+  expect weight(seen(feeling(:dunn, :ada, -2), 4 * fading_time)) == -12
+}
+
+test "they're jealous of a possible spouse, and loyal to their kin" {
+  expect weight(seen(feeling(:dunn, :elsa, 2))) == -6
+    and weight(seen(feeling(:bram, :elsa, 2))) == 0
+  expect weight(seen(feeling(:dunn, :bram, -1))) == -3
+    and weight(seen(feeling(:dunn, :elsa, -1))) == 0
+}
+
+test "a lie costs the matchmaker trust, and cheapens what she said before" {
+  expect mind_of(:ada, []).trust() == 3
+  expect mind_of(:ada, [heard(:ivy, scandal), heard(:kit, scandal)]).trust() == 2
+  expect mind_of(:ada, [heard(:ivy, scandal, fading_time)]).trust() == 3
+  expect mind_of(:ada, [seen(scandal)]).trust() == 1
+  expect mind_of(:ada, [seen(scandal, 4 * fading_time)]).trust() == 2
+  expect mind_of(:ada, [seen(scandal), seen(scandal)]).trust() == 0
+  expect weight(heard(:you, deed(:dunn, :wolf, 2), 5), [seen(scandal)]) == 6
+}
