@@ -1,0 +1,97 @@
+// What one villager thinks of another, and why.
+import ./folk { Person }
+import ./mind { Belief, Mind }
+import ./story { Story }
+
+// The totals at which a feeling starts to show.
+pub const hostile = -12
+pub const cool = -4
+pub const warm = 12
+pub const smitten = 28
+pub const in_love = 40
+
+pub data Reason { belief: Belief, weight: Int }
+
+pub data Opinion { of: Person, reasons: List<Reason> }
+
+pub fn Opinion.total(self) -> Int { @reasons.sum(reason => reason.weight) }
+
+// Under each heading only the best story and the worst one count, so repeating a tale doesn't add
+// to it, and finding something new to say does.
+type Heading =
+  | generosity
+  | industry
+  | courage
+  | kindness
+  | honesty
+  | toward_me
+  | toward_others
+  | troth
+
+fn heading(told: Story, who: Person) -> Heading {
+  match told.topic {
+    :deed(tale) => match tale.virtue {
+      :generosity => :generosity
+      :industry => :industry
+      :courage => :courage
+      :kindness => :kindness
+      :honesty => :honesty
+    }
+    :lying => :honesty
+    :feeling(other) => if other == who { :toward_me } else { :toward_others }
+    :troth(_) => :troth
+  }
+}
+
+// Whether the reason is something that they believe about that person, at its proper weight.
+pub spec fn is_grounded(thinker: Mind, of: Person, reason: Reason) -> Bool {
+  thinker.beliefs.has(reason.belief)
+    and reason.belief.story.about == of
+    and reason.weight == thinker.weigh(reason.belief)
+}
+
+// Whether the belief is among the reasons, or else one like it that counts for at least as much.
+spec fn is_heeded(thinker: Mind, belief: Belief, reasons: [Reason]) -> Bool {
+  candidate = Reason { belief, weight: thinker.weigh(belief) }
+  candidate.weight == 0 or any reason in reasons {
+    competes(reason, candidate, thinker.who) and reason.weight.abs() >= candidate.weight.abs()
+  }
+}
+
+pub fn form(thinker: Mind, of: Person) -> Opinion {
+  claim result.of == of
+  claim every reason in result.reasons { is_grounded(thinker, of, reason) }
+  claim every belief in thinker.beliefs {
+    if belief.story.about == of { is_heeded(thinker, belief, result.reasons) }
+  }
+
+  var reasons = List<Reason>()
+  for belief in thinker.beliefs {
+    if belief.story.about != of { continue }
+    reason = Reason { belief, weight: thinker.weigh(belief) }
+    if reason.weight == 0 { continue }
+
+    match reasons.find_where(rival => competes(rival, reason, thinker.who)) {
+      some(at) => if reason.weight.abs() >= reasons[at].weight.abs() { reasons[at] = reason }
+      none => reasons.push(reason)
+    }
+  }
+
+  reasons.sort_by(reason => -reason.weight.abs())
+  Opinion { of, reasons }
+}
+
+fn competes(one: Reason, other: Reason, who: Person) -> Bool {
+  (one.weight > 0) == (other.weight > 0)
+    and heading(one.belief.story, who) == heading(other.belief.story, who)
+}
+
+pub fn liking(thinker: Mind, of: Person) -> Int { form(thinker, of).total() }
+
+pub fn describe(total: Int) -> Str {
+  if total >= in_love { return "in love" }
+  if total >= smitten { return "smitten" }
+  if total >= warm { return "warm" }
+  if total > cool { return "indifferent" }
+  if total > hostile { "cool" } else { "hostile" }
+}
