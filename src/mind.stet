@@ -24,13 +24,21 @@ pub type Mind {
   pub readonly prizes: Virtue,
   pub readonly now: Watch,
   pub readonly beliefs: List<Belief>,
+  // Which of their beliefs they have passed on, and to whom.
+  told: List<(MemoryId, Person)>,
   // In each Person's word, by their position.
   faith: List<Credence>,
 }
 
-pub fn Mind.new(who: Person, prizes: Virtue, now: Watch, take beliefs: List<Belief>) -> Mind {
+pub fn Mind.new(
+  who: Person,
+  prizes: Virtue,
+  now: Watch,
+  take beliefs: List<Belief>,
+  take told: List<(MemoryId, Person)> = [],
+) -> Mind {
   faith = Person.all.map(teller => faith_in(teller, who, now, beliefs))
-  Mind { who, prizes, now, beliefs, faith }
+  Mind { who, prizes, now, beliefs, told, faith }
 }
 
 // Whether this belief is one of that person's own memories, as it was seen or told.
@@ -46,12 +54,15 @@ pub fn recall(record: Chronicle, who: Person, prizes: Virtue) -> Mind {
   claim every belief in result.beliefs { is_own(record, who, belief) }
   claim result.beliefs.size == record.memories.count(memory => memory.holder == who)
 
-  var beliefs = List<Belief>()
+  var beliefs = List<Belief>(), told = List<(MemoryId, Person)>()
   for id, memory in record.memories {
     if memory.holder == who { beliefs.push(belief_in(record, id)) }
+    if memory.parent() is some(parent) and record.memories[parent].holder == who {
+      told.push((parent, memory.holder))
+    }
   }
 
-  Mind.new(who, prizes, record.now(), beliefs)
+  Mind.new(who, prizes, record.now(), beliefs, told)
 }
 
 pub fn belief_in(record: Chronicle, id: MemoryId) -> Belief {
@@ -137,4 +148,8 @@ pub fn Mind.knows(self, told: Story) -> Bool {
   @beliefs.any(
     belief => belief.story == told and (belief.is_denied or @age_of(belief) < fading_time)
   )
+}
+
+pub fn Mind.has_told(self, belief: Belief, listener: Person) -> Bool {
+  @told.has((belief.id, listener))
 }

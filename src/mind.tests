@@ -13,6 +13,7 @@ test "a mind holds its own memories, and knows only who told it" {
   expect recall(record, :ada, :courage).beliefs
     == [Belief { id: adas, story: deed(:bram, :rent, -2), when: 0, basis: :heard(:ivy, false) }]
   expect recall(record, :ivy, :courage).beliefs[0].basis == :heard(:bram, true)
+  expect recall(record, :ivy, :courage).told == [(ivys, Person.ada)]
   expect recall(record, :cora, :courage).beliefs.is_empty()
 }
 
