@@ -32,7 +32,7 @@ pub type Chronicle {
   pub readonly events: List<Event> = [],
   pub readonly memories: List<Memory> = [],
 }
-  claim 1 <= @watches.size <= calendar.year_end + 1
+  claim 1 <= @watches.size <= calendar.year_end
   claim every id in 0..@memories.size { is_accounted_for(@watches, @events, @memories, id) }
 
 fn were_together(watches: [Whereabouts], when: Watch, one: Person, other: Person) -> Bool {
@@ -80,7 +80,7 @@ pub fn Chronicle.are_together(self, one: Person, other: Person) -> Bool {
 }
 
 pub fn Chronicle.begin_watch(edit self, whereabouts: Whereabouts) {
-  require @watches.size <= calendar.year_end
+  require @watches.size < calendar.year_end
 
   @watches.push(whereabouts)
 }

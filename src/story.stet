@@ -20,6 +20,8 @@ pub table Tale | virtue: Virtue {
   fence        | :honesty
 }
 
+pub fn tales_of(virtue: Virtue) -> List<Tale> { Tale.all.filter(tale => tale.virtue == virtue) }
+
 pub type Topic =
   | deed(Tale)
   | feeling(toward: Person)
