@@ -143,13 +143,6 @@ pub fn Mind.weigh(self, belief: Belief) -> Int {
   belief.story.tone * @care(belief.story) * @credence(belief)
 }
 
-// Whether they heard or saw just this lately, so that it would be no news to them.
-pub fn Mind.knows(self, told: Story) -> Bool {
-  @beliefs.any(
-    belief => belief.story == told and (belief.is_denied or @age_of(belief) < fading_time)
-  )
-}
-
 pub fn Mind.has_told(self, belief: Belief, listener: Person) -> Bool {
   @told.has((belief.id, listener))
 }

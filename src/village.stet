@@ -1,0 +1,103 @@
+// The state of a game, and the passing of time.
+part village_life
+
+import random { Rng }
+import ./calendar { Watch }
+import ./chronicle { Chronicle, MemoryId }
+import ./dice
+import ./folk { Nature, Person, Place, Whereabouts }
+import ./gossip
+import ./mind { Mind }
+import ./notebook { Entry, Note }
+import ./opinion
+import ./past
+import ./story { Story, Tone }
+
+pub type Village {
+  // Each watch draws its luck from this, so there's no other random state to save.
+  pub readonly seed: u64,
+  natures: List<Nature>,
+  pub readonly chronicle: Chronicle,
+  // For the watch that's about to be played. The matchmaker can still change hers.
+  pub readonly whereabouts: Whereabouts,
+  pub readonly notes: List<Note> = [],
+}
+
+pub fn Village.new(seed: u64) -> Village {
+  var rng = random.stream(seed, 0)
+  past.Past { natures, chronicle } = past.make(edit rng)
+  var village = Village { seed, natures, chronicle, whereabouts: Whereabouts.at_home() }
+  village.note_sights(0)
+  village.walk_to(Person.you.work)
+  village.plan_rounds(edit rng)
+  village
+}
+
+// The watch that's about to be played.
+pub fn Village.now(self) -> Watch { @chronicle.watches.size }
+
+pub fn Village.is_over(self) -> Bool { @now() == calendar.year_end }
+
+pub fn Village.nature_of(self, villager: Person) -> Nature { @natures[Int(villager)] }
+
+pub fn Village.mind_of(self, villager: Person) -> Mind {
+  mind.recall(@chronicle, villager, @nature_of(villager).prizes)
+}
+
+// Where the matchmaker is.
+pub fn Village.here(self) -> Place { @whereabouts.place_of(:you) }
+
+// The villagers who are with her.
+pub fn Village.company(self) -> List<Person> {
+  @whereabouts.people_at(@here()).filter(person => person is not :you)
+}
+
+// The village is small, so this takes no time.
+pub fn Village.walk_to(edit self, place: Place) { @whereabouts.move(:you, place) }
+
+pub fn Village.pass_watch(edit self) {
+  require not @is_over()
+
+  var rng = random.stream(@seed, @now())
+  @chronicle.begin_watch(@whereabouts)
+  for villager in rng.sample(folk.villagers, folk.villagers.size) { @live(villager, edit rng) }
+  if not @is_over() { @plan_rounds(edit rng) }
+}
+
+fn Village.plan_rounds(edit self, edit rng: Rng) {
+  for villager in folk.villagers {
+    @whereabouts.move(villager, destination(@mind_of(villager), @now(), edit rng))
+  }
+
+  if calendar.is_feast(@now()) { @walk_to(:green) }
+}
+
+// Work in the morning, errands at noon, and the fireside or the tavern in the evening.
+fn destination(walker: Mind, watch: Watch, edit rng: Rng) -> Place {
+  if calendar.is_feast(watch) { return :green }
+  home = walker.who.home
+  match calendar.hour(watch) {
+    :morning => walker.who.work
+    :noon => dice.one_of(edit rng, [Place.well, :well, :well, :mill, :mill, :green, :forge, home])
+    :evening => dice.one_of(edit rng, [home, :tavern])
+  }
+}
+
+fn Village.note(edit self, take entry: Entry) {
+  @notes.push(Note { when: @chronicle.now(), entry })
+}
+
+// Notes whatever the matchmaker saw among the memories from `first` on.
+fn Village.note_sights(edit self, first: MemoryId) {
+  for id in first..@chronicle.memories.size {
+    memory = @chronicle.memories[id]
+    if memory.holder is :you { @notes.push(Note { when: memory.when, entry: :saw(id) }) }
+  }
+}
+
+// Something happens where this person is, in full view.
+fn Village.happen_beside(edit self, person: Person, told: Story) {
+  first = @chronicle.memories.size
+  @chronicle.happen(@chronicle.place_of(person), told, Person.all)
+  @note_sights(first)
+}

@@ -1,0 +1,69 @@
+// What the villagers do with a watch, when left to themselves.
+part of village
+
+// Chances in each watch, in percent.
+const deed_chance = 5
+const quarrel_chance = 12
+const gossip_chance = 70
+const overhearing_chance = 45
+
+fn Village.live(edit self, villager: Person, edit rng: Rng) {
+  if dice.happens(edit rng, deed_chance) {
+    @happen_beside(villager, deed_in_character(villager, @nature_of(villager), edit rng))
+  }
+
+  company = @chronicle.company_of(villager).filter(other => other != villager and other is not :you)
+  if company.is_empty() { return }
+
+  // Tongues are looser at a feast.
+  rounds_of_talk = if calendar.is_feast(@chronicle.now()) { 2 } else { 1 }
+  for _ in 0..rounds_of_talk {
+    @converse(villager, dice.one_of(edit rng, company), edit rng)
+  }
+}
+
+fn deed_in_character(doer: Person, nature: Nature, edit rng: Rng) -> Story {
+  size: Tone = dice.one_of(edit rng, [1, 1, 1, 2, 2])
+  if dice.happens(edit rng, 35) { return dice.deed(edit rng, doer, nature.flaw, -size) }
+  gift = dice.one_of(edit rng, nature.gifts)
+  dice.deed(edit rng, doer, gift, size)
+}
+
+fn Village.converse(edit self, villager: Person, other: Person, edit rng: Rng) {
+  speaker = @mind_of(villager)
+  if gossip.fondness(speaker, other) <= opinion.hostile and dice.happens(edit rng, quarrel_chance) {
+    tone: Tone = dice.one_of(edit rng, [-1, -1, -2])
+    @happen_beside(villager, Story { about: villager, topic: :feeling(other), tone })
+  } else if dice.happens(edit rng, gossip_chance) {
+    @chat(speaker, other, edit rng)
+  }
+}
+
+fn Village.chat(edit self, teller: Mind, listener: Person, edit rng: Rng) {
+  news = gossip.news_for(teller, listener)
+  if news.is_empty() { return }
+
+  belief = dice.one_of(edit rng, news.first_items(4))
+  bend = gossip.choose_bend(teller, belief.story, rng.below(100))
+  if @retell(belief.id, listener, bend) is none { return }
+
+  if @chronicle.are_together(listener, :you) and dice.happens(edit rng, overhearing_chance) {
+    if @retell(belief.id, :you, bend) is some(heard) { @note(:overheard(heard, listener)) }
+  }
+}
+
+// Returns the listener's new memory, or none if they cut the teller short because it's old news.
+fn Village.retell(edit self, parent: MemoryId, listener: Person, bend: story.Bend) -> MemoryId? {
+  told = @chronicle.memories[parent].story.bent(bend)
+  if @is_old_news(listener, told) { return none }
+  @chronicle.tell(parent, listener, bend)
+}
+
+// Whether they saw or heard just this lately, or have had it denied to them.
+fn Village.is_old_news(self, listener: Person, told: Story) -> Bool {
+  @chronicle.memories.any(
+    memory => memory.holder == listener
+      and memory.story == told
+      and (memory.denied is not none or @chronicle.now() - memory.when < mind.fading_time)
+  )
+}
