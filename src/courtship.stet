@@ -1,0 +1,128 @@
+// Whom a villager courts, when they propose, and how they answer.
+import ./chronicle { Chronicle }
+import ./folk { Person, Virtue }
+import ./mind { Mind }
+import ./opinion { Opinion, liking }
+import ./story
+
+// How often a suitor has shown or admitted their feelings before they dare to propose.
+const declarations_before_proposing = 3
+
+// Who they believe this person is promised or married to. About others, they may be out of date.
+pub fn partner_of(thinker: Mind, person: Person) -> Person? {
+  var partner: Person? = none
+  for belief in thinker.beliefs {
+    :troth(other) = belief.story.topic else continue
+    if not belief.story.mentions(person) { continue }
+    if person == thinker.who and belief.basis is not :seen { continue }
+
+    match_made = if other == person { belief.story.about } else { other }
+    if belief.story.tone == story.married { return match_made }
+    if belief.story.tone == story.promised { partner = match_made }
+    if belief.story.tone == story.jilted and partner == match_made { partner = none }
+  }
+
+  partner
+}
+
+fn was_lately_spurned(suitor: Mind, beloved: Person) -> Bool {
+  suitor.beliefs.any(
+    belief => belief.story.about == beloved
+      and belief.story.topic is :troth(_)
+      and belief.is_grudge_of(suitor.who)
+      and suitor.age_of(belief) < mind.fading_time
+  )
+}
+
+// The one that they like best of those who might have them, however little that is.
+pub fn favorite(thinker: Mind) -> Person? {
+  claim if result is some(other) { thinker.who.may_marry(other) }
+
+  candidates = folk.singles.filter(
+    other => thinker.who.may_marry(other)
+      and partner_of(thinker, other) is none
+      and not was_lately_spurned(thinker, other)
+  )
+  candidates.max_by(other => liking(thinker, other))
+}
+
+// Their partner, or else their favorite if they're smitten.
+pub fn sweetheart(thinker: Mind) -> Person? {
+  beloved = try (partner_of(thinker, thinker.who) else favorite(thinker))
+  if liking(thinker, beloved) >= opinion.smitten { beloved } else { none }
+}
+
+pub fn dares_to_propose(suitor: Mind, beloved: Person) -> Bool {
+  declarations = suitor.beliefs.count(
+    belief => belief.basis is :seen
+      and belief.story.about == suitor.who
+      and belief.story.topic == :feeling(beloved)
+      and belief.story.tone > 0
+  )
+  partner_of(suitor, suitor.who) is none
+    and liking(suitor, beloved) >= opinion.in_love
+    and declarations >= declarations_before_proposing
+}
+
+// It takes more to say yes than to stand by it at the altar.
+pub table Occasion | needed: Int {
+  proposal         | opinion.smitten
+  altar            | opinion.warm
+}
+
+pub type Verdict =
+  | yes
+  | not_enough
+  | promised_to(Person)
+  | prefers(Opinion)  // Their opinion of a rival.
+
+pub data Answer { opinion: Opinion, verdict: Verdict }
+
+pub fn answer(asked: Mind, suitor: Person, occasion: Occasion) -> Answer {
+  // The reasons given are the ones that decided it.
+  claim result.opinion == opinion.form(asked, suitor)
+  claim match result.verdict {
+    :yes => result.opinion.total() >= occasion.needed
+      and (partner_of(asked, asked.who) else suitor) == suitor
+    :not_enough => result.opinion.total() < occasion.needed
+    :promised_to(other) => other != suitor and partner_of(asked, asked.who) == other
+    :prefers(rival) =>
+      rival == opinion.form(asked, rival.of) and rival.total() > result.opinion.total()
+  }
+
+  // Nobody says yes to somebody of whom they believe nothing good.
+  claim if result.verdict is :yes {
+    any belief in asked.beliefs { belief.story.about == suitor and asked.weigh(belief) > 0 }
+  }
+
+  view = opinion.form(asked, suitor)
+  if partner_of(asked, asked.who) is some(partner) and partner != suitor {
+    return Answer { opinion: view, verdict: :promised_to(partner) }
+  }
+
+  if view.total() < occasion.needed { return Answer { opinion: view, verdict: :not_enough } }
+
+  if occasion is :proposal and favorite(asked) is some(other) {
+    rival = opinion.form(asked, other)
+    if rival.total() > view.total() { return Answer { opinion: view, verdict: :prefers(rival) } }
+  }
+
+  Answer { opinion: view, verdict: :yes }
+}
+
+// Every reason for an answer is a memory of the one who gives it.
+pub proof fn reasons_are_their_own(
+  record: Chronicle,
+  asked: Person,
+  prizes: Virtue,
+  suitor: Person,
+  occasion: Occasion,
+) {
+  claim if mind.recall(record, asked, prizes) returns thinker {
+    if answer(thinker, suitor, occasion) returns given {
+      every reason in given.opinion.reasons {
+        mind.is_own(record, asked, reason.belief) and reason.belief.story.about == suitor
+      }
+    }
+  }
+}
