@@ -6,7 +6,7 @@ import ./opinion { Opinion, liking }
 import ./story
 
 // How often a suitor has shown or admitted their feelings before they dare to propose.
-const declarations_before_proposing = 3
+const declarations_before_proposing = 2
 
 // Who they believe this person is promised or married to. About others, they may be out of date.
 pub fn partner_of(thinker: Mind, person: Person) -> Person? {
@@ -57,7 +57,7 @@ pub fn dares_to_propose(suitor: Mind, beloved: Person) -> Bool {
     belief => belief.basis is :seen
       and belief.story.about == suitor.who
       and belief.story.topic == :feeling(beloved)
-      and belief.story.tone > 0
+      and belief.story.tone >= 2
   )
   partner_of(suitor, suitor.who) is none
     and liking(suitor, beloved) >= opinion.in_love

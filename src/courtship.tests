@@ -12,10 +12,10 @@ const finn_is_finer = [seen(deed(:finn, :wolf, 3)), seen(feeling(:finn, :ada, 3)
 test "the answer goes by what they believe, true or not" {
   expect answer(mind_of(:ada, dunn_is_fine), :dunn, :proposal).verdict == :yes
 
-  slandered = mind_of(:ada, dunn_is_fine[..] + [heard(:ivy, deed(:dunn, :rent, -2))])
+  slandered = mind_of(:ada, dunn_is_fine[..] + [heard(:ivy, deed(:dunn, :rent, -3))])
   refusal = answer(slandered, :dunn, :proposal)
   expect refusal.verdict == :not_enough
-  expect refusal.opinion.reasons.map(reason => reason.weight) == [18, 12, -6]
+  expect refusal.opinion.reasons.map(reason => reason.weight) == [18, 12, -9]
   expect answer(slandered, :dunn, :altar).verdict == :yes
 }
 

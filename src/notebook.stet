@@ -4,6 +4,6 @@ import ./chronicle { MemoryId }
 import ./folk { Person }
 
 // A MemoryId here is one of her own memories, unless it says otherwise.
-pub type Entry = saw(MemoryId) | overheard(MemoryId, listener: Person)
+pub type Entry = saw(MemoryId) | overheard(MemoryId, listener: Person) | proposal(position: Size)
 
 pub data Note { when: Watch, entry: Entry }

@@ -5,10 +5,10 @@ import ./story { Story }
 
 // The totals at which a feeling starts to show.
 pub const hostile = -12
-pub const cool = -4
-pub const warm = 12
-pub const smitten = 28
-pub const in_love = 40
+pub const cool = -6
+pub const warm = 10
+pub const smitten = 22
+pub const in_love = 30
 
 pub data Reason { belief: Belief, weight: Int }
 

@@ -47,6 +47,15 @@ pub fn make(edit rng: Rng) -> Past {
     )
   }
 
+  // And two of them have lost their heads over somebody who may not suit them at all.
+  for (admirer, destined) in couples[..2] {
+    idol = dice.one_of(
+      edit rng,
+      folk.singles.filter(other => admirer.may_marry(other) and other != destined),
+    )
+    scenes.push(sighting(edit rng, idol, natures[Int(admirer)].prizes, 3, admirer))
+  }
+
   var chronicle = Chronicle.new(Whereabouts.at_home())
   keep_secrets(edit rng, natures, edit chronicle)
   while chronicle.watches.size + scenes.size < calendar.year_start {

@@ -1,16 +1,18 @@
 // The state of a game, and the passing of time.
-part village_life
+part village_courting, village_life
 
 import random { Rng }
 import ./calendar { Watch }
 import ./chronicle { Chronicle, MemoryId }
+import ./courtship { Answer, Occasion }
 import ./dice
 import ./folk { Nature, Person, Place, Whereabouts }
 import ./gossip
 import ./mind { Mind }
 import ./notebook { Entry, Note }
-import ./opinion
+import ./opinion { Opinion }
 import ./past
+import ./register { Register }
 import ./story { Story, Tone }
 
 pub type Village {
@@ -20,6 +22,8 @@ pub type Village {
   pub readonly chronicle: Chronicle,
   // For the watch that's about to be played. The matchmaker can still change hers.
   pub readonly whereabouts: Whereabouts,
+  pub readonly register: Register = Register.new(),
+  pub readonly proposals: List<Proposal> = [],
   pub readonly notes: List<Note> = [],
 }
 
@@ -61,6 +65,7 @@ pub fn Village.pass_watch(edit self) {
   var rng = random.stream(@seed, @now())
   @chronicle.begin_watch(@whereabouts)
   for villager in rng.sample(folk.villagers, folk.villagers.size) { @live(villager, edit rng) }
+  if calendar.is_feast(@chronicle.now()) { @hold_weddings() }
   if not @is_over() { @plan_rounds(edit rng) }
 }
 
@@ -72,13 +77,16 @@ fn Village.plan_rounds(edit self, edit rng: Rng) {
   if calendar.is_feast(@now()) { @walk_to(:green) }
 }
 
-// Work in the morning, errands at noon, and the fireside or the tavern in the evening.
+// Work in the morning, errands at noon, and the fireside or the tavern in the evening. Those
+// who are smitten often walk on the green instead, hoping to meet somebody.
 fn destination(walker: Mind, watch: Watch, edit rng: Rng) -> Place {
   if calendar.is_feast(watch) { return :green }
   home = walker.who.home
   match calendar.hour(watch) {
     :morning => walker.who.work
     :noon => dice.one_of(edit rng, [Place.well, :well, :well, :mill, :mill, :green, :forge, home])
+    :evening if courtship.sweetheart(walker) is not none =>
+      dice.one_of(edit rng, [Place.green, :green, :tavern])
     :evening => dice.one_of(edit rng, [home, :tavern])
   }
 }

@@ -42,3 +42,48 @@ test "the notebook has what the matchmaker saw and overheard, and nothing else" 
   expect village.notes.count(note => note.entry is :saw(_) | :overheard(_, _))
     == village.chronicle.memories.count(memory => memory.holder is :you)
 }
+
+// Checks a finished year's proposals against the chronicle, without the code that decided them.
+fn expect_proposals_explained(village: Village) {
+  for proposal in village.proposals {
+    var total = 0
+    for reason in proposal.answer.opinion.reasons {
+      memory = village.chronicle.memories[reason.belief.id]
+      expect memory.holder == proposal.asked and memory.when <= proposal.when
+      expect memory.story == reason.belief.story and memory.story.about == proposal.suitor
+      total += reason.weight
+    }
+
+    if proposal.answer.verdict is :yes { expect total >= proposal.occasion.needed }
+    if proposal.answer.verdict is :not_enough { expect total < proposal.occasion.needed }
+    whereabouts = village.chronicle.watches[proposal.when]
+    expect whereabouts.place_of(proposal.suitor) == whereabouts.place_of(proposal.asked)
+  }
+
+  // Whatever is said of a troth began with a recorded answer.
+  troths = village.chronicle.events.filter(event => event.story.topic is :troth(_))
+  expect troths.map(event => event.when) == village.proposals.map(proposal => proposal.when)
+
+  // Each villager's own memory of being promised agrees with the register.
+  for single in folk.singles {
+    match courtship.partner_of(village.mind_of(single), single) {
+      some(partner) =>
+        expect village.register.couples.any(couple => couple.has(single) and couple.has(partner))
+      none => expect village.register.is_free(single)
+    }
+  }
+
+  expect village.register.couples.all(couple => couple.is_married)
+}
+
+test "villagers sometimes court and marry by themselves, but seldom enough to win the game" {
+  var weddings = 0, wins = 0
+  for seed in 0..20 {
+    village = idle_year(u64(seed))
+    expect_proposals_explained(village)
+    weddings += village.register.couples.size
+    if village.good_matches() >= goal { wins += 1 }
+  }
+
+  expect weddings > 0 and wins == 0
+}

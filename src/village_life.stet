@@ -2,8 +2,9 @@
 part of village
 
 // Chances in each watch, in percent.
-const deed_chance = 5
+const deed_chance = 10
 const quarrel_chance = 12
+const compliment_chance = 8
 const gossip_chance = 70
 const overhearing_chance = 45
 
@@ -11,6 +12,8 @@ fn Village.live(edit self, villager: Person, edit rng: Rng) {
   if dice.happens(edit rng, deed_chance) {
     @happen_beside(villager, deed_in_character(villager, @nature_of(villager), edit rng))
   }
+
+  if @court(villager, edit rng) { return }
 
   company = @chronicle.company_of(villager).filter(other => other != villager and other is not :you)
   if company.is_empty() { return }
@@ -24,7 +27,7 @@ fn Village.live(edit self, villager: Person, edit rng: Rng) {
 
 fn deed_in_character(doer: Person, nature: Nature, edit rng: Rng) -> Story {
   size: Tone = dice.one_of(edit rng, [1, 1, 1, 2, 2])
-  if dice.happens(edit rng, 35) { return dice.deed(edit rng, doer, nature.flaw, -size) }
+  if dice.happens(edit rng, 25) { return dice.deed(edit rng, doer, nature.flaw, -size) }
   gift = dice.one_of(edit rng, nature.gifts)
   dice.deed(edit rng, doer, gift, size)
 }
@@ -34,6 +37,9 @@ fn Village.converse(edit self, villager: Person, other: Person, edit rng: Rng) {
   if gossip.fondness(speaker, other) <= opinion.hostile and dice.happens(edit rng, quarrel_chance) {
     tone: Tone = dice.one_of(edit rng, [-1, -1, -2])
     @happen_beside(villager, Story { about: villager, topic: :feeling(other), tone })
+  } else if opinion.liking(speaker, other) >= opinion.warm
+      and dice.happens(edit rng, compliment_chance) {
+    @happen_beside(villager, Story { about: villager, topic: :feeling(other), tone: 1 })
   } else if dice.happens(edit rng, gossip_chance) {
     @chat(speaker, other, edit rng)
   }

@@ -1,0 +1,101 @@
+// Courting, proposals and weddings.
+part of village
+
+// In each watch that a suitor spends near their sweetheart, in percent.
+const courting_chance = 50
+
+// A question that was put to somebody, with what both of them believed just then.
+pub data Proposal {
+  when: Watch,
+  occasion: Occasion,
+  suitor: Person,
+  asked: Person,
+  suitors_opinion: Opinion,
+  answer: Answer,
+}
+
+// Returns whether they spent the watch on it.
+fn Village.court(edit self, villager: Person, edit rng: Rng) -> Bool {
+  suitor = @mind_of(villager)
+  beloved = courtship.sweetheart(suitor) else return false
+  if not @chronicle.are_together(villager, beloved) { return false }
+  if courtship.partner_of(suitor, villager) is not none { return false }
+  if not dice.happens(edit rng, courting_chance) { return false }
+
+  if courtship.dares_to_propose(suitor, beloved) {
+    @propose(villager, beloved)
+  } else {
+    @happen_beside(villager, Story { about: villager, topic: :feeling(beloved), tone: 2 })
+  }
+
+  true
+}
+
+fn Village.proposal(self, suitor: Person, asked: Person, occasion: Occasion) -> Proposal {
+  Proposal {
+    when: @chronicle.now(),
+    occasion,
+    suitor,
+    asked,
+    suitors_opinion: opinion.form(@mind_of(suitor), asked),
+    answer: courtship.answer(@mind_of(asked), suitor, occasion),
+  }
+}
+
+fn Village.record(edit self, take proposal: Proposal) {
+  @note(:proposal(@proposals.size))
+  @proposals.push(proposal)
+}
+
+// The notebook has an entry of its own for such news, so this doesn't add one.
+fn Village.announce(edit self, about: Person, toward: Person, tone: Tone) {
+  @chronicle.happen(
+    @chronicle.place_of(about),
+    Story { about, topic: :troth(toward), tone },
+    folk.villagers,
+  )
+}
+
+fn Village.propose(edit self, suitor: Person, asked: Person) {
+  proposal = @proposal(suitor, asked, :proposal)
+  if proposal.answer.verdict is :yes {
+    @register.betroth(suitor, asked)
+    @announce(suitor, asked, story.promised)
+  } else {
+    @announce(asked, suitor, story.refused)
+  }
+
+  @record(proposal)
+}
+
+// At a feast each betrothed couple is asked once more, and either of them may have cooled.
+fn Village.hold_weddings(edit self) {
+  for couple in @register.couples.filter(couple => not couple.is_married) {
+    vows = [
+      @proposal(couple.one, couple.other, :altar),
+      @proposal(couple.other, couple.one, :altar),
+    ]
+    if vows.first_where(vow => vow.answer.verdict is not :yes) is some(refusal) {
+      @register.break_off(couple.one)
+      @announce(refusal.asked, refusal.suitor, story.jilted)
+      @record(refusal)
+    } else {
+      @register.marry(couple.one)
+      @announce(couple.one, couple.other, story.married)
+      @record(vows[0])
+    }
+  }
+}
+
+pub fn Village.fit_of(self, one: Person, other: Person) -> folk.Fit {
+  folk.fit(@nature_of(one), @nature_of(other))
+}
+
+// The matchmaker wins with this many well-suited couples married.
+pub const goal = 3
+
+pub fn Village.good_matches(self) -> Size {
+  @register.couples.count(
+    couple => couple.is_married and @fit_of(couple.one, couple.other) is :well_suited
+  )
+}
