@@ -1,9 +1,21 @@
 // What the matchmaker has written down.
 import ./calendar { Watch }
 import ./chronicle { MemoryId }
-import ./folk { Person }
+import ./folk { Person, Virtue }
 
 // A MemoryId here is one of her own memories, unless it says otherwise.
-pub type Entry = saw(MemoryId) | overheard(MemoryId, listener: Person) | proposal(position: Size)
+pub type Entry =
+  | saw(MemoryId)
+  | heard(MemoryId)
+  | overheard(MemoryId, listener: Person)
+  | confided(MemoryId)
+  | admitted(MemoryId)
+  | gave_reason(MemoryId, weight: Int)
+  | wish(Person, prizes: Virtue)
+  | opinion(Person, of: Person, total: Int)
+  | no_news(Person)
+  // The listener's memory, and their opinion of its subject before and after.
+  | told(MemoryId, before: Int, after: Int)
+  | proposal(position: Size)
 
 pub data Note { when: Watch, entry: Entry }

@@ -1,5 +1,5 @@
 // The state of a game, and the passing of time.
-part village_courting, village_life
+part village_courting, village_life, village_talk
 
 import random { Rng }
 import ./calendar { Watch }
@@ -59,11 +59,13 @@ pub fn Village.company(self) -> List<Person> {
 // The village is small, so this takes no time.
 pub fn Village.walk_to(edit self, place: Place) { @whereabouts.move(:you, place) }
 
-pub fn Village.pass_watch(edit self) {
-  require not @is_over()
+// Plays one watch, in which the matchmaker has the first word.
+pub fn Village.play(edit self, action: Action) {
+  require @objection(action) is none
 
   var rng = random.stream(@seed, @now())
   @chronicle.begin_watch(@whereabouts)
+  @talk(action, edit rng)
   for villager in rng.sample(folk.villagers, folk.villagers.size) { @live(villager, edit rng) }
   if calendar.is_feast(@chronicle.now()) { @hold_weddings() }
   if not @is_over() { @plan_rounds(edit rng) }

@@ -1,6 +1,6 @@
 fn idle_year(seed: u64) -> Village {
   var village = Village.new(seed)
-  while not village.is_over() { village.pass_watch() }
+  while not village.is_over() { village.play(:wait) }
   village
 }
 
@@ -86,4 +86,65 @@ test "villagers sometimes court and marry by themselves, but seldom enough to wi
   }
 
   expect weddings > 0 and wins == 0
+}
+
+fn visit(edit village: Village, villager: Person) {
+  village.walk_to(village.whereabouts.place_of(villager))
+}
+
+// Plays a watch beside this villager, and returns what it added to the notebook.
+fn entries_from(edit village: Village, villager: Person, action: Action) -> List<Entry> {
+  visit(edit village, villager)
+  first = village.notes.size
+  village.play(action)
+  village.notes[first..].map(note => note.entry)
+}
+
+test "a villager confides their wish first, and then their secrets" {
+  var village = Village.new(1)
+  expect entries_from(edit village, :ada, :listen(:ada))[0]
+    == :wish(:ada, village.nature_of(:ada).prizes)
+  for tone in [3, -2] {
+    :confided(id) = entries_from(edit village, :ada, :listen(:ada))[0] else panic("no secret")
+    expect village.chronicle.memories[id].story.tone == tone
+      and village.stock(:ada, :secret).has(id)
+  }
+
+  expect not entries_from(edit village, :ada, :listen(:ada)).any(entry => entry is :confided(_))
+}
+
+test "praise raises the listener's opinion once" {
+  var village = Village.new(1)
+  praise = village.stock(:finn, :praise)[0]
+  :told(_, before, after) =
+    entries_from(edit village, :ada, :pass_on(:ada, praise))[0] else panic("not told")
+  expect after > before
+  :told(_, once, twice) =
+    entries_from(edit village, :ada, :pass_on(:ada, praise))[0] else panic("not told")
+  expect twice == once
+}
+
+test "a lie starts a rumor of its own, and asking brings it back as a reason" {
+  var village = Village.new(1)
+  tale = story.tales_of(village.nature_of(:ada).prizes)[0]
+  lie = Story { about: :finn, topic: :deed(tale), tone: -3 }
+  _ = entries_from(edit village, :ada, :lie(:ada, lie))
+  expect not village.stock(:finn, :secret).any(id => village.chronicle.memories[id].story == lie)
+
+  entries = entries_from(edit village, :ada, :ask(:ada, :finn))
+  expect entries[0] is :opinion(:ada, :finn, _)
+  some(:gave_reason(id, -27)) =
+    entries.first_where(entry => entry is :gave_reason(_, _)) else panic("no reason")
+  trail = village.chronicle.trail(id).map(step => village.chronicle.memories[step])
+  expect trail.map(memory => memory.holder) == [:you, :ada, :you] and trail[2].source is :invented
+}
+
+test "the matchmaker can talk only to somebody who's there, and only from her own memory" {
+  var village = Village.new(1)
+  visit(edit village, :ada)
+  expect village.objection(:listen(:ada)) is none and village.objection(:listen(:bram)) == :not_here
+  expect village.objection(:listen(:you)) == :not_here
+  expect village.objection(:ask(:ada, :ada)) == :about_themselves
+  expect village.objection(:pass_on(:ada, each(0, 1_000_000))) == :not_her_memory
+  expect idle_year(1).objection(:wait) == :year_is_over
 }
