@@ -69,7 +69,7 @@ pub fn choose_bend(teller: Mind, told: Story, roll: Roll) -> Bend {
 }
 
 fn fond_bend(teller: Mind, told: Story, roll: Roll) -> Bend {
-  if roll < 30 and told.tone < 0 and told.topic is :deed(_) and worst_enemy(teller) is some(enemy) {
+  if roll < 40 and told.tone < 0 and told.topic is :deed(_) and worst_enemy(teller) is some(enemy) {
     return :blamed(enemy)
   }
 
@@ -97,7 +97,7 @@ fn habitual_bend(teller: Person, told: Story, roll: Roll) -> Bend {
 pub fn worst_enemy(thinker: Mind) -> Person? {
   others = folk.villagers.filter(other => not other.is_kin(thinker.who))
   enemy = try others.min_by(other => liking(thinker, other))
-  if liking(thinker, enemy) <= opinion.hostile { enemy } else { none }
+  if liking(thinker, enemy) <= opinion.cool { enemy } else { none }
 }
 
 // Recent hearsay about somebody that they haven't yet put to that person.
@@ -107,7 +107,6 @@ pub fn doubts_about(asker: Mind, subject: Person) -> List<Belief> {
   asker.beliefs.filter(
     belief => belief.story.about == subject
       and belief.story.topic is :deed(_) | :feeling(_)
-      and belief.story.tone.abs() >= 2
       and belief.basis is :heard(teller, _)
       and teller != subject
       and asker.credence(belief) > 0
@@ -115,6 +114,9 @@ pub fn doubts_about(asker: Mind, subject: Person) -> List<Belief> {
       and not asker.has_told(belief, subject)
   )
 }
+
+// The taller the tale, the likelier they are to ask about it when they meet its subject.
+pub fn doubting_chance(told: Story) -> Int { [5, 30, 75][told.tone.abs() - 1] }
 
 // Whether a story of themselves is near enough to let stand. Talk of a feeling is, if they have
 // come to feel that way by now, so a lie can come true.
@@ -133,6 +135,7 @@ pub fn owns_up(subject: Mind, told: Story) -> Bool {
 
 fn is_much_the_same(one: Story, other: Story) -> Bool {
   if one.about != other.about or (one.tone > 0) != (other.tone > 0) { return false }
+  if (one.tone - other.tone).abs() > 1 { return false }
   match (one.topic, other.topic) {
     (:deed(tale), :deed(other_tale)) => tale.virtue == other_tale.virtue
     else => one.topic == other.topic

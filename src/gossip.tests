@@ -41,7 +41,7 @@ test "they ask about hearsay, and not about what they saw" {
     heard(:dunn, gift),
     heard(:cora, deed(:dunn, :rent, 1)),
   ])
-  expect doubts_about(ada, :dunn).map(belief => belief.story) == [debt]
+  expect doubts_about(ada, :dunn).map(belief => belief.story) == [debt, deed(:dunn, :rent, 1)]
 }
 
 test "they own up to what they did, and to what they have come to feel" {
@@ -51,6 +51,7 @@ test "they own up to what they did, and to what they have come to feel" {
     heard(:you, deed(:ada, :wolf, 2)),
   ])
   expect owns_up(dunn, gift) and not owns_up(dunn, debt)
+  expect not owns_up(dunn, deed(:dunn, :rent, 3))
   expect owns_up(dunn, feeling(:dunn, :ada, 2)) and not owns_up(dunn, feeling(:dunn, :elsa, 2))
   expect not owns_up(dunn, feeling(:dunn, :ada, -2))
 }

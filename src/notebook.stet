@@ -16,6 +16,10 @@ pub type Entry =
   | no_news(Person)
   // The listener's memory, and their opinion of its subject before and after.
   | told(MemoryId, before: Int, after: Int)
+  // The asker's memory, of hearsay that they put to its subject.
+  | confrontation(MemoryId, Outcome)
   | proposal(position: Size)
+
+pub type Outcome = owned | denied | exposed
 
 pub data Note { when: Watch, entry: Entry }

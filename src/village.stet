@@ -8,8 +8,8 @@ import ./courtship { Answer, Occasion }
 import ./dice
 import ./folk { Nature, Person, Place, Whereabouts }
 import ./gossip
-import ./mind { Mind }
-import ./notebook { Entry, Note }
+import ./mind { Belief, Mind }
+import ./notebook { Entry, Note, Outcome }
 import ./opinion { Opinion }
 import ./past
 import ./register { Register }

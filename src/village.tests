@@ -1,3 +1,5 @@
+import ./players { Conscience, played_year }
+
 fn idle_year(seed: u64) -> Village {
   var village = Village.new(seed)
   while not village.is_over() { village.play(:wait) }
@@ -147,4 +149,54 @@ test "the matchmaker can talk only to somebody who's there, and only from her ow
   expect village.objection(:ask(:ada, :ada)) == :about_themselves
   expect village.objection(:pass_on(:ada, each(0, 1_000_000))) == :not_her_memory
   expect idle_year(1).objection(:wait) == :year_is_over
+}
+
+test "an honest matchmaker can win, and is never caught in a lie" {
+  var wins = 0
+  for seed in 0..10 {
+    village = played_year(u64(seed), :honest)
+    expect_proposals_explained(village)
+    expect village.times_caught() == 0
+    if village.good_matches() >= goal { wins += 1 }
+  }
+
+  expect wins >= 5
+}
+
+test "a liar is caught, by somebody who then disbelieves the lie and trusts her less" {
+  village = played_year(each(u64(1), 2, 3), :lying)
+  expect_proposals_explained(village)
+  expect village.times_caught() > 0
+  for note in village.notes {
+    :confrontation(id, :exposed) = note.entry else continue
+    memory = village.chronicle.memories[id]
+    expect village.chronicle.memories[village.chronicle.trail(id)[1]].source is :invented
+    expect memory.denied == note.when
+    expect village.mind_of(memory.holder).trust() < mind.full_credence
+  }
+}
+
+// Any choice of action, of which those that the village objects to are skipped.
+test "whatever she does short of lying, she's never caught" (
+  seed: u64,
+  moves: List<(Person, Person, u8)>,
+) {
+  var village = Village.new(seed)
+  for (villager, subject, choice) in moves {
+    visit(edit village, villager)
+    stock = village.stock(subject, :secret) + village.stock(subject, :praise)
+    action: Action = match choice % 4 {
+      0 => :listen(villager)
+      1 => :ask(villager, subject)
+      else => if stock.is_empty() { :wait } else { :pass_on(villager, stock[choice % stock.size]) }
+    }
+
+    if village.objection(action) is none { village.play(action) }
+  }
+
+  for _ in 0..mind.fading_time {
+    if not village.is_over() { village.play(:wait) }
+  }
+
+  expect village.times_caught() == 0
 }

@@ -34,7 +34,12 @@ fn deed_in_character(doer: Person, nature: Nature, edit rng: Rng) -> Story {
 
 fn Village.converse(edit self, villager: Person, other: Person, edit rng: Rng) {
   speaker = @mind_of(villager)
-  if gossip.fondness(speaker, other) <= opinion.hostile and dice.happens(edit rng, quarrel_chance) {
+  if gossip.doubts_about(speaker, other).max_by(doubt => (doubt.story.tone.abs(), doubt.when))
+        is some(doubt)
+      and dice.happens(edit rng, gossip.doubting_chance(doubt.story)) {
+    @confront(speaker, doubt)
+  } else if gossip.fondness(speaker, other) <= opinion.hostile
+      and dice.happens(edit rng, quarrel_chance) {
     tone: Tone = dice.one_of(edit rng, [-1, -1, -2])
     @happen_beside(villager, Story { about: villager, topic: :feeling(other), tone })
   } else if opinion.liking(speaker, other) >= opinion.warm
@@ -43,6 +48,51 @@ fn Village.converse(edit self, villager: Person, other: Person, edit rng: Rng) {
   } else if dice.happens(edit rng, gossip_chance) {
     @chat(speaker, other, edit rng)
   }
+}
+
+// Somebody asks the subject of a story whether it's true. If it's denied, and the matchmaker swore
+// to it, she's caught in a lie before everybody there, whether she's there herself or not.
+fn Village.confront(edit self, asker: Mind, doubt: Belief) {
+  subject = doubt.story.about
+  outcome: Outcome = if gossip.owns_up(@mind_of(subject), doubt.story) {
+    :owned
+  } else if doubt.basis is :heard(:you, true) {
+    :exposed
+  } else {
+    :denied
+  }
+
+  _ = @chronicle.tell(doubt.id, subject, :faithful)
+  if outcome is :exposed or @chronicle.are_together(subject, :you) {
+    @note(:confrontation(doubt.id, outcome))
+  }
+
+  if outcome is :owned {
+    // Nobody likes to be reminded.
+    if doubt.story.tone < 0 {
+      @happen_beside(subject, Story { about: subject, topic: :feeling(asker.who), tone: -1 })
+    }
+
+    return
+  }
+
+  for belief in asker.beliefs {
+    if belief.story == doubt.story and belief.basis is not :seen and not belief.is_denied {
+      @chronicle.deny(belief.id)
+    }
+  }
+
+  if outcome is :exposed {
+    @chronicle.happen(
+      @chronicle.place_of(subject),
+      Story { about: :you, topic: :lying, tone: -2 },
+      folk.villagers,
+    )
+  }
+}
+
+pub fn Village.times_caught(self) -> Size {
+  @chronicle.events.count(event => event.story.topic is :lying)
 }
 
 fn Village.chat(edit self, teller: Mind, listener: Person, edit rng: Rng) {

@@ -1,0 +1,71 @@
+// Matchmakers who play a whole year. They can read minds, but have only the player's actions.
+import ./folk { Person, Virtue }
+import ./mind { Belief, Mind }
+import ./opinion
+import ./story { Story }
+import ./village { Action, Village }
+
+pub type Conscience = honest | lying
+
+pub fn played_year(seed: u64, conscience: Conscience) -> Village {
+  var game = Village.new(seed)
+  while not game.is_over() { play_one(edit game, conscience) }
+  game
+}
+
+pub fn play_one(edit game: Village, conscience: Conscience) {
+  for (villager, action) in ideas(game, conscience) {
+    game.walk_to(game.whereabouts.place_of(villager))
+    if game.objection(action) is none { return game.play(action) }
+  }
+
+  game.play(:wait)
+}
+
+// The best first.
+fn ideas(game: Village, conscience: Conscience) -> List<(Person, Action)> {
+  var found = List<(Person, Action)>()
+  for (one, other) in couples_to_make(game).first_items(2) {
+    for (listener, subject) in [(one, other), (other, one)] {
+      thinker = game.mind_of(listener)
+      if opinion.liking(thinker, subject) >= opinion.in_love + 6 { continue }
+      if conscience is :lying {
+        for virtue in Virtue.all {
+          lie = Story { about: subject, topic: :deed(story.tales_of(virtue)[0]), tone: 3 }
+          if gain(thinker, lie) >= 6 { found.push((listener, :lie(listener, lie))) }
+        }
+      }
+
+      for id in game.stock(subject, :praise) + game.stock(subject, :secret) {
+        if gain(thinker, game.chronicle.memories[id].story) >= 3 {
+          found.push((listener, :pass_on(listener, id)))
+        }
+      }
+    }
+  }
+
+  source = folk.villagers[game.now() % folk.villagers.size]
+  found + [(source, Action.listen(source))]
+}
+
+fn couples_to_make(game: Village) -> List<(Person, Person)> {
+  var couples = List<(Person, Person)>(), spoken_for = Set<Person>()
+  for one in folk.singles {
+    for other in folk.singles {
+      is_open =
+        [one, other].all(person => game.register.is_free(person) and not spoken_for.has(person))
+      if is_open and one.may_marry(other) and game.fit_of(one, other) is :well_suited {
+        couples.push((one, other))
+        spoken_for.extend([one, other])
+      }
+    }
+  }
+
+  couples
+}
+
+fn gain(thinker: Mind, told: Story) -> Int {
+  news = Belief { id: 0, story: told, when: thinker.now, basis: :heard(:you, true) }
+  after = Mind.new(thinker.who, thinker.prizes, thinker.now, thinker.beliefs + [news])
+  opinion.liking(after, told.about) - opinion.liking(thinker, told.about)
+}
