@@ -8,6 +8,7 @@ import terminal
 import extra/term_ui as ui
 import ./app { App }
 import ./view
+import ./village { Village }
 
 // Bring couples together with well-placed gossip.
 data Options is cli.Cli {}
@@ -18,9 +19,11 @@ const time_to_stop = 5s
 // Takes over the terminal, runs the view until it ends, and then puts the terminal back.
 fn run_on_screen(edit app: App) -> ui.Ending {
   (ending, received) = terminal.full_screen(time_to_stop, screen => with ScreenIo = screen.io() {
-    ui.run(edit app, (edit draft, edit provider) => with ui.View = edit provider {
-      view.show(edit draft)
-    })
+    ui.run(
+      edit app,
+      ui.Options { uses_mouse: false, uses_alt: false },
+      (edit draft, edit provider) => with ui.View = edit provider { view.show(edit draft) },
+    )
   })
 
   // If a signal stopped the program, it exits by that signal once main has returned.
@@ -30,7 +33,7 @@ fn run_on_screen(edit app: App) -> ui.Ending {
 
 fn main() -> u8 {
   _ = cli.read<Options>("matchmaker") catch e { return cli.report(e) }
-  var app = App {}
+  var app = App.new(Village.new(Random.bytes(8).load_le64(0)))
   ending = run_on_screen(edit app) catch e {
     return io.report(1, "matchmaker: can't use the terminal: {e}")
   }
