@@ -1,6 +1,8 @@
 // The state of the interface, and what the player can do to it.
+import ./calendar
 import ./folk { Person, Place, Whereabouts }
 import ./map
+import ./menu { Choice, Question }
 import ./village { Action, Village }
 
 pub data App {
@@ -10,6 +12,15 @@ pub data App {
   // Where everybody was before they started walking.
   set_out_from: Whereabouts,
   frames_walked: Int = map.walk_frames,
+  // Whether watches are going by without the player.
+  is_time_running: Bool = false,
+  // The positions of the proposals that the player has yet to be shown.
+  tidings: List<Size> = [],
+  // The menus that are open, of which the last is showing, and its selected item.
+  questions: List<Question> = [],
+  selected: Size = 0,
+  // Shown until the next thing that the player does.
+  notice: Text = "",
 }
 
 pub fn App.new(take game: Village) -> App { App { set_out_from: game.whereabouts, village: game } }
@@ -29,6 +40,7 @@ pub fn App.turn_to_next(edit self) {
 pub fn App.is_anybody_walking(self) -> Bool { @frames_walked < map.walk_frames }
 
 fn App.set_out(edit self) {
+  @notice.clear()
   @set_out_from = @village.whereabouts
   @frames_walked = 0
 }
@@ -39,8 +51,57 @@ pub fn App.walk_to(edit self, place: Place) {
 }
 
 pub fn App.play(edit self, action: Action) {
-  if @village.objection(action) is not none { return }
   @chosen = @companion()
   @set_out()
+  (notes_before, proposals_before) = (@village.notes.size, @village.proposals.size)
   @village.play(action)
+  for position in proposals_before..@village.proposals.size { @tidings.push(position) }
+
+  is_caught = @village.notes[notes_before..].any(note => note.entry is :confrontation(_, :exposed))
+  if is_caught
+      or not @tidings.is_empty()
+      or calendar.is_feast(@village.now())
+      or @village.is_over() {
+    @is_time_running = false
+  }
+}
+
+// Returns the companion if they're willing to talk, and otherwise tells the player what's wrong.
+pub fn App.listener(edit self) -> Person? {
+  person = @companion() else {
+    @notice = "There's nobody here to talk to. Press v to visit somebody."
+    return none
+  }
+
+  if @village.objection(:listen(person)) is :no_trust {
+    @notice = "{person.title} has seen you caught in too many lies, and turns away."
+    return none
+  }
+
+  person
+}
+
+pub fn App.choose(edit self, choice: Choice) {
+  @selected = 0
+  match choice {
+    :next(question) => if menu.of(@village, question).items.is_empty() {
+      @notice = "You have nothing of the kind to tell yet. Listen to people first."
+    } else {
+      @questions.push(question)
+    }
+    :act(action) => {
+      @questions.clear()
+      @play(action)
+    }
+    :visit(villager) => {
+      @questions.clear()
+      @walk_to(@village.whereabouts.place_of(villager))
+      @chosen = villager
+    }
+  }
+}
+
+pub fn App.go_back(edit self) {
+  @selected = 0
+  _ = @questions.pop()
 }

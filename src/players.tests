@@ -69,3 +69,14 @@ fn gain(thinker: Mind, told: Story) -> Int {
   after = Mind.new(thinker.who, thinker.prizes, thinker.now, thinker.beliefs + [news])
   opinion.liking(after, told.about) - opinion.liking(thinker, told.about)
 }
+
+// A game in which somebody will propose in the next watch, if the matchmaker waits.
+pub fn eve_of_a_proposal() -> Village {
+  var game = Village.new(1)
+  loop {
+    var next = copy game
+    next.play(:wait)
+    if next.proposals.get(game.proposals.size)?.occasion == :proposal { return game }
+    play_one(edit game, :honest)
+  }
+}

@@ -1,29 +1,119 @@
 // What the screen shows, and what each key does.
 import extra/term_ui as ui
-import extra/tui { Key, Run, Style }
+import extra/tui { Frame, Key, Style }
 import ./app { App }
 import ./calendar
+import ./diary { Line }
 import ./folk { Place }
 import ./ink
 import ./map
+import ./menu
 import ./village { Village }
 
 const frame_time = 45ms
+const time_per_watch = 1500ms
+const min_columns = 80
+const min_rows = 24
 
 // This runs again after every key or timer, so it changes the state only inside a handler.
 pub fn show(edit app: App) {
+  ui.with_size((columns, rows) => {
+    if columns < min_columns or rows < min_rows {
+      ui.text(
+        "The village needs a terminal of {min_columns} by {min_rows}. Make this one larger, or press q to quit."
+      )
+      if ui.is_pressed(:char('q')) { ui.quit() }
+    } else {
+      village_screen(edit app, rows)
+    }
+  })
+}
+
+fn village_screen(edit app: App, rows: Size) {
   title_bar(app.village)
   ui.canvas((edit frame) => map.draw(edit frame, scene_of(app)))
   ui.styled_text(company_line(app), wraps: false)
-  ui.styled_text(
-    ink.hints([("0-9", "walk"), ("Tab", "turn"), ("Space", "wait"), ("q", "quit")]),
-    wraps: false,
+  ui.canvas(
+    height: :fixed(7 + (rows - min_rows) / 4),
+    (edit frame) => draw_diary(edit frame, app.village),
   )
+  if app.is_time_running {
+    hints([])
+    hints([("Any key", "stops the clock")])
+  } else {
+    hints([
+      ("l", "listen"),
+      ("a", "ask about"),
+      ("p", "praise"),
+      ("s", "tell a secret"),
+      ("f", "fib"),
+      ("Space", "wait"),
+    ])
+    hints([("v", "visit"), ("0-9", "walk"), ("Tab", "turn"), ("r", "let time run"), ("q", "quit")])
+  }
+
+  if app.is_anybody_walking() and ui.every("walk", frame_time) { app.frames_walked += 1 }
+  if app.tidings.first() is some(position) { return tidings_dialog(edit app, position) }
+  if app.is_time_running { return run_time(edit app) }
+  if app.questions.last() is some(question) { return menu_dialog(edit app, question) }
+  if ui.is_pressed(:char('q')) { ui.quit() }
+  if app.village.is_over() { return }
 
   walking_keys(edit app)
+  talking_keys(edit app)
   if ui.is_pressed(:char(' ')) { app.play(:wait) }
-  if ui.is_pressed(:char('q')) { ui.quit() }
-  if app.is_anybody_walking() and ui.every("walk", frame_time) { app.frames_walked += 1 }
+  if ui.is_pressed(:char('r')) { app.is_time_running = true }
+}
+
+fn hints(keys: [(Str, Str)]) { ui.styled_text(ink.hints(keys), wraps: false) }
+
+fn paragraph(take words: Line) {
+  if words.is_empty() { ui.label("") } else { ui.styled_text(words) }
+}
+
+fn run_time(edit app: App) {
+  if ui.every("watch", time_per_watch) { app.play(:wait) }
+  ui.intercept_keys(event => {
+    is_plain_key = event is :key(_, :plain)
+    if is_plain_key { app.is_time_running = false }
+    is_plain_key
+  })
+}
+
+// Space doesn't close this, since it may be held down to pass the time.
+fn tidings_dialog(edit app: App, position: Size) {
+  ui.dialog("tidings {position}", "The whole village is talking", width: :fixed(78), () => {
+    proposal = app.village.proposals[position]
+    paragraph(diary.headline(proposal))
+    for line in diary.explanation(proposal) { paragraph(line) }
+    ui.label("")
+    hints([("Enter", "go on")])
+    if ui.is_pressed(:enter) or ui.is_pressed(:escape) { _ = app.tidings.remove(0) }
+  })
+}
+
+// The last watch's entries, with as many earlier ones as fit above them, dimmed.
+fn draw_diary(edit frame: Frame, game: Village) {
+  var fresh = List<Line>(), earlier = List<Line>()
+  for note in game.notes {
+    if note.when == game.now() - 1 {
+      fresh.append(tui.wrap(diary.line(game, note.entry), frame.columns))
+    }
+  }
+
+  for note in game.notes.filter(note => note.when < game.now() - 1).last_items(frame.rows) {
+    faded = diary.line(game, note.entry).map(part => ink.run(part.text, ink.faint))
+    earlier.append(tui.wrap(faded, frame.columns))
+  }
+
+  if fresh.size > frame.rows {
+    fresh.truncate(frame.rows - 1)
+    fresh.push([ink.run("… and more, in the notebook.", ink.faint)])
+  }
+
+  for row, line in earlier.last_items(frame.rows - fresh.size) + fresh {
+    frame.put_row(0, row, line)
+  }
 }
 
 fn scene_of(app: App) -> map.Scene {
@@ -45,9 +135,10 @@ fn title_bar(game: Village) {
   })
 }
 
-fn company_line(app: App) -> List<Run> {
+fn company_line(app: App) -> Line {
+  if not app.notice.is_empty() { return [ink.run(app.notice, ink.key)] }
   companion = app.companion() else return [ink.run("You're alone {app.village.here().phrase}.")]
-  var line: List<Run> = [ink.run("{app.village.here().title}: ")]
+  var line: Line = [ink.run("{app.village.here().title}: ")]
   for person in app.village.company() {
     line.push(ink.run(person.title, Style {
       ..ink.of_person(person),
@@ -57,7 +148,50 @@ fn company_line(app: App) -> List<Run> {
     line.push(ink.run(" "))
   }
 
-  line
+  trust = diary.trust_in_words(app.village.mind_of(companion).trust())
+  line + [ink.run("· {companion.title} {trust}, and {companion.tongue.description}.", ink.faint)]
+}
+
+fn talking_keys(edit app: App) {
+  if ui.is_pressed(:char('l')) and app.listener() is some(listener) { app.play(:listen(listener)) }
+  if ui.is_pressed(:char('a')) and app.listener() is some(listener) {
+    app.choose(:next(:whom_to_ask_about(listener)))
+  }
+
+  if ui.is_pressed(:char('p')) and app.listener() is some(listener) {
+    app.choose(:next(:whom_to_talk_of(listener, :praise)))
+  }
+
+  if ui.is_pressed(:char('s')) and app.listener() is some(listener) {
+    app.choose(:next(:whom_to_talk_of(listener, :secret)))
+  }
+
+  if ui.is_pressed(:char('f')) and app.listener() is some(listener) {
+    app.choose(:next(:whom_to_lie_about(listener)))
+  }
+}
+
+fn menu_dialog(edit app: App, question: menu.Question) {
+  menu.Menu { title, items } = menu.of(app.village, question)
+  ui.dialog("menu {app.questions.size}", title, width: :fixed(80), () => {
+    app.selected = ui.list(
+      "items",
+      items.size,
+      app.selected,
+      height: :fixed(min(items.size, 14)),
+      at => {
+        stroke: Text = if items[at].key is some(key) { " {key} " } else { "   " }
+        ui.styled_text([ink.run(stroke, ink.key)] + items[at].label, wraps: false)
+      },
+    )
+    hints([("↑↓ Enter", "choose"), ("Esc", "back")])
+
+    if ui.is_pressed(:enter) { app.choose(items[app.selected].choice) }
+    if ui.is_pressed(:escape) { app.go_back() }
+    for item in items {
+      if item.key is some(key) and ui.is_pressed(:char(key)) { app.choose(item.choice) }
+    }
+  })
 }
 
 const arrows: [(Key, Int, Int); 4] = [(:left, -1, 0), (:right, 1, 0), (:up, 0, -1), (:down, 0, 1)]
@@ -71,5 +205,6 @@ fn walking_keys(edit app: App) {
     if ui.is_pressed(key) { app.walk_to(map.beside(app.village.here(), right, down)) }
   }
 
+  if ui.is_pressed(:char('v')) { app.choose(:next(:whom_to_visit)) }
   if ui.is_pressed(:tab) { app.turn_to_next() }
 }

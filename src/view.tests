@@ -1,3 +1,5 @@
+import ./players
+
 // The game on a screen, with no terminal.
 type Table { app: App, session: ui.Session }
 
@@ -44,4 +46,72 @@ test "people walk for a moment after each watch, and then the screen rests" {
   }
 
   expect game.session.next_timeout() is none
+}
+
+test "the diary shows what the matchmaker has seen" {
+  expect screen_after("").contains("You saw it: Hugh ")
+}
+
+test "r lets time run until a key is pressed, and that key does nothing else" {
+  var game = Table.new(Village.new(1))
+  _ = game.press("r")
+  game.session.advance(time_per_watch)
+  expect game.press("").contains("Spring 1, noon")
+  _ = game.press(" ")
+  game.session.advance(time_per_watch)
+  expect game.press("").contains("Spring 1, noon")
+}
+
+test "a proposal stops the clock, and is explained" {
+  var game = Table.new(players.eve_of_a_proposal())
+  _ = game.press("r")
+  game.session.advance(time_per_watch)
+  screen = game.press("")
+  expect screen.contains("proposes, and")
+    and screen.contains("'s feeling for")
+    and not game.app.is_time_running
+  expect game.press(" ") == screen and not game.press("\r").contains("'s feeling for")
+}
+
+test "a terminal that's too small is told so" {
+  var game = Table.new(Village.new(1), each((79, 24), (80, 23)))
+  expect game.press(" ").contains("needs a terminal")
+    and game.app.village.now() == calendar.year_start
+}
+
+test "v and an initial visit somebody, and l listens to them" {
+  expect screen_after("vd").contains("Dunn trusts you, and mixes people up")
+  expect screen_after("vdl").contains("Dunn confides: \"I could only love somebody")
+  expect screen_after("vdl").contains("Spring 1, noon")
+}
+
+test "a asks about somebody" {
+  expect screen_after("vaaf").contains("Ada's feeling for Finn: ")
+}
+
+test "p praises somebody, by its keys or by the arrows" {
+  expect screen_after("vapf").contains("firsthand")
+  expect screen_after("vapf1").contains("You tell Ada: Finn ")
+  expect screen_after("vap\x1b[B\r\r").contains("You tell Ada: Cora ")
+}
+
+test "s passes on a secret, once there is one" {
+  expect screen_after("vas").contains("nothing of the kind")
+  expect screen_after("vdlvdl").contains("Dunn confides a secret")
+  expect screen_after("vdlvdlvasd1").contains("You tell Ada: Dunn ")
+}
+
+test "f makes up a deed or a feeling" {
+  expect screen_after("vafd").contains("That Dunn is brave, or cowardly")
+  expect screen_after("vafd6a2").contains("You lie to Ada: Dunn is sweet on Ada.")
+}
+
+test "Esc backs out of a menu a step at a time, and takes no time" {
+  expect screen_after("vafd\x1b").contains("Lie to Ada about whom?")
+  expect screen_after("vafd\x1b\x1b") == screen_after("va")
+}
+
+test "talking to nobody takes no time" {
+  screen = screen_after(each("8l", "8a", "8p", "8s", "8f"))
+  expect screen.contains("nobody here") and screen.contains("Spring 1, morning")
 }

@@ -1,0 +1,194 @@
+// Puts the notebook's entries into words.
+import extra/tui { Run, Style }
+import ./calendar
+import ./chronicle { MemoryId }
+import ./folk { Person }
+import ./ink { name, run }
+import ./mind { Credence }
+import ./notebook { Entry, Outcome }
+import ./opinion { Opinion }
+import ./phrases
+import ./story { Story }
+import ./village { Proposal, Village }
+
+pub type Line = List<Run>
+
+pub fn signed(n: Int) -> Text {
+  if n > 0 { "+{n}" } else { "{n}" }
+}
+
+pub fn quote(told: Story) -> Run {
+  color: tui.Color = if told.tone < 0 {
+    :red
+  } else if told.topic is :deed(_) {
+    :green
+  } else {
+    :magenta
+  }
+
+  run(phrases.clause(told), Style { color })
+}
+
+pub fn feeling(total: Int) -> Run {
+  run("{opinion.describe(total)} ({signed(total)})", ink.strong)
+}
+
+pub table trust_in_words(trust: Credence) -> Str {
+  0 => "won't speak to you"
+  1 => "distrusts you"
+  2 => "is wary of you"
+  3 => "trusts you"
+}
+
+fn teller_of(game: Village, id: MemoryId) -> Person {
+  game.chronicle.memories[game.chronicle.memories[id].parent() else panic("it wasn't told")].holder
+}
+
+pub fn line(game: Village, entry: Entry) -> Line {
+  memories = game.chronicle.memories
+  match entry {
+    :saw(id) => [run("You saw it: "), quote(memories[id].story), run(".")]
+    :heard(id) => [name(teller_of(game, id)), run(" says "), quote(memories[id].story), run(".")]
+    :overheard(id, listener) => [
+      run("You overhear "),
+      name(teller_of(game, id)),
+      run(" tell "),
+      name(listener),
+      run(": "),
+      quote(memories[id].story),
+      run("."),
+    ]
+    :confided(id) => [
+      name(teller_of(game, id)),
+      run(" confides a secret: last winter "),
+      quote(memories[id].story),
+      run("."),
+    ]
+    :admitted(id) => [
+      run("You can pass that on as a secret: "),
+      quote(memories[id].story),
+      run("."),
+    ]
+    :gave_reason(id, weight) => [
+      name(teller_of(game, id)),
+      run(" believes "),
+      quote(memories[id].story),
+      run(" ({signed(weight)})."),
+    ]
+    :wish(who, virtue) => [
+      name(who),
+      run(" confides: \"I could only love somebody "),
+      run(virtue.adjective, ink.strong),
+      run(".\""),
+    ]
+    :opinion(who, of, total) => [
+      name(who),
+      run("'s feeling for "),
+      name(of),
+      run(": "),
+      feeling(total),
+      run("."),
+    ]
+    :no_news(who) => [name(who), run(" has nothing new to tell.")]
+    :told(id, before, after) => telling(game, id, before, after)
+    :confrontation(id, outcome) => confrontation(game, id, outcome)
+    :proposal(position) => headline(game.proposals[position])
+  }
+}
+
+fn telling(game: Village, id: MemoryId, before: Int, after: Int) -> Line {
+  memory = game.chronicle.memories[id]
+  is_lie = game.chronicle.trail(id).size == 2
+    and game.chronicle.memories[game.chronicle.trail(id)[1]].source is :invented
+  opening: Line = [
+    run(if is_lie { "You lie to " } else { "You tell " }),
+    name(memory.holder),
+    run(": "),
+    quote(memory.story),
+    run(". "),
+  ]
+  if after == before {
+    return opening + [name(memory.holder), run(" is unmoved, and still "), feeling(after), run(".")]
+  }
+
+  opening + [name(memory.holder), run(" goes from {signed(before)} to "), feeling(after), run(".")]
+}
+
+fn confrontation(game: Village, id: MemoryId, outcome: Outcome) -> Line {
+  memory = game.chronicle.memories[id]
+  question: Line = [
+    name(memory.holder),
+    run(" confronts "),
+    name(memory.story.about),
+    run(" with the talk that "),
+    quote(memory.story),
+    run(". "),
+  ]
+  question + [
+    match outcome {
+      :owned => run("It isn't denied.")
+      :denied => run("It's hotly denied.")
+      :exposed => run("It's denied, and you swore to it. You're caught in a lie!", Style {
+        color: :red,
+        bold: true,
+      })
+    },
+  ]
+}
+
+pub fn headline(proposal: Proposal) -> Line {
+  (suitor, asked) = (name(proposal.suitor), name(proposal.asked))
+  heart = run("♥ ", Style { color: :magenta })
+  feast = calendar.season(proposal.when).feast
+  match (proposal.occasion, proposal.answer.verdict) {
+    (:proposal, :yes) => [
+      heart,
+      suitor,
+      run(" proposes, and "),
+      asked,
+      run(" says yes! They're to wed at the {feast}."),
+    ]
+    (:proposal, _) => [heart, suitor, run(" proposes, and "), asked, run(" says no.")]
+    (:altar, :yes) => [heart, suitor, run(" and "), asked, run(" are married at the {feast}!")]
+    (:altar, _) => [heart, asked, run(" jilts "), suitor, run(" at the {feast}!")]
+  }
+}
+
+// Why a proposal was made and answered as it was, from what each of them believed at the time.
+pub fn explanation(proposal: Proposal) -> List<Line> {
+  (answer, asked) = (proposal.answer, proposal.asked)
+  needed = signed(proposal.occasion.needed)
+  verdict: Line = match answer.verdict {
+    :yes => [run("A yes takes {needed}, and "), name(asked), run(" has that.")]
+    :not_enough => [run("A yes takes {needed}, and "), name(asked), run(" falls short.")]
+    :promised_to(other) => [name(asked), run(" is already pledged to "), name(other), run(".")]
+    :prefers(rival) => [name(asked), run(" thinks more of "), name(rival.of), run(".")]
+  }
+
+  var lines: List<Line> = [verdict]
+  lines.append(reasons(asked, answer.opinion))
+  if answer.verdict is :prefers(rival) { lines.append(reasons(asked, rival)) }
+  lines + reasons(proposal.suitor, proposal.suitors_opinion)
+}
+
+pub fn reasons(who: Person, view: Opinion) -> List<Line> {
+  var lines: List<Line> = [
+    [],
+    [name(who), run("'s feeling for "), name(view.of), run(": "), feeling(view.total())],
+  ]
+  for reason in view.reasons {
+    source: Text = if reason.belief.teller() is some(teller) {
+      "from {teller.title}"
+    } else {
+      "saw it"
+    }
+
+    lines.push([
+      run("{signed(reason.weight).pad_start(4)} "),
+      quote(reason.belief.story),
+      run(" ({source}, {calendar.date(reason.belief.when)})", ink.faint),
+    ])
+  }
+
+  lines
+}

@@ -1,0 +1,184 @@
+// The questions that lead from a key such as p to something that the matchmaker does.
+import extra/tui
+import ./chronicle { MemoryId }
+import ./diary { Line }
+import ./folk { Person, Virtue }
+import ./ink { name, run }
+import ./mind
+import ./story { Story, Tone, Topic }
+import ./village { Action, Kind, Village }
+
+pub type Question =
+  | whom_to_visit
+  | whom_to_ask_about(listener: Person)
+  | whom_to_talk_of(listener: Person, Kind)
+  | which_story(listener: Person, subject: Person, Kind)
+  | whom_to_lie_about(listener: Person)
+  | which_topic(listener: Person, subject: Person)
+  | toward_whom(listener: Person, subject: Person)
+  | how_tall(listener: Person, subject: Person, Topic)
+
+pub type Choice = next(Question) | act(Action) | visit(Person)
+
+// An item without a key is chosen with the arrows.
+pub data Item { key: Char?, label: Line, choice: Choice }
+
+pub data Menu { title: Text, items: List<Item> }
+
+pub fn key_of(villager: Person) -> Char { Char(villager.name[0]) }
+
+fn digit(position: Size) -> Char? {
+  if position < 9 { Char(u8('1' + position)) } else { none }
+}
+
+pub fn of(game: Village, question: Question) -> Menu {
+  match question {
+    :whom_to_visit => Menu {
+      title: "Visit whom?",
+      items: folk.villagers.map(
+        villager => person_item(
+          villager,
+          game.whereabouts.place_of(villager).phrase,
+          :visit(villager),
+        )
+      ),
+    }
+    :whom_to_ask_about(listener) => Menu {
+      title: "Ask {listener.title} about whom?",
+      items: others(listener).map(
+        subject => person_item(subject, relation(subject, listener), :act(:ask(listener, subject)))
+      ),
+    }
+    :whom_to_talk_of(listener, kind) => subjects_menu(game, listener, kind)
+    :which_story(listener, subject, kind) => stories_menu(game, listener, subject, kind)
+    :whom_to_lie_about(listener) => Menu {
+      title: "Lie to {listener.title} about whom?",
+      items: others(listener).map(
+        subject => person_item(
+          subject,
+          relation(subject, listener),
+          :next(:which_topic(listener, subject)),
+        )
+      ),
+    }
+    :which_topic(listener, subject) => topics_menu(game, listener, subject)
+    :toward_whom(listener, subject) => Menu {
+      title: "{subject.title}'s feelings for whom?",
+      items: others(subject).map(
+        other => person_item(
+          other,
+          if other == listener { "your listener" } else { "" },
+          :next(:how_tall(listener, subject, :feeling(other))),
+        )
+      ),
+    }
+    :how_tall(listener, subject, topic) => lies_menu(listener, subject, topic)
+  }
+}
+
+fn others(villager: Person) -> List<Person> { folk.villagers.filter(other => other != villager) }
+
+fn person_item(villager: Person, remark: Str, choice: Choice) -> Item {
+  Item {
+    key: key_of(villager),
+    label: [run(villager.title.pad_end(6), ink.of_person(villager)), run(remark, ink.faint)],
+    choice,
+  }
+}
+
+fn relation(subject: Person, listener: Person) -> Text {
+  if subject.is_kin(listener) {
+    "the {subject.trade}, {listener.title}'s kin"
+  } else {
+    "the {subject.trade}"
+  }
+}
+
+// Reminds the player of what the listener prizes, once they've confided it.
+fn wish_reminder(game: Village, listener: Person) -> Text {
+  if not game.knows_wish_of(listener) { return "" }
+  " ({listener.title} wants somebody {game.nature_of(listener).prizes.adjective})"
+}
+
+fn subjects_menu(game: Village, listener: Person, kind: Kind) -> Menu {
+  var items = List<Item>()
+  for subject in others(listener) {
+    count = game.stock(subject, kind).size
+    if count == 0 { continue }
+    items.push(
+      person_item(
+        subject,
+        count.with_noun("story", "stories"),
+        :next(:which_story(listener, subject, kind)),
+      )
+    )
+  }
+
+  title: Text = match kind {
+    :praise => "Praise whom to {listener.title}?"
+    :secret => "Whose secret will you tell {listener.title}?"
+  }
+
+  Menu { title, items }
+}
+
+fn stories_menu(game: Village, listener: Person, subject: Person, kind: Kind) -> Menu {
+  var items = List<Item>()
+  for position, id in game.stock(subject, kind) {
+    items.push(Item {
+      key: digit(position),
+      label: sourced_story(game, id),
+      choice: :act(:pass_on(listener, id)),
+    })
+  }
+
+  Menu { title: "Tell {listener.title} what?{wish_reminder(game, listener)}", items }
+}
+
+// One of the matchmaker's memories, with what it shows and how she came by it.
+pub fn sourced_story(game: Village, id: MemoryId) -> Line {
+  belief = mind.belief_in(game.chronicle, id)
+  source: Text = if belief.teller() is some(teller) { "from {teller.title}" } else { "firsthand" }
+  quality: Text = match belief.story.topic {
+    :deed(tale) =>
+      "{if belief.story.tone > 0 { tale.virtue.adjective } else { tale.virtue.opposite }}, "
+    else => ""
+  }
+
+  [strength(belief.story.tone), diary.quote(belief.story), run(" ({quality}{source})", ink.faint)]
+}
+
+fn strength(tone: Tone) -> tui.Run {
+  run((if tone > 0 { "+" } else { "-" }).repeat(tone.abs()).pad_end(4), ink.faint)
+}
+
+fn topics_menu(game: Village, listener: Person, subject: Person) -> Menu {
+  var items = List<Item>()
+  for virtue in Virtue.all {
+    // Which tale comes to mind changes from watch to watch.
+    tales = story.tales_of(virtue)
+    topic: Topic = :deed(tales[(game.now() + Int(subject)) % tales.size])
+    label: Line = [run("That "), name(subject), run(" is {virtue.adjective}, or {virtue.opposite}")]
+    items.push(Item {
+      key: digit(items.size),
+      label,
+      choice: :next(:how_tall(listener, subject, topic)),
+    })
+  }
+
+  label: Line = [run("That "), name(subject), run(" loves or loathes somebody")]
+  items.push(Item { key: digit(items.size), label, choice: :next(:toward_whom(listener, subject)) })
+  Menu { title: "What sort of lie?{wish_reminder(game, listener)}", items }
+}
+
+fn lies_menu(listener: Person, subject: Person, topic: Topic) -> Menu {
+  var items = List<Item>()
+  for tone in [3, 2, 1, -1, -2, -3] {
+    told = Story { about: subject, topic, tone }
+    risk = ["seldom checked", "often checked", "sure to raise eyebrows"][tone.abs() - 1]
+    label: Line = [strength(tone), diary.quote(told), run(" ({risk})", ink.faint)]
+    items.push(Item { key: digit(items.size), label, choice: :act(:lie(listener, told)) })
+  }
+
+  Menu { title: "Swear to {listener.title} that…", items }
+}
