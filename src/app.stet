@@ -5,6 +5,12 @@ import ./map
 import ./menu { Choice, Question }
 import ./village { Action, Village }
 
+pub table Tab | title: Str {
+  people      | "People"
+  diary       | "Diary"
+  proposals   | "Proposals"
+}
+
 pub data App {
   village: Village,
   // Whom the matchmaker would like to talk to. See `companion`.
@@ -21,6 +27,9 @@ pub data App {
   selected: Size = 0,
   // Shown until the next thing that the player does.
   notice: Text = "",
+  // The notebook's page, if it's open, and whom its page of people is about.
+  tab: Tab? = none,
+  studied: Person = :ada,
 }
 
 pub fn App.new(take game: Village) -> App { App { set_out_from: game.whereabouts, village: game } }
@@ -104,4 +113,17 @@ pub fn App.choose(edit self, choice: Choice) {
 pub fn App.go_back(edit self) {
   @selected = 0
   _ = @questions.pop()
+}
+
+pub fn App.tabs(self) -> List<Tab> { copy Tab.all }
+
+pub fn App.open_notebook(edit self) {
+  @tab = :people
+  if (@chosen else @companion()) is some(person) { @studied = person }
+}
+
+pub fn App.turn_page(edit self, step: Int) {
+  tabs = @tabs()
+  at = tabs.find_where(tab => tab == @tab) else return
+  @tab = tabs[(at + step).floor_mod(tabs.size)]
 }

@@ -128,6 +128,11 @@ pub fn Memory.parent(self) -> MemoryId? {
   if @source is :told(parent, _) { parent } else { none }
 }
 
+// Whether this memory came straight from the matchmaker, who had made it up.
+pub fn Chronicle.is_lie(self, id: MemoryId) -> Bool {
+  @memories[id].parent() is some(parent) and @memories[parent].source is :invented
+}
+
 // The memories by which a story reached this one, from it back to a witness or to the liar.
 pub fn Chronicle.trail(self, id: MemoryId) -> List<MemoryId> {
   require id < @memories.size

@@ -8,7 +8,7 @@ import ./mind { Credence }
 import ./notebook { Entry, Outcome }
 import ./opinion { Opinion }
 import ./phrases
-import ./story { Story }
+import ./story { Story, Tone }
 import ./village { Proposal, Village }
 
 pub type Line = List<Run>
@@ -38,6 +38,23 @@ pub table trust_in_words(trust: Credence) -> Str {
   1 => "distrusts you"
   2 => "is wary of you"
   3 => "trusts you"
+}
+
+// One of the matchmaker's memories, with what it shows and how she came by it.
+pub fn sourced_story(game: Village, id: MemoryId) -> Line {
+  belief = mind.belief_in(game.chronicle, id)
+  source: Text = if belief.teller() is some(teller) { "from {teller.title}" } else { "firsthand" }
+  quality: Text = match belief.story.topic {
+    :deed(tale) =>
+      "{if belief.story.tone > 0 { tale.virtue.adjective } else { tale.virtue.opposite }}, "
+    else => ""
+  }
+
+  [strength(belief.story.tone), quote(belief.story), run(" ({quality}{source})", ink.faint)]
+}
+
+pub fn strength(tone: Tone) -> Run {
+  run((if tone > 0 { "+" } else { "-" }).repeat(tone.abs()).pad_end(4), ink.faint)
 }
 
 fn teller_of(game: Village, id: MemoryId) -> Person {
@@ -98,10 +115,8 @@ pub fn line(game: Village, entry: Entry) -> Line {
 
 fn telling(game: Village, id: MemoryId, before: Int, after: Int) -> Line {
   memory = game.chronicle.memories[id]
-  is_lie = game.chronicle.trail(id).size == 2
-    and game.chronicle.memories[game.chronicle.trail(id)[1]].source is :invented
   opening: Line = [
-    run(if is_lie { "You lie to " } else { "You tell " }),
+    run(if game.chronicle.is_lie(id) { "You lie to " } else { "You tell " }),
     name(memory.holder),
     run(": "),
     quote(memory.story),

@@ -1,11 +1,8 @@
 // The questions that lead from a key such as p to something that the matchmaker does.
-import extra/tui
-import ./chronicle { MemoryId }
 import ./diary { Line }
 import ./folk { Person, Virtue }
 import ./ink { name, run }
-import ./mind
-import ./story { Story, Tone, Topic }
+import ./story { Story, Topic }
 import ./village { Action, Kind, Village }
 
 pub type Question =
@@ -127,29 +124,12 @@ fn stories_menu(game: Village, listener: Person, subject: Person, kind: Kind) ->
   for position, id in game.stock(subject, kind) {
     items.push(Item {
       key: digit(position),
-      label: sourced_story(game, id),
+      label: diary.sourced_story(game, id),
       choice: :act(:pass_on(listener, id)),
     })
   }
 
   Menu { title: "Tell {listener.title} what?{wish_reminder(game, listener)}", items }
-}
-
-// One of the matchmaker's memories, with what it shows and how she came by it.
-pub fn sourced_story(game: Village, id: MemoryId) -> Line {
-  belief = mind.belief_in(game.chronicle, id)
-  source: Text = if belief.teller() is some(teller) { "from {teller.title}" } else { "firsthand" }
-  quality: Text = match belief.story.topic {
-    :deed(tale) =>
-      "{if belief.story.tone > 0 { tale.virtue.adjective } else { tale.virtue.opposite }}, "
-    else => ""
-  }
-
-  [strength(belief.story.tone), diary.quote(belief.story), run(" ({quality}{source})", ink.faint)]
-}
-
-fn strength(tone: Tone) -> tui.Run {
-  run((if tone > 0 { "+" } else { "-" }).repeat(tone.abs()).pad_end(4), ink.faint)
 }
 
 fn topics_menu(game: Village, listener: Person, subject: Person) -> Menu {
@@ -176,7 +156,7 @@ fn lies_menu(listener: Person, subject: Person, topic: Topic) -> Menu {
   for tone in [3, 2, 1, -1, -2, -3] {
     told = Story { about: subject, topic, tone }
     risk = ["seldom checked", "often checked", "sure to raise eyebrows"][tone.abs() - 1]
-    label: Line = [strength(tone), diary.quote(told), run(" ({risk})", ink.faint)]
+    label: Line = [diary.strength(tone), diary.quote(told), run(" ({risk})", ink.faint)]
     items.push(Item { key: digit(items.size), label, choice: :act(:lie(listener, told)) })
   }
 

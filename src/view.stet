@@ -1,13 +1,16 @@
 // What the screen shows, and what each key does.
+part view_notebook
+
 import extra/term_ui as ui
 import extra/tui { Frame, Key, Style }
-import ./app { App }
+import ./app { App, Tab }
 import ./calendar
 import ./diary { Line }
-import ./folk { Place }
+import ./folk { Person, Place }
 import ./ink
 import ./map
 import ./menu
+import ./pages
 import ./village { Village }
 
 const frame_time = 45ms
@@ -23,6 +26,8 @@ pub fn show(edit app: App) {
         "The village needs a terminal of {min_columns} by {min_rows}. Make this one larger, or press q to quit."
       )
       if ui.is_pressed(:char('q')) { ui.quit() }
+    } else if app.tab is some(tab) {
+      notebook_screen(edit app, tab)
     } else {
       village_screen(edit app, rows)
     }
@@ -49,7 +54,14 @@ fn village_screen(edit app: App, rows: Size) {
       ("f", "fib"),
       ("Space", "wait"),
     ])
-    hints([("v", "visit"), ("0-9", "walk"), ("Tab", "turn"), ("r", "let time run"), ("q", "quit")])
+    hints([
+      ("v", "visit"),
+      ("0-9", "walk"),
+      ("Tab", "turn"),
+      ("r", "let time run"),
+      ("n", "notebook"),
+      ("q", "quit"),
+    ])
   }
 
   if app.is_anybody_walking() and ui.every("walk", frame_time) { app.frames_walked += 1 }
@@ -57,6 +69,7 @@ fn village_screen(edit app: App, rows: Size) {
   if app.is_time_running { return run_time(edit app) }
   if app.questions.last() is some(question) { return menu_dialog(edit app, question) }
   if ui.is_pressed(:char('q')) { ui.quit() }
+  if ui.is_pressed(:char('n')) { app.open_notebook() }
   if app.village.is_over() { return }
 
   walking_keys(edit app)

@@ -115,3 +115,26 @@ test "talking to nobody takes no time" {
   screen = screen_after(each("8l", "8a", "8p", "8s", "8f"))
   expect screen.contains("nobody here") and screen.contains("Spring 1, morning")
 }
+
+test "the notebook opens at whoever was spoken to, and tracks who said what" {
+  expect screen_after("vdn").contains("Listen to Dunn")
+    and screen_after("vdln").contains("Wants somebody")
+  expect screen_after("nf").contains("Finn the plowman")
+    and screen_after("nf").contains("firsthand")
+  expect not screen_after("nf").contains("Is truly")
+
+  told = screen_after("vafd6a2na")
+  expect told.contains("What you've told Ada") and told.contains("Dunn is sweet on Ada (a lie)")
+  expect screen_after("vilni").contains("What Ivy has said")
+}
+
+test "the notebook's pages turn, and it closes" {
+  expect screen_after("vdln2").contains("Spring 1, morning\nDunn confides")
+  expect screen_after("n\x1b[D").contains("Nobody has proposed.")
+  expect screen_after("n3\x1b") == screen_after("")
+}
+
+test "the notebook keeps each proposal's reasons" {
+  var game = Table.new(players.eve_of_a_proposal())
+  expect game.press(" \rn3").contains("proposes, and") and game.press("").contains("'s feeling for")
+}

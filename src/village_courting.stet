@@ -59,6 +59,7 @@ fn Village.announce(edit self, about: Person, toward: Person, tone: Tone) {
 fn Village.propose(edit self, suitor: Person, asked: Person) {
   proposal = @proposal(suitor, asked, :proposal)
   if proposal.answer.verdict is :yes {
+    // allow(slow-guard): there are at most four couples.
     @register.betroth(suitor, asked)
     @announce(suitor, asked, story.promised)
   } else {
