@@ -3,13 +3,18 @@ import ./calendar
 import ./folk { Person, Place, Whereabouts }
 import ./map
 import ./menu { Choice, Question }
+import ./rumors { Rumor }
 import ./village { Action, Village }
 
 pub table Tab | title: Str {
+  reckoning   | "The year"
+  rumors      | "Rumors"
   people      | "People"
   diary       | "Diary"
   proposals   | "Proposals"
 }
+
+pub type RumorFilter = every_rumor | hers | about(Person)
 
 pub data App {
   village: Village,
@@ -30,9 +35,18 @@ pub data App {
   // The notebook's page, if it's open, and whom its page of people is about.
   tab: Tab? = none,
   studied: Person = :ada,
+  // Which rumors are listed, which of them is selected, and the selected row of its tree if that's
+  // open.
+  rumor_filter: RumorFilter = :every_rumor,
+  rumor: Size = 0,
+  branch: Size? = none,
 }
 
-pub fn App.new(take game: Village) -> App { App { set_out_from: game.whereabouts, village: game } }
+pub fn App.new(take game: Village) -> App {
+  var app = App { set_out_from: game.whereabouts, village: game }
+  if app.village.is_over() { app.open_notebook() }
+  app
+}
 
 // Whom the matchmaker is talking to.
 pub fn App.companion(self) -> Person? {
@@ -65,6 +79,8 @@ pub fn App.play(edit self, action: Action) {
   (notes_before, proposals_before) = (@village.notes.size, @village.proposals.size)
   @village.play(action)
   for position in proposals_before..@village.proposals.size { @tidings.push(position) }
+
+  if @village.is_over() { @open_notebook() }
 
   is_caught = @village.notes[notes_before..].any(note => note.entry is :confrontation(_, :exposed))
   if is_caught
@@ -115,10 +131,27 @@ pub fn App.go_back(edit self) {
   _ = @questions.pop()
 }
 
-pub fn App.tabs(self) -> List<Tab> { copy Tab.all }
+// The truth is kept back until the year is over.
+pub fn App.tabs(self) -> List<Tab> {
+  Tab.all.filter(tab => @village.is_over() or tab is not :reckoning | :rumors)
+}
+
+pub fn App.listed_rumors(self) -> List<Rumor> {
+  rumors.all(@village.chronicle).filter(rumor => match @rumor_filter {
+    :every_rumor => true
+    :hers => rumor.is_hers
+    :about(villager) => rumor.versions.any(version => version.mentions(villager))
+  })
+}
+
+// Choosing the same filter again turns it off.
+pub fn App.filter_rumors(edit self, filter: RumorFilter) {
+  @rumor_filter = if filter == @rumor_filter { :every_rumor } else { filter }
+  @rumor = 0
+}
 
 pub fn App.open_notebook(edit self) {
-  @tab = :people
+  @tab = @tabs()[0]
   if (@chosen else @companion()) is some(person) { @studied = person }
 }
 

@@ -11,6 +11,8 @@ import ./ink
 import ./map
 import ./menu
 import ./pages
+import ./reckoning
+import ./rumors
 import ./village { Village }
 
 const frame_time = 45ms
@@ -26,7 +28,7 @@ pub fn show(edit app: App) {
         "The village needs a terminal of {min_columns} by {min_rows}. Make this one larger, or press q to quit."
       )
       if ui.is_pressed(:char('q')) { ui.quit() }
-    } else if app.tab is some(tab) {
+    } else if app.tab is some(tab) and app.tidings.is_empty() {
       notebook_screen(edit app, tab)
     } else {
       village_screen(edit app, rows)
@@ -45,6 +47,9 @@ fn village_screen(edit app: App, rows: Size) {
   if app.is_time_running {
     hints([])
     hints([("Any key", "stops the clock")])
+  } else if app.village.is_over() {
+    hints([])
+    hints([("n", "notebook"), ("q", "quit")])
   } else {
     hints([
       ("l", "listen"),

@@ -138,3 +138,51 @@ test "the notebook keeps each proposal's reasons" {
   var game = Table.new(players.eve_of_a_proposal())
   expect game.press(" \rn3").contains("proposes, and") and game.press("").contains("'s feeling for")
 }
+
+const down = "\x1b[B"
+
+test "the last watch leads to the reckoning, and N begins another year" {
+  var almost_over = Village.new(1)
+  while almost_over.now() < calendar.year_end - 1 { players.play_one(edit almost_over, :honest) }
+  var game = Table.new(almost_over)
+  expect not game.press("n").contains("Rumors")
+  _ = game.press("n ")
+  while not game.app.tidings.is_empty() { _ = game.press("\r") }
+  expect game.press("").contains("that you hoped for") and game.press("3a").contains("Is truly")
+
+  // Nothing more can happen in that year.
+  finished = game.app.village
+  _ = game.press("\x1b 1lr")
+  expect game.app.village == finished
+  expect game.press("nN").contains("Spring 1, morning") and game.app.village.seed == 2
+}
+
+test "at year's end a rumor's tree shows each meeting, and why the story changed" {
+  var game = Table.new(players.played_year(1, :honest))
+  expect game.press("2\r").contains("The truth: ")
+  record = game.app.village.chronicle
+  for branch in rumors.family_tree(record, game.app.listed_rumors()[0].origin) {
+    memory = record.memories[branch.id]
+    screen = game.press("")
+    expect screen.contains(record.watches[memory.when].place_of(memory.holder).phrase)
+    if memory.source is :told(parent, bend) {
+      expect screen.contains("{record.memories[parent].holder.title} told {memory.holder.title}.")
+      expect screen.contains("word for word") == (bend is :faithful)
+    }
+
+    _ = game.press(down)
+  }
+
+  expect game.press("\x1b").contains(reckoning.rumor_columns)
+}
+
+test "rumors can be narrowed to one villager, or to the matchmaker's own" {
+  var game = Table.new(players.played_year(1, :lying))
+  _ = game.press("2c")
+  expect game.app.listed_rumors()
+    .all(rumor => rumor.versions.any(version => version.mentions(:cora)))
+  expect game.press("y").contains("(your lie)")
+    and game.app.listed_rumors().all(rumor => rumor.is_hers)
+  _ = game.press("y")
+  expect game.app.listed_rumors() == rumors.all(game.app.village.chronicle)
+}

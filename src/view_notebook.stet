@@ -5,12 +5,20 @@ fn notebook_screen(edit app: App, tab: Tab) {
   title_bar(app.village)
   ui.styled_text(tab_line(app.tabs(), tab), wraps: false)
   match tab {
+    :reckoning => reckoning_tab(edit app)
+    :rumors => rumors_tab(edit app)
     :people => people_tab(edit app)
     :diary => page("diary", pages.diary_page(app.village), follows_end: true)
     :proposals => page("proposals", pages.proposals_page(app.village))
   }
 
-  hints([("←→", "page"), ("↑↓ PgUp PgDn", "scroll"), ("Esc", "close"), ("q", "quit")])
+  own_keys: List<(Str, Str)> = match tab {
+    :reckoning => [("N", "begin a new year")]
+    :rumors if app.branch is none => [("Enter", "family tree"), ("y", "yours")]
+    else => []
+  }
+
+  hints([("←→", "page"), ("↑↓", "scroll")] + own_keys + [("Esc", "back"), ("q", "quit")])
   if ui.is_pressed(:right) { app.turn_page(1) }
   if ui.is_pressed(:left) { app.turn_page(-1) }
   for position, each_tab in app.tabs() {
@@ -56,4 +64,44 @@ fn villager_picker(chosen: Person?) -> Person? {
 fn people_tab(edit app: App) {
   if villager_picker(app.studied) is some(villager) { app.studied = villager }
   page("page of {app.studied.name}", pages.villager_page(app.village, app.studied))
+}
+
+fn reckoning_tab(edit app: App) {
+  page("reckoning", reckoning.summary(app.village))
+  if ui.is_pressed(:char('N')) { app = App.new(Village.new(app.village.seed +% 1)) }
+}
+
+fn rumors_tab(edit app: App) {
+  listed = app.listed_rumors()
+  if app.branch is some(branch) { return tree_page(edit app, listed[app.rumor].origin, branch) }
+
+  picked = villager_picker(if app.rumor_filter is :about(villager) { villager } else { none })
+  ui.label(
+    reckoning.rumor_columns
+      + if app.rumor_filter is :hers { " (only those that you told)" } else { "" },
+    style: ink.heading,
+  )
+  app.rumor = ui.list("rumors", listed.size, app.rumor, at => {
+    ui.styled_text(reckoning.rumor_row(listed[at]), wraps: false)
+  })
+
+  if picked is some(villager) { app.filter_rumors(:about(villager)) }
+  if ui.is_pressed(:char('y')) { app.filter_rumors(:hers) }
+  if not listed.is_empty() and ui.is_pressed(:enter) { app.branch = 0 }
+}
+
+fn tree_page(edit app: App, origin: rumors.Origin, branch: Size) {
+  record = app.village.chronicle
+  tree = rumors.family_tree(record, origin)
+  paragraph(reckoning.origin_line(record, origin))
+  selected = ui.list("tree", tree.size, branch, at => {
+    ui.styled_text(reckoning.branch_row(record, tree[at]), wraps: false)
+  })
+
+  ui.separator()
+  ui.column(height: :fixed(4), () => {
+    for line in reckoning.meeting(record, tree[selected].id) { paragraph(line) }
+  })
+
+  app.branch = if ui.is_pressed(:escape) { none } else { selected }
 }
