@@ -32,6 +32,8 @@ pub data App {
   selected: Size = 0,
   // Shown until the next thing that the player does.
   notice: Text = "",
+  // Shown for as long as the game can't be saved.
+  warning: Text = "",
   // The notebook's page, if it's open, and whom its page of people is about.
   tab: Tab? = none,
   studied: Person = :ada,

@@ -1,6 +1,7 @@
 // The record of the year: where everybody was, what happened, and who remembers what.
 //
 // This is the only module that can make a memory, so its claims hold for the whole game.
+import bytes { Bytes }
 import ./calendar { Watch }
 import ./folk { Person, Place, Whereabouts }
 import ./story { Bend, Story }
@@ -34,6 +35,8 @@ pub type Chronicle {
 }
   claim 1 <= @watches.size <= calendar.year_end
   claim every id in 0..@memories.size { is_accounted_for(@watches, @events, @memories, id) }
+
+pub Chronicle is Bytes
 
 fn were_together(watches: [Whereabouts], when: Watch, one: Person, other: Person) -> Bool {
   when < watches.size and watches[when].places[Int(one)] == watches[when].places[Int(other)]

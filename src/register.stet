@@ -1,4 +1,5 @@
 // The parish register: who is promised or married to whom.
+import bytes { Bytes }
 import ./folk { Person }
 
 pub data Couple { one: Person, other: Person, is_married: Bool = false }
@@ -7,6 +8,7 @@ pub fn Couple.has(self, person: Person) -> Bool { @one == person or @other == pe
 
 pub type Register { pub readonly couples: List<Couple> = [] }
   // Nobody is promised or married to two people.
+  // allow(slow-guard): there are at most four couples.
   claim every at in 0..@couples.size {
     every before in 0..at {
       not @couples[before].has(@couples[at].one) and not @couples[before].has(@couples[at].other)
@@ -15,6 +17,8 @@ pub type Register { pub readonly couples: List<Couple> = [] }
 
   // Nor to their own kin.
   claim every couple in @couples { couple.one.home != couple.other.home }
+
+pub Register is Bytes
 
 pub fn Register.new() -> Register { Register {} }
 

@@ -37,7 +37,7 @@ pub fn show(edit app: App) {
 }
 
 fn village_screen(edit app: App, rows: Size) {
-  title_bar(app.village)
+  title_bar(app)
   ui.canvas((edit frame) => map.draw(edit frame, scene_of(app)))
   ui.styled_text(company_line(app), wraps: false)
   ui.canvas(
@@ -143,7 +143,12 @@ fn scene_of(app: App) -> map.Scene {
   }
 }
 
-fn title_bar(game: Village) {
+fn title_bar(app: App) {
+  if not app.warning.is_empty() {
+    return ui.label(app.warning, style: Style { color: :red, reverse: true })
+  }
+
+  game = app.village
   ui.row(padding: (1, 0), style: Style { reverse: true }, () => {
     ui.label(calendar.date_and_hour(game.now()), style: ink.strong)
     ui.spacer()

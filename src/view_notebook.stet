@@ -2,7 +2,7 @@
 part of view
 
 fn notebook_screen(edit app: App, tab: Tab) {
-  title_bar(app.village)
+  title_bar(app)
   ui.styled_text(tab_line(app.tabs(), tab), wraps: false)
   match tab {
     :reckoning => reckoning_tab(edit app)

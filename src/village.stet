@@ -1,6 +1,7 @@
 // The state of a game, and the passing of time.
 part village_courting, village_life, village_talk
 
+import bytes { Bytes }
 import random { Rng }
 import ./calendar { Watch }
 import ./chronicle { Chronicle, MemoryId }
@@ -26,6 +27,8 @@ pub type Village {
   pub readonly proposals: List<Proposal> = [],
   pub readonly notes: List<Note> = [],
 }
+
+pub Village is Bytes { is_saved = true }
 
 pub fn Village.new(seed: u64) -> Village {
   var rng = random.stream(seed, 0)
