@@ -32,6 +32,7 @@ pub data App {
   selected: Size = 0,
   // Shown until the next thing that the player does.
   notice: Text = "",
+  is_reading_help: Bool = false,
   // Shown for as long as the game can't be saved.
   warning: Text = "",
   // The notebook's page, if it's open, and whom its page of people is about.

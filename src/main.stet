@@ -88,6 +88,7 @@ fn play(options: Options) -> ui.Ending {
   saved = if options.new { none } else { load(file) }
   game = saved else Village.new(options.village else u64(Random.below(1_000_000)))
   var state = State { app: App.new(game), saved }
+  state.app.is_reading_help = saved is none
   ending = run_on_screen(file, edit state)
   save_changes(file, edit state) catch e { fail Failure { message: "the game wasn't saved: {e}" } }
   ending

@@ -25,6 +25,11 @@ fn press(game: HostProcess, keys: Str, expected: Str) {
 fn start(arguments: Str) -> HostProcess {
   game = start_command(arguments, has_terminal: true)
   press(game, "", "Spring")
+  if arguments == new_game {
+    press(game, "", "You have one year")
+    press(game, "\r", "3 Well")
+  }
+
   game
 }
 

@@ -7,6 +7,7 @@ import ./app { App, Tab }
 import ./calendar
 import ./diary { Line }
 import ./folk { Person, Place }
+import ./help
 import ./ink
 import ./map
 import ./menu
@@ -63,18 +64,21 @@ fn village_screen(edit app: App, rows: Size) {
       ("v", "visit"),
       ("0-9", "walk"),
       ("Tab", "turn"),
-      ("r", "let time run"),
+      ("r", "run time"),
       ("n", "notebook"),
+      ("?", "help"),
       ("q", "quit"),
     ])
   }
 
   if app.is_anybody_walking() and ui.every("walk", frame_time) { app.frames_walked += 1 }
   if app.tidings.first() is some(position) { return tidings_dialog(edit app, position) }
+  if app.is_reading_help { return help_dialog(edit app) }
   if app.is_time_running { return run_time(edit app) }
   if app.questions.last() is some(question) { return menu_dialog(edit app, question) }
   if ui.is_pressed(:char('q')) { ui.quit() }
   if ui.is_pressed(:char('n')) { app.open_notebook() }
+  if ui.is_pressed(:char('?')) { app.is_reading_help = true }
   if app.village.is_over() { return }
 
   walking_keys(edit app)
@@ -98,6 +102,19 @@ fn run_time(edit app: App) {
   })
 }
 
+fn help_dialog(edit app: App) {
+  ui.dialog("help", "The Village Matchmaker", width: :fixed(80), () => {
+    for line in help.lines() { paragraph(line) }
+    ui.label("")
+    hints([("Enter", "play"), ("q", "quit")])
+    for key in [Key.enter, :escape, :char(' '), :char('?')] {
+      if ui.is_pressed(key) { app.is_reading_help = false }
+    }
+
+    if ui.is_pressed(:char('q')) { ui.quit() }
+  })
+}
+
 // Space doesn't close this, since it may be held down to pass the time.
 fn tidings_dialog(edit app: App, position: Size) {
   ui.dialog("tidings {position}", "The whole village is talking", width: :fixed(78), () => {
@@ -105,7 +122,8 @@ fn tidings_dialog(edit app: App, position: Size) {
     paragraph(diary.headline(proposal))
     for line in diary.explanation(proposal) { paragraph(line) }
     ui.label("")
-    hints([("Enter", "go on")])
+    hints([("Enter", "go on"), ("q", "quit")])
+    if ui.is_pressed(:char('q')) { ui.quit() }
     if ui.is_pressed(:enter) or ui.is_pressed(:escape) { _ = app.tidings.remove(0) }
   })
 }

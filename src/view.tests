@@ -186,3 +186,26 @@ test "rumors can be narrowed to one villager, or to the matchmaker's own" {
   _ = game.press("y")
   expect game.app.listed_rumors() == rumors.all(game.app.village.chronicle)
 }
+
+test "? explains the game, in lines that fit" {
+  screen = screen_after("?")
+  for line in help.lines() { expect screen.contains(line.map(part => part.text).join("")) }
+  expect screen_after("?\r") == screen_after("")
+}
+
+test "no run of keys breaks the game, early or late, at any size" (
+  choices: List<u8>,
+  is_late: Bool,
+  is_large: Bool,
+) {
+  var start = Village.new(1)
+  while is_late and start.now() < calendar.year_end - 3 { start.play(:wait) }
+  var game = Table.new(start, if is_large { (201, 57) } else { (80, 24) })
+  _ = game.press("")
+  for choice in choices.first_items(60) {
+    events = game.session.active_events().filter(event => event is not :key(:char('q'), _))
+    game.session.send_event(events[choice % events.size])
+    game.session.advance(time_per_watch)
+    expect game.press("").contains("good matches")
+  }
+}

@@ -45,8 +45,8 @@ fn Game.quit(edit self) {
 
 fn main() {
   var game = Game.start()
-  game.press("", "Spring 1, morning")
-  game.press("val", "Ada confides")
+  game.press("", "You have one year")
+  game.press("\rval", "Ada confides")
   game.quit()
 
   game = Game.start()
