@@ -36,6 +36,16 @@ pub type Chronicle {
   claim 1 <= @watches.size <= calendar.year_end
   claim every id in 0..@memories.size { is_accounted_for(@watches, @events, @memories, id) }
 
+  // The past is never rewritten, and nothing is forgotten. A memory can only be marked as denied.
+  claim every method {
+    @watches.starts_with(old @watches)
+      and @events.starts_with(old @events)
+      and @memories.size >= (old @memories).size
+      and every id, was in old @memories {
+        @memories[id] == Memory { ..was, denied: @memories[id].denied }
+      }
+  }
+
 pub Chronicle is Bytes
 
 fn were_together(watches: [Whereabouts], when: Watch, one: Person, other: Person) -> Bool {

@@ -191,6 +191,10 @@ pub fn reasons(who: Person, view: Opinion) -> List<Line> {
     [],
     [name(who), run("'s feeling for "), name(view.of), run(": "), feeling(view.total())],
   ]
+  if view.reasons.is_empty() {
+    lines.push([run("     Nothing, seen or heard, that counts either way.", ink.faint)])
+  }
+
   for reason in view.reasons {
     source: Text = if reason.belief.teller() is some(teller) {
       "from {teller.title}"

@@ -200,3 +200,20 @@ test "whatever she does short of lying, she's never caught" (
 
   expect village.times_caught() == 0
 }
+
+test "whatever she says in any village, the year runs to its end and every answer is explained" (
+  seed: u64,
+  lies: List<(Person, Story)>,
+) {
+  var village = Village.new(seed), unused = lies.reversed()
+  while not village.is_over() {
+    if village.now() % 2 == 0 and unused.pop() is some((villager, told)) {
+      visit(edit village, villager)
+      if village.objection(:lie(villager, told)) is none { village.play(:lie(villager, told)) }
+    } else {
+      players.play_one(edit village, :honest)
+    }
+  }
+
+  expect_proposals_explained(village)
+}
