@@ -12,3 +12,20 @@
 5. Nobody is promised or married to two people, or to their own kin.
 6. Fondness never makes a story worse for the one it was about, and a grudge never makes it better.
 7. I'm never caught in a lie unless I told one.
+
+## Other rules that a player would notice
+- There are eight single villagers and four elders, the same in every village. Their natures, wishes, secrets and grudges differ. Any two singles from different cottages may marry.
+- Everybody starts with at least one well-suited match, and a quarrel in the way of it. Two start with a crush on somebody else.
+- A story counts for its strength (1 to 3), times how much the hearer cares, times how firmly they believe it. They care threefold about the virtue that they prize, and twofold about feelings toward themselves.
+- They believe their eyes, their kin and a matchmaker that they trust fully (3), other neighbors less (2), and somebody who has wronged them least (1).
+- A belief loses a point of that every nine days. Hearsay fades to nothing, a sight to one point, and a wrong done to their face not at all.
+- Only the best and the worst story about a person count under each heading: each virtue, feelings toward the hearer, feelings toward others, and troths.
+- Hearing that a possible spouse is sweet on somebody else counts against them.
+- A villager courts at +22, and proposes at +30 after showing it twice. The answer is yes at +22, unless they're promised or like somebody else better. A refused suitor gives up on that person for nine days.
+- A betrothed couple weds at the next feast, unless either has fallen below +10, and jilts the other. The matchmaker is taken to the green for each feast, but may leave.
+- News is passed on for four days. Friends and kin soften it or pin it on an enemy, enemies sour it, and others bend it by habit. News of troths isn't bent.
+- A villager who is asked about a story of themselves denies it, unless they did much the same or have come to feel that way. So a lie can come true. The asker stops believing a story that's denied.
+- Only what the matchmaker swore to at first hand can get her caught. Passing on hearsay that turns out false costs nothing.
+- Seeing her caught costs two of a villager's three points of trust for nine days, and one for good. Hearing of it costs one for nine days. They tell secrets only at three, open their hearts at two, and won't talk at none.
+- Proposals, weddings and her own exposure reach the matchmaker wherever she is. Everything else she has to see or hear.
+- Beginning a new year replaces the saved one, and its rumors can't be explored afterward.
