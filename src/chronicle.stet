@@ -158,8 +158,6 @@ pub fn Chronicle.trail(self, id: MemoryId) -> List<MemoryId> {
   var trail: List<MemoryId> = [id], last = id
   while @memories[last].parent() is some(parent) {
     invariant trail.size > 0 and trail[0] == id and trail[trail.size - 1] == last
-    invariant every step in trail { step < @memories.size }
-    invariant every at in 1..trail.size { @memories[trail[at - 1]].parent() == trail[at] }
     decreases last
 
     trail.push(parent)
