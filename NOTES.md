@@ -1,8 +1,7 @@
 # Notes
 
 ## Open questions about the spec
-- It doesn't say how many couples are "a few", or what makes one "well-suited". The goal here is three, and a couple is well suited when each truly has the virtue that the other prizes.
-- It doesn't say whether a proposal is explained at once or at year's end. Here it's at once, in the notebook, since the player can learn from it.
+None.
 
 ## Rules that must always hold
 1. Villagers know only what they saw where they stood, or were told by someone who stood there too, and they act on nothing else.
@@ -14,6 +13,8 @@
 7. I'm never caught in a lie unless I told one.
 
 ## Other rules that a player would notice
+- The goal is three couples. A couple is well suited when each truly has the virtue that the other prizes.
+- A proposal is explained at once, in the notebook.
 - There are eight single villagers and four elders, the same in every village. Their natures, wishes, secrets and grudges differ. Any two singles from different cottages may marry.
 - Everybody starts with at least one well-suited match, and a quarrel in the way of it. Two start with a crush on somebody else.
 - A story counts for its strength (1 to 3), times how much the hearer cares, times how firmly they believe it. They care threefold about the virtue that they prize, and twofold about feelings toward themselves.
