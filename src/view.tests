@@ -1,3 +1,4 @@
+import ./phrases
 import ./players
 
 // The game on a screen, with no terminal.
@@ -174,6 +175,60 @@ test "at year's end a rumor's tree shows each meeting, and why the story changed
   }
 
   expect game.press("\x1b").contains(reckoning.rumor_columns)
+}
+
+// Lets every watch that's left go by, without walking.
+fn Table.wait_out_the_year(edit self) {
+  while not @app.village.is_over() or not @app.tidings.is_empty() {
+    _ = @press(if @app.tidings.is_empty() { " " } else { "\r" })
+  }
+}
+
+// Opens the family tree of the rumor that began in these words.
+fn Table.open_tree(edit self, date: Str, words: Str) {
+  position = @app.listed_rumors().find_where(
+    rumor => calendar.date(rumor.when) == date and phrases.clause(rumor.versions[0]) == words
+  ) else panic("there's no such rumor")
+  _ = @press("2{down.repeat(position)}\r")
+}
+
+// Moves down the open tree until the meeting below it has these words, and returns the screen.
+fn Table.select_meeting(edit self, words: Str) -> Text {
+  while not @press("").contains(words) {
+    before = @app.branch
+    _ = @press(down)
+    if @app.branch == before { panic("no meeting has {words}") }
+  }
+
+  @press("")
+}
+
+test "a story that's pinned on its own hearer is written out, and a real confrontation is named" {
+  var game = Table.new(Village.new(1))
+  game.wait_out_the_year()
+  game.open_tree("Winter 6", "Lob botched a roof and left it to leak")
+  screen = game.press("")
+  expect screen.contains("├─Gwen saw it\n│ └─Jory heard: Jory botched a roof and left it to leak\n")
+  expect screen.contains("│   ├─Dunn\n│   │ └─Lob was confronted with it\n")
+}
+
+test "a story that's muddled with its own hearer is written out, with the meeting" {
+  var game = Table.new(Village.new(5))
+  game.wait_out_the_year()
+  game.open_tree("Spring 9", "Dunn had sharp words for Elsa")
+  screen = game.select_meeting("Summer 1, morning, in the fields: Lob told Cora.")
+  expect screen.contains("Lob mixes people up.")
+  rows = screen.lines()
+  lobs = rows.find_where(row => row.starts_with("├─Lob saw it")) else panic("Lob has no row")
+  expect rows[lobs + 1] == "│ └─Cora heard: Cora had sharp words for Elsa"
+}
+
+test "the matchmaker isn't confronted with talk of her that she overhears" {
+  var game = Table.new(Village.new(3))
+  _ = game.press("vafd31")
+  game.wait_out_the_year()
+  game.open_tree("Spring 1", "the matchmaker was caught in a lie")
+  expect game.press("").contains("└─Hugh\n  ├─you\n  └─Ada heard: ")
 }
 
 test "rumors can be narrowed to one villager, or to the matchmaker's own" {
