@@ -80,3 +80,21 @@ pub fn eve_of_a_proposal() -> Village {
     play_one(edit game, :honest)
   }
 }
+
+// One watch of a matchmaker who does anything at all. She visits the villager first.
+pub data Move { villager: Person, told: Story, choice: u8 }
+
+// Walks to the move's villager, and returns what she does there. She waits if they object.
+pub fn set_up(edit game: Village, move: Move) -> Action {
+  Move { villager, told, choice } = move
+  game.walk_to(game.whereabouts.place_of(villager))
+  stock = game.stock(told.about, :secret) + game.stock(told.about, :praise)
+  action: Action = match choice % 4 {
+    0 => :lie(villager, told)
+    1 => :ask(villager, told.about)
+    2 if not stock.is_empty() => :pass_on(villager, stock[choice % stock.size])
+    else => :listen(villager)
+  }
+
+  if game.objection(action) is none { action } else { :wait }
+}
