@@ -11,6 +11,7 @@ None.
 5. Nobody is promised or married to two people, or to their own kin.
 6. Fondness never makes a story worse for the one it was about, and a grudge never makes it better.
 7. I'm never caught in a lie unless I told one.
+8. A family tree shows only what really happened at each meeting, and every form that the rumor took is written out in it.
 
 ## Other rules that a player would notice
 - The goal is three couples. A couple is well suited when each truly has the virtue that the other prizes.
@@ -29,4 +30,5 @@ None.
 - Only what the matchmaker swore to at first hand can get her caught. Passing on hearsay that turns out false costs nothing.
 - Seeing her caught costs two of a villager's three points of trust for nine days, and one for good. Hearing of it costs one for nine days. They tell secrets only at three, open their hearts at two, and won't talk at none.
 - Proposals, weddings and her own exposure reach the matchmaker wherever she is. Everything else she has to see or hear.
+- A row of a family tree says "was confronted with it" only where a villager asked the story's subject whether it was true. Any other telling, even one that I overheard or that's now about its hearer, is the hearer's name alone, or "NAME heard: STORY" if it changed.
 - Beginning a new year replaces the saved one, and its rumors can't be explored afterward.

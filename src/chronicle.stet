@@ -146,6 +146,16 @@ pub fn Chronicle.is_lie(self, id: MemoryId) -> Bool {
   @memories[id].parent() is some(parent) and @memories[parent].source is :invented
 }
 
+// Whether a villager came by this memory by being asked if it's true. That's the only reason to
+// bring somebody a story that was already about them, though a bend can make it so in the telling,
+// and the matchmaker can overhear talk of herself.
+pub fn Chronicle.is_confrontation(self, id: MemoryId) -> Bool {
+  hearer = @memories[id].holder
+  hearer is not :you
+    and @memories[id].parent() is some(parent)
+    and @memories[parent].story.about == hearer
+}
+
 // The memories by which a story reached this one, from it back to a witness or to the liar.
 pub fn Chronicle.trail(self, id: MemoryId) -> List<MemoryId> {
   require id < @memories.size

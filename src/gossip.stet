@@ -27,6 +27,9 @@ pub fn relish(told: Story) -> Int {
 pub fn news_for(teller: Mind, listener: Person) -> List<Belief> {
   claim every belief in result { teller.beliefs.has(belief) }
 
+  // Chronicle.is_confrontation relies on this.
+  claim every belief in result { belief.story.about != listener }
+
   var news = teller.beliefs.filter(
     belief => teller.age_of(belief) < news_time
       and teller.credence(belief) > 0

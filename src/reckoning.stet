@@ -125,7 +125,7 @@ pub fn branch_row(record: Chronicle, branch: Branch) -> Line {
       run(if memory.holder == memory.story.about { " was the one" } else { " saw it" }, ink.faint)
     )
     :invented => line.push(run(" made it up", ink.faint))
-    :told(_, _) if memory.holder == memory.story.about =>
+    :told(_, _) if record.is_confrontation(branch.id) =>
       line.push(run(" was confronted with it", ink.faint))
     :told(_, :faithful) => {}
     :told(_, _) => line.append([run(" heard: "), quote(memory.story)])
