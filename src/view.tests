@@ -231,6 +231,23 @@ test "the matchmaker isn't confronted with talk of her that she overhears" {
   expect game.press("").contains("└─Hugh\n  ├─you\n  └─Ada heard: ")
 }
 
+// The words in the tree itself, above the meeting, whichever rows they're on.
+fn words_of_tree(screen: Str) -> Text {
+  tree = screen.lines()[3..].join(" ").cut_text("──").0
+  var words = copy tree
+  for mark in ["│", "┃"] { words = words.replace(mark, " ") }
+  words.words().list().join(" ")
+}
+
+test "a story that's far down a tree is written out to its end" {
+  var game = Table.new(Village.new(57))
+  game.wait_out_the_year()
+  game.open_tree("Spring 1", "Ada ran from a yapping dog")
+  screen = game.select_meeting("Autumn 4, morning, at the forge: Bram told Gwen.")
+  expect words_of_tree(screen)
+    .contains("Gwen heard: Jory hid up a tree while wolves took the flock")
+}
+
 test "rumors can be narrowed to one villager, or to the matchmaker's own" {
   var game = Table.new(players.played_year(1, :lying))
   _ = game.press("2c")
