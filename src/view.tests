@@ -248,6 +248,28 @@ test "a story that's far down a tree is written out to its end" {
     .contains("Gwen heard: Jory hid up a tree while wolves took the flock")
 }
 
+test "in any village, the longest rows of the trees show every word at any width" (
+  seed: u64,
+  extra_columns: u8,
+) {
+  var game = Table.new(players.played_year(seed, :lying), (min_columns + extra_columns % 20, 24))
+  record = game.app.village.chronicle
+  var rows = List<(Size, Size, Size, Text)>()
+  for position, rumor in game.app.listed_rumors() {
+    for at, branch in rumors.family_tree(record, rumor.origin) {
+      row = reckoning.branch_row(record, branch).map(part => part.text).join("")
+      rows.push((row.char_count(), position, at, row.trim_prefix(branch.lines)))
+    }
+  }
+
+  game.app.tab = :rumors
+  for (_, position, at, words) in rows.sorted().last_items(3) {
+    game.app.rumor = position
+    game.app.branch = at
+    expect words_of_tree(game.press("")).contains(words)
+  }
+}
+
 test "rumors can be narrowed to one villager, or to the matchmaker's own" {
   var game = Table.new(players.played_year(1, :lying))
   _ = game.press("2c")
