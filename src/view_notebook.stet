@@ -94,9 +94,8 @@ fn tree_page(edit app: App, origin: rumors.Origin, branch: Size) {
   record = app.village.chronicle
   tree = rumors.family_tree(record, origin)
   paragraph(reckoning.origin_line(record, origin))
-  selected = ui.list("tree", tree.size, branch, at => {
-    ui.styled_text(reckoning.branch_row(record, tree[at]), wraps: false)
-  })
+  selected =
+    ui.list("tree", tree.size, branch, at => { paragraph(reckoning.branch_row(record, tree[at])) })
 
   ui.separator()
   ui.column(height: :fixed(4), () => {
