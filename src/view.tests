@@ -1,3 +1,4 @@
+import ./mind
 import ./phrases
 import ./players
 
@@ -14,6 +15,13 @@ fn Table.press(edit self, keys: Str) -> Text {
   edit app = @app
   frame = @session.render((edit provider) => with ui.View = edit provider { show(edit app) })
   frame.text()
+}
+
+// Lets the watches go by, without walking, and dismisses each announcement.
+fn Table.wait_until(edit self, watch: calendar.Watch) {
+  while @app.village.now() < watch or not @app.tidings.is_empty() {
+    _ = @press(if @app.tidings.is_empty() { " " } else { "\r" })
+  }
 }
 
 fn screen_after(keys: Str) -> Text {
@@ -88,6 +96,49 @@ test "v and an initial visit somebody, and l listens to them" {
 
 test "a asks about somebody" {
   expect screen_after("vaaf").contains("Ada's feeling for Finn: ")
+}
+
+const sweet_on_hugh = "Dunn is sweet on Hugh"
+
+test "somebody who trusts the matchmaker confesses a feeling when asked" {
+  var game = Table.new(Village.new(3))
+  expect game.press("vdah").contains("You can pass that on as a secret: {sweet_on_hugh}.")
+}
+
+test "somebody who distrusts her shows the feeling and its reasons, but confesses nothing" {
+  var game = Table.new(Village.new(3))
+  expect game.press("vafd31vd").contains("Dunn distrusts you")
+  screen = game.press("vdah")
+  expect screen.contains("Dunn's feeling for Hugh: smitten (+27).")
+  expect screen.contains("Dunn believes Hugh walked ten miles to return a gold ring (+27).")
+  expect screen.contains("Spring 1, evening")
+  expect not screen.contains("You can pass that on as a secret")
+  expect not game.secrets_of(:dunn).has(sweet_on_hugh)
+}
+
+test "nobody confesses until the screen stops saying that they distrust her" {
+  var game = Table.new(Village.new(3))
+  _ = game.press("vafd31")
+  game.wait_until(game.app.village.now() + mind.fading_time - 1)
+  expect game.press("vd").contains("Dunn distrusts you")
+  _ = game.press(each("ah", "l"))
+  expect not game.secrets_of(:dunn).any(secret => secret.contains("Hugh"))
+
+  expect game.press("vd").contains("Dunn is wary of you")
+  _ = game.press("ah")
+  expect game.secrets_of(:dunn).any(secret => secret.contains("Hugh"))
+}
+
+test "what was confessed before she was caught is still hers to tell" {
+  var game = Table.new(Village.new(3))
+  _ = game.press("vdah")
+  while game.app.village.mind_of(:dunn).trust() > 1 { _ = game.press("vafd31\r") }
+  expect game.secrets_of(:dunn).has(sweet_on_hugh)
+}
+
+fn Table.secrets_of(self, subject: Person) -> List<Text> {
+  game = @app.village
+  game.stock(subject, :secret).map(id => phrases.clause(game.chronicle.memories[id].story))
 }
 
 test "p praises somebody, by its keys or by the arrows" {
@@ -177,13 +228,6 @@ test "at year's end a rumor's tree shows each meeting, and why the story changed
   expect game.press("\x1b").contains(reckoning.rumor_columns)
 }
 
-// Lets every watch that's left go by, without walking.
-fn Table.wait_out_the_year(edit self) {
-  while not @app.village.is_over() or not @app.tidings.is_empty() {
-    _ = @press(if @app.tidings.is_empty() { " " } else { "\r" })
-  }
-}
-
 // Opens the family tree of the rumor that began in these words.
 fn Table.open_tree(edit self, date: Str, words: Str) {
   position = @app.listed_rumors().find_where(
@@ -205,7 +249,7 @@ fn Table.select_meeting(edit self, words: Str) -> Text {
 
 test "a story that's pinned on its own hearer is written out, and a real confrontation is named" {
   var game = Table.new(Village.new(1))
-  game.wait_out_the_year()
+  game.wait_until(calendar.year_end)
   game.open_tree("Winter 6", "Lob botched a roof and left it to leak")
   screen = game.press("")
   expect screen.contains("├─Gwen saw it\n│ └─Jory heard: Jory botched a roof and left it to leak\n")
@@ -214,7 +258,7 @@ test "a story that's pinned on its own hearer is written out, and a real confron
 
 test "a story that's muddled with its own hearer is written out, with the meeting" {
   var game = Table.new(Village.new(5))
-  game.wait_out_the_year()
+  game.wait_until(calendar.year_end)
   game.open_tree("Spring 9", "Dunn had sharp words for Elsa")
   screen = game.select_meeting("Summer 1, morning, in the fields: Lob told Cora.")
   expect screen.contains("Lob mixes people up.")
@@ -226,7 +270,7 @@ test "a story that's muddled with its own hearer is written out, with the meetin
 test "the matchmaker isn't confronted with talk of her that she overhears" {
   var game = Table.new(Village.new(3))
   _ = game.press("vafd31")
-  game.wait_out_the_year()
+  game.wait_until(calendar.year_end)
   game.open_tree("Spring 1", "the matchmaker was caught in a lie")
   expect game.press("").contains("└─Hugh\n  ├─you\n  └─Ada heard: ")
 }
@@ -241,7 +285,7 @@ fn words_of_tree(screen: Str) -> Text {
 
 test "a story that's far down a tree is written out to its end" {
   var game = Table.new(Village.new(57))
-  game.wait_out_the_year()
+  game.wait_until(calendar.year_end)
   game.open_tree("Spring 1", "Ada ran from a yapping dog")
   screen = game.select_meeting("Autumn 4, morning, at the forge: Bram told Gwen.")
   expect words_of_tree(screen)
