@@ -217,3 +217,43 @@ test "whatever she says in any village, the year runs to its end and every answe
 
   expect_proposals_explained(village)
 }
+
+// Whether she has this of a villager's feelings from their own lips: they told her, or they spoke
+// and nobody else heard. A compliment or a quarrel is also heard by whoever it's aimed at.
+fn is_confession(record: Chronicle, memory: chronicle.Memory, villager: Person) -> Bool {
+  if memory.holder is not :you or memory.story.about != villager { return false }
+  if memory.story.topic is not :feeling(_) { return false }
+  match memory.source {
+    :told(parent, _) => record.memories[parent].holder == villager
+    :saw(_) => record.memories.count(other => other.source == memory.source) <= 2
+    :invented => false
+  }
+}
+
+test "in any year, nobody confesses a feeling at under two points of trust, whatever she does" (
+  seed: u64,
+  moves: List<players.Move>,
+) {
+  // She lies until she's caught, so that there's always somebody who distrusts her.
+  var village = Village.new(seed)
+  while village.times_caught() == 0 and not village.is_over() {
+    players.play_one(edit village, :lying)
+  }
+
+  while not moves.is_empty() and not village.is_over() {
+    move = moves[village.now() % moves.size]
+    distrustful = folk.villagers.filter(villager => village.mind_of(villager).trust() < 2)
+    villager = if distrustful.is_empty() {
+      move.villager
+    } else {
+      distrustful[Int(move.villager) % distrustful.size]
+    }
+
+    first = village.chronicle.memories.size
+    action = players.set_up(edit village, players.Move { ..move, villager })
+    village.play(action)
+    for memory in village.chronicle.memories[first..] {
+      expect not distrustful.any(speaker => is_confession(village.chronicle, memory, speaker))
+    }
+  }
+}
