@@ -12,6 +12,7 @@ None.
 6. Fondness never makes a story worse for the one it was about, and a grudge never makes it better.
 7. I'm never caught in a lie unless I told one.
 8. A family tree shows only what really happened at each meeting, and every form that the rumor took is written out in it.
+9. Nobody confesses a feeling to me while they have fewer than two points of trust in me, however I ask.
 
 ## Other rules that a player would notice
 - The goal is three couples. A couple is well suited when each truly has the virtue that the other prizes.
@@ -29,6 +30,8 @@ None.
 - A villager who is asked about a story of themselves denies it, unless they did much the same or have come to feel that way. So a lie can come true. The asker stops believing a story that's denied.
 - Only what the matchmaker swore to at first hand can get her caught. Passing on hearsay that turns out false costs nothing.
 - Seeing her caught costs two of a villager's three points of trust for nine days, and one for good. Hearing of it costs one for nine days. They tell secrets only at three, open their hearts at two, and won't talk at none.
+- At one point of trust, asking still takes a watch, and shows the feeling with its number and its reasons. But they confess nothing, whether love, warmth or dislike, so I get no story of their feelings to pass on. What I was told earlier stays mine.
+- A confession goes by the trust that the screen shows as I speak, even if the nine days run out in that very watch.
 - Proposals, weddings and her own exposure reach the matchmaker wherever she is. Everything else she has to see or hear.
 - A row of a family tree says "was confronted with it" only where a villager asked the story's subject whether it was true. Any other telling, even one that I overheard or that's now about its hearer, is the hearer's name alone, or "NAME heard: STORY" if it changed.
 - Beginning a new year replaces the saved one, and its rumors can't be explored afterward.

@@ -111,6 +111,17 @@ fn faith_in_matchmaker(now: Watch, beliefs: [Belief]) -> Credence {
 // It applies to everything that the matchmaker has ever told them, so one lie taints the rest.
 pub fn Mind.trust(self) -> Credence { @faith[Int(Person.you)] }
 
+// The trust at which they open their hearts to the matchmaker.
+pub const open_hearted = 2
+
+// Whether they'll confess a feeling to her in the watch that's being played. Trust can mend as a
+// watch begins, so this goes by the one before, which is what the screen showed her.
+pub fn Mind.will_confess(self) -> Bool {
+  require @now > 0
+
+  faith_in_matchmaker(@now - 1, @beliefs) >= open_hearted
+}
+
 pub fn Mind.age_of(self, belief: Belief) -> Size { max(@now - belief.when, 0) }
 
 // Hearsay fades to nothing, what was seen never quite does, and a grudge doesn't fade at all.

@@ -122,11 +122,11 @@ test "nobody confesses until the screen stops saying that they distrust her" {
   game.wait_until(game.app.village.now() + mind.fading_time - 1)
   expect game.press("vd").contains("Dunn distrusts you")
   _ = game.press(each("ah", "l"))
-  expect not game.secrets_of(:dunn).any(secret => secret.contains("Hugh"))
+  expect not game.app.village.notes.any(note => note.entry is :admitted(_))
 
   expect game.press("vd").contains("Dunn is wary of you")
   _ = game.press("ah")
-  expect game.secrets_of(:dunn).any(secret => secret.contains("Hugh"))
+  expect game.secrets_of(:dunn).has("Dunn spoke warmly of Hugh")
 }
 
 test "what was confessed before she was caught is still hers to tell" {

@@ -47,7 +47,7 @@ fn Village.talk(edit self, action: Action, edit rng: Rng) {
 fn Village.listen(edit self, villager: Person, edit rng: Rng) {
   notes_before = @notes.size
   speaker = @mind_of(villager)
-  if villager.is_young() and speaker.trust() >= 2 { @confide(speaker) }
+  if villager.is_young() and speaker.trust() >= mind.open_hearted { @confide(speaker) }
 
   var tales_left = if villager.is_young() { 2 } else { 4 }
   for belief in gossip.news_for(speaker, :you) {
@@ -71,7 +71,7 @@ fn Village.confide(edit self, speaker: Mind) {
 
   beloved = courtship.partner_of(speaker, speaker.who) else courtship.favorite(speaker) else return
   liking = opinion.liking(speaker, beloved)
-  if liking >= opinion.warm { @admit(speaker.who, beloved, liking) }
+  if liking >= opinion.warm { @admit(speaker, beloved, liking) }
 }
 
 pub fn Village.knows_wish_of(self, villager: Person) -> Bool {
@@ -84,13 +84,15 @@ fn untold_secret(speaker: Mind) -> MemoryId? {
   )?.id
 }
 
-// A strong feeling that's put into words becomes a true story, which the matchmaker can carry.
-fn Village.admit(edit self, speaker: Person, subject: Person, liking: Int) {
-  @note(:opinion(speaker, subject, liking))
-  tone = tone_of_feeling(liking, speaker.may_marry(subject)) else return
-  told = Story { about: speaker, topic: :feeling(subject), tone }
+// Any feeling shows. A strong one that's confessed becomes a true story, which the matchmaker can
+// carry.
+fn Village.admit(edit self, speaker: Mind, subject: Person, liking: Int) {
+  @note(:opinion(speaker.who, subject, liking))
+  if not speaker.will_confess() { return }
+  tone = tone_of_feeling(liking, speaker.who.may_marry(subject)) else return
+  told = Story { about: speaker.who, topic: :feeling(subject), tone }
   if @is_old_news(:you, told) { return }
-  @chronicle.happen(@here(), told, [speaker, :you])
+  @chronicle.happen(@here(), told, [speaker.who, :you])
   @note(:admitted(@chronicle.memories.size - 1))
 }
 
@@ -102,8 +104,9 @@ fn tone_of_feeling(liking: Int, may_marry: Bool) -> Tone? {
 }
 
 fn Village.ask(edit self, villager: Person, subject: Person) {
-  view = opinion.form(@mind_of(villager), subject)
-  @admit(villager, subject, view.total())
+  speaker = @mind_of(villager)
+  view = opinion.form(speaker, subject)
+  @admit(speaker, subject, view.total())
   for reason in view.reasons.first_items(3) {
     @note(:gave_reason(@chronicle.tell(reason.belief.id, :you, :faithful), reason.weight))
   }
