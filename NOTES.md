@@ -19,7 +19,7 @@ None.
 - A proposal is explained at once, in the notebook.
 - There are eight single villagers and four elders, the same in every village. Their natures, wishes, secrets and grudges differ. Any two singles from different cottages may marry.
 - Everybody starts with at least one well-suited match, and a quarrel in the way of it. Two start with a crush on somebody else.
-- A story counts for its strength (1 to 3), times how much the hearer cares, times how firmly they believe it. They care threefold about the virtue that they prize, and twofold about feelings toward themselves.
+- A story counts for its strength (1 to 3), times how much the hearer cares, times how firmly they believe it. They care threefold about the virtue that they prize, and twofold about feelings or troths toward themselves and about the matchmaker's lying. They care once about other deeds, a jilting, and ill words for their kin. Other talk of feelings and troths counts for nothing, apart from jealousy.
 - They believe their eyes, their kin and a matchmaker that they trust fully (3), other neighbors less (2), and somebody who has wronged them least (1).
 - A belief loses a point of that every nine days. Hearsay fades to nothing, a sight to one point, and a wrong done to their face not at all.
 - Only the best and the worst story about a person count under each heading: each virtue, feelings toward the hearer, feelings toward others, and troths.
@@ -29,7 +29,7 @@ None.
 - News is passed on for four days. Friends and kin soften it or pin it on an enemy, enemies sour it, and others bend it by habit. News of troths isn't bent.
 - A villager who is asked about a story of themselves denies it, unless they did much the same or have come to feel that way. So a lie can come true. The asker stops believing a story that's denied.
 - Only what the matchmaker swore to at first hand can get her caught. Passing on hearsay that turns out false costs nothing.
-- Seeing her caught costs two of a villager's three points of trust for nine days, and one for good. Hearing of it costs one for nine days. They tell secrets only at three, open their hearts at two, and won't talk at none.
+- Seeing her caught costs two of a villager's three points of trust for nine days, and one for good. Hearing of it, however often, costs one for nine days, unless the story was softened or they have ever seen her caught themselves. They tell secrets only at three, open their hearts at two, and won't talk at none.
 - At one point of trust, asking still takes a watch, and shows the feeling with its number and its reasons. But they confess nothing, whether love, warmth or dislike, so I get no story of their feelings to pass on. What I was told earlier stays mine.
 - A confession goes by the trust that the screen shows as I speak, even if the nine days run out in that very watch.
 - Proposals, weddings and her own exposure reach the matchmaker wherever she is. Everything else she has to see or hear.

@@ -98,3 +98,35 @@ pub fn set_up(edit game: Village, move: Move) -> Action {
 
   if game.objection(action) is none { action } else { :wait }
 }
+
+// A whole year, in which she makes the moves over and over.
+pub fn year_of(seed: u64, moves: [Move]) -> Village {
+  var game = Village.new(seed)
+  while not game.is_over() {
+    action: Action = if moves.is_empty() {
+      :wait
+    } else {
+      set_up(edit game, moves[game.now() % moves.size])
+    }
+
+    game.play(action)
+  }
+
+  game
+}
+
+// A year spent matchmaking, so that it has proposals, with one of the moves on every third watch
+// while they last.
+pub fn busy_year(seed: u64, conscience: Conscience, moves: [Move]) -> Village {
+  var game = Village.new(seed), unused = moves.reversed()
+  while not game.is_over() {
+    if game.now() % 3 == 0 and unused.pop() is some(move) {
+      action = set_up(edit game, move)
+      game.play(action)
+    } else {
+      play_one(edit game, conscience)
+    }
+  }
+
+  game
+}

@@ -1,22 +1,6 @@
 import ./phrases
 import ./players { Move }
 
-// A whole year, in which she makes the moves over and over.
-fn year_of(seed: u64, moves: [Move]) -> Village {
-  var game = Village.new(seed)
-  while not game.is_over() {
-    action: village.Action = if moves.is_empty() {
-      :wait
-    } else {
-      players.set_up(edit game, moves[game.now() % moves.size])
-    }
-
-    game.play(action)
-  }
-
-  game
-}
-
 fn row_of(record: Chronicle, id: MemoryId) -> Text {
   branch_row(record, Branch { id, lines: "" }).map(part => part.text).join("")
 }
@@ -30,7 +14,7 @@ test "in any year, a row names a confrontation just where there was one, or else
   seed: u64,
   moves: List<Move>,
 ) {
-  game = year_of(seed, moves)
+  game = players.year_of(seed, moves)
   record = game.chronicle
   var confronted = List<(calendar.Watch, Person, Person)>()
   for id, memory in record.memories {

@@ -1,4 +1,5 @@
-import ./players { Conscience, played_year }
+import ./players { Conscience, Move, played_year }
+import ./rulebook { Head }
 
 fn idle_year(seed: u64) -> Village {
   var village = Village.new(seed)
@@ -45,6 +46,51 @@ test "the notebook has what the matchmaker saw and overheard, and nothing else" 
     == village.chronicle.memories.count(memory => memory.holder is :you)
 }
 
+fn head_of(village: Village, villager: Person, now: Watch, size: Size) -> Head {
+  Head.at(village.chronicle, villager, village.nature_of(villager).prizes, now, size)
+}
+
+// Each reason has the weight and the source that it should, and none is missing or counted twice.
+fn expect_fair_opinion(head: Head, subject: Person, view: Opinion) {
+  expect view.of == subject
+  expect view.reasons.map(reason => reason.weight).sorted() == head.weights_for(subject)
+  for reason in view.reasons {
+    known = head.known.first_where(known => known.id == reason.belief.id) else panic("not theirs")
+    expect reason.weight == head.weight(known)
+    expect reason.belief.story == known.story and reason.belief.teller() == known.teller
+  }
+}
+
+// Works out a proposal and its answer again, from what each of them knew as it was made.
+fn expect_fair_answer(proposal: Proposal, suitor: Head, asked: Head) {
+  expect_fair_opinion(suitor, asked.who, proposal.suitors_opinion)
+  expect_fair_opinion(asked, suitor.who, proposal.answer.opinion)
+
+  is_wedding = proposal.occasion is :altar
+  liking = asked.liking(suitor.who)
+  is_enough = liking >= if is_wedding { 10 } else { 22 }
+  is_pledged_elsewhere = (asked.partner_of(asked.who) else suitor.who) != suitor.who
+  rivals = asked.prospects().filter(other => not is_wedding and asked.liking(other) > liking)
+  match proposal.answer.verdict {
+    :yes => expect is_enough and not is_pledged_elsewhere and rivals.is_empty()
+    :not_enough => expect not is_enough and not is_pledged_elsewhere
+    :promised_to(other) => expect is_pledged_elsewhere and asked.partner_of(asked.who) == other
+    :prefers(rival) => {
+      expect is_enough and not is_pledged_elsewhere and rivals.has(rival.of)
+      expect_fair_opinion(asked, rival.of, rival)
+    }
+  }
+
+  if is_wedding {
+    expect suitor.partner_of(suitor.who) == asked.who
+    if proposal.answer.verdict is :yes { expect suitor.liking(asked.who) >= 10 }
+  } else {
+    expect suitor.partner_of(suitor.who) is none and suitor.liking(asked.who) >= 30
+    expect suitor.prospects().has(asked.who)
+    expect suitor.prospects().all(other => suitor.liking(other) <= suitor.liking(asked.who))
+  }
+}
+
 // Checks a finished year's proposals against the chronicle, without the code that decided them.
 fn expect_proposals_explained(village: Village) {
   for proposal in village.proposals {
@@ -65,6 +111,24 @@ fn expect_proposals_explained(village: Village) {
   // Whatever is said of a troth began with a recorded answer.
   troths = village.chronicle.events.filter(event => event.story.topic is :troth(_))
   expect troths.map(event => event.when) == village.proposals.map(proposal => proposal.when)
+
+  // The first memory of that news marks the moment of the answer.
+  var unjudged = village.proposals.reversed(), last_event = -1
+  for id, memory in village.chronicle.memories {
+    :saw(event) = memory.source else continue
+    if memory.story.topic is not :troth(_) or event == last_event { continue }
+    last_event = event
+    proposal = unjudged.pop() else panic("it has no answer")
+    expect_fair_answer(
+      proposal,
+      head_of(village, proposal.suitor, proposal.when, id),
+      head_of(village, proposal.asked, proposal.when, id),
+    )
+    expect memory.story.mentions(proposal.suitor) and memory.story.mentions(proposal.asked)
+    expect (memory.story.tone > 0) == (proposal.answer.verdict is :yes)
+  }
+
+  expect unjudged.is_empty()
 
   // Each villager's own memory of being promised agrees with the register.
   for single in folk.singles {
@@ -232,7 +296,7 @@ fn is_confession(record: Chronicle, memory: chronicle.Memory, villager: Person) 
 
 test "in any year, nobody confesses a feeling at under two points of trust, whatever she does" (
   seed: u64,
-  moves: List<players.Move>,
+  moves: List<Move>,
 ) {
   // She lies until she's caught, so that there's always somebody who distrusts her.
   var village = Village.new(seed)
@@ -250,10 +314,27 @@ test "in any year, nobody confesses a feeling at under two points of trust, what
     }
 
     first = village.chronicle.memories.size
-    action = players.set_up(edit village, players.Move { ..move, villager })
+    action = players.set_up(edit village, Move { ..move, villager })
     village.play(action)
     for memory in village.chronicle.memories[first..] {
       expect not distrustful.any(speaker => is_confession(village.chronicle, memory, speaker))
+    }
+  }
+}
+
+test "in any year, every answer and everybody's trust and opinions are what the rulebook gives" (
+  seed: u64,
+  conscience: Conscience,
+  moves: List<Move>,
+) {
+  village = players.busy_year(seed, conscience, moves)
+  expect_proposals_explained(village)
+  for villager in folk.villagers {
+    thinker = village.mind_of(villager)
+    head = head_of(village, villager, village.chronicle.now(), village.chronicle.memories.size)
+    expect thinker.trust() == head.trust()
+    for subject in Person.all {
+      expect_fair_opinion(head, subject, opinion.form(thinker, subject))
     }
   }
 }

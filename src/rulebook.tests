@@ -1,0 +1,151 @@
+// The rules of NOTES.md on trust, weights and answers, worked out slowly from the chronicle.
+//
+// Tests judge the game by this, so it must use nothing from mind, opinion, gossip or courtship, not
+// even their constants.
+import ./calendar { Watch }
+import ./chronicle { Chronicle, MemoryId }
+import ./folk { Person, Virtue }
+import ./story { Story }
+
+const nine_days = 27
+
+// `teller` is none if they saw it.
+pub data Known { id: MemoryId, story: Story, age: Int, teller: Person?, is_denied: Bool }
+
+// All that a villager had to go on at one moment.
+pub data Head { who: Person, prizes: Virtue, known: List<Known> }
+
+// Their head in the watch `now`, when the chronicle had just `size` memories.
+pub fn Head.at(record: Chronicle, who: Person, prizes: Virtue, now: Watch, size: Size) -> Head {
+  var known = List<Known>()
+  for id, memory in record.memories[..size] {
+    if memory.holder != who { continue }
+    teller: Person? = if memory.source is :told(parent, _) {
+      record.memories[parent].holder
+    } else {
+      none
+    }
+
+    is_denied =
+      memory.denied is some(when) and (when < now or (when == now and denial_of(record, id) < size))
+    known.push(Known { id, story: memory.story, age: now - memory.when, teller, is_denied })
+  }
+
+  Head { who, prizes, known }
+}
+
+// The telling at which a memory was denied, which is when its holder last put it to its subject.
+fn denial_of(record: Chronicle, id: MemoryId) -> MemoryId {
+  doubt = record.memories[id]
+  record.memories.find_last_where(
+    memory => memory.when == doubt.denied
+      and memory.holder == doubt.story.about
+      and memory.source is :told(parent, _)
+      and record.memories[parent].holder == doubt.holder
+      and record.memories[parent].story == doubt.story
+  ) else panic("it was denied, but nobody asked")
+}
+
+pub fn Head.trust(self) -> Int {
+  scandals = @known.filter(known => known.story.topic is :lying and known.story.tone <= -2)
+  sights = scandals.filter(known => known.teller is none)
+  if sights.is_empty() {
+    return if scandals.any(known => known.age < nine_days) { 2 } else { 3 }
+  }
+
+  max(3 - sights.size - sights.count(known => known.age < nine_days), 0)
+}
+
+fn Head.is_wrong_to_face(self, known: Known) -> Bool {
+  known.teller is none
+    and known.story.tone < 0
+    and (known.story.topic == :feeling(@who) or known.story.topic == :troth(@who))
+}
+
+fn Head.faith_in(self, teller: Person) -> Int {
+  if teller is :you { return @trust() }
+  if @known.any(known => known.story.about == teller and @is_wrong_to_face(known)) { return 1 }
+  if teller.home == @who.home { 3 } else { 2 }
+}
+
+fn Head.firmness(self, known: Known) -> Int {
+  if known.is_denied { return 0 }
+  if @is_wrong_to_face(known) { return 3 }
+  lost = known.age / nine_days
+  if known.teller is some(teller) { max(@faith_in(teller) - lost, 0) } else { max(3 - lost, 1) }
+}
+
+fn Head.could_wed(self, other: Person) -> Bool {
+  Int(@who) < 8 and Int(other) < 8 and other.home != @who.home
+}
+
+fn Head.care(self, told: Story) -> Int {
+  match told.topic {
+    :deed(tale) if tale.virtue == @prizes => 3
+    :feeling(other) | :troth(other) if other == @who => 2
+    :lying => 2
+    :deed(_) => 1
+    :troth(_) if told.tone == -2 => 1
+    :feeling(other) if told.tone < 0 and other.home == @who.home => 1
+    :feeling(_) if told.tone >= 2 and @could_wed(told.about) => -1
+    else => 0
+  }
+}
+
+pub fn Head.weight(self, known: Known) -> Int {
+  known.story.tone * @care(known.story) * @firmness(known)
+}
+
+fn Head.heading(self, told: Story) -> Text {
+  match told.topic {
+    :deed(tale) => tale.virtue.name
+    :lying => "honesty"
+    :feeling(other) => if other == @who { "toward me" } else { "toward others" }
+    :troth(_) => "troth"
+  }
+}
+
+// The best and the worst under each heading, in rising order.
+pub fn Head.weights_for(self, subject: Person) -> List<Int> {
+  var extremes = Map<Text, (Int, Int)>()
+  for known in @known {
+    if known.story.about != subject { continue }
+    edit range = extremes.get_or_insert(@heading(known.story), (0, 0))
+    weight = @weight(known)
+    range = (min(range.0, weight), max(range.1, weight))
+  }
+
+  extremes.values().flat_map(range => [range.0, range.1]).filter(weight => weight != 0).sorted()
+}
+
+pub fn Head.liking(self, subject: Person) -> Int { @weights_for(subject).sum() }
+
+// Whom they believe this person is pledged to. Of their own troth, they believe only their eyes.
+pub fn Head.partner_of(self, person: Person) -> Person? {
+  var pledges = List<(Person, Int)>()
+  for known in @known {
+    if person == @who and known.teller is not none { continue }
+    :troth(other) = known.story.topic else continue
+    if known.story.about == person { pledges.push((other, known.story.tone)) }
+    if other == person { pledges.push((known.story.about, known.story.tone)) }
+  }
+
+  if pledges.first_where(pledge => pledge.1 == 3) is some(wedding) { return wedding.0 }
+  promise = try pledges.find_last_where(pledge => pledge.1 == 2)
+  partner = pledges[promise].0
+  if pledges[promise..].has((partner, -2)) { none } else { partner }
+}
+
+// Those that they could marry, believe to be free, and haven't lately been refused or jilted by.
+pub fn Head.prospects(self) -> List<Person> {
+  Person.all.filter(
+    other => @could_wed(other)
+      and @partner_of(other) is none
+      and not @known.any(
+        known => known.story.about == other
+          and known.story.topic is :troth(_)
+          and @is_wrong_to_face(known)
+          and known.age < nine_days
+      )
+  )
+}
