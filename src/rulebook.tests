@@ -120,6 +120,11 @@ pub fn Head.weights_for(self, subject: Person) -> List<Int> {
 
 pub fn Head.liking(self, subject: Person) -> Int { @weights_for(subject).sum() }
 
+// Kin start out warm.
+pub fn Head.fondness(self, subject: Person) -> Int {
+  @liking(subject) + if subject.home == @who.home { 10 } else { 0 }
+}
+
 // Whom they believe this person is pledged to. Of their own troth, they believe only their eyes.
 pub fn Head.partner_of(self, person: Person) -> Person? {
   var pledges = List<(Person, Int)>()
