@@ -26,3 +26,52 @@ test "an explanation shows every reason, with its weight and where it came from"
     expect lines[2].ends_with("({signed(proposal.answer.opinion.total())})")
   }
 }
+
+// An opinion as it should be shown. The total is added up here, from the rows below it.
+fn opinion_rows(who: Person, view: Opinion) -> List<Text> {
+  total = view.reasons.sum(reason => reason.weight)
+  rows = view.reasons.map(reason => {
+    source: Text = if reason.belief.basis is :heard(teller, _) {
+      "from {teller.title}"
+    } else {
+      "saw it"
+    }
+
+    words = "{phrases.clause(reason.belief.story)} ({source}, {calendar.date(reason.belief.when)})"
+    "{signed(reason.weight).pad_start(4)} {words}"
+  })
+
+  head: List<Text> = [
+    "",
+    "{who.title}'s feeling for {view.of.title}: {opinion.describe(total)} ({signed(total)})",
+  ]
+  if rows.is_empty() {
+    head + ["     Nothing, seen or heard, that counts either way."]
+  } else {
+    head + rows
+  }
+}
+
+test "each kind of answer is explained by its own verdict, and by the right people's reasons" {
+  proposals = players.played_year(5, :honest).proposals + players.played_year(8, :lying).proposals
+  expect proposals.any(proposal => proposal.answer.verdict is :yes)
+  expect proposals.any(proposal => proposal.answer.verdict is :not_enough)
+  expect proposals.any(proposal => proposal.answer.verdict is :promised_to(_))
+  expect proposals.any(proposal => proposal.answer.verdict is :prefers(_))
+  for proposal in proposals {
+    (asked, verdict) = (proposal.asked, proposal.answer.verdict)
+    needed = if proposal.occasion is :altar { "+10" } else { "+22" }
+    var expected: List<Text> = [
+      match verdict {
+        :yes => "A yes takes {needed}, and {asked.title} has that."
+        :not_enough => "A yes takes {needed}, and {asked.title} falls short."
+        :promised_to(other) => "{asked.title} is already pledged to {other.title}."
+        :prefers(rival) => "{asked.title} thinks more of {rival.of.title}."
+      },
+    ]
+    expected.append(opinion_rows(asked, proposal.answer.opinion))
+    if verdict is :prefers(rival) { expected.append(opinion_rows(asked, rival)) }
+    expected.append(opinion_rows(proposal.suitor, proposal.suitors_opinion))
+    expect explanation(proposal).map(text_of) == expected
+  }
+}

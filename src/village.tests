@@ -338,3 +338,11 @@ test "in any year, every answer and everybody's trust and opinions are what the 
     }
   }
 }
+
+test "the rare refusals, for a partner or for a rival, are what the rulebook gives too" {
+  (pledged, torn) = (played_year(5, :honest), played_year(8, :lying))
+  expect pledged.proposals.any(proposal => proposal.answer.verdict is :promised_to(_))
+  expect torn.proposals.any(proposal => proposal.answer.verdict is :prefers(_))
+  expect_proposals_explained(pledged)
+  expect_proposals_explained(torn)
+}
