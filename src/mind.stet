@@ -29,6 +29,68 @@ pub type Mind {
   // In each Person's word, by their position.
   faith: List<Credence>,
 }
+  claim @faith.size == folk.head_count
+  claim every teller: Person {
+    @faith[Int(teller)] == due_faith(teller, @who, @now, @beliefs)
+  }
+
+// The next few functions are NOTES.md's rules, for the claims to judge the code by. They spell out
+// their numbers, and share no helper with it.
+
+spec fn is_wrong_to(who: Person, belief: Belief) -> Bool {
+  belief.basis is :seen
+    and belief.story.tone < 0
+    and belief.story.topic is :feeling(other) | :troth(other)
+    and other == who
+}
+
+spec fn is_scandal(belief: Belief) -> Bool {
+  belief.story.topic is :lying and belief.story.tone <= -2
+}
+
+// In the matchmaker, during the watch `now`.
+pub spec fn due_trust(now: Int, beliefs: [Belief]) -> Int {
+  seen = beliefs.count(belief => is_scandal(belief) and belief.basis is :seen)
+  seen_lately =
+    beliefs.count(belief => is_scandal(belief) and belief.basis is :seen and now - belief.when < 27)
+  heard_lately = any belief in beliefs {
+    is_scandal(belief) and belief.basis is not :seen and now - belief.when < 27
+  }
+
+  if seen > 0 { max(3 - seen - seen_lately, 0) } else if heard_lately { 2 } else { 3 }
+}
+
+spec fn due_faith(teller: Person, who: Person, now: Int, beliefs: [Belief]) -> Int {
+  if teller is :you { return due_trust(now, beliefs) }
+  if any belief in beliefs { belief.story.about == teller and is_wrong_to(who, belief) } {
+    return 1
+  }
+
+  if teller.home == who.home { 3 } else { 2 }
+}
+
+spec fn due_credence(thinker: Mind, belief: Belief) -> Int {
+  lost = max(thinker.now - belief.when, 0) / 27
+  if belief.is_denied { return 0 }
+  if is_wrong_to(thinker.who, belief) { return 3 }
+  :heard(teller, _) = belief.basis else return max(3 - lost, 1)
+  max(due_faith(teller, thinker.who, thinker.now, thinker.beliefs) - lost, 0)
+}
+
+spec fn due_care(thinker: Mind, told: Story) -> Int {
+  who = thinker.who
+  could_wed = Int(who) < 8 and Int(told.about) < 8 and who.home != told.about.home
+  match told.topic {
+    :deed(tale) if tale.virtue == thinker.prizes => 3
+    :feeling(other) | :troth(other) if other == who => 2
+    :lying => 2
+    :deed(_) => 1
+    :troth(_) if told.tone == -2 => 1
+    :feeling(other) if told.tone < 0 and other.home == who.home => 1
+    :feeling(_) if told.tone >= 2 and could_wed => -1
+    else => 0
+  }
+}
 
 pub fn Mind.new(
   who: Person,
@@ -85,6 +147,8 @@ pub fn Belief.is_grudge_of(self, who: Person) -> Bool {
 }
 
 fn faith_in(teller: Person, who: Person, now: Watch, beliefs: [Belief]) -> Credence {
+  claim result == due_faith(teller, who, now, beliefs)
+
   if teller is :you { return faith_in_matchmaker(now, beliefs) }
   if beliefs.any(belief => belief.story.about == teller and belief.is_grudge_of(who)) { return 1 }
   if teller.is_kin(who) { 3 } else { 2 }
@@ -93,6 +157,8 @@ fn faith_in(teller: Person, who: Person, now: Watch, beliefs: [Belief]) -> Crede
 // What a lie costs. Each one that they saw exposed takes two points for a season and one for good,
 // and mere talk of a lie takes one for a season.
 fn faith_in_matchmaker(now: Watch, beliefs: [Belief]) -> Credence {
+  claim result == due_trust(now, beliefs)
+
   var doubt = 0, has_heard_talk = false
   for belief in beliefs {
     if belief.story.topic is not :lying or belief.story.tone > -2 { continue }
@@ -109,7 +175,11 @@ fn faith_in_matchmaker(now: Watch, beliefs: [Belief]) -> Credence {
 }
 
 // It applies to everything that the matchmaker has ever told them, so one lie taints the rest.
-pub fn Mind.trust(self) -> Credence { @faith[Int(Person.you)] }
+pub fn Mind.trust(self) -> Credence {
+  claim result == due_trust(@now, @beliefs)
+
+  @faith[Int(Person.you)]
+}
 
 // The trust at which they open their hearts to the matchmaker.
 pub const open_hearted = 2
@@ -118,6 +188,7 @@ pub const open_hearted = 2
 // watch begins, so this goes by the one before, which is what the screen showed her.
 pub fn Mind.will_confess(self) -> Bool {
   require @now > 0
+  claim result == (due_trust(@now - 1, @beliefs) >= 2)
 
   faith_in_matchmaker(@now - 1, @beliefs) >= open_hearted
 }
@@ -126,6 +197,8 @@ pub fn Mind.age_of(self, belief: Belief) -> Size { max(@now - belief.when, 0) }
 
 // Hearsay fades to nothing, what was seen never quite does, and a grudge doesn't fade at all.
 pub fn Mind.credence(self, belief: Belief) -> Credence {
+  claim result == due_credence(self, belief)
+
   if belief.is_denied { return 0 }
   if belief.is_grudge_of(@who) { return full_credence }
   faded = @age_of(belief) / fading_time
@@ -149,11 +222,27 @@ fn Mind.care(self, told: Story) -> Int {
 
 // What a belief does for its subject in this villager's eyes.
 pub fn Mind.weigh(self, belief: Belief) -> Int {
+  claim result == belief.story.tone * due_care(self, belief.story) * due_credence(self, belief)
   claim -27 <= result <= 27
+
+  // What was denied to their face counts for nothing, and a wrong done to it is never outlived.
+  claim if belief.is_denied { result == 0 }
+  claim if is_wrong_to(@who, belief) and not belief.is_denied { result <= -6 }
+
+  // Ill talk never helps its subject, and a good deed never harms its doer.
+  claim if belief.story.tone < 0 { result <= 0 }
+  claim if belief.story.tone > 0 and belief.story.topic is :deed(_) { result >= 0 }
 
   belief.story.tone * @care(belief.story) * @credence(belief)
 }
 
 pub fn Mind.has_told(self, belief: Belief, listener: Person) -> Bool {
   @told.has((belief.id, listener))
+}
+
+// With no fresh news, time only ever mends their trust in the matchmaker.
+pub proof fn trust_only_mends(beliefs: [Belief], earlier: Watch, later: Watch) {
+  require earlier <= later
+
+  claim due_trust(earlier, beliefs) <= due_trust(later, beliefs)
 }

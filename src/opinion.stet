@@ -58,6 +58,14 @@ spec fn is_heeded(thinker: Mind, belief: Belief, reasons: [Reason]) -> Bool {
   }
 }
 
+spec fn counts_once(reasons: [Reason], who: Person) -> Bool {
+  every under: Heading, is_good: Bool {
+    reasons.count(
+      reason => heading(reason.belief.story, who) == under and (reason.weight > 0) == is_good
+    ) <= 1
+  }
+}
+
 pub fn form(thinker: Mind, of: Person) -> Opinion {
   claim result.of == of
   claim every reason in result.reasons { is_grounded(thinker, of, reason) }
@@ -65,8 +73,18 @@ pub fn form(thinker: Mind, of: Person) -> Opinion {
     if belief.story.about == of { is_heeded(thinker, belief, result.reasons) }
   }
 
+  // No heading counts twice on the same side.
+  claim counts_once(result.reasons, thinker.who)
+
   var reasons = List<Reason>()
-  for belief in thinker.beliefs {
+  for done, belief in thinker.beliefs {
+    invariant every reason in reasons { is_grounded(thinker, of, reason) }
+    invariant every earlier in thinker.beliefs[..done] {
+      if earlier.story.about == of { is_heeded(thinker, earlier, reasons) }
+    }
+
+    invariant counts_once(reasons, thinker.who)
+
     if belief.story.about != of { continue }
     reason = Reason { belief, weight: thinker.weigh(belief) }
     if reason.weight == 0 { continue }
