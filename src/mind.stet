@@ -1,6 +1,8 @@
 // What one villager believes, and how much each belief counts with them.
 //
 // A villager's every decision is a function of their Mind, which holds nothing of anybody else's.
+part mind_rules
+
 import ./calendar { Watch }
 import ./chronicle { Chronicle, Memory, MemoryId }
 import ./folk { Person, Virtue }
@@ -34,64 +36,6 @@ pub type Mind {
     @faith[Int(teller)] == due_faith(teller, @who, @now, @beliefs)
   }
 
-// The next few functions are NOTES.md's rules, for the claims to judge the code by. They spell out
-// their numbers, and share no helper with it.
-
-spec fn is_wrong_to(who: Person, belief: Belief) -> Bool {
-  belief.basis is :seen
-    and belief.story.tone < 0
-    and belief.story.topic is :feeling(other) | :troth(other)
-    and other == who
-}
-
-spec fn is_scandal(belief: Belief) -> Bool {
-  belief.story.topic is :lying and belief.story.tone <= -2
-}
-
-// In the matchmaker, during the watch `now`.
-pub spec fn due_trust(now: Int, beliefs: [Belief]) -> Int {
-  seen = beliefs.count(belief => is_scandal(belief) and belief.basis is :seen)
-  seen_lately =
-    beliefs.count(belief => is_scandal(belief) and belief.basis is :seen and now - belief.when < 27)
-  heard_lately = any belief in beliefs {
-    is_scandal(belief) and belief.basis is not :seen and now - belief.when < 27
-  }
-
-  if seen > 0 { max(3 - seen - seen_lately, 0) } else if heard_lately { 2 } else { 3 }
-}
-
-spec fn due_faith(teller: Person, who: Person, now: Int, beliefs: [Belief]) -> Int {
-  if teller is :you { return due_trust(now, beliefs) }
-  if any belief in beliefs { belief.story.about == teller and is_wrong_to(who, belief) } {
-    return 1
-  }
-
-  if teller.home == who.home { 3 } else { 2 }
-}
-
-spec fn due_credence(thinker: Mind, belief: Belief) -> Int {
-  lost = max(thinker.now - belief.when, 0) / 27
-  if belief.is_denied { return 0 }
-  if is_wrong_to(thinker.who, belief) { return 3 }
-  :heard(teller, _) = belief.basis else return max(3 - lost, 1)
-  max(due_faith(teller, thinker.who, thinker.now, thinker.beliefs) - lost, 0)
-}
-
-spec fn due_care(thinker: Mind, told: Story) -> Int {
-  who = thinker.who
-  could_wed = Int(who) < 8 and Int(told.about) < 8 and who.home != told.about.home
-  match told.topic {
-    :deed(tale) if tale.virtue == thinker.prizes => 3
-    :feeling(other) | :troth(other) if other == who => 2
-    :lying => 2
-    :deed(_) => 1
-    :troth(_) if told.tone == -2 => 1
-    :feeling(other) if told.tone < 0 and other.home == who.home => 1
-    :feeling(_) if told.tone >= 2 and could_wed => -1
-    else => 0
-  }
-}
-
 pub fn Mind.new(
   who: Person,
   prizes: Virtue,
@@ -103,21 +47,18 @@ pub fn Mind.new(
   Mind { who, prizes, now, beliefs, told, faith }
 }
 
-// Whether this belief is one of that person's own memories, as it was seen or told.
-pub spec fn is_own(record: Chronicle, who: Person, belief: Belief) -> Bool {
-  belief.id < record.memories.size
-    and record.memories[belief.id].holder == who
-    and record.memories[belief.id].story == belief.story
-    and record.memories[belief.id].when == belief.when
-}
-
 pub fn recall(record: Chronicle, who: Person, prizes: Virtue) -> Mind {
-  claim result.who == who
+  claim result.who == who and result.prizes == prizes and result.now == record.now()
   claim every belief in result.beliefs { is_own(record, who, belief) }
   claim result.beliefs.size == record.memories.count(memory => memory.holder == who)
+  claim result.beliefs == all_learned(record.memories, who, record.memories.size)
+  claim result.told == all_passed_on(record.memories, who, record.memories.size)
 
   var beliefs = List<Belief>(), told = List<(MemoryId, Person)>()
   for id, memory in record.memories {
+    invariant beliefs == all_learned(record.memories, who, id)
+    invariant told == all_passed_on(record.memories, who, id)
+
     if memory.holder == who { beliefs.push(belief_in(record, id)) }
     if memory.parent() is some(parent) and record.memories[parent].holder == who {
       told.push((parent, memory.holder))
@@ -238,11 +179,4 @@ pub fn Mind.weigh(self, belief: Belief) -> Int {
 
 pub fn Mind.has_told(self, belief: Belief, listener: Person) -> Bool {
   @told.has((belief.id, listener))
-}
-
-// With no fresh news, time only ever mends their trust in the matchmaker.
-pub proof fn trust_only_mends(beliefs: [Belief], earlier: Watch, later: Watch) {
-  require earlier <= later
-
-  claim due_trust(earlier, beliefs) <= due_trust(later, beliefs)
 }

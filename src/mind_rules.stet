@@ -1,0 +1,158 @@
+// NOTES.md's rules on what a villager knows and how much it counts, for the claims to judge the
+// code by. They spell out their numbers, and share no helper with it.
+part of mind
+
+spec fn is_wrong_to(who: Person, belief: Belief) -> Bool {
+  belief.basis is :seen
+    and belief.story.tone < 0
+    and belief.story.topic is :feeling(other) | :troth(other)
+    and other == who
+}
+
+spec fn is_scandal(belief: Belief) -> Bool {
+  belief.story.topic is :lying and belief.story.tone <= -2
+}
+
+// In the matchmaker, during the watch `now`.
+pub spec fn due_trust(now: Int, beliefs: [Belief]) -> Int {
+  seen = beliefs.count(belief => is_scandal(belief) and belief.basis is :seen)
+  seen_lately =
+    beliefs.count(belief => is_scandal(belief) and belief.basis is :seen and now - belief.when < 27)
+  heard_lately = any belief in beliefs {
+    is_scandal(belief) and belief.basis is not :seen and now - belief.when < 27
+  }
+
+  if seen > 0 { max(3 - seen - seen_lately, 0) } else if heard_lately { 2 } else { 3 }
+}
+
+spec fn due_faith(teller: Person, who: Person, now: Int, beliefs: [Belief]) -> Int {
+  if teller is :you { return due_trust(now, beliefs) }
+  if any belief in beliefs { belief.story.about == teller and is_wrong_to(who, belief) } {
+    return 1
+  }
+
+  if teller.home == who.home { 3 } else { 2 }
+}
+
+spec fn due_credence(thinker: Mind, belief: Belief) -> Int {
+  lost = max(thinker.now - belief.when, 0) / 27
+  if belief.is_denied { return 0 }
+  if is_wrong_to(thinker.who, belief) { return 3 }
+  :heard(teller, _) = belief.basis else return max(3 - lost, 1)
+  max(due_faith(teller, thinker.who, thinker.now, thinker.beliefs) - lost, 0)
+}
+
+spec fn due_care(thinker: Mind, told: Story) -> Int {
+  who = thinker.who
+  could_wed = Int(who) < 8 and Int(told.about) < 8 and who.home != told.about.home
+  match told.topic {
+    :deed(tale) if tale.virtue == thinker.prizes => 3
+    :feeling(other) | :troth(other) if other == who => 2
+    :lying => 2
+    :deed(_) => 1
+    :troth(_) if told.tone == -2 => 1
+    :feeling(other) if told.tone < 0 and other.home == who.home => 1
+    :feeling(_) if told.tone >= 2 and could_wed => -1
+    else => 0
+  }
+}
+
+// With no fresh news, time only ever mends their trust in the matchmaker.
+pub proof fn trust_only_mends(beliefs: [Belief], earlier: Watch, later: Watch) {
+  require earlier <= later
+
+  claim due_trust(earlier, beliefs) <= due_trust(later, beliefs)
+}
+
+// Whether this belief is one of that person's own memories, as it was seen or told.
+pub spec fn is_own(record: Chronicle, who: Person, belief: Belief) -> Bool {
+  belief.id < record.memories.size
+    and record.memories[belief.id].holder == who
+    and belief == as_believed(record.memories, belief.id)
+}
+
+// What its holder knows of a memory. It's sworn if the teller saw it or made it up.
+spec fn as_believed(memories: [Memory], id: MemoryId) -> Belief {
+  memory = memories[id]
+  basis: Basis = if memory.source is :told(parent, _) and memories.get(parent) is some(tellers) {
+    :heard(tellers.holder, tellers.source is not :told(_, _))
+  } else {
+    :seen
+  }
+
+  Belief { id, story: memory.story, when: memory.when, basis, is_denied: memory.denied is not none }
+}
+
+// What this person learned by the memory at this position. It's nothing unless they hold it.
+spec fn learned_at(memories: [Memory], who: Person, id: MemoryId) -> Belief? {
+  if id < memories.size and memories[id].holder == who { as_believed(memories, id) } else { none }
+}
+
+// What they passed on by it, and to whom. It's nothing unless they were its teller.
+spec fn passed_on_at(memories: [Memory], who: Person, id: MemoryId) -> (MemoryId, Person)? {
+  memory = try memories.get(id)
+  :told(parent, _) = memory.source else return none
+  if memories.get(parent)?.holder == who { (parent, memory.holder) } else { none }
+}
+
+// Those two, over the first `size` positions.
+pub spec fn all_learned(memories: [Memory], who: Person, size: Size) -> [Belief] {
+  if size == 0 { return [] }
+  earlier = all_learned(memories, who, size - 1)
+  if learned_at(memories, who, size - 1) is some(belief) { earlier + [belief] } else { earlier }
+}
+
+spec fn all_passed_on(memories: [Memory], who: Person, size: Size) -> [(MemoryId, Person)] {
+  if size == 0 { return [] }
+  earlier = all_passed_on(memories, who, size - 1)
+  if passed_on_at(memories, who, size - 1) is some(telling) { earlier + [telling] } else { earlier }
+}
+
+// Whether this person learned and passed on the same things in both. All else may differ: what
+// happened, where anybody stood, what others remember, and how a story came to their teller.
+spec fn look_alike(one: [Memory], other: [Memory], who: Person) -> Bool {
+  every id: MemoryId {
+    learned_at(one, who, id) == learned_at(other, who, id)
+      and passed_on_at(one, who, id) == passed_on_at(other, who, id)
+  }
+}
+
+// A mind is untouched by what its owner doesn't know, and so is all that's decided from it.
+pub proof fn the_unknown_changes_no_mind(
+  one: Chronicle,
+  other: Chronicle,
+  who: Person,
+  prizes: Virtue,
+) {
+  require one.now() == other.now() and look_alike(one.memories, other.memories, who)
+  claim recall(one, who, prizes) == recall(other, who, prizes)
+
+  alike_throughout(one.memories, other.memories, who, one.memories.size, other.memories.size)
+}
+
+proof fn alike_throughout(
+  one: [Memory],
+  other: [Memory],
+  who: Person,
+  size: Size,
+  other_size: Size,
+) {
+  require look_alike(one, other, who)
+  require size == other_size
+    or (size >= one.size and other_size > size)
+    or (other_size >= other.size and size > other_size)
+  claim all_learned(one, who, size) == all_learned(other, who, other_size)
+  claim all_passed_on(one, who, size) == all_passed_on(other, who, other_size)
+  decreases size + other_size
+
+  if size > other_size {
+    prove learned_at(other, who, size - 1) is none and passed_on_at(other, who, size - 1) is none
+    alike_throughout(one, other, who, size - 1, other_size)
+  } else if other_size > size {
+    prove learned_at(one, who, other_size - 1) is none
+      and passed_on_at(one, who, other_size - 1) is none
+    alike_throughout(one, other, who, size, other_size - 1)
+  } else if size > 0 {
+    alike_throughout(one, other, who, size - 1, size - 1)
+  }
+}
