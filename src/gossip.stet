@@ -44,8 +44,25 @@ pub fn fondness(teller: Mind, subject: Person) -> Int {
   liking(teller, subject) + if subject.is_kin(teller.who) { opinion.warm } else { 0 }
 }
 
+// Whether what a family tree says of this bend is true of the teller. Only claims use this.
+pub fn has_cause(teller: Mind, told: Story, bend: Bend) -> Bool {
+  feeling = fondness(teller, told.about)
+  is_neutral = -6 < feeling < 10
+  match bend {
+    :faithful => true
+    :softened => feeling >= 10
+    :soured => feeling <= -6
+    :darkened => is_neutral and teller.who.tongue is :sharp
+    :embroidered => is_neutral and teller.who.tongue is :tall
+    :muddled(other) => is_neutral and teller.who.tongue is :woolly and other.is_kin(told.about)
+    :blamed(enemy) => feeling >= 10 and told.tone < 0 and fondness(teller, enemy) <= -6
+  }
+}
+
 // How this teller will bend the story.
 pub fn choose_bend(teller: Mind, told: Story, roll: Roll) -> Bend {
+  claim result is :faithful or has_cause(teller, told, result)
+
   // A friend's story gets no worse, and only an ill one is ever pinned on somebody else.
   claim if fondness(teller, told.about) >= opinion.warm {
     told.bent(result).tone >= told.tone and (told.bent(result).about == told.about or told.tone < 0)

@@ -48,6 +48,8 @@ pub fn Village.is_over(self) -> Bool { @now() == calendar.year_end }
 pub fn Village.nature_of(self, villager: Person) -> Nature { @natures[Int(villager)] }
 
 pub fn Village.mind_of(self, villager: Person) -> Mind {
+  claim result == mind.recall(@chronicle, villager, @natures[Int(villager)].prizes)
+
   mind.recall(@chronicle, villager, @nature_of(villager).prizes)
 }
 
@@ -65,6 +67,16 @@ pub fn Village.walk_to(edit self, place: Place) { @whereabouts.move(:you, place)
 // Plays one watch, in which the matchmaker has the first word.
 pub fn Village.play(edit self, action: Action) {
   require @objection(action) is none
+
+  // A story is bent only for a cause in its own teller's mind, as recalled in this very watch.
+  claim before Chronicle.tell(record, parent, _, bend) {
+    bend is :faithful
+      or (last Village.mind_of returned teller
+        and teller.now == record.now()
+        and record.memories.get(parent) is some(had)
+        and had.holder == teller.who
+        and gossip.has_cause(teller, had.story, bend))
+  }
 
   var rng = random.stream(@seed, @now())
   @chronicle.begin_watch(@whereabouts)
