@@ -36,6 +36,27 @@ pub type Chronicle {
   claim 1 <= @watches.size <= calendar.year_end
   claim every id in 0..@memories.size { is_accounted_for(@watches, @events, @memories, id) }
 
+  // The matchmaker bends nothing, and nor does anybody who confronts a villager.
+  claim every memory in @memories {
+    if memory.source is :told(parent, bend) and @memories.get(parent) is some(had) {
+      bend is :faithful or may_bend(had, memory.holder)
+    }
+  }
+
+  // Whatever she saw somebody do, they remember too. That's why they never deny it.
+  // allow(slow-guard): a year has a few thousand memories, and few of them are her own sights.
+  claim every memory in @memories {
+    if memory.holder is :you and memory.source is :saw(_) {
+      @memories.any(other => other.holder == memory.story.about and other.source == memory.source)
+    }
+  }
+
+  // She's never caught in a lie unless she has made something up.
+  // allow(slow-guard): she's caught a few dozen times at most.
+  claim every event in @events {
+    if event.story.topic is :lying { @memories.any(memory => memory.source is :invented) }
+  }
+
   // The past is never rewritten, and nothing is forgotten. A memory can only be marked as denied.
   claim every method {
     @watches.starts_with(old @watches)
@@ -44,6 +65,11 @@ pub type Chronicle {
       and every id, was in old @memories {
         @memories[id] == Memory { ..was, denied: @memories[id].denied }
       }
+  }
+
+  // Only `invent` makes anything up.
+  claim every method except [invent] {
+    every id in (old @memories).size..@memories.size { @memories[id].source is not :invented }
   }
 
 pub Chronicle is Bytes
@@ -76,6 +102,12 @@ fn is_accounted_for(watches: [Whereabouts], events: [Event], memories: [Memory],
   }
 }
 
+// Whether a teller who has this memory can ever bend it for this listener. Only claims use this,
+// and loading a saved game.
+pub fn may_bend(had: Memory, listener: Person) -> Bool {
+  had.holder is not :you and (listener is :you or had.story.about != listener)
+}
+
 pub fn Chronicle.new(first: Whereabouts) -> Chronicle { Chronicle { watches: [first] } }
 
 pub fn Chronicle.now(self) -> Watch { @watches.size - 1 }
@@ -100,24 +132,25 @@ pub fn Chronicle.begin_watch(edit self, whereabouts: Whereabouts) {
 
 // Records something that happens now. Only those of `onlookers` who are at the place can see it.
 pub fn Chronicle.happen(edit self, place: Place, story: Story, onlookers: [Person]) {
-  event = @events.size
-  @events.push(Event { when: @now(), place, story })
-  for holder in onlookers {
-    if @place_of(holder) == place { @witness(event, holder) }
+  proved require if onlookers.has(:you) {
+    onlookers.has(story.about) and @place_of(story.about) == place
   }
-}
 
-fn Chronicle.witness(edit self, event: EventId, holder: Person) {
-  require event < @events.size
-  require @events[event].when == @now() and @events[event].place == @place_of(holder)
+  proved require if story.topic is :lying { @memories.any(memory => memory.source is :invented) }
 
-  @memories.push(Memory { holder, when: @now(), story: @events[event].story, source: :saw(event) })
+  witnesses = onlookers.filter(holder => @place_of(holder) == place)
+  sights =
+    witnesses.map(holder => Memory { holder, when: @now(), story, source: :saw(@events.size) })
+  @events.push(Event { when: @now(), place, story })
+  @memories.append(sights)
 }
 
 // The holder of `parent` tells it to somebody who is with them. Returns the listener's new memory.
 pub fn Chronicle.tell(edit self, parent: MemoryId, listener: Person, bend: Bend) -> MemoryId {
   require parent < @memories.size and @memories[parent].holder != listener
   require @are_together(@memories[parent].holder, listener)
+  proved require bend is :faithful
+    or (@memories.get(parent) is some(had) and may_bend(had, listener))
 
   story = @memories[parent].story.bent(bend)
   @memories.push(Memory { holder: listener, when: @now(), story, source: :told(parent, bend) })

@@ -8,6 +8,7 @@ import settings
 import terminal
 import extra/term_ui as ui
 import ./app { App }
+import ./chronicle
 import ./saves
 import ./view
 import ./village { Village }
@@ -21,6 +22,10 @@ data Options {
 } where new or village is none, "--village needs --new, since it replaces the saved year"
 
 Options is cli.Cli
+
+// Nothing is told or made up outside a watch, so the claims of Village.play cover the whole game.
+claim never uses chronicle.Chronicle.tell except [Village.play]
+claim never uses chronicle.Chronicle.invent except [Village.play]
 
 // How long the program has to finish after a signal such as SIGTERM.
 const time_to_stop = 5s

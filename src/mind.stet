@@ -50,6 +50,10 @@ pub fn Mind.new(
 pub fn recall(record: Chronicle, who: Person, prizes: Virtue) -> Mind {
   claim result.who == who and result.prizes == prizes and result.now == record.now()
   claim every belief in result.beliefs { is_own(record, who, belief) }
+  claim every id, memory in record.memories {
+    if memory.holder == who { result.beliefs.has(as_believed(record.memories, id)) }
+  }
+
   claim result.beliefs.size == record.memories.count(memory => memory.holder == who)
   claim result.beliefs == all_learned(record.memories, who, record.memories.size)
   claim result.told == all_passed_on(record.memories, who, record.memories.size)

@@ -14,7 +14,8 @@ pub const secret_watch = 0
 pub data Past { natures: List<Nature>, chronicle: Chronicle }
 
 // A watch in which these people meet, and everybody else stays at home.
-data Scene { place: Place, cast: List<Person>, stories: List<Story> }
+type Scene { place: Place, cast: List<Person>, stories: List<Story> }
+  claim every told in @stories { @cast.has(told.about) and told.topic is not :lying }
 
 pub fn make(edit rng: Rng) -> Past {
   couples = pair_off(edit rng)

@@ -48,9 +48,16 @@ pub fn Village.is_over(self) -> Bool { @now() == calendar.year_end }
 pub fn Village.nature_of(self, villager: Person) -> Nature { @natures[Int(villager)] }
 
 pub fn Village.mind_of(self, villager: Person) -> Mind {
+  require villager is not :you
   claim result == mind.recall(@chronicle, villager, @natures[Int(villager)].prizes)
 
   mind.recall(@chronicle, villager, @nature_of(villager).prizes)
+}
+
+spec fn Village.is_mind_now(self, thinker: Mind) -> Bool {
+  thinker.who is not :you
+    and thinker.now == @chronicle.now()
+    and every belief in thinker.beliefs { mind.is_own(@chronicle, thinker.who, belief) }
 }
 
 // Where the matchmaker is.
@@ -64,19 +71,41 @@ pub fn Village.company(self) -> List<Person> {
 // The village is small, so this takes no time.
 pub fn Village.walk_to(edit self, place: Place) { @whereabouts.move(:you, place) }
 
+spec fn is_bent_by(teller: Mind, record: Chronicle, parent: MemoryId, bend: story.Bend) -> Bool {
+  record.memories.get(parent) is some(had)
+    and had.holder == teller.who
+    and teller.now == record.now()
+    and gossip.has_cause(teller, had.story, bend)
+}
+
+spec fn is_caused(record: Chronicle, parent: MemoryId, bend: story.Bend) -> Bool {
+  bend is :faithful
+    or (last Village.mind_of returned teller and is_bent_by(teller, record, parent, bend))
+}
+
+spec fn came_of_a_lie(record: Chronicle, id: MemoryId) -> Bool {
+  record.memories.get(id)?.source is some(:told(parent, _))
+    and record.memories.get(parent)?.source == :invented
+}
+
+spec fn is_fair(village: Village, entry: Entry) -> Bool {
+  if entry is :confrontation(doubt, :exposed) {
+    came_of_a_lie(village.chronicle, doubt)
+  } else {
+    true
+  }
+}
+
 // Plays one watch, in which the matchmaker has the first word.
 pub fn Village.play(edit self, action: Action) {
   require @objection(action) is none
 
   // A story is bent only for a cause in its own teller's mind, as recalled in this very watch.
-  claim before Chronicle.tell(record, parent, _, bend) {
-    bend is :faithful
-      or (last Village.mind_of returned teller
-        and teller.now == record.now()
-        and record.memories.get(parent) is some(had)
-        and had.holder == teller.who
-        and gossip.has_cause(teller, had.story, bend))
-  }
+  claim before Chronicle.tell(record, parent, _, bend) { is_caused(record, parent, bend) }
+
+  // She's only ever exposed over a story that she made up, and she makes up only what she chose to.
+  claim before Village.note(village, entry) { is_fair(village, entry) }
+  claim before Chronicle.invent(_, told) { action is :lie(_, chosen) and chosen == told }
 
   var rng = random.stream(@seed, @now())
   @chronicle.begin_watch(@whereabouts)
@@ -122,6 +151,8 @@ fn Village.note_sights(edit self, first: MemoryId) {
 
 // Something happens where this person is, in full view.
 fn Village.happen_beside(edit self, person: Person, told: Story) {
+  proved require told.about == person and told.topic is not :lying
+
   first = @chronicle.memories.size
   @chronicle.happen(@chronicle.place_of(person), told, Person.all)
   @note_sights(first)

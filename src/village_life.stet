@@ -33,6 +33,10 @@ fn deed_in_character(doer: Person, nature: Nature, edit rng: Rng) -> Story {
 }
 
 fn Village.converse(edit self, villager: Person, other: Person, edit rng: Rng) {
+  proved require other is not :you
+  claim before Chronicle.tell(record, parent, _, bend) { is_caused(record, parent, bend) }
+  claim before Village.note(village, entry) { is_fair(village, entry) }
+
   speaker = @mind_of(villager)
   if gossip.doubts_about(speaker, other).max_by(doubt => (doubt.story.tone.abs(), doubt.when))
         is some(doubt)
@@ -53,6 +57,9 @@ fn Village.converse(edit self, villager: Person, other: Person, edit rng: Rng) {
 // Somebody asks the subject of a story whether it's true. If it's denied, and the matchmaker swore
 // to it, she's caught in a lie before everybody there, whether she's there herself or not.
 fn Village.confront(edit self, asker: Mind, doubt: Belief) {
+  proved require @is_mind_now(asker) and asker.beliefs.has(doubt) and doubt.story.about is not :you
+  claim before Village.note(village, entry) { is_fair(village, entry) }
+
   subject = doubt.story.about
   outcome: Outcome = if gossip.owns_up(@mind_of(subject), doubt.story) {
     :owned
@@ -77,6 +84,8 @@ fn Village.confront(edit self, asker: Mind, doubt: Belief) {
   }
 
   for belief in asker.beliefs {
+    invariant if outcome is :exposed { came_of_a_lie(@chronicle, doubt.id) }
+
     if belief.story == doubt.story and belief.basis is not :seen and not belief.is_denied {
       @chronicle.deny(belief.id)
     }
@@ -96,6 +105,11 @@ pub fn Village.times_caught(self) -> Size {
 }
 
 fn Village.chat(edit self, teller: Mind, listener: Person, edit rng: Rng) {
+  proved require @is_mind_now(teller)
+  claim before Chronicle.tell(record, parent, _, bend) {
+    bend is :faithful or is_bent_by(teller, record, parent, bend)
+  }
+
   news = gossip.news_for(teller, listener)
   if news.is_empty() { return }
 
@@ -110,6 +124,8 @@ fn Village.chat(edit self, teller: Mind, listener: Person, edit rng: Rng) {
 
 // Returns the listener's new memory, or none if they cut the teller short because it's old news.
 fn Village.retell(edit self, parent: MemoryId, listener: Person, bend: story.Bend) -> MemoryId? {
+  proved require @chronicle.memories.get(parent) is some(had) and chronicle.may_bend(had, listener)
+
   told = @chronicle.memories[parent].story.bent(bend)
   if @is_old_news(listener, told) { return none }
   @chronicle.tell(parent, listener, bend)

@@ -35,6 +35,8 @@ fn Village.objection_to_subject(self, villager: Person, subject: Person) -> Obje
 }
 
 fn Village.talk(edit self, action: Action, edit rng: Rng) {
+  claim before Village.note(_, entry) { entry is not :confrontation(_, _) }
+
   match action {
     :wait => {}
     :listen(villager) => @listen(villager, edit rng)
@@ -45,6 +47,8 @@ fn Village.talk(edit self, action: Action, edit rng: Rng) {
 }
 
 fn Village.listen(edit self, villager: Person, edit rng: Rng) {
+  claim before Chronicle.tell(record, parent, _, bend) { is_caused(record, parent, bend) }
+
   notes_before = @notes.size
   speaker = @mind_of(villager)
   if villager.is_young() and speaker.trust() >= mind.open_hearted { @confide(speaker) }
@@ -92,7 +96,7 @@ fn Village.admit(edit self, speaker: Mind, subject: Person, liking: Int) {
   tone = tone_of_feeling(liking, speaker.who.may_marry(subject)) else return
   told = Story { about: speaker.who, topic: :feeling(subject), tone }
   if @is_old_news(:you, told) { return }
-  @chronicle.happen(@here(), told, [speaker.who, :you])
+  @chronicle.happen(@chronicle.place_of(speaker.who), told, [speaker.who, :you])
   @note(:admitted(@chronicle.memories.size - 1))
 }
 
