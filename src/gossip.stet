@@ -27,6 +27,8 @@ pub fn relish(told: Story) -> Int {
 pub fn news_for(teller: Mind, listener: Person) -> List<Belief> {
   claim every belief in result { teller.beliefs.has(belief) }
 
+  claim every belief in result { belief.story.about != teller.who }
+
   // Chronicle.is_confrontation relies on this.
   claim every belief in result { belief.story.about != listener }
 
@@ -62,6 +64,9 @@ pub fn has_cause(teller: Mind, told: Story, bend: Bend) -> Bool {
 // How this teller will bend the story.
 pub fn choose_bend(teller: Mind, told: Story, roll: Roll) -> Bend {
   claim result is :faithful or has_cause(teller, told, result)
+
+  // Nobody pins a story on themselves, so gossip never turns into a confession.
+  claim if told.about != teller.who { told.bent(result).about != teller.who }
 
   // A friend's story gets no worse, and only an ill one is ever pinned on somebody else.
   claim if fondness(teller, told.about) >= opinion.warm {

@@ -23,7 +23,9 @@ data Options {
 
 Options is cli.Cli
 
-// Nothing is told or made up outside a watch, so the claims of Village.play cover the whole game.
+// After last winter, nothing happens or is told outside a watch, so the claims of Village.play
+// cover the whole game.
+claim never uses chronicle.Chronicle.happen except [Village.new, Village.play]
 claim never uses chronicle.Chronicle.tell except [Village.play]
 claim never uses chronicle.Chronicle.invent except [Village.play]
 

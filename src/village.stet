@@ -4,7 +4,7 @@ part village_courting, village_life, village_talk
 import bytes { Bytes }
 import random { Rng }
 import ./calendar { Watch }
-import ./chronicle { Chronicle, MemoryId }
+import ./chronicle { Chronicle, Memory, MemoryId }
 import ./courtship { Answer, Occasion }
 import ./dice
 import ./folk { Nature, Person, Place, Whereabouts }
@@ -96,6 +96,16 @@ spec fn is_fair(village: Village, entry: Entry) -> Bool {
   }
 }
 
+// Whether this villager, with these memories, has two points of trust in her in the watch `now`.
+spec fn is_open_hearted(memories: [Memory], who: Person, now: Int) -> Bool {
+  mind.due_trust(now, mind.all_learned(memories, who, memories.size)) >= 2
+}
+
+// Whether she'd be hearing of the teller's own feelings.
+spec fn bares_heart(had: Memory, listener: Person, bend: story.Bend) -> Bool {
+  listener is :you and had.story.topic is :feeling(_) and had.story.bent(bend).about == had.holder
+}
+
 // Plays one watch, in which the matchmaker has the first word.
 pub fn Village.play(edit self, action: Action) {
   require @objection(action) is none
@@ -106,6 +116,20 @@ pub fn Village.play(edit self, action: Action) {
   // She's only ever exposed over a story that she made up, and she makes up only what she chose to.
   claim before Village.note(village, entry) { is_fair(village, entry) }
   claim before Chronicle.invent(_, told) { action is :lie(_, chosen) and chosen == told }
+
+  // Unless the screen showed two points of trust, she learns a villager's feelings from their own
+  // lips only by what they do in full view.
+  claim before Chronicle.tell(record, parent, listener, bend) {
+    if record.memories.get(parent) is some(had) and bares_heart(had, listener, bend) {
+      is_open_hearted((old @chronicle).memories, had.holder, (old @chronicle).now())
+    }
+  }
+
+  claim before Chronicle.happen(_, _, told, onlookers) {
+    if onlookers.has(:you) and onlookers != Person.all {
+      is_open_hearted((old @chronicle).memories, told.about, (old @chronicle).now())
+    }
+  }
 
   var rng = random.stream(@seed, @now())
   @chronicle.begin_watch(@whereabouts)

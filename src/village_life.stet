@@ -36,6 +36,13 @@ fn Village.converse(edit self, villager: Person, other: Person, edit rng: Rng) {
   proved require other is not :you
   claim before Chronicle.tell(record, parent, _, bend) { is_caused(record, parent, bend) }
   claim before Village.note(village, entry) { is_fair(village, entry) }
+  claim before Chronicle.tell(record, parent, listener, bend) {
+    if record.memories.get(parent) is some(had) { not bares_heart(had, listener, bend) }
+  }
+
+  claim before Chronicle.happen(_, _, _, onlookers) {
+    onlookers == Person.all or not onlookers.has(:you)
+  }
 
   speaker = @mind_of(villager)
   if gossip.doubts_about(speaker, other).max_by(doubt => (doubt.story.tone.abs(), doubt.when))

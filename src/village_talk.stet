@@ -34,8 +34,23 @@ fn Village.objection_to_subject(self, villager: Person, subject: Person) -> Obje
   if subject == villager { :about_themselves } else { @objection_to_talking(villager) }
 }
 
+// In the watch before the one that has just begun, which is what the screen showed.
+spec fn Village.was_open_hearted(self, villager: Person) -> Bool {
+  is_open_hearted(@chronicle.memories, villager, @chronicle.now() - 1)
+}
+
 fn Village.talk(edit self, action: Action, edit rng: Rng) {
+  proved require if action is :ask(villager, subject) { villager != subject }
   claim before Village.note(_, entry) { entry is not :confrontation(_, _) }
+
+  // Nothing that she says gets a show of feeling, private or public, from anybody who distrusts
+  // her.
+  claim before Chronicle.happen(_, _, told, _) { (old self).was_open_hearted(told.about) }
+  claim before Chronicle.tell(record, parent, listener, bend) {
+    if record.memories.get(parent) is some(had) and bares_heart(had, listener, bend) {
+      (old self).was_open_hearted(had.holder)
+    }
+  }
 
   match action {
     :wait => {}
@@ -48,6 +63,13 @@ fn Village.talk(edit self, action: Action, edit rng: Rng) {
 
 fn Village.listen(edit self, villager: Person, edit rng: Rng) {
   claim before Chronicle.tell(record, parent, _, bend) { is_caused(record, parent, bend) }
+
+  claim before Chronicle.happen(_, _, told, _) { (old self).was_open_hearted(told.about) }
+  claim before Chronicle.tell(record, parent, listener, bend) {
+    if record.memories.get(parent) is some(had) and bares_heart(had, listener, bend) {
+      (old self).was_open_hearted(had.holder)
+    }
+  }
 
   notes_before = @notes.size
   speaker = @mind_of(villager)
