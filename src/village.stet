@@ -5,6 +5,7 @@ import bytes { Bytes }
 import random { Rng }
 import ./calendar { Watch }
 import ./chronicle { Chronicle, Memory, MemoryId }
+import ./conduct
 import ./courtship { Answer, Occasion }
 import ./dice
 import ./folk { Nature, Person, Place, Whereabouts }
@@ -140,25 +141,18 @@ pub fn Village.play(edit self, action: Action) {
 }
 
 fn Village.plan_rounds(edit self, edit rng: Rng) {
+  // Each villager goes where their own mind took them.
+  claim every villager in folk.villagers {
+    any conduct.destination(walker, _, _) returned place {
+      @is_mind_now(walker) and walker.who == villager and @whereabouts.place_of(villager) == place
+    }
+  }
+
   for villager in folk.villagers {
-    @whereabouts.move(villager, destination(@mind_of(villager), @now(), edit rng))
+    @whereabouts.move(villager, conduct.destination(@mind_of(villager), @now(), edit rng))
   }
 
   if calendar.is_feast(@now()) { @walk_to(:green) }
-}
-
-// Work in the morning, errands at noon, and the fireside or the tavern in the evening. Those
-// who are smitten often walk on the green instead, hoping to meet somebody.
-fn destination(walker: Mind, watch: Watch, edit rng: Rng) -> Place {
-  if calendar.is_feast(watch) { return :green }
-  home = walker.who.home
-  match calendar.hour(watch) {
-    :morning => walker.who.work
-    :noon => dice.one_of(edit rng, [Place.well, :well, :well, :mill, :mill, :green, :forge, home])
-    :evening if courtship.sweetheart(walker) is not none =>
-      dice.one_of(edit rng, [Place.green, :green, :tavern])
-    :evening => dice.one_of(edit rng, [home, :tavern])
-  }
 }
 
 fn Village.note(edit self, take entry: Entry) {

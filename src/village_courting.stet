@@ -1,9 +1,6 @@
 // Courting, proposals and weddings.
 part of village
 
-// In each watch that a suitor spends near their sweetheart, in percent.
-const courting_chance = 50
-
 // A question that was put to somebody, with what both of them believed just then.
 pub data Proposal {
   when: Watch,
@@ -16,16 +13,16 @@ pub data Proposal {
 
 // Returns whether they spent the watch on it.
 fn Village.court(edit self, villager: Person, edit rng: Rng) -> Bool {
-  suitor = @mind_of(villager)
-  beloved = courtship.sweetheart(suitor) else return false
-  if not @chronicle.are_together(villager, beloved) { return false }
-  if courtship.partner_of(suitor, villager) is not none { return false }
-  if not dice.happens(edit rng, courting_chance) { return false }
+  claim before conduct.choose_suit(suitor, company, _) {
+    suitor == (old self).mind_of(villager) and company == (old @chronicle).company_of(villager)
+  }
 
-  if courtship.dares_to_propose(suitor, beloved) {
-    @propose(villager, beloved)
-  } else {
-    @happen_beside(villager, Story { about: villager, topic: :feeling(beloved), tone: 2 })
+  suit = conduct.choose_suit(@mind_of(villager), @chronicle.company_of(villager), edit rng)
+    else return false
+  match suit {
+    :propose(beloved) => @propose(villager, beloved)
+    :declare(beloved) =>
+      @happen_beside(villager, Story { about: villager, topic: :feeling(beloved), tone: 2 })
   }
 
   true

@@ -3,9 +3,6 @@ part of village
 
 // Chances in each watch, in percent.
 const deed_chance = 10
-const quarrel_chance = 12
-const compliment_chance = 8
-const gossip_chance = 70
 const overhearing_chance = 45
 
 fn Village.live(edit self, villager: Person, edit rng: Rng) {
@@ -34,6 +31,7 @@ fn deed_in_character(doer: Person, nature: Nature, edit rng: Rng) -> Story {
 
 fn Village.converse(edit self, villager: Person, other: Person, edit rng: Rng) {
   proved require other is not :you
+  claim before conduct.choose_talk(speaker, _, _) { speaker == (old self).mind_of(villager) }
   claim before Chronicle.tell(record, parent, _, bend) { is_caused(record, parent, bend) }
   claim before Village.note(village, entry) { is_fair(village, entry) }
   claim before Chronicle.tell(record, parent, listener, bend) {
@@ -45,19 +43,12 @@ fn Village.converse(edit self, villager: Person, other: Person, edit rng: Rng) {
   }
 
   speaker = @mind_of(villager)
-  if gossip.doubts_about(speaker, other).max_by(doubt => (doubt.story.tone.abs(), doubt.when))
-        is some(doubt)
-      and dice.happens(edit rng, gossip.doubting_chance(doubt.story)) {
-    @confront(speaker, doubt)
-  } else if gossip.fondness(speaker, other) <= opinion.hostile
-      and dice.happens(edit rng, quarrel_chance) {
-    tone: Tone = dice.one_of(edit rng, [-1, -1, -2])
-    @happen_beside(villager, Story { about: villager, topic: :feeling(other), tone })
-  } else if opinion.liking(speaker, other) >= opinion.warm
-      and dice.happens(edit rng, compliment_chance) {
-    @happen_beside(villager, Story { about: villager, topic: :feeling(other), tone: 1 })
-  } else if dice.happens(edit rng, gossip_chance) {
-    @chat(speaker, other, edit rng)
+  match conduct.choose_talk(speaker, other, edit rng) {
+    :confront(doubt) => @confront(speaker, doubt)
+    :remark(tone) =>
+      @happen_beside(villager, Story { about: villager, topic: :feeling(other), tone })
+    :gossip => @chat(speaker, other, edit rng)
+    :small_talk => {}
   }
 }
 
