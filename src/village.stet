@@ -132,6 +132,10 @@ pub fn Village.play(edit self, action: Action) {
     }
   }
 
+  // Nobody is promised without saying yes, or married unless both say it at the altar.
+  claim before Register.betroth(_, suitor, asked) { said_yes(asked, suitor, :proposal) }
+  claim before Register.marry(book, person) { have_vowed(book, person) }
+
   var rng = random.stream(@seed, @now())
   @chronicle.begin_watch(@whereabouts)
   @talk(action, edit rng)

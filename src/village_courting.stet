@@ -11,6 +11,23 @@ pub data Proposal {
   answer: Answer,
 }
 
+spec fn said_yes(asked: Person, suitor: Person, occasion: Occasion) -> Bool {
+  any Village.proposal returned put {
+    put.asked == asked
+      and put.suitor == suitor
+      and put.occasion == occasion
+      and put.answer.verdict is :yes
+  }
+}
+
+spec fn have_vowed(book: Register, person: Person) -> Bool {
+  every couple in book.couples {
+    if couple.has(person) {
+      said_yes(couple.one, couple.other, :altar) and said_yes(couple.other, couple.one, :altar)
+    }
+  }
+}
+
 // Returns whether they spent the watch on it.
 fn Village.court(edit self, villager: Person, edit rng: Rng) -> Bool {
   claim before conduct.choose_suit(suitor, company, _) {
@@ -29,6 +46,10 @@ fn Village.court(edit self, villager: Person, edit rng: Rng) -> Bool {
 }
 
 fn Village.proposal(self, suitor: Person, asked: Person, occasion: Occasion) -> Proposal {
+  claim result.suitor == suitor and result.asked == asked and result.occasion == occasion
+  claim result.answer == courtship.answer(@mind_of(asked), suitor, occasion)
+  claim result.suitors_opinion == opinion.form(@mind_of(suitor), asked)
+
   Proposal {
     when: @chronicle.now(),
     occasion,
@@ -54,6 +75,9 @@ fn Village.announce(edit self, about: Person, toward: Person, tone: Tone) {
 }
 
 fn Village.propose(edit self, suitor: Person, asked: Person) {
+  // Whatever the answer, it's kept with its reasons.
+  claim @proposals == old @proposals + [(old self).proposal(suitor, asked, :proposal)]
+
   proposal = @proposal(suitor, asked, :proposal)
   if proposal.answer.verdict is :yes {
     // allow(slow-guard): there are at most four couples.
@@ -68,7 +92,17 @@ fn Village.propose(edit self, suitor: Person, asked: Person) {
 
 // At a feast each betrothed couple is asked once more, and either of them may have cooled.
 fn Village.hold_weddings(edit self) {
+  // Every wedding and every jilting is kept with its reasons.
+  claim before Village.record(_, vow) { Village.proposal returned vow }
+  claim Village.record.calls.size == (old @register).couples.count(couple => not couple.is_married)
+
+  claim before Register.marry(book, person) { have_vowed(book, person) }
+
   for couple in @register.couples.filter(couple => not couple.is_married) {
+    invariant every kept in @register.couples {
+      any was in (old @register).couples { was.one == kept.one and was.other == kept.other }
+    }
+
     vows = [
       @proposal(couple.one, couple.other, :altar),
       @proposal(couple.other, couple.one, :altar),
