@@ -123,3 +123,72 @@ test "in any year, each meeting is shown as it was, and each bend had its cause 
     ]
   }
 }
+
+// What a player makes of a row: whose it is, which row it hangs from, and the story that they had.
+data Reading { name: Text, parent: Size?, story: Text }
+
+// Reads a tree by its words and lines alone. A story is the one above it, unless it's written out.
+fn read_tree(heading: Str, rows: [Text]) -> List<Reading> {
+  original = heading.cut_text(": ").1 else panic("the heading has no story")
+  var readings = List<Reading>(), path = List<Size>()
+  for at, row in rows {
+    (lines, some(words)) = row.cut_text("─") else panic("the row has no branch")
+    path.truncate(lines.char_count() / 2)
+    parent = path.last()
+    inherited = if parent is some(above) { readings[above].story[..] } else { original }
+    story = (words.cut_text(" heard: ").1 else inherited).cut_text(" (").0
+    readings.push(Reading { name: words.cut(' ').0, parent, story })
+    path.push(at)
+  }
+
+  readings
+}
+
+// The first row of a branch, and the meeting under it.
+fn expect_true_beginning(record: Chronicle, id: MemoryId) {
+  memory = record.memories[id]
+  (who, words) = (memory.holder.title, phrases.clause(memory.story))
+  place = record.watches[memory.when].place_of(memory.holder)
+  setting = "{calendar.date_and_hour(memory.when)}, {place.phrase}"
+  heading = text_of(origin_line(record, rumors.origin_of(record, id)))
+  if memory.source is :invented {
+    expect heading == "Your lie: {words}" and row_of(record, id) == "you made it up"
+    expect meeting(record, id).map(text_of) == ["{setting}: you made it up.", "  {words}"]
+  } else {
+    part = if memory.holder == memory.story.about { "was the one" } else { "saw it" }
+    expect heading == "The truth: {words} ({calendar.date(memory.when)}, {place.phrase})"
+    expect row_of(record, id) == "{who} {part}"
+    expect meeting(record, id).map(text_of) == ["{setting}: {who} was there.", "  {words}"]
+  }
+}
+
+test "in any year, reading the trees gives back who had which story from whom, for every telling" (
+  seed: u64,
+  conscience: Conscience,
+  moves: List<Move>,
+) {
+  record = players.busy_year(seed, conscience, moves).chronicle
+  var times_shown = List.filled(record.memories.size, 0)
+  for rumor in rumors.all(record) {
+    tree = rumors.family_tree(record, rumor.origin)
+    readings = read_tree(
+      text_of(origin_line(record, rumor.origin)),
+      tree.map(branch => text_of(branch_row(record, branch))),
+    )
+    for at, reading in readings {
+      memory = record.memories[tree[at].id]
+      expect reading.name == memory.holder.title and reading.story == phrases.clause(memory.story)
+      expect reading.parent.map(above => tree[above].id) == memory.parent()
+      if reading.parent is none { expect_true_beginning(record, tree[at].id) }
+      times_shown[tree[at].id] += 1
+    }
+
+    // The list of rumors counts what the tree shows.
+    expect rumor.tellings == readings.count(reading => reading.parent is not none)
+    expect rumor.versions.size == Set.of(tree.map(branch => record.memories[branch.id].story)).size
+  }
+
+  for id, memory in record.memories {
+    if memory.source is :told(_, _) { expect times_shown[id] == 1 }
+  }
+}
