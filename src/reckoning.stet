@@ -118,6 +118,13 @@ pub fn origin_line(record: Chronicle, origin: rumors.Origin) -> Line {
 
 // The story is written out only where it changed.
 pub fn branch_row(record: Chronicle, branch: Branch) -> Line {
+  claim if record.memories[branch.id].parent() is some(parent)
+      and record.memories[branch.id].story != record.memories[parent].story {
+    result.has(quote(record.memories[branch.id].story))
+  }
+
+  claim (result.get(2)?.text == " was confronted with it") == record.is_confrontation(branch.id)
+
   memory = record.memories[branch.id]
   var line: Line = [run(branch.lines, ink.faint), name(memory.holder)]
   match memory.source {

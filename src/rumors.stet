@@ -1,6 +1,8 @@
 // Gathers memories into rumors. A rumor is everything that descends from one event or one lie.
+part rumors_proofs
+
 import ./calendar { Watch }
-import ./chronicle { Chronicle, EventId, MemoryId }
+import ./chronicle { Chronicle, EventId, Memory, MemoryId }
 import ./story { Story }
 
 pub type Origin = event(EventId) | lie(MemoryId)
@@ -15,9 +17,23 @@ pub data Rumor {
   is_hers: Bool = false,
 }
 
+// The event or the lie that this memory descends from.
+spec fn ancestor(memories: [Memory], id: MemoryId) -> Origin? {
+  decreases id
+
+  match (try memories.get(id)).source {
+    :saw(event) => :event(event)
+    :invented => :lie(id)
+    :told(parent, _) => if parent < id { ancestor(memories, parent) } else { none }
+  }
+}
+
 pub fn origin_of(record: Chronicle, id: MemoryId) -> Origin {
+  claim result == ancestor(record.memories, id)
+
   trail = record.trail(id)
   first = trail[trail.size - 1]
+  proof one_ancestor(record, trail, trail.size - 1)
   if record.memories[first].source is :saw(event) { :event(event) } else { :lie(first) }
 }
 
@@ -44,8 +60,27 @@ pub data Branch { id: MemoryId, lines: Text }
 // The rumor's memories, each followed by those that came from it. At the top are the witnesses, or
 // the liar.
 pub fn family_tree(record: Chronicle, origin: Origin) -> List<Branch> {
+  // It has nothing that belongs to another rumor, and leaves out nothing of this one.
+  claim every branch in result { ancestor(record.memories, branch.id) == origin }
+  claim every id in 0..record.memories.size {
+    if ancestor(record.memories, id) == origin { shows(result, id) }
+  }
+
   var roots = List<MemoryId>(), children = List.filled(record.memories.size, List<MemoryId>())
   for id, memory in record.memories {
+    invariant children.size == record.memories.size
+    invariant every root in roots { ancestor(record.memories, root) == origin }
+    invariant every parent, brood in children {
+      every child in brood { child < id and record.memories[child].parent() == parent }
+    }
+
+    invariant every done in 0..id {
+      match record.memories[done].parent() {
+        some(parent) => children[parent].has(done)
+        none => ancestor(record.memories, done) != origin or roots.has(done)
+      }
+    }
+
     match memory.parent() {
       some(parent) => children[parent].push(id)
       none => if origin_of(record, id) == origin { roots.push(id) }
@@ -54,13 +89,43 @@ pub fn family_tree(record: Chronicle, origin: Origin) -> List<Branch> {
 
   var tree = List<Branch>()
   grow(edit tree, children, roots, "")
+  prove every at in 0..tree.size { ancestor(record.memories, tree[at].id) == origin } by {
+    only_kin(record, origin, children, roots, tree, at)
+  }
+
+  prove every id in 0..record.memories.size {
+    if ancestor(record.memories, id) == origin { shows(tree, id) }
+  } by {
+    all_kin(record, origin, children, roots, tree, id)
+  }
+
   tree
 }
 
 fn grow(edit tree: List<Branch>, children: [List<MemoryId>], siblings: [MemoryId], indent: Str) {
+  claim tree.starts_with(old tree)
+  claim every id in siblings { shows(tree, id) }
+  claim every row in (old tree).size..tree.size {
+    siblings.has(tree[row].id) or hangs(tree, children, row)
+  }
+
+  claim every row in (old tree).size..tree.size { has_brood(tree, children, tree[row].id) }
+
   for at, id in siblings {
+    invariant tree.starts_with(old tree)
+    invariant every done in siblings[..at] { shows(tree, done) }
+    invariant every row in (old tree).size..tree.size {
+      siblings.has(tree[row].id) or hangs(tree, children, row)
+    }
+
+    invariant every row in (old tree).size..tree.size { has_brood(tree, children, tree[row].id) }
+
     is_last = at == siblings.size - 1
     tree.push(Branch { id, lines: indent + if is_last { "└─" } else { "├─" } })
     grow(edit tree, children, children[id], indent + if is_last { "  " } else { "│ " })
   }
+}
+
+spec fn shows(tree: [Branch], id: MemoryId) -> Bool {
+  any branch in tree { branch.id == id }
 }

@@ -107,6 +107,15 @@ spec fn bares_heart(had: Memory, listener: Person, bend: story.Bend) -> Bool {
   listener is :you and had.story.topic is :feeling(_) and had.story.bent(bend).about == had.holder
 }
 
+spec fn is_brought_home(record: Chronicle, parent: MemoryId, listener: Person) -> Bool {
+  listener is not :you and record.memories.get(parent)?.story.about == listener
+}
+
+spec fn is_asked_if_own(record: Chronicle, parent: MemoryId, listener: Person) -> Bool {
+  not is_brought_home(record, parent, listener)
+    or (last conduct.choose_talk returned :confront(doubt) and doubt.id == parent)
+}
+
 // Plays one watch, in which the matchmaker has the first word.
 pub fn Village.play(edit self, action: Action) {
   require @objection(action) is none
@@ -130,6 +139,12 @@ pub fn Village.play(edit self, action: Action) {
     if onlookers.has(:you) and onlookers != Person.all {
       is_open_hearted((old @chronicle).memories, told.about, (old @chronicle).now())
     }
+  }
+
+  // A villager is brought a story of themselves only by somebody who chose to confront them with
+  // it, so that's what a family tree can call it.
+  claim before Chronicle.tell(record, parent, listener, _) {
+    is_asked_if_own(record, parent, listener)
   }
 
   // Nobody is promised without saying yes, or married unless both say it at the altar.

@@ -33,6 +33,10 @@ fn Village.converse(edit self, villager: Person, other: Person, edit rng: Rng) {
   proved require other is not :you
   claim before conduct.choose_talk(speaker, _, _) { speaker == (old self).mind_of(villager) }
   claim before Chronicle.tell(record, parent, _, bend) { is_caused(record, parent, bend) }
+  claim before Chronicle.tell(record, parent, listener, _) {
+    is_asked_if_own(record, parent, listener)
+  }
+
   claim before Village.note(village, entry) { is_fair(village, entry) }
   claim before Chronicle.tell(record, parent, listener, bend) {
     if record.memories.get(parent) is some(had) { not bares_heart(had, listener, bend) }

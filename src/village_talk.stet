@@ -40,7 +40,17 @@ spec fn Village.was_open_hearted(self, villager: Person) -> Bool {
 }
 
 fn Village.talk(edit self, action: Action, edit rng: Rng) {
-  proved require if action is :ask(villager, subject) { villager != subject }
+  proved require match action {
+    :ask(villager, subject) => villager != subject
+    :lie(villager, told) => villager != told.about
+    :pass_on(villager, id) => not is_brought_home(@chronicle, id, villager)
+    :wait | :listen(_) => true
+  }
+
+  claim before Chronicle.tell(record, parent, listener, _) {
+    not is_brought_home(record, parent, listener)
+  }
+
   claim before Village.note(_, entry) { entry is not :confrontation(_, _) }
 
   // Nothing that she says gets a show of feeling, private or public, from anybody who distrusts
