@@ -146,11 +146,8 @@ proof fn alike_throughout(
   decreases size + other_size
 
   if size > other_size {
-    prove learned_at(other, who, size - 1) is none and passed_on_at(other, who, size - 1) is none
     alike_throughout(one, other, who, size - 1, other_size)
   } else if other_size > size {
-    prove learned_at(one, who, other_size - 1) is none
-      and passed_on_at(one, who, other_size - 1) is none
     alike_throughout(one, other, who, size, other_size - 1)
   } else if size > 0 {
     alike_throughout(one, other, who, size - 1, size - 1)

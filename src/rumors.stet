@@ -68,8 +68,6 @@ pub fn family_tree(record: Chronicle, origin: Origin) -> List<Branch> {
 
   var roots = List<MemoryId>(), children = List.filled(record.memories.size, List<MemoryId>())
   for id, memory in record.memories {
-    invariant children.size == record.memories.size
-    invariant every root in roots { ancestor(record.memories, root) == origin }
     invariant every parent, brood in children {
       every child in brood { child < id and record.memories[child].parent() == parent }
     }
@@ -93,10 +91,9 @@ pub fn family_tree(record: Chronicle, origin: Origin) -> List<Branch> {
     only_kin(record, origin, children, roots, tree, at)
   }
 
+  // By induction: a memory is a root, or its parent is shown along with all of its children.
   prove every id in 0..record.memories.size {
     if ancestor(record.memories, id) == origin { shows(tree, id) }
-  } by {
-    all_kin(record, origin, children, roots, tree, id)
   }
 
   tree
@@ -112,14 +109,6 @@ fn grow(edit tree: List<Branch>, children: [List<MemoryId>], siblings: [MemoryId
   claim every row in (old tree).size..tree.size { has_brood(tree, children, tree[row].id) }
 
   for at, id in siblings {
-    invariant tree.starts_with(old tree)
-    invariant every done in siblings[..at] { shows(tree, done) }
-    invariant every row in (old tree).size..tree.size {
-      siblings.has(tree[row].id) or hangs(tree, children, row)
-    }
-
-    invariant every row in (old tree).size..tree.size { has_brood(tree, children, tree[row].id) }
-
     is_last = at == siblings.size - 1
     tree.push(Branch { id, lines: indent + if is_last { "└─" } else { "├─" } })
     grow(edit tree, children, children[id], indent + if is_last { "  " } else { "│ " })

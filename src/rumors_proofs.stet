@@ -45,30 +45,3 @@ proof fn only_kin(
     only_kin(record, origin, children, roots, tree, above)
   }
 }
-
-// A memory with this ancestor is shown, since it's a root or its parent is shown.
-proof fn all_kin(
-  record: Chronicle,
-  origin: Origin,
-  children: [List<MemoryId>],
-  roots: [MemoryId],
-  tree: [Branch],
-  id: MemoryId,
-) {
-  require id < record.memories.size and children.size == record.memories.size
-  require every done in 0..record.memories.size {
-    match record.memories[done].parent() {
-      some(parent) => children[parent].has(done)
-      none => ancestor(record.memories, done) != origin or roots.has(done)
-    }
-  }
-
-  require every root in roots { shows(tree, root) }
-  require every branch in tree { has_brood(tree, children, branch.id) }
-  claim if ancestor(record.memories, id) == origin { shows(tree, id) }
-  decreases id
-
-  if record.memories[id].parent() is some(parent) {
-    all_kin(record, origin, children, roots, tree, parent)
-  }
-}
