@@ -163,7 +163,7 @@ fn Village.plan_rounds(edit self, edit rng: Rng) {
   // Each villager goes where their own mind took them.
   claim every villager in folk.villagers {
     any conduct.destination(walker, _, _) returned place {
-      @is_mind_now(walker) and walker.who == villager and @whereabouts.place_of(villager) == place
+      walker == (old self).mind_of(villager) and @whereabouts.place_of(villager) == place
     }
   }
 

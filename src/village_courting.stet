@@ -34,6 +34,9 @@ fn Village.court(edit self, villager: Person, edit rng: Rng) -> Bool {
     suitor == (old self).mind_of(villager) and company == (old @chronicle).company_of(villager)
   }
 
+  // They court just when they chose to.
+  claim result == (conduct.choose_suit returned some(_))
+
   suit = conduct.choose_suit(@mind_of(villager), @chronicle.company_of(villager), edit rng)
     else return false
   match suit {

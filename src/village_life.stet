@@ -46,6 +46,12 @@ fn Village.converse(edit self, villager: Person, other: Person, edit rng: Rng) {
     onlookers == Person.all or not onlookers.has(:you)
   }
 
+  // They quarrel or pay a compliment just when they chose to, unless it's a retort to their
+  // question.
+  claim any conduct.choose_talk returned talk {
+    talk is :confront(_) or (talk is :remark(_)) == (Village.happen_beside called)
+  }
+
   speaker = @mind_of(villager)
   match conduct.choose_talk(speaker, other, edit rng) {
     :confront(doubt) => @confront(speaker, doubt)
