@@ -1,5 +1,5 @@
 // The state of a game, and the passing of time.
-part village_courting, village_life, village_talk
+part village_courting, village_life, village_rules, village_talk
 
 import bytes { Bytes }
 import random { Rng }
@@ -55,12 +55,6 @@ pub fn Village.mind_of(self, villager: Person) -> Mind {
   mind.recall(@chronicle, villager, @nature_of(villager).prizes)
 }
 
-spec fn Village.is_mind_now(self, thinker: Mind) -> Bool {
-  thinker.who is not :you
-    and thinker.now == @chronicle.now()
-    and every belief in thinker.beliefs { mind.is_own(@chronicle, thinker.who, belief) }
-}
-
 // Where the matchmaker is.
 pub fn Village.here(self) -> Place { @whereabouts.place_of(:you) }
 
@@ -71,50 +65,6 @@ pub fn Village.company(self) -> List<Person> {
 
 // The village is small, so this takes no time.
 pub fn Village.walk_to(edit self, place: Place) { @whereabouts.move(:you, place) }
-
-spec fn is_bent_by(teller: Mind, record: Chronicle, parent: MemoryId, bend: story.Bend) -> Bool {
-  record.memories.get(parent) is some(had)
-    and had.holder == teller.who
-    and teller.now == record.now()
-    and gossip.has_cause(teller, had.story, bend)
-}
-
-spec fn is_caused(record: Chronicle, parent: MemoryId, bend: story.Bend) -> Bool {
-  bend is :faithful
-    or (last Village.mind_of returned teller and is_bent_by(teller, record, parent, bend))
-}
-
-spec fn came_of_a_lie(record: Chronicle, id: MemoryId) -> Bool {
-  record.memories.get(id)?.source is some(:told(parent, _))
-    and record.memories.get(parent)?.source == :invented
-}
-
-spec fn is_fair(village: Village, entry: Entry) -> Bool {
-  if entry is :confrontation(doubt, :exposed) {
-    came_of_a_lie(village.chronicle, doubt)
-  } else {
-    true
-  }
-}
-
-// Whether this villager, with these memories, has two points of trust in her in the watch `now`.
-spec fn is_open_hearted(memories: [Memory], who: Person, now: Int) -> Bool {
-  mind.due_trust(now, mind.all_learned(memories, who, memories.size)) >= 2
-}
-
-// Whether she'd be hearing of the teller's own feelings.
-spec fn bares_heart(had: Memory, listener: Person, bend: story.Bend) -> Bool {
-  listener is :you and had.story.topic is :feeling(_) and had.story.bent(bend).about == had.holder
-}
-
-spec fn is_brought_home(record: Chronicle, parent: MemoryId, listener: Person) -> Bool {
-  listener is not :you and record.memories.get(parent)?.story.about == listener
-}
-
-spec fn is_asked_if_own(record: Chronicle, parent: MemoryId, listener: Person) -> Bool {
-  not is_brought_home(record, parent, listener)
-    or (last conduct.choose_talk returned :confront(doubt) and doubt.id == parent)
-}
 
 // Plays one watch, in which the matchmaker has the first word.
 pub fn Village.play(edit self, action: Action) {

@@ -11,23 +11,6 @@ pub data Proposal {
   answer: Answer,
 }
 
-spec fn said_yes(asked: Person, suitor: Person, occasion: Occasion) -> Bool {
-  any Village.proposal returned put {
-    put.asked == asked
-      and put.suitor == suitor
-      and put.occasion == occasion
-      and put.answer.verdict is :yes
-  }
-}
-
-spec fn have_vowed(book: Register, person: Person) -> Bool {
-  every couple in book.couples {
-    if couple.has(person) {
-      said_yes(couple.one, couple.other, :altar) and said_yes(couple.other, couple.one, :altar)
-    }
-  }
-}
-
 // Returns whether they spent the watch on it.
 fn Village.court(edit self, villager: Person, edit rng: Rng) -> Bool {
   claim before conduct.choose_suit(suitor, company, _) {

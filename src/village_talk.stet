@@ -34,11 +34,6 @@ fn Village.objection_to_subject(self, villager: Person, subject: Person) -> Obje
   if subject == villager { :about_themselves } else { @objection_to_talking(villager) }
 }
 
-// In the watch before the one that has just begun, which is what the screen showed.
-spec fn Village.was_open_hearted(self, villager: Person) -> Bool {
-  is_open_hearted(@chronicle.memories, villager, @chronicle.now() - 1)
-}
-
 fn Village.talk(edit self, action: Action, edit rng: Rng) {
   proved require match action {
     :ask(villager, subject) => villager != subject

@@ -1,0 +1,80 @@
+// The terms in which Village.play and its helpers claim the rules of NOTES.md. A helper repeats one
+// of play's claims where that keeps the proof short.
+part of village
+
+// Whether it's a villager's mind in this watch, with nothing but their own memories.
+spec fn Village.is_mind_now(self, thinker: Mind) -> Bool {
+  thinker.who is not :you
+    and thinker.now == @chronicle.now()
+    and every belief in thinker.beliefs { mind.is_own(@chronicle, thinker.who, belief) }
+}
+
+spec fn is_bent_by(teller: Mind, record: Chronicle, parent: MemoryId, bend: story.Bend) -> Bool {
+  record.memories.get(parent) is some(had)
+    and had.holder == teller.who
+    and teller.now == record.now()
+    and gossip.has_cause(teller, had.story, bend)
+}
+
+// Whether the bend has its cause in the mind that was last recalled, which is the teller's.
+spec fn is_caused(record: Chronicle, parent: MemoryId, bend: story.Bend) -> Bool {
+  bend is :faithful
+    or (last Village.mind_of returned teller and is_bent_by(teller, record, parent, bend))
+}
+
+spec fn came_of_a_lie(record: Chronicle, id: MemoryId) -> Bool {
+  record.memories.get(id)?.source is some(:told(parent, _))
+    and record.memories.get(parent)?.source == :invented
+}
+
+// Whether an entry of the notebook exposes her only over a story that she made up.
+spec fn is_fair(village: Village, entry: Entry) -> Bool {
+  if entry is :confrontation(doubt, :exposed) {
+    came_of_a_lie(village.chronicle, doubt)
+  } else {
+    true
+  }
+}
+
+// Whether this villager, with these memories, has two points of trust in her in the watch `now`.
+spec fn is_open_hearted(memories: [Memory], who: Person, now: Int) -> Bool {
+  mind.due_trust(now, mind.all_learned(memories, who, memories.size)) >= 2
+}
+
+// In the watch before the one that has just begun, which is what the screen showed.
+spec fn Village.was_open_hearted(self, villager: Person) -> Bool {
+  is_open_hearted(@chronicle.memories, villager, @chronicle.now() - 1)
+}
+
+// Whether she'd be hearing of the teller's own feelings.
+spec fn bares_heart(had: Memory, listener: Person, bend: story.Bend) -> Bool {
+  listener is :you and had.story.topic is :feeling(_) and had.story.bent(bend).about == had.holder
+}
+
+// Whether a villager would be told a story that was already about them.
+spec fn is_brought_home(record: Chronicle, parent: MemoryId, listener: Person) -> Bool {
+  listener is not :you and record.memories.get(parent)?.story.about == listener
+}
+
+spec fn is_asked_if_own(record: Chronicle, parent: MemoryId, listener: Person) -> Bool {
+  not is_brought_home(record, parent, listener)
+    or (last conduct.choose_talk returned :confront(doubt) and doubt.id == parent)
+}
+
+// Whether they have been asked in this watch, and said yes.
+spec fn said_yes(asked: Person, suitor: Person, occasion: Occasion) -> Bool {
+  any Village.proposal returned put {
+    put.asked == asked
+      and put.suitor == suitor
+      and put.occasion == occasion
+      and put.answer.verdict is :yes
+  }
+}
+
+spec fn have_vowed(book: Register, person: Person) -> Bool {
+  every couple in book.couples {
+    if couple.has(person) {
+      said_yes(couple.one, couple.other, :altar) and said_yes(couple.other, couple.one, :altar)
+    }
+  }
+}
