@@ -54,7 +54,9 @@ pub spec fn is_grounded(thinker: Mind, of: Person, reason: Reason) -> Bool {
 spec fn is_heeded(thinker: Mind, belief: Belief, reasons: [Reason]) -> Bool {
   candidate = Reason { belief, weight: thinker.weigh(belief) }
   candidate.weight == 0 or any reason in reasons {
-    competes(reason, candidate, thinker.who) and reason.weight.abs() >= candidate.weight.abs()
+    heading(reason.belief.story, thinker.who) == heading(belief.story, thinker.who)
+      and (reason.weight > 0) == (candidate.weight > 0)
+      and reason.weight.abs() >= candidate.weight.abs()
   }
 }
 

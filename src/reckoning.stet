@@ -123,7 +123,10 @@ pub fn branch_row(record: Chronicle, branch: Branch) -> Line {
     result.has(quote(record.memories[branch.id].story))
   }
 
-  claim (result.get(2)?.text == " was confronted with it") == record.is_confrontation(branch.id)
+  claim (result.get(2)?.text == " was confronted with it")
+    == (record.memories[branch.id].source is :told(parent, _)
+      and record.memories[branch.id].holder is not :you
+      and record.memories[branch.id].holder == record.memories[parent].story.about)
 
   memory = record.memories[branch.id]
   var line: Line = [run(branch.lines, ink.faint), name(memory.holder)]

@@ -19,6 +19,7 @@ fn Village.court(edit self, villager: Person, edit rng: Rng) -> Bool {
 
   // They court just when they chose to.
   claim result == (conduct.choose_suit returned some(_))
+  claim result == (Village.propose called or Village.happen_beside called)
 
   suit = conduct.choose_suit(@mind_of(villager), @chronicle.company_of(villager), edit rng)
     else return false
