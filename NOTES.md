@@ -1,7 +1,9 @@
 # Notes
 
 ## Open questions about the spec
-None.
+- Does rule 6 mean how well a story speaks of its subject, or what it does for them with the hearer? Today it's the first. Cora, who is fond of Dunn, can soften "Dunn spoke warmly of Elsa" into "Dunn is sweet on Elsa", and that costs him 4 with a jealous Ada.
+- Under rule 8, should the meeting below a tree say how a story was told? Today it says "Dunn told you." for talk that I only overheard, and "Dunn told Lob." for a confrontation.
+- Should talk of my lying cost a point with somebody who has seen me caught before? Today it doesn't, even if the talk is of a new lie.
 
 ## Rules that must always hold
 1. Villagers know only what they saw where they stood, or were told by someone who stood there too, and they act on nothing else.
@@ -27,11 +29,12 @@ None.
 - A villager courts at +22, and proposes at +30 after showing it twice. The answer is yes at +22, unless they're promised or like somebody else better. A refused suitor gives up on that person for nine days.
 - A betrothed couple weds at the next feast, unless either has fallen below +10, and jilts the other. The matchmaker is taken to the green for each feast, but may leave.
 - News is passed on for four days. Friends and kin soften it or pin it on an enemy, enemies sour it, and others bend it by habit. News of troths isn't bent. A friend is somebody at +10 or more, and an enemy at -6 or less, with 10 added for kin.
+- A listener cuts a villager short if they've had that very story in the last nine days, or had it denied. So do I, and a feeling that I've lately had a story of, even one that I made up, isn't confessed again.
 - A villager who is asked about a story of themselves denies it, unless they did much the same or have come to feel that way. So a lie can come true. The asker stops believing a story that's denied.
 - Only what the matchmaker swore to at first hand can get her caught. Passing on hearsay that turns out false costs nothing.
 - Seeing her caught costs two of a villager's three points of trust for nine days, and one for good. Hearing of it, however often, costs one for nine days, unless the story was softened or they have ever seen her caught themselves. They tell secrets only at three, open their hearts at two, and won't talk at none.
 - At one point of trust, asking still takes a watch, and shows the feeling with its number and its reasons. But they confess nothing, whether love, warmth or dislike, so I get no story of their feelings to pass on. What I was told earlier stays mine.
-- A confession goes by the trust that the screen shows as I speak, even if the nine days run out in that very watch.
+- A confession goes by the trust that the screen shows as I speak, even if the nine days run out in that very watch. A wish or a secret goes by their trust in the watch itself.
 - Proposals, weddings and her own exposure reach the matchmaker wherever she is. Everything else she has to see or hear.
 - A row of a family tree says "was confronted with it" only where a villager asked the story's subject whether it was true. Any other telling, even one that I overheard or that's now about its hearer, is the hearer's name alone, or "NAME heard: STORY" if it changed.
 - Beginning a new year replaces the saved one, and its rumors can't be explored afterward.
