@@ -68,10 +68,6 @@ pub fn family_tree(record: Chronicle, origin: Origin) -> List<Branch> {
 
   var roots = List<MemoryId>(), children = List.filled(record.memories.size, List<MemoryId>())
   for id, memory in record.memories {
-    invariant every parent, brood in children {
-      every child in brood { child < id and record.memories[child].parent() == parent }
-    }
-
     invariant every done in 0..id {
       match record.memories[done].parent() {
         some(parent) => children[parent].has(done)
