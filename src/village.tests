@@ -240,6 +240,26 @@ test "a liar is caught, by somebody who then disbelieves the lie and trusts her 
   }
 }
 
+test "a lie that's denied gets her caught, even if its hearer has had it again as hearsay" {
+  var village = Village.new(0)
+  tale = story.tales_of(village.nature_of(:ada).prizes)[0]
+  lie = Story { about: :finn, topic: :deed(tale), tone: 3 }
+  _ = entries_from(edit village, :ada, :lie(:ada, lie))
+
+  // She gets it back from Ada, and tells it to her again as something that she has heard.
+  _ = entries_from(edit village, :ada, :ask(:ada, :finn))
+  echo = village.stock(:finn, :praise)
+      .first_where(id => village.chronicle.memories[id].story == lie)
+    else panic("Ada didn't repeat it")
+  _ = entries_from(edit village, :ada, :pass_on(:ada, echo))
+
+  while not village.mind_of(:ada).beliefs.any(belief => belief.story == lie and belief.is_denied) {
+    village.play(:wait)
+  }
+
+  expect village.times_caught() == 1 and village.mind_of(:ada).trust() == 1
+}
+
 // Any choice of action, of which those that the village objects to are skipped.
 test "whatever she does short of lying, she's never caught" (
   seed: u64,
