@@ -77,6 +77,9 @@ pub fn Village.play(edit self, action: Action) {
   claim before Village.note(village, entry) { is_fair(village, entry) }
   claim before Chronicle.invent(_, told) { action is :lie(_, chosen) and chosen == told }
 
+  // And no lie of hers is denied without exposing her.
+  claim before Chronicle.deny(record, id) { is_exposed_if_lie(record, id) }
+
   // Unless the screen showed two points of trust, she learns a villager's feelings from their own
   // lips only by what they do in full view.
   claim before Chronicle.tell(record, parent, listener, bend) {

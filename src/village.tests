@@ -260,6 +260,57 @@ test "a lie that's denied gets her caught, even if its hearer has had it again a
   expect village.times_caught() == 1 and village.mind_of(:ada).trust() == 1
 }
 
+// Has the listener give a story back, and tells it to them again as hearsay, if they'll let her.
+fn echo(edit village: Village, listener: Person, told: Story) {
+  visit(edit village, listener)
+  if village.objection(:ask(listener, told.about)) is not none { return }
+  village.play(:ask(listener, told.about))
+
+  visit(edit village, listener)
+  stock = village.stock(told.about, :praise) + village.stock(told.about, :secret)
+  id = stock.first_where(id => village.chronicle.memories[id].story == told) else return
+  if village.objection(:pass_on(listener, id)) is none { village.play(:pass_on(listener, id)) }
+}
+
+test "in any year, she's caught just when a lie of hers is denied, before everybody there" (
+  seed: u64,
+  moves: List<Move>,
+) {
+  var village = Village.new(seed), unused = moves.reversed()
+  while not village.is_over() {
+    if unused.pop() is some(move) {
+      visit(edit village, move.villager)
+      lie: Action = :lie(move.villager, move.told)
+      if village.objection(lie) is none { village.play(lie) }
+      if move.choice % 2 == 0 { echo(edit village, move.villager, move.told) }
+    } else {
+      players.play_one(edit village, :lying)
+    }
+  }
+
+  record = village.chronicle
+  var denials = Set<(Watch, Person, Story)>()
+  for id, memory in record.memories {
+    if record.is_lie(id) and memory.denied is some(when) {
+      denials.add((when, memory.holder, memory.story))
+    }
+  }
+
+  expect village.times_caught() == denials.size
+  for (when, asker, _) in denials {
+    whereabouts = record.watches[when]
+    for onlooker in whereabouts.people_at(whereabouts.place_of(asker)) {
+      expect onlooker is :you
+        or record.memories.any(
+          memory => memory.holder == onlooker
+            and memory.when == when
+            and memory.story.topic is :lying
+            and memory.source is :saw(_)
+        )
+    }
+  }
+}
+
 // Any choice of action, of which those that the village objects to are skipped.
 test "whatever she does short of lying, she's never caught" (
   seed: u64,

@@ -38,6 +38,7 @@ fn Village.converse(edit self, villager: Person, other: Person, edit rng: Rng) {
   }
 
   claim before Village.note(village, entry) { is_fair(village, entry) }
+  claim before Chronicle.deny(record, id) { is_exposed_if_lie(record, id) }
   claim before Chronicle.tell(record, parent, listener, bend) {
     if record.memories.get(parent) is some(had) { not bares_heart(had, listener, bend) }
   }
@@ -67,6 +68,7 @@ fn Village.converse(edit self, villager: Person, other: Person, edit rng: Rng) {
 fn Village.confront(edit self, asker: Mind, doubt: Belief) {
   proved require @is_mind_now(asker) and asker.beliefs.has(doubt) and doubt.story.about is not :you
   claim before Village.note(village, entry) { is_fair(village, entry) }
+  claim before Chronicle.deny(record, id) { is_exposed_if_lie(record, id) }
 
   subject = doubt.story.about
   outcome: Outcome = if gossip.owns_up(@mind_of(subject), doubt.story) {

@@ -36,6 +36,12 @@ spec fn is_fair(village: Village, entry: Entry) -> Bool {
   }
 }
 
+// Whether she has just been exposed, if this memory came of a lie.
+spec fn is_exposed_if_lie(record: Chronicle, id: MemoryId) -> Bool {
+  not came_of_a_lie(record, id)
+    or (last Village.note(_, entry) returned _ and entry is :confrontation(_, :exposed))
+}
+
 // Whether this villager, with these memories, has two points of trust in her in the watch `now`.
 spec fn is_open_hearted(memories: [Memory], who: Person, now: Int) -> Bool {
   mind.due_trust(now, mind.all_learned(memories, who, memories.size)) >= 2
