@@ -16,7 +16,8 @@ pub type Entry =
   | no_news(Person)
   // The listener's memory, and their opinion of its subject before and after.
   | told(MemoryId, before: Int, after: Int)
-  // The asker's memory, of hearsay that they put to its subject.
+  // The asker's memory, of hearsay that they put to its subject. If it exposed her, it's their
+  // memory of her lie, though they may have heard the same story again since.
   | confrontation(MemoryId, Outcome)
   | proposal(position: Size)
 

@@ -13,6 +13,11 @@ fn says_confronted(record: Chronicle, id: MemoryId) -> Bool {
   row_of(record, id).contains("confronted")
 }
 
+fn is_same_belief(record: Chronicle, one: MemoryId, other: MemoryId) -> Bool {
+  record.memories[one].holder == record.memories[other].holder
+    and record.memories[one].story == record.memories[other].story
+}
+
 // The diary and the denials are written as a confrontation happens, so they can judge the tree.
 test "in any year, a row names a confrontation just where there was one, or else what was heard" (
   seed: u64,
@@ -28,8 +33,8 @@ test "in any year, a row names a confrontation just where there was one, or else
     if whereabouts.place_of(:you) == whereabouts.place_of(memory.holder) {
       is_in_diary = game.notes.any(
         note => note.when == memory.when
-          and note.entry is :confrontation(doubt, _)
-          and doubt == parent
+          and note.entry is :confrontation(doubt, outcome)
+          and (doubt == parent or (outcome is :exposed and is_same_belief(record, doubt, parent)))
       )
       expect says_confronted(record, id) == (is_in_diary and memory.holder == before.story.about)
     }

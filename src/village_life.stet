@@ -71,16 +71,25 @@ fn Village.confront(edit self, asker: Mind, doubt: Belief) {
   claim before Chronicle.deny(record, id) { is_exposed_if_lie(record, id) }
 
   subject = doubt.story.about
+
+  // They may have had it from her as well as from whoever told them last.
+  sworn = asker.beliefs.first_where(
+    belief => belief.story == doubt.story
+      and belief.basis is :heard(:you, true)
+      and not belief.is_denied
+  )?.id
   outcome: Outcome = if gossip.owns_up(@mind_of(subject), doubt.story) {
     :owned
-  } else if doubt.basis is :heard(:you, true) {
+  } else if sworn is not none {
     :exposed
   } else {
     :denied
   }
 
   _ = @chronicle.tell(doubt.id, subject, :faithful)
-  if outcome is :exposed or @chronicle.are_together(subject, :you) {
+  if outcome is :exposed and sworn is some(lie) {
+    @note(:confrontation(lie, outcome))
+  } else if @chronicle.are_together(subject, :you) {
     @note(:confrontation(doubt.id, outcome))
   }
 
@@ -94,7 +103,7 @@ fn Village.confront(edit self, asker: Mind, doubt: Belief) {
   }
 
   for belief in asker.beliefs {
-    invariant if outcome is :exposed { came_of_a_lie(@chronicle, doubt.id) }
+    invariant if outcome is :exposed and sworn is some(lie) { came_of_a_lie(@chronicle, lie) }
 
     if belief.story == doubt.story and belief.basis is not :seen and not belief.is_denied {
       @chronicle.deny(belief.id)
