@@ -11,6 +11,15 @@ test "fresh news is passed on, but not to its teller or its subject" {
   expect news_for(ada, :dunn).is_empty()
 }
 
+test "a promise is news until the teller has seen it broken" {
+  promise = Story { about: :dunn, topic: :troth(:gwen), tone: story.promised }
+  jilting = Story { about: :gwen, topic: :troth(:dunn), tone: story.jilted }
+  expect news_for(mind_of(:ivy, [seen(promise)]), :finn).map(belief => belief.story) == [promise]
+
+  after_the_feast = mind_of(:ivy, [seen(promise, 2), seen(jilting, 1)])
+  expect news_for(after_the_feast, :finn).map(belief => belief.story) == [jilting]
+}
+
 test "nobody tells the same person twice" {
   ada = Mind.new(:ada, :courage, minds.today, [seen(gift)], [(0, :elsa)])
   expect news_for(ada, :elsa).is_empty() and news_for(ada, :finn).size == 1
