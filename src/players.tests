@@ -81,6 +81,31 @@ pub fn eve_of_a_proposal() -> Village {
   }
 }
 
+// One watch of a matchmaker who makes couples only to break them up, and then hears what's said.
+pub fn meddle(edit game: Village) {
+  if mischief(game) is some((villager, action)) {
+    game.walk_to(game.whereabouts.place_of(villager))
+    if game.objection(action) is none { return game.play(action) }
+  }
+
+  play_one(edit game, :honest)
+}
+
+fn mischief(game: Village) -> (Person, Action)? {
+  if game.proposals.last() is some(latest)
+      and latest.occasion is :altar
+      and game.now() - latest.when < 6 {
+    source = folk.villagers[game.now() % folk.villagers.size]
+    return (source, Action.listen(source))
+  }
+
+  couple = try game.register.couples.first_where(couple => not couple.is_married)
+  thinker = game.mind_of(couple.other)
+  if opinion.liking(thinker, couple.one) < 0 { return none }
+  slanders = story.Tale.all.map(tale => Story { about: couple.one, topic: :deed(tale), tone: -3 })
+  (couple.other, Action.lie(couple.other, try slanders.min_by(slander => gain(thinker, slander))))
+}
+
 // One watch of a matchmaker who does anything at all. She visits the villager first.
 pub data Move { villager: Person, told: Story, choice: u8 }
 

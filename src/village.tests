@@ -353,6 +353,47 @@ test "whatever she says in any village, the year runs to its end and every answe
   expect_proposals_explained(village)
 }
 
+fn are_pledged(book: Register, one: Person, other: Person) -> Bool {
+  book.couples.any(couple => couple.has(one) and couple.has(other))
+}
+
+// Troths aren't bent and every jilting is public, so the register can judge what's said and
+// believed. Returns how many jiltings the year had.
+fn expect_true_troths(seed: u64) -> Size {
+  var village = Village.new(seed)
+  while not village.is_over() {
+    (before, first) = (village.register, village.chronicle.memories.size)
+    players.meddle(edit village)
+    for memory in village.chronicle.memories[first..] {
+      if memory.story.topic is :troth(other) and memory.story.tone > 0 {
+        is_new = village.proposals.any(
+          proposal => proposal.when == memory.when
+            and memory.story.mentions(proposal.suitor)
+            and memory.story.mentions(proposal.asked)
+        )
+        expect is_new or are_pledged(before, memory.story.about, other)
+      }
+    }
+
+    thinker = village.mind_of(folk.singles[village.now() % folk.singles.size])
+    for single in folk.singles {
+      if courtship.partner_of(thinker, single) is some(partner) {
+        expect are_pledged(village.register, single, partner)
+      }
+    }
+  }
+
+  village.chronicle.events.count(
+    event => event.story.topic is :troth(_) and event.story.tone == story.jilted
+  )
+}
+
+test "a jilting ends the talk of a promise" { expect expect_true_troths(each(u64(11), 14, 24)) > 0 }
+
+test "in any village, nobody is said or believed to be promised when they're free" (seed: u64) {
+  _ = expect_true_troths(seed)
+}
+
 // Whether she has this of a villager's feelings from their own lips: they told her, or they spoke
 // and nobody else heard. A compliment or a quarrel is also heard by whoever it's aimed at.
 fn is_confession(record: Chronicle, memory: chronicle.Memory, villager: Person) -> Bool {
