@@ -28,7 +28,7 @@
 - Hearing that a possible spouse is sweet on somebody else counts against them.
 - A villager courts at +22, and proposes at +30 after showing it twice. The answer is yes at +22, unless they're promised or like somebody else better. A refused suitor gives up on that person for nine days.
 - A betrothed couple weds at the next feast, unless either has fallen below +10, and jilts the other. The matchmaker is taken to the green for each feast, but may leave.
-- News is passed on for four days. Friends and kin soften it or pin it on an enemy, enemies sour it, and others bend it by habit. News of troths isn't bent. A friend is somebody at +10 or more, and an enemy at -6 or less, with 10 added for kin.
+- News is passed on for four days. Friends and kin soften it or pin it on an enemy, enemies sour it, and others bend it by habit. News of troths isn't bent, and a promise that has been broken is no longer passed on. A friend is somebody at +10 or more, and an enemy at -6 or less, with 10 added for kin.
 - A listener cuts a villager short if they've had that very story in the last nine days, or had it denied. So do I, and a feeling that I've lately had a story of, even one that I made up, isn't confessed again.
 - A villager who is asked about a story of themselves denies it, unless they did much the same or have come to feel that way. So a lie can come true. The asker stops believing a story that's denied.
 - Only what the matchmaker swore to at first hand can get her caught. It does whenever her listener has that very story denied, however long ago she told it and whoever has told them since. Passing on hearsay that turns out false costs nothing.

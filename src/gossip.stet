@@ -1,5 +1,6 @@
 // What a villager chooses to pass on, how they bend it, and what they'll own up to.
 import ./calendar
+import ./courtship
 import ./folk { Person }
 import ./mind { Belief, Mind }
 import ./opinion { liking }
@@ -16,6 +17,12 @@ fn suits_listener(teller: Mind, belief: Belief, listener: Person) -> Bool {
   if belief.story.about == teller.who or belief.story.about == listener { return false }
   if belief.story.topic is :troth(other) and other == listener { return false }
   belief.teller() != listener and not teller.has_told(belief, listener)
+}
+
+fn is_broken_promise(teller: Mind, told: Story) -> Bool {
+  told.topic is :troth(other)
+    and told.tone == story.promised
+    and courtship.partner_of(teller, told.about) != other
 }
 
 // Bad news travels faster than good, and a scandal fastest.
@@ -36,6 +43,7 @@ pub fn news_for(teller: Mind, listener: Person) -> List<Belief> {
     belief => teller.age_of(belief) < news_time
       and teller.credence(belief) > 0
       and suits_listener(teller, belief, listener)
+      and not is_broken_promise(teller, belief.story)
   )
   news.sort_by(belief => (-relish(belief.story), -belief.when))
   news
