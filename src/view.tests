@@ -82,6 +82,20 @@ test "a proposal stops the clock, and is explained" {
   expect game.press(" ") == screen and not game.press("\r").contains("'s feeling for")
 }
 
+test "an answer with more reasons than fit says how to go on, and the arrows show the rest" {
+  year = players.played_year(13, :lying)
+  longest = year.proposals.find_max_by(proposal => diary.explanation(proposal).size)
+    else panic("nobody proposed")
+  lines = diary.explanation(year.proposals[longest])
+  expect lines.size > min_rows
+
+  var game = Table.new(year)
+  game.app.tidings = [longest]
+  expect game.press("").contains("Enter go on")
+  last_reason = lines[lines.size - 1].map(part => part.text).join("")
+  expect game.press(down.repeat(lines.size)).contains(last_reason)
+}
+
 test "a terminal that's too small is told so" {
   var game = Table.new(Village.new(1), each((79, 24), (80, 23)))
   expect game.press(" ").contains("needs a terminal")
