@@ -96,6 +96,34 @@ test "an answer with more reasons than fit says how to go on, and the arrows sho
   expect game.press(down.repeat(lines.size)).contains(last_reason)
 }
 
+// The words inside the dialog, whichever rows they're on.
+fn words_of_dialog(screen: Str) -> Text {
+  rows = screen.lines().filter_map(row => (try row.cut_text("│").1).cut_text("│").0.cut_text("┃").0)
+  rows.join(" ").words().list().join(" ")
+}
+
+test "in any village, every announcement shows its keys throughout, and all of its reasons" (
+  seed: u64,
+  extra_rows: u8,
+) {
+  year = players.played_year(seed, :lying)
+  var game = Table.new(year, (min_columns, min_rows + extra_rows % 4))
+  for position, proposal in year.proposals {
+    game.app.tidings = [position]
+    var unread = ([diary.headline(proposal)] + diary.explanation(proposal)).map(
+      line => line.map(part => part.text).join("").words().list().join(" ")
+    )
+    for step in 0..unread.size {
+      shown = words_of_dialog(game.press(if step == 0 { "" } else { down }))
+      expect shown.contains("Enter go on")
+      unread.retain(line => not shown.contains(line))
+      if unread.is_empty() { break }
+    }
+
+    expect unread.is_empty()
+  }
+}
+
 test "a terminal that's too small is told so" {
   var game = Table.new(Village.new(1), each((79, 24), (80, 23)))
   expect game.press(" ").contains("needs a terminal")
