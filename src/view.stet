@@ -72,7 +72,7 @@ fn village_screen(edit app: App, rows: Size) {
   }
 
   if app.is_anybody_walking() and ui.every("walk", frame_time) { app.frames_walked += 1 }
-  if app.tidings.first() is some(position) { return tidings_dialog(edit app, position) }
+  if app.tidings.first() is some(position) { return tidings_dialog(edit app, position, rows) }
   if app.is_reading_help { return help_dialog(edit app) }
   if app.is_time_running { return run_time(edit app) }
   if app.questions.last() is some(question) { return menu_dialog(edit app, question) }
@@ -116,13 +116,18 @@ fn help_dialog(edit app: App) {
 }
 
 // Space doesn't close this, since it may be held down to pass the time.
-fn tidings_dialog(edit app: App, position: Size) {
+fn tidings_dialog(edit app: App, position: Size, rows: Size) {
+  // The border and the hints take the rest.
+  room = rows - 4
   ui.dialog("tidings {position}", "The whole village is talking", width: :fixed(78), () => {
     proposal = app.village.proposals[position]
-    paragraph(diary.headline(proposal))
-    for line in diary.explanation(proposal) { paragraph(line) }
+    ui.scroll("reasons", height: :at_most(room), () => {
+      paragraph(diary.headline(proposal))
+      for line in diary.explanation(proposal) { paragraph(line) }
+    })
+
     ui.label("")
-    hints([("Enter", "go on"), ("q", "quit")])
+    hints([("Enter", "go on"), ("↑↓", "scroll"), ("q", "quit")])
     if ui.is_pressed(:char('q')) { ui.quit() }
     if ui.is_pressed(:enter) or ui.is_pressed(:escape) { _ = app.tidings.remove(0) }
   })
