@@ -317,6 +317,15 @@ test "the matchmaker isn't confronted with talk of her that she overhears" {
   expect game.press("").contains("└─Hugh\n  ├─you\n  └─Ada heard: ")
 }
 
+test "a tree says that you were there, and not that you was" {
+  var game = Table.new(players.played_year(1, :honest))
+  passed_on = game.app.listed_rumors()
+      .first_where(rumor => rumor.is_hers and 0 < rumor.when < calendar.year_start)
+    else panic("she passed on nothing that she saw last winter")
+  game.open_tree("last winter", phrases.clause(passed_on.versions[0]))
+  expect game.select_meeting(": you w").contains(": you were there.")
+}
+
 // The words in the tree itself, above the meeting, whichever rows they're on.
 fn words_of_tree(screen: Str) -> Text {
   tree = screen.lines()[3..].join(" ").cut_text("──").0
