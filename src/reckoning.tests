@@ -163,7 +163,8 @@ fn expect_true_beginning(record: Chronicle, id: MemoryId) {
     part = if memory.holder == memory.story.about { "was the one" } else { "saw it" }
     expect heading == "The truth: {words} ({calendar.date(memory.when)}, {place.phrase})"
     expect row_of(record, id) == "{who} {part}"
-    expect meeting(record, id).map(text_of) == ["{setting}: {who} was there.", "  {words}"]
+    presence: Text = if memory.holder is :you { "you were there" } else { "{who} was there" }
+    expect meeting(record, id).map(text_of) == ["{setting}: {presence}.", "  {words}"]
   }
 }
 
@@ -186,6 +187,10 @@ test "in any year, reading the trees gives back who had which story from whom, f
       expect reading.parent.map(above => tree[above].id) == memory.parent()
       if reading.parent is none { expect_true_beginning(record, tree[at].id) }
       times_shown[tree[at].id] += 1
+
+      for line in meeting(record, tree[at].id) + [branch_row(record, tree[at])] {
+        expect not text_of(line).contains("you was")
+      }
     }
 
     // The list of rumors counts what the tree shows.
