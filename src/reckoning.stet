@@ -152,7 +152,11 @@ pub fn meeting(record: Chronicle, id: MemoryId) -> List<Line> {
   setting = run("{calendar.date_and_hour(memory.when)}, {place.phrase}: ", ink.faint)
   match memory.source {
     :saw(_) => [
-      [setting, name(memory.holder), run(" was there.")],
+      [
+        setting,
+        name(memory.holder),
+        run(if memory.holder is :you { " were there." } else { " was there." }),
+      ],
       [run("  "), quote(memory.story)],
     ]
     :invented => [[setting, run("you made it up.")], [run("  "), quote(memory.story)]]
