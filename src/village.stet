@@ -64,7 +64,13 @@ pub fn Village.company(self) -> List<Person> {
 }
 
 // The village is small, so this takes no time.
-pub fn Village.walk_to(edit self, place: Place) { @whereabouts.move(:you, place) }
+pub fn Village.walk_to(edit self, place: Place) {
+  claim every villager in folk.villagers {
+    @whereabouts.place_of(villager) == (old @whereabouts).place_of(villager)
+  }
+
+  @whereabouts.move(:you, place)
+}
 
 // Plays one watch, in which the matchmaker has the first word.
 pub fn Village.play(edit self, action: Action) {
@@ -103,6 +109,10 @@ pub fn Village.play(edit self, action: Action) {
   // Nobody is promised without saying yes, or married unless both say it at the altar.
   claim before Register.betroth(_, suitor, asked) { said_yes(asked, suitor, :proposal) }
   claim before Register.marry(book, person) { have_vowed(book, person) }
+
+  // The watch is played where everybody had gone, and they all choose afresh for the next.
+  claim before Chronicle.begin_watch(_, whereabouts) { whereabouts == old @whereabouts }
+  claim @is_over() or Village.plan_rounds called
 
   var rng = random.stream(@seed, @now())
   @chronicle.begin_watch(@whereabouts)

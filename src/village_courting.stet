@@ -21,6 +21,18 @@ fn Village.court(edit self, villager: Person, edit rng: Rng) -> Bool {
   claim result == (conduct.choose_suit returned some(_))
   claim result == (Village.propose called or Village.happen_beside called)
 
+  // And it's the suit that they chose, to the one that they chose.
+  claim before Village.propose(_, suitor, asked) {
+    suitor == villager
+      and last conduct.choose_suit returned some(:propose(chosen))
+      and asked == chosen
+  }
+
+  claim before Village.happen_beside(_, _, told) {
+    last conduct.choose_suit returned some(:declare(chosen))
+      and told == Story { about: villager, topic: :feeling(chosen), tone: 2 }
+  }
+
   suit = conduct.choose_suit(@mind_of(villager), @chronicle.company_of(villager), edit rng)
     else return false
   match suit {

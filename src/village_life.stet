@@ -31,7 +31,10 @@ fn deed_in_character(doer: Person, nature: Nature, edit rng: Rng) -> Story {
 
 fn Village.converse(edit self, villager: Person, other: Person, edit rng: Rng) {
   proved require other is not :you
-  claim before conduct.choose_talk(speaker, _, _) { speaker == (old self).mind_of(villager) }
+  claim before conduct.choose_talk(speaker, listener, _) {
+    speaker == (old self).mind_of(villager) and listener == other
+  }
+
   claim before Chronicle.tell(record, parent, _, bend) { is_caused(record, parent, bend) }
   claim before Chronicle.tell(record, parent, listener, _) {
     is_asked_if_own(record, parent, listener)
@@ -51,6 +54,12 @@ fn Village.converse(edit self, villager: Person, other: Person, edit rng: Rng) {
   // question.
   claim any conduct.choose_talk returned talk {
     talk is :confront(_) or (talk is :remark(_)) == (Village.happen_beside called)
+  }
+
+  claim before Village.happen_beside(_, _, told) {
+    if last conduct.choose_talk returned :remark(tone) {
+      told == Story { about: villager, topic: :feeling(other), tone }
+    }
   }
 
   speaker = @mind_of(villager)
