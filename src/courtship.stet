@@ -70,6 +70,11 @@ pub table Occasion | needed: Int {
   altar            | opinion.warm
 }
 
+// The same as NOTES.md gives it, for the claims to judge that table by.
+spec fn due_liking(occasion: Occasion) -> Int {
+  if occasion is :altar { 10 } else { 22 }
+}
+
 pub type Verdict =
   | yes
   | not_enough
@@ -82,12 +87,14 @@ pub fn answer(asked: Mind, suitor: Person, occasion: Occasion) -> Answer {
   // The reasons given are the ones that decided it.
   claim result.opinion == opinion.form(asked, suitor)
   claim match result.verdict {
-    :yes => result.opinion.total() >= occasion.needed
+    :yes => result.opinion.total() >= due_liking(occasion)
       and (partner_of(asked, asked.who) else suitor) == suitor
-    :not_enough => result.opinion.total() < occasion.needed
+    :not_enough => result.opinion.total() < due_liking(occasion)
     :promised_to(other) => other != suitor and partner_of(asked, asked.who) == other
-    :prefers(rival) =>
-      rival == opinion.form(asked, rival.of) and rival.total() > result.opinion.total()
+    :prefers(rival) => rival == opinion.form(asked, rival.of)
+      and rival.total() > result.opinion.total()
+      and occasion is :proposal
+      and asked.who.may_marry(rival.of)
   }
 
   // Nobody says yes to somebody of whom they believe nothing good.

@@ -9,6 +9,7 @@ import terminal
 import extra/term_ui as ui
 import ./app { App }
 import ./chronicle
+import ./register
 import ./saves
 import ./view
 import ./village { Village }
@@ -23,11 +24,16 @@ data Options {
 
 Options is cli.Cli
 
-// After last winter, nothing happens or is told outside a watch, so the claims of Village.play
-// cover the whole game.
+// After last winter, nothing happens, is told, is denied or goes in the register outside a watch,
+// so the claims of Village.play cover the whole game.
+claim never uses chronicle.Chronicle.begin_watch except [Village.new, Village.play]
 claim never uses chronicle.Chronicle.happen except [Village.new, Village.play]
 claim never uses chronicle.Chronicle.tell except [Village.play]
 claim never uses chronicle.Chronicle.invent except [Village.play]
+claim never uses chronicle.Chronicle.deny except [Village.play]
+claim never uses register.Register.betroth except [Village.play]
+claim never uses register.Register.marry except [Village.play]
+claim never uses register.Register.break_off except [Village.play]
 
 // How long the program has to finish after a signal such as SIGTERM.
 const time_to_stop = 5s

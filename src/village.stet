@@ -106,9 +106,11 @@ pub fn Village.play(edit self, action: Action) {
     is_asked_if_own(record, parent, listener)
   }
 
-  // Nobody is promised without saying yes, or married unless both say it at the altar.
+  // Nobody is promised without saying yes, or married unless both say it at the altar, or
+  // jilted unless one says no there.
   claim before Register.betroth(_, suitor, asked) { said_yes(asked, suitor, :proposal) }
   claim before Register.marry(book, person) { have_vowed(book, person) }
+  claim before Register.break_off(_, person) { was_refused_at_altar(person) }
 
   // The watch is played where everybody had gone, and they all choose afresh for the next.
   claim before Chronicle.begin_watch(_, whereabouts) { whereabouts == old @whereabouts }

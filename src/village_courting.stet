@@ -96,6 +96,7 @@ fn Village.hold_weddings(edit self) {
   claim Village.record.calls.size == (old @register).couples.count(couple => not couple.is_married)
 
   claim before Register.marry(book, person) { have_vowed(book, person) }
+  claim before Register.break_off(_, person) { was_refused_at_altar(person) }
 
   for couple in @register.couples.filter(couple => not couple.is_married) {
     invariant every kept in @register.couples {

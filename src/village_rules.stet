@@ -84,3 +84,12 @@ spec fn have_vowed(book: Register, person: Person) -> Bool {
     }
   }
 }
+
+// Whether this person has given or had a no at the altar in this watch.
+spec fn was_refused_at_altar(person: Person) -> Bool {
+  any Village.proposal returned put {
+    put.occasion is :altar
+      and put.answer.verdict is not :yes
+      and (put.asked == person or put.suitor == person)
+  }
+}
