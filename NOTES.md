@@ -1,9 +1,13 @@
 # Notes
 
 ## Open questions about the spec
-- Does rule 6 mean how well a story speaks of its subject, or what it does for them with the hearer? Today it's the first. Cora, who is fond of Dunn, can soften "Dunn spoke warmly of Elsa" into "Dunn is sweet on Elsa", and that costs him 4 with a jealous Ada.
+- Does rule 6 mean how well a story speaks of its subject, or what it does for them with the hearer? Today it's the first. Cora, who is fond of Dunn, can soften "Dunn spoke warmly of Elsa" into "Dunn is sweet on Elsa", and that costs him 4 with a jealous Ada. A grudge can likewise sour "is sweet on Elsa" into "called Elsa a fool", which wins him those 4 back.
 - Under rule 8, should the meeting below a tree say how a story was told? Today it says "Dunn told you." for talk that I only overheard, and "Dunn told Lob." for a confrontation.
 - Should talk of my lying cost a point with somebody who has seen me caught before? Today it doesn't, even if the talk is of a new lie.
+- Should a story that was denied to somebody count again if I repeat it? Today it does, at whatever trust they have left in me. A villager who repeats it is cut short.
+- Should being caught be announced, as a proposal is? Today it's an entry in the diary, and about one time in five a busy watch leaves it under "… and more, in the notebook."
+- Under rule 4, should a saved game keep the announcements that I haven't yet dismissed, and whom I had turned to? Today it keeps neither, though the proposals are in the notebook.
+- Should a feeling for kin or for an elder have words of its own? Today Ada can be "smitten (+27)" with her brother Bram, though she'd never court him.
 
 ## Rules that must always hold
 1. Villagers know only what they saw where they stood, or were told by someone who stood there too, and they act on nothing else.
