@@ -83,7 +83,7 @@ pub fn Village.play(edit self, action: Action) {
   claim before Village.note(village, entry) { is_fair(village, entry) }
   claim before Chronicle.invent(_, told) { action is :lie(_, chosen) and chosen == told }
 
-  // And no lie of hers is denied without exposing her.
+  // And no lie is denied to somebody that she swore it to without exposing her.
   claim before Chronicle.deny(record, id) { is_exposed_if_lie(record, id) }
 
   // Unless the screen showed two points of trust, she learns a villager's feelings from their own
@@ -114,7 +114,11 @@ pub fn Village.play(edit self, action: Action) {
 
   // The watch is played where everybody had gone, and they all choose afresh for the next.
   claim before Chronicle.begin_watch(_, whereabouts) { whereabouts == old @whereabouts }
-  claim @is_over() or Village.plan_rounds called
+  claim @is_over() or every villager in folk.villagers {
+    any conduct.destination(walker, _, _) returned place {
+      walker.who == villager and @whereabouts.place_of(villager) == place
+    }
+  }
 
   var rng = random.stream(@seed, @now())
   @chronicle.begin_watch(@whereabouts)
@@ -128,7 +132,9 @@ fn Village.plan_rounds(edit self, edit rng: Rng) {
   // Each villager goes where their own mind took them.
   claim every villager in folk.villagers {
     any conduct.destination(walker, _, _) returned place {
-      walker == (old self).mind_of(villager) and @whereabouts.place_of(villager) == place
+      walker.who == villager
+        and walker == (old self).mind_of(villager)
+        and @whereabouts.place_of(villager) == place
     }
   }
 
