@@ -1,21 +1,18 @@
 # Notes
 
 ## Open questions about the spec
-- Does rule 6 mean how well a story speaks of its subject, or what it does for them with the hearer? Today it's the first. Cora, who is fond of Dunn, can soften "Dunn spoke warmly of Elsa" into "Dunn is sweet on Elsa", and that costs him 4 with a jealous Ada. A grudge can likewise sour "is sweet on Elsa" into "called Elsa a fool", which wins him those 4 back.
 - Under rule 8, should the meeting below a tree say how a story was told? Today it says "Dunn told you." for talk that I only overheard, and "Dunn told Lob." for a confrontation.
 - Should talk of my lying cost a point with somebody who has seen me caught before? Today it doesn't, even if the talk is of a new lie.
-- Should a story that was denied to somebody count again if I repeat it? Today it does, at whatever trust they have left in me. A villager who repeats it is cut short.
 - Should being caught be announced, as a proposal is? Today it's an entry in the diary, and about one time in five a busy watch leaves it under "… and more, in the notebook."
-- Under rule 4, should a saved game keep the announcements that I haven't yet dismissed, and whom I had turned to? Today it keeps neither, though the proposals are in the notebook.
 - Should a feeling for kin or for an elder have words of its own? Today Ada can be "smitten (+27)" with her brother Bram, though she'd never court him.
 
 ## Rules that must always hold
 1. Villagers know only what they saw where they stood, or were told by someone who stood there too, and they act on nothing else.
 2. Every yes or no to a proposal comes with its reasons. They are that villager's own beliefs, and they add up to the answer.
 3. Every rumor, however changed, traces back through real meetings to something that happened or to a lie of mine.
-4. A saved game brings back every memory and grudge, and the year goes on as if I had never left.
+4. A saved game brings back every memory and grudge, and the year goes on as if I had never left. This is about the village, so it needn't keep undismissed announcements, or whom I had turned to.
 5. Nobody is promised or married to two people, or to their own kin.
-6. Fondness never makes a story worse for the one it was about, and a grudge never makes it better.
+6. Fondness never makes a story worse for the one it was about, and a grudge never makes it better. This is about how well the story speaks of them, and not what a jealous hearer makes of it.
 7. I'm never caught in a lie unless I told one.
 8. A family tree shows only what really happened at each meeting, and every form that the rumor took is written out in it.
 9. Nobody confesses a feeling to me while they have fewer than two points of trust in me, however I ask.
@@ -34,7 +31,7 @@
 - A betrothed couple weds at the next feast, unless either has fallen below +10, and jilts the other. The matchmaker is taken to the green for each feast, but may leave.
 - News is passed on for four days. Friends and kin soften it or pin it on an enemy, enemies sour it, and others bend it by habit. News of troths isn't bent, and a promise that has been broken is no longer passed on. A friend is somebody at +10 or more, and an enemy at -6 or less, with 10 added for kin.
 - A listener cuts a villager short if they've had that very story in the last nine days, or had it denied. So do I, and a feeling that I've lately had a story of, even one that I made up, isn't confessed again.
-- A villager who is asked about a story of themselves denies it, unless they did much the same or have come to feel that way. So a lie can come true. The asker stops believing a story that's denied.
+- A villager who is asked about a story of themselves denies it, unless they did much the same or have come to feel that way. So a lie can come true. The asker stops believing a story that's denied. It counts again if I repeat it, at whatever trust they have left in me.
 - Only what the matchmaker swore to at first hand can get her caught. It does whenever her listener has that very story denied, however long ago she told it and whoever has told them since. Passing on hearsay that turns out false costs nothing.
 - Seeing her caught costs two of a villager's three points of trust for nine days, and one for good. Hearing of it, however often, costs one for nine days, unless the story was softened or they have ever seen her caught themselves. They tell secrets only at three, open their hearts at two, and won't talk at none.
 - At one point of trust, asking still takes a watch, and shows the feeling with its number and its reasons. But they confess nothing, whether love, warmth or dislike, so I get no story of their feelings to pass on. What I was told earlier stays mine.
