@@ -124,6 +124,22 @@ test "in any village, every announcement shows its keys throughout, and all of i
   }
 }
 
+test "being caught is announced until it's dismissed, though the diary has no room for it" {
+  entry = "Ada confronts Dunn with the talk that Dunn snatched a child from under a wagon. "
+    + "It's denied, and you swore to it. You're caught in a lie!"
+  var game = Table.new(Village.new(6))
+  _ = game.press("vafd31")
+  game.wait_until(calendar.year_start + 3)
+  screen = game.press("vhl")
+  expect words_of_dialog(screen).contains(entry)
+  expect game.press(" ") == screen
+
+  dismissed = game.press("\r")
+  expect dismissed.contains("Spring 2, noon") and dismissed.contains("… and more, in the notebook.")
+  expect not dismissed.contains("You're caught")
+  expect game.press("n2").contains("You're caught in a lie!")
+}
+
 test "a terminal that's too small is told so" {
   var game = Table.new(Village.new(1), each((79, 24), (80, 23)))
   expect game.press(" ").contains("needs a terminal")
