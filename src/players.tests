@@ -14,12 +14,18 @@ pub fn played_year(seed: u64, conscience: Conscience) -> Village {
 }
 
 pub fn play_one(edit game: Village, conscience: Conscience) {
+  action = decide(edit game, conscience)
+  game.play(action)
+}
+
+// Walks to where she'll spend the next watch, and returns what she does there.
+pub fn decide(edit game: Village, conscience: Conscience) -> Action {
   for (villager, action) in ideas(game, conscience) {
     game.walk_to(game.whereabouts.place_of(villager))
-    if game.objection(action) is none { return game.play(action) }
+    if game.objection(action) is none { return action }
   }
 
-  game.play(:wait)
+  :wait
 }
 
 // The best first.

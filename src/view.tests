@@ -1,6 +1,7 @@
 import ./mind
 import ./phrases
 import ./players
+import ./story
 
 // The game on a screen, with no terminal.
 type Table { app: App, session: ui.Session }
@@ -138,6 +139,71 @@ test "being caught is announced until it's dismissed, though the diary has no ro
   expect dismissed.contains("Spring 2, noon") and dismissed.contains("… and more, in the notebook.")
   expect not dismissed.contains("You're caught")
   expect game.press("n2").contains("You're caught in a lie!")
+}
+
+type News = exposure | answer
+
+// Plays a watch, and judges its announcements by the chronicle, where each exposure and each answer
+// is an event. Returns what they were.
+fn Table.expect_announcements(edit self, action: village.Action) -> List<News> {
+  before = @app.village
+  @app.play(action)
+  game = @app.village
+  news = game.chronicle.events[before.chronicle.events.size..].filter_map(
+    event => match event.story.topic {
+      :lying => some(News.exposure)
+      :troth(_) => some(News.answer)
+      else => none
+    }
+  )
+
+  entries = game.notes[before.notes.size..].reversed()
+    .map(note => diary.line(game, note.entry).map(part => part.text).join(""))
+  var exposures = entries.filter(entry => entry.ends_with("You're caught in a lie!"))
+  var answers = entries.filter(entry => entry.starts_with("♥"))
+  for item in news {
+    entry = (if item is :exposure { exposures.pop() } else { answers.pop() })
+      else panic("it isn't in the diary")
+    screen = @press("")
+    expect words_of_dialog(screen).contains(entry) and screen.contains("Enter go on")
+    expect @press(" ") == screen
+    _ = @press("\r")
+  }
+
+  expect exposures.is_empty() and not @press("").contains("Enter go on")
+  news
+}
+
+// Returns what each watch of a liar's year announced.
+fn announcements_of_year(seed: u64) -> List<List<News>> {
+  var game = Table.new(Village.new(seed)), news = List<List<News>>()
+  while not game.app.village.is_over() {
+    action = players.decide(edit game.app.village, :lying)
+    news.push(game.expect_announcements(action))
+  }
+
+  news
+}
+
+test "in any village, every exposure and answer is announced in its turn, and nothing else" (
+  seed: u64,
+) {
+  _ = announcements_of_year(seed)
+}
+
+test "a watch can announce two exposures, or one on either side of an answer" {
+  expect announcements_of_year(26).has([:exposure, :exposure])
+  expect announcements_of_year(33).has([:answer, :exposure])
+  expect announcements_of_year(20).has([:exposure, :answer, :answer])
+}
+
+test "the last watch's announcements come in their order, before the reckoning" {
+  var almost_over = Village.new(9)
+  while almost_over.now() < calendar.year_end - 1 { players.play_one(edit almost_over, :honest) }
+  var game = Table.new(almost_over)
+  lie = story.Story { about: :bram, topic: :deed(:horse), tone: 3 }
+  expect game.expect_announcements(:lie(:ada, lie)) == [:exposure, :answer]
+  expect game.press("").contains("that you hoped for")
 }
 
 test "a terminal that's too small is told so" {
