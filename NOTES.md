@@ -3,7 +3,6 @@
 ## Open questions about the spec
 - Under rule 8, should the meeting below a tree say how a story was told? Today it says "Dunn told you." for talk that I only overheard, and "Dunn told Lob." for a confrontation.
 - Should talk of my lying cost a point with somebody who has seen me caught before? Today it doesn't, even if the talk is of a new lie.
-- Should being caught be announced, as a proposal is? Today it's an entry in the diary, and about one time in five a busy watch leaves it under "… and more, in the notebook."
 - Should a feeling for kin or for an elder have words of its own? Today Ada can be "smitten (+27)" with her brother Bram, though she'd never court him.
 
 ## Rules that must always hold
@@ -16,10 +15,12 @@
 7. I'm never caught in a lie unless I told one.
 8. A family tree shows only what really happened at each meeting, and every form that the rumor took is written out in it.
 9. Nobody confesses a feeling to me while they have fewer than two points of trust in me, however I ask.
+10. Every time that I'm caught is announced, and I'm never told that I was caught when I wasn't.
 
 ## Other rules that a player would notice
 - The goal is three couples. A couple is well suited when each truly has the virtue that the other prizes.
 - A proposal is explained at once, in the notebook.
+- Each answer to a proposal, and each time that I'm caught, is announced in the words of its diary entry. It stops the clock, and stays until Enter or Esc dismisses it, which Space doesn't. A watch's announcements come in the order that they happened, and the last watch's come before the reckoning.
 - There are eight single villagers and four elders, the same in every village. Their natures, wishes, secrets and grudges differ. Any two singles from different cottages may marry.
 - Everybody starts with at least one well-suited match, and a quarrel in the way of it. Two start with a crush on somebody else.
 - A story counts for its strength (1 to 3), times how much the hearer cares, times how firmly they believe it. They care threefold about the virtue that they prize, and twofold about feelings or troths toward themselves and about the matchmaker's lying. They care once about other deeds, a jilting, and ill words for their kin. Other talk of feelings and troths counts for nothing, apart from jealousy.

@@ -3,6 +3,7 @@ import ./calendar
 import ./folk { Person, Place, Whereabouts }
 import ./map
 import ./menu { Choice, Question }
+import ./notebook { Entry }
 import ./rumors { Rumor }
 import ./village { Action, Village }
 
@@ -25,8 +26,8 @@ pub data App {
   frames_walked: Int = map.walk_frames,
   // Whether watches are going by without the player.
   is_time_running: Bool = false,
-  // The positions of the proposals that the player has yet to be shown.
-  tidings: List<Size> = [],
+  // The entries of the diary that have yet to be announced, the earliest first.
+  tidings: List<Entry> = [],
   // The menus that are open, of which the last is showing, and its selected item.
   questions: List<Question> = [],
   selected: Size = 0,
@@ -79,17 +80,15 @@ pub fn App.walk_to(edit self, place: Place) {
 pub fn App.play(edit self, action: Action) {
   @chosen = @companion()
   @set_out()
-  (notes_before, proposals_before) = (@village.notes.size, @village.proposals.size)
+  notes_before = @village.notes.size
   @village.play(action)
-  for position in proposals_before..@village.proposals.size { @tidings.push(position) }
+  for note in @village.notes[notes_before..] {
+    if note.entry is :proposal(_) | :confrontation(_, :exposed) { @tidings.push(note.entry) }
+  }
 
   if @village.is_over() { @open_notebook() }
 
-  is_caught = @village.notes[notes_before..].any(note => note.entry is :confrontation(_, :exposed))
-  if is_caught
-      or not @tidings.is_empty()
-      or calendar.is_feast(@village.now())
-      or @village.is_over() {
+  if not @tidings.is_empty() or calendar.is_feast(@village.now()) or @village.is_over() {
     @is_time_running = false
   }
 }

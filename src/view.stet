@@ -11,6 +11,7 @@ import ./help
 import ./ink
 import ./map
 import ./menu
+import ./notebook { Entry }
 import ./pages
 import ./reckoning
 import ./rumors
@@ -72,7 +73,7 @@ fn village_screen(edit app: App, rows: Size) {
   }
 
   if app.is_anybody_walking() and ui.every("walk", frame_time) { app.frames_walked += 1 }
-  if app.tidings.first() is some(position) { return tidings_dialog(edit app, position, rows) }
+  if app.tidings.first() is some(entry) { return tidings_dialog(edit app, entry, rows) }
   if app.is_reading_help { return help_dialog(edit app) }
   if app.is_time_running { return run_time(edit app) }
   if app.questions.last() is some(question) { return menu_dialog(edit app, question) }
@@ -116,14 +117,15 @@ fn help_dialog(edit app: App) {
 }
 
 // Space doesn't close this, since it may be held down to pass the time.
-fn tidings_dialog(edit app: App, position: Size, rows: Size) {
+fn tidings_dialog(edit app: App, entry: Entry, rows: Size) {
   // The border and the hints take the rest.
   room = rows - 4
-  ui.dialog("tidings {position}", "The whole village is talking", width: :fixed(78), () => {
-    proposal = app.village.proposals[position]
+  ui.dialog("tidings {entry}", "The whole village is talking", width: :fixed(78), () => {
     ui.scroll("reasons", height: :at_most(room), () => {
-      paragraph(diary.headline(proposal))
-      for line in diary.explanation(proposal) { paragraph(line) }
+      paragraph(diary.line(app.village, entry))
+      if entry is :proposal(position) {
+        for line in diary.explanation(app.village.proposals[position]) { paragraph(line) }
+      }
     })
 
     ui.label("")

@@ -91,7 +91,7 @@ test "an answer with more reasons than fit says how to go on, and the arrows sho
   expect lines.size > min_rows
 
   var game = Table.new(year)
-  game.app.tidings = [longest]
+  game.app.tidings = [:proposal(longest)]
   expect game.press("").contains("Enter go on")
   last_reason = lines[lines.size - 1].map(part => part.text).join("")
   expect game.press(down.repeat(lines.size)).contains(last_reason)
@@ -110,7 +110,7 @@ test "in any village, every announcement shows its keys throughout, and all of i
   year = players.played_year(seed, :lying)
   var game = Table.new(year, (min_columns, min_rows + extra_rows % 4))
   for position, proposal in year.proposals {
-    game.app.tidings = [position]
+    game.app.tidings = [:proposal(position)]
     var unread = ([diary.headline(proposal)] + diary.explanation(proposal)).map(
       line => line.map(part => part.text).join("").words().list().join(" ")
     )
@@ -139,6 +139,17 @@ test "being caught is announced until it's dismissed, though the diary has no ro
   expect dismissed.contains("Spring 2, noon") and dismissed.contains("… and more, in the notebook.")
   expect not dismissed.contains("You're caught")
   expect game.press("n2").contains("You're caught in a lie!")
+}
+
+test "being caught stops the clock, and the Enter that told the lie doesn't dismiss the news" {
+  var running = Table.new(Village.new(6))
+  _ = running.press("vafd31  vhr")
+  running.session.advance(time_per_watch)
+  expect words_of_dialog(running.press("")).contains("You're caught in a lie!")
+  expect not running.app.is_time_running
+
+  var game = Table.new(Village.new(3))
+  expect words_of_dialog(game.press("vafd3\r")).contains("You're caught in a lie!")
 }
 
 type News = exposure | answer
@@ -231,7 +242,7 @@ test "somebody who trusts the matchmaker confesses a feeling when asked" {
 
 test "somebody who distrusts her shows the feeling and its reasons, but confesses nothing" {
   var game = Table.new(Village.new(3))
-  expect game.press("vafd31vd").contains("Dunn distrusts you")
+  expect game.press("vafd31\rvd").contains("Dunn distrusts you")
   screen = game.press("vdah")
   expect screen.contains("Dunn's feeling for Hugh: smitten (+27).")
   expect screen.contains("Dunn believes Hugh walked ten miles to return a gold ring (+27).")
