@@ -271,6 +271,18 @@ test "what was confessed before she was caught is still hers to tell" {
   expect game.secrets_of(:dunn).has(sweet_on_hugh)
 }
 
+const summer_1 = calendar.year_start + calendar.watches_per_season
+
+test "talk of a new lie costs a point with somebody who saw her caught long before" {
+  var game = Table.new(Village.new(3))
+  _ = game.press("vafd31\r")
+  game.wait_until(summer_1)
+  expect words_of_dialog(game.press("vbfg31")).contains("You're caught in a lie!")
+  game.wait_until(summer_1 + 3 * calendar.watches_per_day)
+  screen = game.press("vd")
+  expect screen.contains("Summer 4, morning") and screen.contains("Dunn distrusts you")
+}
+
 fn Table.secrets_of(self, subject: Person) -> List<Text> {
   game = @app.village
   game.stock(subject, :secret).map(id => phrases.clause(game.chronicle.memories[id].story))
