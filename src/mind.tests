@@ -54,3 +54,25 @@ test "a lie costs the matchmaker trust, and cheapens what she said before" {
   expect mind_of(:ada, [seen(scandal), seen(scandal)]).trust() == 0
   expect weight(heard(:you, deed(:dunn, :wolf, 2), 5), [seen(scandal)]) == 6
 }
+
+fn trust_after(beliefs: [Belief]) -> Credence { mind_of(:ada, copy beliefs).trust() }
+
+test "talk of her lying is news again nine days after they last saw her caught" {
+  expect trust_after([seen(scandal, 27), heard(:ivy, scandal)]) == 1
+  expect trust_after([seen(scandal, 27), heard(:ivy, scandal, 1)]) == 2
+  expect trust_after([seen(scandal, 26), heard(:ivy, scandal)]) == 1
+  expect trust_after([seen(scandal, 80), seen(scandal, 27), heard(:ivy, scandal)]) == 0
+  expect trust_after([seen(scandal, 80), seen(scandal, 27), heard(:ivy, scandal, 1)]) == 1
+}
+
+test "such news costs one point for nine days, however often it's heard, unless it was softened" {
+  sight = seen(scandal, 80)
+  expect trust_after([sight, heard(:ivy, scandal, 26)]) == 1
+  expect trust_after([sight, heard(:ivy, scandal, 27)]) == 2
+  expect trust_after([sight, heard(:ivy, scandal, 5), heard(:kit, scandal.bent(:soured))]) == 1
+  expect trust_after([sight, heard(:ivy, scandal.bent(:softened))]) == 2
+}
+
+test "talk adds nothing to a sight that comes after it" {
+  expect trust_after([heard(:ivy, scandal, each(0, 3)), seen(scandal)]) == 1
+}

@@ -13,16 +13,22 @@ spec fn is_scandal(belief: Belief) -> Bool {
   belief.story.topic is :lying and belief.story.tone <= -2
 }
 
+// Whether it's talk of her lying, heard nine days or more after every time that they saw her
+// caught.
+spec fn is_news(talk: Belief, beliefs: [Belief]) -> Bool {
+  is_scandal(talk) and talk.basis is not :seen and every sight in beliefs {
+    if is_scandal(sight) and sight.basis is :seen { talk.when - sight.when >= 27 }
+  }
+}
+
 // In the matchmaker, during the watch `now`.
 pub spec fn due_trust(now: Int, beliefs: [Belief]) -> Int {
   seen = beliefs.count(belief => is_scandal(belief) and belief.basis is :seen)
   seen_lately =
     beliefs.count(belief => is_scandal(belief) and belief.basis is :seen and now - belief.when < 27)
-  heard_lately = any belief in beliefs {
-    is_scandal(belief) and belief.basis is not :seen and now - belief.when < 27
-  }
+  heard_lately = any talk in beliefs { is_news(talk, beliefs) and now - talk.when < 27 }
 
-  if seen > 0 { max(3 - seen - seen_lately, 0) } else if heard_lately { 2 } else { 3 }
+  max(3 - seen - seen_lately - if heard_lately { 1 } else { 0 }, 0)
 }
 
 spec fn due_faith(teller: Person, who: Person, now: Int, beliefs: [Belief]) -> Int {
@@ -62,6 +68,14 @@ pub proof fn trust_only_mends(beliefs: [Belief], earlier: Watch, later: Watch) {
   require earlier <= later
 
   claim due_trust(earlier, beliefs) <= due_trust(later, beliefs)
+}
+
+// Nothing that they see or hear ever wins her trust back, and no talk takes more than a point.
+pub proof fn news_never_mends_trust(beliefs: [Belief], news: Belief) {
+  claim due_trust(news.when, beliefs + [news]) <= due_trust(news.when, beliefs)
+  claim if news.basis is not :seen {
+    due_trust(news.when, beliefs + [news]) >= due_trust(news.when, beliefs) - 1
+  }
 }
 
 // Whether this belief is one of that person's own memories, as it was seen or told.

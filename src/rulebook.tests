@@ -49,11 +49,13 @@ fn denial_of(record: Chronicle, id: MemoryId) -> MemoryId {
 pub fn Head.trust(self) -> Int {
   scandals = @known.filter(known => known.story.topic is :lying and known.story.tone <= -2)
   sights = scandals.filter(known => known.teller is none)
-  if sights.is_empty() {
-    return if scandals.any(known => known.age < nine_days) { 2 } else { 3 }
-  }
-
-  max(3 - sights.size - sights.count(known => known.age < nine_days), 0)
+  lost = sights.size + sights.count(known => known.age < nine_days)
+  has_news = scandals.any(
+    talk => talk.teller is not none
+      and talk.age < nine_days
+      and sights.all(sight => sight.age >= talk.age + nine_days)
+  )
+  max(3 - lost - if has_news { 1 } else { 0 }, 0)
 }
 
 fn Head.is_wrong_to_face(self, known: Known) -> Bool {
