@@ -1,8 +1,8 @@
 # Notes
 
 ## Open questions about the spec
+- Should talk of my lying still cost its point with somebody who then sees me caught for the first time? Today it doesn't, as before: the sight takes its place, and they distrust me. If it did, they wouldn't speak to me until the talk was nine days old.
 - Under rule 8, should the meeting below a tree say how a story was told? Today it says "Dunn told you." for talk that I only overheard, and "Dunn told Lob." for a confrontation.
-- Should talk of my lying cost a point with somebody who has seen me caught before? Today it doesn't, even if the talk is of a new lie.
 - Should a feeling for kin or for an elder have words of its own? Today Ada can be "smitten (+27)" with her brother Bram, though she'd never court him.
 
 ## Rules that must always hold
@@ -34,7 +34,7 @@
 - A listener cuts a villager short if they've had that very story in the last nine days, or had it denied. So do I, and a feeling that I've lately had a story of, even one that I made up, isn't confessed again.
 - A villager who is asked about a story of themselves denies it, unless they did much the same or have come to feel that way. So a lie can come true. The asker stops believing a story that's denied. It counts again if I repeat it, at whatever trust they have left in me.
 - Only what the matchmaker swore to at first hand can get her caught. It does whenever her listener has that very story denied, however long ago she told it and whoever has told them since. Passing on hearsay that turns out false costs nothing.
-- Seeing her caught costs two of a villager's three points of trust for nine days, and one for good. Hearing of it, however often, costs one for nine days, unless the story was softened or they have ever seen her caught themselves. They tell secrets only at three, open their hearts at two, and won't talk at none.
+- Seeing her caught costs two of a villager's three points of trust for nine days, and one for good. Hearing of it, however often, costs one more for nine days, unless the story was softened. For somebody who has seen her caught, only talk that they hear nine days or more after they last did so counts. They tell secrets only at three, open their hearts at two, and won't talk at none.
 - At one point of trust, asking still takes a watch, and shows the feeling with its number and its reasons. But they confess nothing, whether love, warmth or dislike, so I get no story of their feelings to pass on. What I was told earlier stays mine.
 - A confession goes by the trust that the screen shows as I speak, even if the nine days run out in that very watch. A wish or a secret goes by their trust in the watch itself.
 - Proposals, weddings and her own exposure reach the matchmaker wherever she is. Everything else she has to see or hear.

@@ -100,23 +100,38 @@ fn faith_in(teller: Person, who: Person, now: Watch, beliefs: [Belief]) -> Crede
 }
 
 // What a lie costs. Each one that they saw exposed takes two points for a season and one for good,
-// and mere talk of a lie takes one for a season.
+// and talk of a lie takes one more for a season, if it's news to them.
 fn faith_in_matchmaker(now: Watch, beliefs: [Belief]) -> Credence {
   claim result == due_trust(now, beliefs)
 
-  var doubt = 0, has_heard_talk = false
-  for belief in beliefs {
-    if belief.story.topic is not :lying or belief.story.tone > -2 { continue }
+  var doubt = 0, has_heard_news = false
+  for done, belief in beliefs {
+    invariant has_heard_news
+      == any talk in beliefs[..done] { is_news(talk, beliefs) and now - talk.when < 27 }
+
+    if not belief.shows_her_lying() { continue }
     is_recent = now - belief.when < fading_time
     if belief.basis is :seen {
       doubt += if is_recent { 2 } else { 1 }
-    } else if is_recent {
-      has_heard_talk = true
+    } else if is_recent and not has_seen_lately(belief.when, beliefs) {
+      has_heard_news = true
     }
   }
 
-  if doubt == 0 and has_heard_talk { doubt = 1 }
+  if has_heard_news { doubt += 1 }
   max(full_credence - doubt, 0)
+}
+
+// A story that has been softened doesn't.
+fn Belief.shows_her_lying(self) -> Bool { @story.topic is :lying and @story.tone <= -2 }
+
+// Whether they saw her caught less than a season before this watch, or have since.
+fn has_seen_lately(when: Watch, beliefs: [Belief]) -> Bool {
+  beliefs.any(
+    belief => belief.shows_her_lying()
+      and belief.basis is :seen
+      and when - belief.when < fading_time
+  )
 }
 
 // It applies to everything that the matchmaker has ever told them, so one lie taints the rest.
