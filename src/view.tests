@@ -422,6 +422,22 @@ test "the matchmaker isn't confronted with talk of her that she overhears" {
   expect game.press("").contains("└─Hugh\n  ├─you\n  └─Ada heard: ")
 }
 
+test "the meeting under a tree says who was confronted, and what you only overheard" {
+  var game = Table.new(Village.new(3))
+  _ = game.press("vafd31")
+  game.wait_until(calendar.year_end)
+  game.open_tree("Spring 1", "Dunn snatched a child from under a wagon")
+  expect game.press(down).contains("\nSpring 1, morning, at the mill: you told Ada.\n")
+  expect game.press(down)
+    .contains("\nSpring 1, morning, at the mill: Ada confronted Dunn with it.\n")
+
+  _ = game.press("\x1b")
+  game.app.rumor = 0
+  game.open_tree("Spring 1", "the matchmaker was caught in a lie")
+  _ = game.select_meeting("\nSpring 1, noon, at the mill: Dunn told Elsa.\n")
+  _ = game.select_meeting("\nSpring 1, noon, at the mill: you overheard Dunn tell Elsa.\n")
+}
+
 test "a tree says that you were there, and not that you was" {
   var game = Table.new(players.played_year(1, :honest))
   passed_on = game.app.listed_rumors()
