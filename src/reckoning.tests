@@ -96,6 +96,20 @@ fn true_cause(teller: Head, had: Story, said: Story, bend: Bend) -> Text? {
   }
 }
 
+// How a told memory came about, without asking the notebook. She overhears a story in the same
+// breath as its listener hears it. The rows' confrontations are judged above.
+fn true_manner(record: Chronicle, id: MemoryId, teller: Person) -> Text {
+  (memory, previous) = (record.memories[id], record.memories[id - 1])
+  is_same_breath = previous.when == memory.when and previous.source == memory.source
+  if memory.holder is :you and previous.holder is not :you and is_same_breath {
+    "you overheard {teller.title} tell {previous.holder.title}."
+  } else if says_confronted(record, id) {
+    "{teller.title} confronted {memory.holder.title} with it."
+  } else {
+    "{teller.title} told {memory.holder.title}."
+  }
+}
+
 test "in any year, each meeting is shown as it was, and each bend had its cause in the teller's head" (
   seed: u64,
   conscience: Conscience,
@@ -121,7 +135,7 @@ test "in any year, each meeting is shown as it was, and each bend had its cause 
     place = record.watches[memory.when].place_of(teller)
     setting = "{calendar.date_and_hour(memory.when)}, {place.phrase}"
     expect meeting(record, id).map(text_of) == [
-      "{setting}: {teller.title} told {memory.holder.title}.",
+      "{setting}: {true_manner(record, id, teller)}",
       "  had:  {phrases.clause(before.story)}",
       "  said: {phrases.clause(memory.story)}",
       "  {reason}",
