@@ -2,7 +2,6 @@
 
 ## Open questions about the spec
 - Should talk of my lying still cost its point with somebody who then sees me caught for the first time? Today it doesn't, as before: the sight takes its place, and they distrust me. If it did, they wouldn't speak to me until the talk was nine days old.
-- Under rule 8, should the meeting below a tree say how a story was told? Today it says "Dunn told you." for talk that I only overheard, and "Dunn told Lob." for a confrontation.
 - Should a feeling for kin or for an elder have words of its own? Today Ada can be "smitten (+27)" with her brother Bram, though she'd never court him.
 
 ## Rules that must always hold
@@ -13,7 +12,7 @@
 5. Nobody is promised or married to two people, or to their own kin.
 6. Fondness never makes a story worse for the one it was about, and a grudge never makes it better. This is about how well the story speaks of them, and not what a jealous hearer makes of it.
 7. I'm never caught in a lie unless I told one.
-8. A family tree shows only what really happened at each meeting, and every form that the rumor took is written out in it.
+8. A family tree shows only what really happened at each meeting, and every form that the rumor took is written out in it. The meeting under it says "overheard" or "confronted" exactly where that's what happened.
 9. Nobody confesses a feeling to me while they have fewer than two points of trust in me, however I ask.
 10. Every time that I'm caught is announced, and I'm never told that I was caught when I wasn't.
 
@@ -39,4 +38,5 @@
 - A confession goes by the trust that the screen shows as I speak, even if the nine days run out in that very watch. A wish or a secret goes by their trust in the watch itself.
 - Proposals, weddings and her own exposure reach the matchmaker wherever she is. Everything else she has to see or hear.
 - A row of a family tree says "was confronted with it" only where a villager asked the story's subject whether it was true. Any other telling, even one that I overheard or that's now about its hearer, is the hearer's name alone, or "NAME heard: STORY" if it changed.
+- The meeting under a tree reads "you overheard Dunn tell Elsa." for my own row of talk that I overheard, "Ada confronted Dunn with it." for a confrontation, and "Dunn told Elsa." for any other telling.
 - Beginning a new year replaces the saved one, and its rumors can't be explored afterward.

@@ -146,7 +146,8 @@ pub fn branch_row(record: Chronicle, branch: Branch) -> Line {
 }
 
 // The meeting at which somebody came by a memory, and what was done to the story there.
-pub fn meeting(record: Chronicle, id: MemoryId) -> List<Line> {
+pub fn meeting(game: Village, id: MemoryId) -> List<Line> {
+  record = game.chronicle
   memory = record.memories[id]
   place = record.watches[memory.when].place_of(memory.holder)
   setting = run("{calendar.date_and_hour(memory.when)}, {place.phrase}: ", ink.faint)
@@ -163,12 +164,24 @@ pub fn meeting(record: Chronicle, id: MemoryId) -> List<Line> {
     :told(parent, bend) => {
       before = record.memories[parent]
       [
-        [setting, name(before.holder), run(" told "), name(memory.holder), run(".")],
+        [setting] + manner(game, id, before.holder),
         [run("  had:  ", ink.faint), quote(before.story)],
         [run("  said: ", ink.faint), quote(memory.story)],
         [run("  {cause(bend, before.holder, before.story.about)}")],
       ]
     }
+  }
+}
+
+// How this teller's story came to the holder of a memory.
+fn manner(game: Village, id: MemoryId, teller: Person) -> Line {
+  hearer = game.chronicle.memories[id].holder
+  if game.overheard_listener(id) is some(listener) {
+    [name(hearer), run(" overheard "), name(teller), run(" tell "), name(listener), run(".")]
+  } else if game.chronicle.is_confrontation(id) {
+    [name(teller), run(" confronted "), name(hearer), run(" with it.")]
+  } else {
+    [name(teller), run(" told "), name(hearer), run(".")]
   }
 }
 

@@ -134,7 +134,7 @@ test "in any year, each meeting is shown as it was, and each bend had its cause 
       else panic("{teller} had no cause for {bend} in memory {id}")
     place = record.watches[memory.when].place_of(teller)
     setting = "{calendar.date_and_hour(memory.when)}, {place.phrase}"
-    expect meeting(record, id).map(text_of) == [
+    expect meeting(game, id).map(text_of) == [
       "{setting}: {true_manner(record, id, teller)}",
       "  had:  {phrases.clause(before.story)}",
       "  said: {phrases.clause(memory.story)}",
@@ -164,7 +164,8 @@ fn read_tree(heading: Str, rows: [Text]) -> List<Reading> {
 }
 
 // The first row of a branch, and the meeting under it.
-fn expect_true_beginning(record: Chronicle, id: MemoryId) {
+fn expect_true_beginning(game: Village, id: MemoryId) {
+  record = game.chronicle
   memory = record.memories[id]
   (who, words) = (memory.holder.title, phrases.clause(memory.story))
   place = record.watches[memory.when].place_of(memory.holder)
@@ -172,13 +173,13 @@ fn expect_true_beginning(record: Chronicle, id: MemoryId) {
   heading = text_of(origin_line(record, rumors.origin_of(record, id)))
   if memory.source is :invented {
     expect heading == "Your lie: {words}" and row_of(record, id) == "you made it up"
-    expect meeting(record, id).map(text_of) == ["{setting}: you made it up.", "  {words}"]
+    expect meeting(game, id).map(text_of) == ["{setting}: you made it up.", "  {words}"]
   } else {
     part = if memory.holder == memory.story.about { "was the one" } else { "saw it" }
     expect heading == "The truth: {words} ({calendar.date(memory.when)}, {place.phrase})"
     expect row_of(record, id) == "{who} {part}"
     presence: Text = if memory.holder is :you { "you were there" } else { "{who} was there" }
-    expect meeting(record, id).map(text_of) == ["{setting}: {presence}.", "  {words}"]
+    expect meeting(game, id).map(text_of) == ["{setting}: {presence}.", "  {words}"]
   }
 }
 
@@ -187,7 +188,8 @@ test "in any year, reading the trees gives back who had which story from whom, f
   conscience: Conscience,
   moves: List<Move>,
 ) {
-  record = players.busy_year(seed, conscience, moves).chronicle
+  game = players.busy_year(seed, conscience, moves)
+  record = game.chronicle
   var times_shown = List.filled(record.memories.size, 0)
   for rumor in rumors.all(record) {
     tree = rumors.family_tree(record, rumor.origin)
@@ -199,10 +201,10 @@ test "in any year, reading the trees gives back who had which story from whom, f
       memory = record.memories[tree[at].id]
       expect reading.name == memory.holder.title and reading.story == phrases.clause(memory.story)
       expect reading.parent.map(above => tree[above].id) == memory.parent()
-      if reading.parent is none { expect_true_beginning(record, tree[at].id) }
+      if reading.parent is none { expect_true_beginning(game, tree[at].id) }
       times_shown[tree[at].id] += 1
 
-      for line in meeting(record, tree[at].id) + [branch_row(record, tree[at])] {
+      for line in meeting(game, tree[at].id) + [branch_row(record, tree[at])] {
         expect not text_of(line).contains("you was")
       }
     }

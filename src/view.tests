@@ -365,7 +365,16 @@ test "at year's end a rumor's tree shows each meeting, and why the story changed
     screen = game.press("")
     expect screen.contains(record.watches[memory.when].place_of(memory.holder).phrase)
     if memory.source is :told(parent, bend) {
-      expect screen.contains("{record.memories[parent].holder.title} told {memory.holder.title}.")
+      (teller, hearer) = (record.memories[parent].holder.title, memory.holder.title)
+      manner: Text = if game.app.village.overheard_listener(branch.id) is some(listener) {
+        "you overheard {teller} tell {listener.title}."
+      } else if record.is_confrontation(branch.id) {
+        "{teller} confronted {hearer} with it."
+      } else {
+        "{teller} told {hearer}."
+      }
+
+      expect screen.contains(manner)
       expect screen.contains("word for word") == (bend is :faithful)
     }
 

@@ -99,7 +99,7 @@ fn tree_page(edit app: App, origin: rumors.Origin, branch: Size) {
 
   ui.separator()
   ui.column(height: :fixed(4), () => {
-    for line in reckoning.meeting(record, tree[selected].id) { paragraph(line) }
+    for line in reckoning.meeting(app.village, tree[selected].id) { paragraph(line) }
   })
 
   app.branch = if ui.is_pressed(:escape) { none } else { selected }

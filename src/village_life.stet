@@ -150,6 +150,15 @@ fn Village.chat(edit self, teller: Mind, listener: Person, edit rng: Rng) {
   }
 }
 
+// Whom the teller was talking to, if the matchmaker came by this memory by overhearing them.
+pub fn Village.overheard_listener(self, id: MemoryId) -> Person? {
+  for note in @notes {
+    if note.entry is :overheard(heard, listener) and heard == id { return listener }
+  }
+
+  none
+}
+
 // Returns the listener's new memory, or none if they cut the teller short because it's old news.
 fn Village.retell(edit self, parent: MemoryId, listener: Person, bend: story.Bend) -> MemoryId? {
   proved require @chronicle.memories.get(parent) is some(had) and chronicle.may_bend(had, listener)
