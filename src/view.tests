@@ -233,6 +233,16 @@ test "a asks about somebody" {
   expect screen_after("vaaf").contains("Ada's feeling for Finn: ")
 }
 
+test "kin and elders are devoted, where somebody who could marry is smitten" {
+  (keys, words) = each(
+    ("vafb31", "Ada goes from 0 to devoted (+27)"),
+    ("vifd31", "Ivy goes from 0 to devoted (+27)"),
+    ("vafd31\r", "Ada goes from 0 to smitten (+27)"),
+  )
+  var game = Table.new(Village.new(3))
+  expect game.press(keys).words().list().join(" ").contains(words)
+}
+
 const sweet_on_hugh = "Dunn is sweet on Hugh"
 
 test "somebody who trusts the matchmaker confesses a feeling when asked" {
