@@ -2,7 +2,6 @@
 
 ## Open questions about the spec
 - Should talk of my lying still cost its point with somebody who then sees me caught for the first time? Today it doesn't, as before: the sight takes its place, and they distrust me. If it did, they wouldn't speak to me until the talk was nine days old.
-- Should a feeling for kin or for an elder have words of its own? Today Ada can be "smitten (+27)" with her brother Bram, though she'd never court him.
 
 ## Rules that must always hold
 1. Villagers know only what they saw where they stood, or were told by someone who stood there too, and they act on nothing else.
@@ -28,6 +27,7 @@
 - Only the best and the worst story about a person count under each heading: each virtue, feelings toward the hearer, feelings toward others, and troths.
 - Hearing that a possible spouse is sweet on somebody else counts against them.
 - A villager courts at +22, and proposes at +30 after showing it twice. The answer is yes at +22, unless they're promised or like somebody else better. A refused suitor gives up on that person for nine days.
+- A feeling is called hostile at -12 or less, cool at -6 or less, warm from +10, smitten from +22 and in love from +30, and otherwise indifferent. Where the two could never marry, because they're kin or either is an elder, +22 or more is "devoted".
 - A betrothed couple weds at the next feast, unless either has fallen below +10, and jilts the other. The matchmaker is taken to the green for each feast, but may leave.
 - News is passed on for four days. Friends and kin soften it or pin it on an enemy, enemies sour it, and others bend it by habit. News of troths isn't bent, and a promise that has been broken is no longer passed on. A friend is somebody at +10 or more, and an enemy at -6 or less, with 10 added for kin.
 - A listener cuts a villager short if they've had that very story in the last nine days, or had it denied. So do I, and a feeling that I've lately had a story of, even one that I made up, isn't confessed again.

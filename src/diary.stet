@@ -29,8 +29,8 @@ pub fn quote(told: Story) -> Run {
   run(phrases.clause(told), Style { color })
 }
 
-pub fn feeling(total: Int) -> Run {
-  run("{opinion.describe(total)} ({signed(total)})", ink.strong)
+pub fn feeling(who: Person, of: Person, total: Int) -> Run {
+  run("{opinion.describe(who, of, total)} ({signed(total)})", ink.strong)
 }
 
 pub table trust_in_words(trust: Credence) -> Str {
@@ -103,7 +103,7 @@ pub fn line(game: Village, entry: Entry) -> Line {
       run("'s feeling for "),
       name(of),
       run(": "),
-      feeling(total),
+      feeling(who, of, total),
       run("."),
     ]
     :no_news(who) => [name(who), run(" has nothing new to tell.")]
@@ -122,11 +122,12 @@ fn telling(game: Village, id: MemoryId, before: Int, after: Int) -> Line {
     quote(memory.story),
     run(". "),
   ]
+  felt = feeling(memory.holder, memory.story.about, after)
   if after == before {
-    return opening + [name(memory.holder), run(" is unmoved, and still "), feeling(after), run(".")]
+    return opening + [name(memory.holder), run(" is unmoved, and still "), felt, run(".")]
   }
 
-  opening + [name(memory.holder), run(" goes from {signed(before)} to "), feeling(after), run(".")]
+  opening + [name(memory.holder), run(" goes from {signed(before)} to "), felt, run(".")]
 }
 
 fn confrontation(game: Village, id: MemoryId, outcome: Outcome) -> Line {
@@ -189,7 +190,13 @@ pub fn explanation(proposal: Proposal) -> List<Line> {
 pub fn reasons(who: Person, view: Opinion) -> List<Line> {
   var lines: List<Line> = [
     [],
-    [name(who), run("'s feeling for "), name(view.of), run(": "), feeling(view.total())],
+    [
+      name(who),
+      run("'s feeling for "),
+      name(view.of),
+      run(": "),
+      feeling(who, view.of, view.total()),
+    ],
   ]
   if view.reasons.is_empty() {
     lines.push([run("     Nothing, seen or heard, that counts either way.", ink.faint)])

@@ -43,7 +43,7 @@ fn opinion_rows(who: Person, view: Opinion) -> List<Text> {
 
   head: List<Text> = [
     "",
-    "{who.title}'s feeling for {view.of.title}: {opinion.describe(total)} ({signed(total)})",
+    "{who.title}'s feeling for {view.of.title}: {opinion.describe(who, view.of, total)} ({signed(total)})",
   ]
   if rows.is_empty() {
     head + ["     Nothing, seen or heard, that counts either way."]

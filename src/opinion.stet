@@ -108,7 +108,8 @@ fn competes(one: Reason, other: Reason, who: Person) -> Bool {
 
 pub fn liking(thinker: Mind, of: Person) -> Int { form(thinker, of).total() }
 
-pub fn describe(total: Int) -> Str {
+pub fn describe(who: Person, of: Person, total: Int) -> Str {
+  if total >= smitten and not who.may_marry(of) { return "devoted" }
   if total >= in_love { return "in love" }
   if total >= smitten { return "smitten" }
   if total >= warm { return "warm" }

@@ -163,6 +163,10 @@ fn feelings(game: Village, villager: Person) -> List<Line> {
   }
 
   latest.entry_list().sorted_by(entry => -entry.value.0).map(entry => {
-    dated(entry.value.1, [name(entry.key), run(": "), diary.feeling(entry.value.0)])
+    dated(entry.value.1, [
+      name(entry.key),
+      run(": "),
+      diary.feeling(villager, entry.key, entry.value.0),
+    ])
   })
 }
