@@ -293,6 +293,18 @@ test "talk of a new lie costs a point with somebody who saw her caught long befo
   expect screen.contains("Summer 4, morning") and screen.contains("Dunn distrusts you")
 }
 
+test "nobody confides their wish until the screen stops saying that they distrust her" {
+  var game = Table.new(Village.new(3))
+  _ = game.press("vafd31")
+  game.wait_until(summer_1)
+  expect game.press("vd").contains("Dunn distrusts you")
+  screen = game.press("l")
+  expect screen.contains("Dunn says ") and not game.app.village.knows_wish_of(:dunn)
+
+  expect game.press("vd").contains("Dunn is wary of you")
+  expect game.press("l").contains("Dunn confides: \"I could only love somebody honest.\"")
+}
+
 fn Table.secrets_of(self, subject: Person) -> List<Text> {
   game = @app.village
   game.stock(subject, :secret).map(id => phrases.clause(game.chronicle.memories[id].story))
