@@ -100,6 +100,19 @@ pub fn Village.play(edit self, action: Action) {
     }
   }
 
+  // Nor does she learn their wish, and it takes all three points for any story of themselves.
+  claim before Village.note(_, entry) {
+    if entry is :wish(who, _) {
+      is_open_hearted((old @chronicle).memories, who, (old @chronicle).now())
+    }
+  }
+
+  claim before Chronicle.tell(record, parent, listener, bend) {
+    if record.memories.get(parent) is some(had) and tells_of_self(had, listener, bend) {
+      trust_of((old @chronicle).memories, had.holder, (old @chronicle).now()) == 3
+    }
+  }
+
   // A villager is brought a story of themselves only by somebody who chose to confront them with
   // it, so that's what a family tree can call it.
   claim before Chronicle.tell(record, parent, listener, _) {

@@ -1,3 +1,4 @@
+import arrays
 import ./players { Conscience, Move, played_year }
 import ./rulebook { Head }
 
@@ -432,6 +433,51 @@ test "in any year, nobody confesses a feeling at under two points of trust, what
       expect not distrustful.any(speaker => is_confession(village.chronicle, memory, speaker))
     }
   }
+}
+
+// Listens to a single villager, and expects just what this much trust allows.
+fn expect_due_confidence(take village: Village, single: Person, trust: Int) {
+  record = village.chronicle
+  knew_wish = village.knows_wish_of(single)
+  secrets_told = record.memories.count(
+    memory => memory.story.about == single
+      and memory.parent() is some(parent)
+      and record.memories[parent].holder == single
+      and record.memories[parent].when == 0
+  )
+  entries = entries_from(edit village, single, :listen(single))
+  expect entries.any(entry => entry is :wish(_, _)) == (trust >= 2 and not knew_wish)
+  expect entries.any(entry => entry is :confided(_))
+    == (trust == 3 and knew_wish and secrets_told < 2)
+  expect trust >= 2 or not entries.any(entry => entry is :opinion(_, _, _) | :admitted(_))
+}
+
+// Tries listening to each single villager in the watches on either side of a change in their trust.
+// Returns the trust of those for whom it was just about to mend.
+fn expect_due_confidences(seed: u64) -> Set<Int> {
+  var village = Village.new(seed), mending = Set<Int>()
+  while not village.is_over() {
+    (now, size) = (village.chronicle.now(), village.chronicle.memories.size)
+    for single in folk.singles {
+      [before, shown, after] =
+        arrays.map([-1, 0, 1], step => head_of(village, single, now + step, size).trust())
+      if shown == 0 or before == shown == after { continue }
+      expect_due_confidence(village, single, shown)
+      if after > shown { mending.add(shown) }
+    }
+
+    players.play_one(edit village, :lying)
+  }
+
+  mending
+}
+
+test "a wish and a secret go by the trust that was shown, even as it mends" {
+  expect expect_due_confidences(1) == Set.of([1, 2])
+}
+
+test "in any village, a wish and a secret go by the trust that was shown" (seed: u64) {
+  _ = expect_due_confidences(seed)
 }
 
 test "in any year, every answer and everybody's trust and opinions are what the rulebook gives" (

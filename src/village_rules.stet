@@ -42,9 +42,13 @@ spec fn is_exposed_if_lie(record: Chronicle, id: MemoryId) -> Bool {
     or (last Village.note(_, entry) returned _ and entry is :confrontation(_, :exposed))
 }
 
-// Whether this villager, with these memories, has two points of trust in her in the watch `now`.
+// This villager's trust in her, with these memories, in the watch `now`.
+spec fn trust_of(memories: [Memory], who: Person, now: Int) -> Int {
+  mind.due_trust(now, mind.all_learned(memories, who, memories.size))
+}
+
 spec fn is_open_hearted(memories: [Memory], who: Person, now: Int) -> Bool {
-  mind.due_trust(now, mind.all_learned(memories, who, memories.size)) >= 2
+  trust_of(memories, who, now) >= 2
 }
 
 // In the watch before the one that has just begun, which is what the screen showed.
@@ -52,9 +56,14 @@ spec fn Village.was_open_hearted(self, villager: Person) -> Bool {
   is_open_hearted(@chronicle.memories, villager, @chronicle.now() - 1)
 }
 
+// Whether she'd be hearing a story of its own teller. A secret is one.
+spec fn tells_of_self(had: Memory, listener: Person, bend: story.Bend) -> Bool {
+  listener is :you and had.story.bent(bend).about == had.holder
+}
+
 // Whether she'd be hearing of the teller's own feelings.
 spec fn bares_heart(had: Memory, listener: Person, bend: story.Bend) -> Bool {
-  listener is :you and had.story.topic is :feeling(_) and had.story.bent(bend).about == had.holder
+  had.story.topic is :feeling(_) and tells_of_self(had, listener, bend)
 }
 
 // Whether a villager would be told a story that was already about them.
