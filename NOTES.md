@@ -12,7 +12,7 @@
 6. Fondness never makes a story worse for the one it was about, and a grudge never makes it better. This is about how well the story speaks of them, and not what a jealous hearer makes of it.
 7. I'm never caught in a lie unless I told one.
 8. A family tree shows only what really happened at each meeting, and every form that the rumor took is written out in it. The meeting under it says "overheard" or "confronted" exactly where that's what happened.
-9. Nobody confesses a feeling to me while they have fewer than two points of trust in me, however I ask.
+9. Nobody gives me a wish, a secret or a confession that the trust on the screen doesn't allow, however I ask. A secret takes three points, and the others two.
 10. Every time that I'm caught is announced, and I'm never told that I was caught when I wasn't.
 
 ## Other rules that a player would notice
@@ -35,7 +35,7 @@
 - Only what the matchmaker swore to at first hand can get her caught. It does whenever her listener has that very story denied, however long ago she told it and whoever has told them since. Passing on hearsay that turns out false costs nothing.
 - Seeing her caught costs two of a villager's three points of trust for nine days, and one for good. Hearing of it, however often, costs one more for nine days, unless the story was softened. For somebody who has seen her caught, only talk that they hear nine days or more after they last did so counts. They tell secrets only at three, open their hearts at two, and won't talk at none.
 - At one point of trust, asking still takes a watch, and shows the feeling with its number and its reasons. But they confess nothing, whether love, warmth or dislike, so I get no story of their feelings to pass on. What I was told earlier stays mine.
-- A confession goes by the trust that the screen shows as I speak, even if the nine days run out in that very watch. A wish or a secret goes by their trust in the watch itself.
+- A wish, a secret and a confession go by the trust that the screen shows as I speak, even if the nine days run out in that very watch. So does whether they show whom they care for when I only listen.
 - Proposals, weddings and her own exposure reach the matchmaker wherever she is. Everything else she has to see or hear.
 - A row of a family tree says "was confronted with it" only where a villager asked the story's subject whether it was true. Any other telling, even one that I overheard or that's now about its hearer, is the hearer's name alone, or "NAME heard: STORY" if it changed.
 - The meeting under a tree reads "you overheard Dunn tell Elsa." for my own row of talk that I overheard, "Ada confronted Dunn with it." for a confrontation, and "Dunn told Elsa." for any other telling.

@@ -144,13 +144,13 @@ pub fn Mind.trust(self) -> Credence {
 // The trust at which they open their hearts to the matchmaker.
 pub const open_hearted = 2
 
-// Whether they'll confess a feeling to her in the watch that's being played. Trust can mend as a
+// The trust that decides what they'll confide in the watch that's being played. Trust can mend as a
 // watch begins, so this goes by the one before, which is what the screen showed her.
-pub fn Mind.will_confess(self) -> Bool {
+pub fn Mind.shown_trust(self) -> Credence {
   require @now > 0
-  claim result == (due_trust(@now - 1, @beliefs) >= 2)
+  claim result == due_trust(@now - 1, @beliefs)
 
-  faith_in_matchmaker(@now - 1, @beliefs) >= open_hearted
+  faith_in_matchmaker(@now - 1, @beliefs)
 }
 
 pub fn Mind.age_of(self, belief: Belief) -> Size { max(@now - belief.when, 0) }

@@ -42,8 +42,9 @@ fn Village.converse(edit self, villager: Person, other: Person, edit rng: Rng) {
 
   claim before Village.note(village, entry) { is_fair(village, entry) }
   claim before Chronicle.deny(record, id) { is_exposed_if_lie(record, id) }
+  claim before Village.note(_, entry) { entry is not :wish(_, _) }
   claim before Chronicle.tell(record, parent, listener, bend) {
-    if record.memories.get(parent) is some(had) { not bares_heart(had, listener, bend) }
+    if record.memories.get(parent) is some(had) { not tells_of_self(had, listener, bend) }
   }
 
   claim before Chronicle.happen(_, _, _, onlookers) {

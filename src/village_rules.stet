@@ -52,9 +52,11 @@ spec fn is_open_hearted(memories: [Memory], who: Person, now: Int) -> Bool {
 }
 
 // In the watch before the one that has just begun, which is what the screen showed.
-spec fn Village.was_open_hearted(self, villager: Person) -> Bool {
-  is_open_hearted(@chronicle.memories, villager, @chronicle.now() - 1)
+spec fn Village.trust_shown_by(self, villager: Person) -> Int {
+  trust_of(@chronicle.memories, villager, @chronicle.now() - 1)
 }
+
+spec fn Village.was_open_hearted(self, villager: Person) -> Bool { @trust_shown_by(villager) >= 2 }
 
 // Whether she'd be hearing a story of its own teller. A secret is one.
 spec fn tells_of_self(had: Memory, listener: Person, bend: story.Bend) -> Bool {

@@ -57,6 +57,17 @@ fn Village.talk(edit self, action: Action, edit rng: Rng) {
     }
   }
 
+  // Or a wish or a secret that their trust doesn't allow.
+  claim before Village.note(_, entry) {
+    if entry is :wish(who, _) { (old self).was_open_hearted(who) }
+  }
+
+  claim before Chronicle.tell(record, parent, listener, bend) {
+    if record.memories.get(parent) is some(had) and tells_of_self(had, listener, bend) {
+      (old self).trust_shown_by(had.holder) == 3
+    }
+  }
+
   match action {
     :wait => {}
     :listen(villager) => @listen(villager, edit rng)
@@ -76,9 +87,19 @@ fn Village.listen(edit self, villager: Person, edit rng: Rng) {
     }
   }
 
+  claim before Village.note(_, entry) {
+    if entry is :wish(who, _) { (old self).was_open_hearted(who) }
+  }
+
+  claim before Chronicle.tell(record, parent, listener, bend) {
+    if record.memories.get(parent) is some(had) and tells_of_self(had, listener, bend) {
+      (old self).trust_shown_by(had.holder) == 3
+    }
+  }
+
   notes_before = @notes.size
   speaker = @mind_of(villager)
-  if villager.is_young() and speaker.trust() >= mind.open_hearted { @confide(speaker) }
+  if villager.is_young() and speaker.shown_trust() >= mind.open_hearted { @confide(speaker) }
 
   var tales_left = if villager.is_young() { 2 } else { 4 }
   for belief in gossip.news_for(speaker, :you) {
@@ -96,7 +117,7 @@ fn Village.listen(edit self, villager: Person, edit rng: Rng) {
 fn Village.confide(edit self, speaker: Mind) {
   if not @knows_wish_of(speaker.who) {
     @note(:wish(speaker.who, speaker.prizes))
-  } else if speaker.trust() == mind.full_credence and untold_secret(speaker) is some(secret) {
+  } else if speaker.shown_trust() == mind.full_credence and untold_secret(speaker) is some(secret) {
     @note(:confided(@chronicle.tell(secret, :you, :faithful)))
   }
 
@@ -119,7 +140,7 @@ fn untold_secret(speaker: Mind) -> MemoryId? {
 // carry.
 fn Village.admit(edit self, speaker: Mind, subject: Person, liking: Int) {
   @note(:opinion(speaker.who, subject, liking))
-  if not speaker.will_confess() { return }
+  if speaker.shown_trust() < mind.open_hearted { return }
   tone = tone_of_feeling(liking, speaker.who.may_marry(subject)) else return
   told = Story { about: speaker.who, topic: :feeling(subject), tone }
   if @is_old_news(:you, told) { return }
