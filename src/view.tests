@@ -327,6 +327,12 @@ test "f makes up a deed or a feeling" {
   expect screen_after("vafd6a2").contains("You lie to Ada: Dunn is sweet on Ada.")
 }
 
+test "the longest lie and its risk are shown whole in their menu" {
+  row = screen_after(" vafd3").lines().first_where(row => row.contains(" 6 ---"))
+    else panic("there's no sixth lie")
+  expect row.contains("Dunn hid up a tree while wolves took the flock (") and row.contains(")")
+}
+
 test "Esc backs out of a menu a step at a time, and takes no time" {
   expect screen_after("vafd\x1b").contains("Lie to Ada about whom?")
   expect screen_after("vafd\x1b\x1b") == screen_after("va")
