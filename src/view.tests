@@ -333,6 +333,36 @@ test "the longest lie and its risk are shown whole in their menu" {
   expect row.contains("Dunn hid up a tree while wolves took the flock (") and row.contains(")")
 }
 
+// Moves down a menu on the smallest screen, and expects to read all of each item as it's selected.
+fn Table.expect_whole_menu(edit self, question: menu.Question) {
+  @app.questions = [question]
+  for at, item in menu.of(@app.village, question).items {
+    @app.selected = at
+    words = item.label.map(part => part.text).join("").words().list().join(" ")
+    expect words_of_dialog(@press("")).contains(words)
+  }
+}
+
+test "every lie and its risk can be read whole" {
+  var game = Table.new(Village.new(1))
+  subject = folk.villagers.max_by(villager => villager.title.size) else panic("nobody lives here")
+  for tale in story.Tale.all {
+    game.expect_whole_menu(:how_tall(:ada, subject, :deed(tale)))
+  }
+
+  for other in folk.villagers {
+    game.expect_whole_menu(:how_tall(:ada, subject, :feeling(other)))
+  }
+}
+
+test "in any village, every story that she could pass on can be read whole" (seed: u64) {
+  var game = Table.new(players.played_year(seed, :lying))
+  game.app.tab = none
+  for subject in folk.villagers {
+    for kind in village.Kind.all { game.expect_whole_menu(:which_story(:ada, subject, kind)) }
+  }
+}
+
 test "Esc backs out of a menu a step at a time, and takes no time" {
   expect screen_after("vafd\x1b").contains("Lie to Ada about whom?")
   expect screen_after("vafd\x1b\x1b") == screen_after("va")
@@ -520,6 +550,26 @@ test "in any village, the longest rows of the trees show every word at any width
     game.app.rumor = position
     game.app.branch = at
     expect words_of_tree(game.press("")).contains(words)
+  }
+}
+
+test "every lie can be read whole in the list of rumors, and is marked as hers" {
+  var year = Village.new(1)
+  for tale in story.Tale.all {
+    for tone in [-3, 3] {
+      year.walk_to(year.whereabouts.place_of(:lob))
+      lie: village.Action = :lie(:lob, story.Story { about: :dunn, topic: :deed(tale), tone })
+      year.play(lie)
+    }
+  }
+
+  while not year.is_over() { year.play(:wait) }
+  var game = Table.new(year)
+  _ = game.press("2y")
+  for at, rumor in game.app.listed_rumors() {
+    game.app.rumor = at
+    shown = game.press("").replace("│", " ").replace("┃", " ").words().list().join(" ")
+    expect shown.contains("{phrases.clause(rumor.versions[0])} (your lie)")
   }
 }
 
