@@ -32,6 +32,7 @@
 - News is passed on for four days. Friends and kin soften it or pin it on an enemy, enemies sour it, and others bend it by habit. News of troths isn't bent, and a promise that has been broken is no longer passed on. A friend is somebody at +10 or more, and an enemy at -6 or less, with 10 added for kin.
 - A listener cuts a villager short if they've had that very story in the last nine days, or had it denied. So do I, and a feeling that I've lately had a story of, even one that I made up, isn't confessed again.
 - A villager who is asked about a story of themselves denies it, unless they did much the same or have come to feel that way. So a lie can come true. The asker stops believing a story that's denied. It counts again if I repeat it, at whatever trust they have left in me.
+- The menu of lies shows each one whole, with its risk: "seldom checked", "often checked" or, for the grandest, "usually checked".
 - Only what the matchmaker swore to at first hand can get her caught. It does whenever her listener has that very story denied, however long ago she told it and whoever has told them since. Passing on hearsay that turns out false costs nothing.
 - Seeing her caught costs two of a villager's three points of trust for nine days, and one for good. Hearing of it, however often, costs one more for nine days, unless the story was softened. For somebody who has seen her caught, only talk that they hear nine days or more after they last did so counts. They tell secrets only at three, open their hearts at two, and won't talk at none.
 - At one point of trust, asking still takes a watch, and shows the feeling with its number and its reasons. But they confess nothing, whether love, warmth or dislike, so I get no story of their feelings to pass on. What I was told earlier stays mine.

@@ -155,7 +155,7 @@ fn lies_menu(listener: Person, subject: Person, topic: Topic) -> Menu {
   var items = List<Item>()
   for tone in [3, 2, 1, -1, -2, -3] {
     told = Story { about: subject, topic, tone }
-    risk = ["seldom checked", "often checked", "sure to raise eyebrows"][tone.abs() - 1]
+    risk = ["seldom checked", "often checked", "usually checked"][tone.abs() - 1]
     label: Line = [diary.strength(tone), diary.quote(told), run(" ({risk})", ink.faint)]
     items.push(Item { key: digit(items.size), label, choice: :act(:lie(listener, told)) })
   }

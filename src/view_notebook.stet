@@ -81,9 +81,8 @@ fn rumors_tab(edit app: App) {
       + if app.rumor_filter is :hers { " (only those that you told)" } else { "" },
     style: ink.heading,
   )
-  app.rumor = ui.list("rumors", listed.size, app.rumor, at => {
-    ui.styled_text(reckoning.rumor_row(listed[at]), wraps: false)
-  })
+  app.rumor =
+    ui.list("rumors", listed.size, app.rumor, at => { paragraph(reckoning.rumor_row(listed[at])) })
 
   if picked is some(villager) { app.filter_rumors(:about(villager)) }
   if ui.is_pressed(:char('y')) { app.filter_rumors(:hers) }
