@@ -78,6 +78,14 @@ pub fn App.walk_to(edit self, place: Place) {
 }
 
 pub fn App.play(edit self, action: Action) {
+  // Each exposure and answer that the watch adds to the diary is announced, in the diary's order,
+  // and nothing else is.
+  claim @tidings
+    == old @tidings
+      + @village.notes[(old @village).notes.size..]
+        .filter(note => note.entry is :confrontation(_, :exposed) | :proposal(_))
+        .map(note => note.entry)
+
   @chosen = @companion()
   @set_out()
   notes_before = @village.notes.size

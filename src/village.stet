@@ -86,6 +86,9 @@ pub fn Village.play(edit self, action: Action) {
   // And no lie is denied to somebody that she swore it to without exposing her.
   claim before Chronicle.deny(record, id) { is_exposed_if_lie(record, id) }
 
+  // The diary says that she's caught just as often as it happens.
+  claim @unnoted_exposures() == (old self).unnoted_exposures()
+
   // Unless the screen showed two points of trust, she learns a villager's feelings from their own
   // lips only by what they do in full view.
   claim before Chronicle.tell(record, parent, listener, bend) {
@@ -173,6 +176,7 @@ fn Village.note_sights(edit self, first: MemoryId) {
 // Something happens where this person is, in full view.
 fn Village.happen_beside(edit self, person: Person, told: Story) {
   proved require told.about == person and told.topic is not :lying
+  claim @unnoted_exposures() == (old self).unnoted_exposures()
 
   first = @chronicle.memories.size
   @chronicle.happen(@chronicle.place_of(person), told, Person.all)

@@ -60,12 +60,16 @@ fn Village.proposal(self, suitor: Person, asked: Person, occasion: Occasion) -> 
 }
 
 fn Village.record(edit self, take proposal: Proposal) {
+  claim @unnoted_exposures() == (old self).unnoted_exposures()
+
   @note(:proposal(@proposals.size))
   @proposals.push(proposal)
 }
 
 // The notebook has an entry of its own for such news, so this doesn't add one.
 fn Village.announce(edit self, about: Person, toward: Person, tone: Tone) {
+  claim @unnoted_exposures() == (old self).unnoted_exposures()
+
   @chronicle.happen(
     @chronicle.place_of(about),
     Story { about, topic: :troth(toward), tone },
@@ -91,6 +95,8 @@ fn Village.propose(edit self, suitor: Person, asked: Person) {
 
 // At a feast each betrothed couple is asked once more, and either of them may have cooled.
 fn Village.hold_weddings(edit self) {
+  claim @unnoted_exposures() == (old self).unnoted_exposures()
+
   // Every wedding and every jilting is kept with its reasons.
   claim before Village.record(_, vow) { Village.proposal returned vow }
   claim Village.record.calls.size == (old @register).couples.count(couple => not couple.is_married)

@@ -6,6 +6,8 @@ const deed_chance = 10
 const overhearing_chance = 45
 
 fn Village.live(edit self, villager: Person, edit rng: Rng) {
+  claim @unnoted_exposures() == (old self).unnoted_exposures()
+
   if dice.happens(edit rng, deed_chance) {
     @happen_beside(villager, deed_in_character(villager, @nature_of(villager), edit rng))
   }
@@ -31,6 +33,7 @@ fn deed_in_character(doer: Person, nature: Nature, edit rng: Rng) -> Story {
 
 fn Village.converse(edit self, villager: Person, other: Person, edit rng: Rng) {
   proved require other is not :you
+  claim @unnoted_exposures() == (old self).unnoted_exposures()
   claim before conduct.choose_talk(speaker, listener, _) {
     speaker == (old self).mind_of(villager) and listener == other
   }
@@ -77,6 +80,7 @@ fn Village.converse(edit self, villager: Person, other: Person, edit rng: Rng) {
 // to it, she's caught in a lie before everybody there, whether she's there herself or not.
 fn Village.confront(edit self, asker: Mind, doubt: Belief) {
   proved require @is_mind_now(asker) and asker.beliefs.has(doubt) and doubt.story.about is not :you
+  claim @unnoted_exposures() == (old self).unnoted_exposures()
   claim before Village.note(village, entry) { is_fair(village, entry) }
   claim before Chronicle.deny(record, id) { is_exposed_if_lie(record, id) }
 

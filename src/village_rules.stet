@@ -42,6 +42,12 @@ spec fn is_exposed_if_lie(record: Chronicle, id: MemoryId) -> Bool {
     or (last Village.note(_, entry) returned _ and entry is :confrontation(_, :exposed))
 }
 
+// How much more often the chronicle has her caught in a lie than the diary does.
+spec fn Village.unnoted_exposures(self) -> Int {
+  @chronicle.events.count(event => event.story.topic is :lying)
+    - @notes.count(note => note.entry is :confrontation(_, :exposed))
+}
+
 // This villager's trust in her, with these memories, in the watch `now`.
 spec fn trust_of(memories: [Memory], who: Person, now: Int) -> Int {
   mind.due_trust(now, mind.all_learned(memories, who, memories.size))

@@ -47,6 +47,7 @@ fn Village.talk(edit self, action: Action, edit rng: Rng) {
   }
 
   claim before Village.note(_, entry) { entry is not :confrontation(_, _) }
+  claim @unnoted_exposures() == (old self).unnoted_exposures()
 
   // Nothing that she says gets a show of feeling, private or public, from anybody who distrusts
   // her.
@@ -78,6 +79,7 @@ fn Village.talk(edit self, action: Action, edit rng: Rng) {
 }
 
 fn Village.listen(edit self, villager: Person, edit rng: Rng) {
+  claim @unnoted_exposures() == (old self).unnoted_exposures()
   claim before Chronicle.tell(record, parent, _, bend) { is_caused(record, parent, bend) }
 
   claim before Chronicle.happen(_, _, told, _) { (old self).was_open_hearted(told.about) }
@@ -103,6 +105,8 @@ fn Village.listen(edit self, villager: Person, edit rng: Rng) {
 
   var tales_left = if villager.is_young() { 2 } else { 4 }
   for belief in gossip.news_for(speaker, :you) {
+    invariant @unnoted_exposures() == (old self).unnoted_exposures()
+
     if tales_left == 0 { break }
     bend = gossip.choose_bend(speaker, belief.story, rng.below(100))
     heard = @retell(belief.id, :you, bend) else continue
@@ -139,6 +143,8 @@ fn untold_secret(speaker: Mind) -> MemoryId? {
 // Any feeling shows. A strong one that's confessed becomes a true story, which the matchmaker can
 // carry.
 fn Village.admit(edit self, speaker: Mind, subject: Person, liking: Int) {
+  claim @unnoted_exposures() == (old self).unnoted_exposures()
+
   @note(:opinion(speaker.who, subject, liking))
   if speaker.shown_trust() < mind.open_hearted { return }
   tone = tone_of_feeling(liking, speaker.who.may_marry(subject)) else return
@@ -156,10 +162,14 @@ fn tone_of_feeling(liking: Int, may_marry: Bool) -> Tone? {
 }
 
 fn Village.ask(edit self, villager: Person, subject: Person) {
+  claim @unnoted_exposures() == (old self).unnoted_exposures()
+
   speaker = @mind_of(villager)
   view = opinion.form(speaker, subject)
   @admit(speaker, subject, view.total())
   for reason in view.reasons.first_items(3) {
+    invariant @unnoted_exposures() == (old self).unnoted_exposures()
+
     @note(:gave_reason(@chronicle.tell(reason.belief.id, :you, :faithful), reason.weight))
   }
 }
