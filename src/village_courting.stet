@@ -104,7 +104,8 @@ fn Village.hold_weddings(edit self) {
   claim before Register.marry(book, person) { have_vowed(book, person) }
   claim before Register.break_off(_, person) { was_refused_at_altar(person) }
 
-  for couple in @register.couples.filter(couple => not couple.is_married) {
+  for done, couple in @register.couples.filter(couple => not couple.is_married) {
+    invariant Village.record.calls.size == done
     invariant every kept in @register.couples {
       any was in (old @register).couples { was.one == kept.one and was.other == kept.other }
     }
