@@ -34,7 +34,7 @@
 - A villager who is asked about a story of themselves denies it, unless they did much the same or have come to feel that way. So a lie can come true. The asker stops believing a story that's denied. It counts again if I repeat it, at whatever trust they have left in me.
 - The menu of lies shows each one whole, with its risk: "seldom checked", "often checked" or, for the grandest, "usually checked".
 - Only what the matchmaker swore to at first hand can get her caught. It does whenever her listener has that very story denied, however long ago she told it and whoever has told them since. Passing on hearsay that turns out false costs nothing.
-- Seeing her caught costs two of a villager's three points of trust for nine days, and one for good. Hearing of it, however often, costs one more for nine days, unless the story was softened. For somebody who has seen her caught, only talk that they hear nine days or more after they last did so counts. They tell secrets only at three, open their hearts at two, and won't talk at none.
+- Seeing her caught costs two of a villager's three points of trust for nine days, and one for good. Hearing of it, however often, costs one for nine days, unless the story was softened. For somebody who has seen her caught, talk counts only if they hear it nine days or more after they last saw that, and then it's on top of what they've lost for good. They tell secrets only at three, open their hearts at two, and won't talk at none.
 - At one point of trust, asking still takes a watch, and shows the feeling with its number and its reasons. But they confess nothing, whether love, warmth or dislike, so I get no story of their feelings to pass on. What I was told earlier stays mine.
 - A wish, a secret and a confession go by the trust that the screen shows as I speak, even if the nine days run out in that very watch. So does whether they show whom they care for when I only listen.
 - Proposals, weddings and her own exposure reach the matchmaker wherever she is. Everything else she has to see or hear.
