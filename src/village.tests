@@ -1,4 +1,3 @@
-import arrays
 import ./players { Conscience, Move, played_year }
 import ./rulebook { Head }
 
@@ -459,8 +458,8 @@ fn expect_due_confidences(seed: u64) -> Set<Int> {
   while not village.is_over() {
     (now, size) = (village.chronicle.now(), village.chronicle.memories.size)
     for single in folk.singles {
-      [before, shown, after] =
-        arrays.map([-1, 0, 1], step => head_of(village, single, now + step, size).trust())
+      trusts = [now - 1, now, now + 1].map(watch => head_of(village, single, watch, size).trust())
+      (before, shown, after) = (trusts[0], trusts[1], trusts[2])
       if shown == 0 or before == shown == after { continue }
       expect_due_confidence(village, single, shown)
       if after > shown { mending.add(shown) }
