@@ -33,15 +33,15 @@ pub fn show(edit app: App) {
     } else if app.tab is some(tab) and app.tidings.is_empty() {
       notebook_screen(edit app, tab)
     } else {
-      village_screen(edit app, rows)
+      village_screen(edit app, columns, rows)
     }
   })
 }
 
-fn village_screen(edit app: App, rows: Size) {
+fn village_screen(edit app: App, columns: Size, rows: Size) {
   title_bar(app)
   ui.canvas((edit frame) => map.draw(edit frame, scene_of(app)))
-  ui.styled_text(company_line(app), wraps: false)
+  ui.styled_text(company_line(app, columns), wraps: false)
   ui.canvas(
     height: :fixed(7 + (rows - min_rows) / 4),
     (edit frame) => draw_diary(edit frame, app.village),
@@ -183,21 +183,30 @@ fn title_bar(app: App) {
   })
 }
 
-fn company_line(app: App) -> Line {
+// A crowd takes the room of the companion's habit, and then of the others' names, but never of the
+// trust.
+fn company_line(app: App, columns: Size) -> Line {
   if not app.notice.is_empty() { return [ink.run(app.notice, ink.key)] }
   companion = app.companion() else return [ink.run("You're alone {app.village.here().phrase}.")]
-  var line: Line = [ink.run("{app.village.here().title}: ")]
-  for person in app.village.company() {
-    line.push(ink.run(person.title, Style {
-      ..ink.of_person(person),
-      reverse: person == companion,
-    }))
+  trust = "· {companion.title} {diary.trust_in_words(app.village.mind_of(companion).trust())}"
+  names = company_names(app.village, companion, uses_initials: false)
+  for ending in ["{trust}, and {companion.tongue.description}.", "{trust}."] {
+    line = names + [ink.run(ending, ink.faint)]
+    if line.sum(part => part.text.char_count()) <= columns { return line }
+  }
 
+  company_names(app.village, companion, uses_initials: true) + [ink.run("{trust}.", ink.faint)]
+}
+
+fn company_names(game: Village, companion: Person, uses_initials: Bool) -> Line {
+  var line: Line = [ink.run("{game.here().title}: ")]
+  for person in game.company() {
+    label = if uses_initials and person != companion { person.title[..1] } else { person.title }
+    line.push(ink.run(label, Style { ..ink.of_person(person), reverse: person == companion }))
     line.push(ink.run(" "))
   }
 
-  trust = diary.trust_in_words(app.village.mind_of(companion).trust())
-  line + [ink.run("· {companion.title} {trust}, and {companion.tongue.description}.", ink.faint)]
+  line
 }
 
 fn talking_keys(edit app: App) {

@@ -229,6 +229,28 @@ test "v and an initial visit somebody, and l listens to them" {
   expect screen_after("vdl").contains("Spring 1, noon")
 }
 
+const may_feast = summer_1 - 1
+
+test "the companion's trust can be read whole at a feast" {
+  var game = Table.new(Village.new(3))
+  game.wait_until(may_feast)
+  expect game.press("vh").contains("Green: A B C D E F G Hugh I J K L · Hugh trusts you.")
+}
+
+test "in any year, no crowd cuts short anybody's trust" (seed: u64) {
+  var game = Table.new(Village.new(seed))
+  while not game.app.village.is_over() {
+    for villager in folk.villagers {
+      game.app.choose(:visit(villager))
+      line = company_line(game.app, min_columns).map(part => part.text).join("")
+      trust = diary.trust_in_words(game.app.village.mind_of(villager).trust())
+      expect line.char_count() <= 80 and line.contains("· {villager.title} {trust}")
+    }
+
+    players.play_one(edit game.app.village, :lying)
+  }
+}
+
 test "a asks about somebody" {
   expect screen_after("vaaf").contains("Ada's feeling for Finn: ")
 }
