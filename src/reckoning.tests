@@ -1,3 +1,5 @@
+import crc
+import ./pages
 import ./phrases
 import ./players { Conscience, Move }
 import ./rulebook { Head }
@@ -217,4 +219,25 @@ test "in any year, reading the trees gives back who had which story from whom, f
   for id, memory in record.memories {
     if memory.source is :told(_, _) { expect times_shown[id] == 1 }
   }
+}
+
+// A checksum of the diary, the answers and every tree with its meetings.
+fn fingerprint(game: Village) -> u32 {
+  record = game.chronicle
+  var lines = pages.diary_page(game) + pages.proposals_page(game) + summary(game)
+  for rumor in rumors.all(record) {
+    lines.append([rumor_row(rumor), origin_line(record, rumor.origin)])
+    for branch in rumors.family_tree(record, rumor.origin) {
+      lines.append([branch_row(record, branch)] + meeting(game, branch.id))
+    }
+  }
+
+  crc.crc32(0, lines.map(text_of).join("\n"))
+}
+
+// The numbers came from the game as it was before there were meddlers.
+test "a gentle year has the diary and the trees that it always had" {
+  expect fingerprint(players.year_of(3, [])) == 1237722136
+  expect fingerprint(players.played_year(5, :honest)) == 3376178903
+  expect fingerprint(players.played_year(8, :lying)) == 1955908253
 }
