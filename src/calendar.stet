@@ -10,6 +10,9 @@ pub const year_end = year_start + 4 * watches_per_season
 
 pub type Watch = Int where 0 <= it <= year_end
 
+// A gentle year has no meddler, and nobody is held back by a doubt in it.
+pub type Year = gentle | meddled
+
 pub type Hour = morning | noon | evening
 
 pub table Season | title: Str | feast: Str {

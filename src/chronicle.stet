@@ -16,7 +16,8 @@ pub data Event { when: Watch, place: Place, story: Story }
 pub type Source =
   | saw(EventId)
   | told(parent: MemoryId, bend: Bend)  // The parent is the teller's own memory.
-  | invented
+  | invented                            // by the matchmaker
+  | slander                             // made up by the meddler
 
 pub data Memory {
   holder: Person,
@@ -67,9 +68,13 @@ pub type Chronicle {
       }
   }
 
-  // Only `invent` makes anything up.
+  // Only `invent` makes a lie of hers, and only `slander` makes one of the meddler's.
   claim every method except [invent] {
     every id in (old @memories).size..@memories.size { @memories[id].source is not :invented }
+  }
+
+  claim every method except [slander] {
+    every id in (old @memories).size..@memories.size { @memories[id].source is not :slander }
   }
 
 pub Chronicle is Bytes
@@ -99,6 +104,7 @@ fn is_accounted_for(watches: [Whereabouts], events: [Event], memories: [Memory],
       and were_together(watches, memory.when, memories[parent].holder, memory.holder)
       and memories[parent].story.bent(bend) == memory.story
     :invented => memory.holder is :you
+    :slander => memory.holder is not :you
   }
 }
 
@@ -163,6 +169,14 @@ pub fn Chronicle.invent(edit self, story: Story) -> MemoryId {
   @memories.size - 1
 }
 
+// The meddler makes something up.
+pub fn Chronicle.slander(edit self, meddler: Person, story: Story) -> MemoryId {
+  require meddler is not :you
+
+  @memories.push(Memory { holder: meddler, when: @now(), story, source: :slander })
+  @memories.size - 1
+}
+
 // The subject of this memory denies it to its holder.
 pub fn Chronicle.deny(edit self, id: MemoryId) {
   require id < @memories.size and @are_together(@memories[id].holder, @memories[id].story.about)
@@ -189,14 +203,14 @@ pub fn Chronicle.is_confrontation(self, id: MemoryId) -> Bool {
     and @memories[parent].story.about == hearer
 }
 
-// The memories by which a story reached this one, from it back to a witness or to the liar.
+// The memories by which a story reached this one, from it back to a witness or to a liar.
 pub fn Chronicle.trail(self, id: MemoryId) -> List<MemoryId> {
   require id < @memories.size
   claim terminates
   claim result.size > 0 and result[0] == id
   claim every step in result { step < @memories.size }
   claim every at in 1..result.size { @memories[result[at - 1]].parent() == result[at] }
-  claim @memories[result[result.size - 1]].source is :saw(_) | :invented
+  claim @memories[result[result.size - 1]].source is :saw(_) | :invented | :slander
 
   var trail: List<MemoryId> = [id], last = id
   while @memories[last].parent() is some(parent) {

@@ -8,6 +8,7 @@ import settings
 import terminal
 import extra/term_ui as ui
 import ./app { App }
+import ./calendar { Year }
 import ./chronicle
 import ./register
 import ./saves
@@ -19,8 +20,11 @@ import ./village { Village }
 data Options {
   new: Bool,          // give up the saved year, and begin another
   village: u64?,      // with --new, play village number N instead of a random one
+  gentle: Bool,       // with --new, play a year with no meddler, in which doubts hold nobody back
   folder: cli.File?,  // keep the saved game here instead of ~/.local/state/matchmaker
-} where new or village is none, "--village needs --new, since it replaces the saved year"
+}
+  where new or village is none, "--village needs --new, since it replaces the saved year",
+    new or not gentle, "--gentle needs --new, since it replaces the saved year"
 
 Options is cli.Cli
 
@@ -30,6 +34,7 @@ claim never uses chronicle.Chronicle.begin_watch except [Village.new, Village.pl
 claim never uses chronicle.Chronicle.happen except [Village.new, Village.play]
 claim never uses chronicle.Chronicle.tell except [Village.play]
 claim never uses chronicle.Chronicle.invent except [Village.play]
+claim never uses chronicle.Chronicle.slander except [Village.play]
 claim never uses chronicle.Chronicle.deny except [Village.play]
 claim never uses register.Register.betroth except [Village.play]
 claim never uses register.Register.marry except [Village.play]
@@ -99,7 +104,8 @@ fn play(options: Options) -> ui.Ending {
 
   file: Path = "{folder}/year.save"
   saved = if options.new { none } else { load(file) }
-  game = saved else Village.new(options.village else u64(Random.below(1_000_000)))
+  year: Year = if options.gentle { :gentle } else { :meddled }
+  game = saved else Village.new(options.village else u64(Random.below(1_000_000)), year)
   var state = State { app: App.new(game), saved }
   state.app.is_reading_help = saved is none
   ending = run_on_screen(file, edit state)

@@ -36,7 +36,7 @@ fn start(arguments: Str) -> HostProcess {
 fn saved_game() -> Village? { saves.decode(try read_file_bytes(save_file)) }
 
 fn after_waiting(watches: Int) -> Village {
-  var game = Village.new(1)
+  var game = Village.new(1, :meddled)
   for _ in 0..watches { game.play(:wait) }
   game
 }
@@ -67,6 +67,17 @@ test "however it's stopped, the game is saved and goes on where it was" with sce
     press(second, " ", "Spring 2, noon")
     second.type_text("q")
     expect second.wait_for_exit(10s) == 0 and saved_game() == after_waiting(4)
+  })
+}
+
+test "a year has a meddler, unless it's begun with --gentle" with scenarios {
+  (options, year) =
+    each(("", Year.meddled), ("--new", Year.meddled), ("--new --gentle", Year.gentle))
+  scenarios.run(main, autostart: false, () => {
+    game = start_command("--folder games {options}".trim(), has_terminal: true)
+    press(game, "", "You have one year")
+    game.type_text("q")
+    expect game.wait_for_exit(10s) == 0 and saved_game()?.year() == year
   })
 }
 
@@ -133,6 +144,7 @@ test "without a terminal, or with a village but no --new, the saved year is left
     result = run_command(new_game)
     expect result.exit_code == 1 and result.stderr.contains("can't use the terminal")
     expect run_command("--folder games --village 2").exit_code == 2
+    expect run_command("--folder games --gentle").exit_code == 2
     expect saved_game() == after_waiting(1)
   })
 }

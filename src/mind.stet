@@ -8,8 +8,9 @@ import ./chronicle { Chronicle, Memory, MemoryId }
 import ./folk { Person, Virtue }
 import ./story { Story }
 
-// `is_sworn` means that the teller claimed to know it at first hand.
-pub type Basis = seen | heard(teller: Person, is_sworn: Bool)
+// `is_sworn` means that the teller claimed to know it at first hand. Only the meddler has anything
+// that's `made_up`.
+pub type Basis = seen | heard(teller: Person, is_sworn: Bool) | made_up
 
 // A memory as its holder knows it. They can't tell who had it before the teller, or how it bent.
 pub data Belief { id: MemoryId, story: Story, when: Watch, basis: Basis, is_denied: Bool = false }
@@ -26,11 +27,14 @@ pub type Mind {
   pub readonly prizes: Virtue,
   pub readonly now: Watch,
   pub readonly beliefs: List<Belief>,
+  // Those of them that they made up.
+  pub readonly slanders: List<Belief>,
   // Which of their beliefs they have passed on, and to whom.
   told: List<(MemoryId, Person)>,
   // In each Person's word, by their position.
   faith: List<Credence>,
 }
+  claim @slanders == @beliefs.filter(belief => belief.basis is :made_up)
   claim @faith.size == folk.head_count
   claim every teller: Person {
     @faith[Int(teller)] == due_faith(teller, @who, @now, @beliefs)
@@ -44,7 +48,8 @@ pub fn Mind.new(
   take told: List<(MemoryId, Person)> = [],
 ) -> Mind {
   faith = Person.all.map(teller => faith_in(teller, who, now, beliefs))
-  Mind { who, prizes, now, beliefs, told, faith }
+  slanders = beliefs.filter(belief => belief.basis is :made_up)
+  Mind { who, prizes, now, beliefs, slanders, told, faith }
 }
 
 pub fn recall(record: Chronicle, who: Person, prizes: Virtue) -> Mind {
@@ -76,7 +81,7 @@ pub fn belief_in(record: Chronicle, id: MemoryId) -> Belief {
   memory: Memory = record.memories[id]
   basis: Basis = match memory.parent() {
     some(parent) => :heard(record.memories[parent].holder, record.memories[parent].parent() is none)
-    none => :seen
+    none => if memory.source is :slander { :made_up } else { :seen }
   }
 
   Belief { id, story: memory.story, when: memory.when, basis, is_denied: memory.denied is not none }
@@ -164,8 +169,18 @@ pub fn Mind.credence(self, belief: Belief) -> Credence {
   faded = @age_of(belief) / fading_time
   match belief.basis {
     :seen => max(full_credence - faded, 1)
+    :heard(_, _) if @is_own_slander(belief.story) => 0
     :heard(teller, _) => max(@faith[Int(teller)] - faded, 0)
+    :made_up => 0
   }
+}
+
+// They know it when it comes back to them, even if it's milder or worse.
+fn Mind.is_own_slander(self, told: Story) -> Bool {
+  told.tone < 0
+    and @slanders.any(
+      slander => slander.story.about == told.about and slander.story.topic == told.topic
+    )
 }
 
 // How much such a story matters to them. It's negative if they're jealous of it.

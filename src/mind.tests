@@ -1,5 +1,5 @@
 import ./folk { Whereabouts }
-import ./minds { deed, feeling, heard, mind_of, seen }
+import ./minds { deed, feeling, heard, made_up, mind_of, seen }
 
 const scandal = Story { about: :you, topic: :lying, tone: -2 }
 
@@ -75,4 +75,15 @@ test "such news costs one point for nine days, however often it's heard, unless 
 
 test "talk adds nothing to a sight that comes after it" {
   expect trust_after([heard(:ivy, scandal, each(0, 3)), seen(scandal)]) == 1
+}
+
+test "the meddler believes no slander of their own, even when it comes back" {
+  slander = made_up(deed(:dunn, :wolf, -1))
+  ivy = mind_of(:ivy, [slander])
+  expect ivy.credence(slander) == 0
+  expect ivy.credence(heard(each(:ada, :you), deed(:dunn, :wolf, each(-1, -3)))) == 0
+  expect ivy.credence(seen(slander.story)) == 3
+  for other in [deed(:dunn, :wolf, 1), deed(:dunn, :fire, -1), deed(:finn, :wolf, -1)] {
+    expect ivy.credence(heard(:ada, other)) == 3
+  }
 }

@@ -40,9 +40,19 @@ spec fn due_faith(teller: Person, who: Person, now: Int, beliefs: [Belief]) -> I
   if teller.home == who.home { 3 } else { 2 }
 }
 
+// Whether they made it up, or it's talk of the same ill deed as one that they did.
+spec fn is_known_for_slander(belief: Belief, beliefs: [Belief]) -> Bool {
+  belief.basis is :made_up
+    or (belief.basis is :heard(_, _) and belief.story.tone < 0 and any own in beliefs {
+      own.basis is :made_up
+        and own.story.about == belief.story.about
+        and own.story.topic == belief.story.topic
+    })
+}
+
 spec fn due_credence(thinker: Mind, belief: Belief) -> Int {
   lost = max(thinker.now - belief.when, 0) / 27
-  if belief.is_denied { return 0 }
+  if belief.is_denied or is_known_for_slander(belief, thinker.beliefs) { return 0 }
   if is_wrong_to(thinker.who, belief) { return 3 }
   :heard(teller, _) = belief.basis else return max(3 - lost, 1)
   max(due_faith(teller, thinker.who, thinker.now, thinker.beliefs) - lost, 0)
@@ -90,6 +100,8 @@ spec fn as_believed(memories: [Memory], id: MemoryId) -> Belief {
   memory = memories[id]
   basis: Basis = if memory.source is :told(parent, _) and memories.get(parent) is some(tellers) {
     :heard(tellers.holder, tellers.source is not :told(_, _))
+  } else if memory.source is :slander {
+    :made_up
   } else {
     :seen
   }

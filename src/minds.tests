@@ -22,6 +22,10 @@ pub fn heard(teller: Person, story: Story, age: Int = 0) -> Belief {
   Belief { id: 0, story, when: today - age, basis: :heard(teller, true) }
 }
 
+pub fn made_up(story: Story, age: Int = 0) -> Belief {
+  Belief { id: 0, story, when: today - age, basis: :made_up }
+}
+
 // Everybody that this makes prizes courage.
 pub fn mind_of(who: Person, take beliefs: List<Belief>) -> Mind {
   Mind.new(who, :courage, today, beliefs)

@@ -30,9 +30,10 @@ test "anybody's feeling for anybody has its due word, at any strength" {
 
 test "in any year, the diary and the pages of people give each feeling its due word" (
   seed: u64,
+  year: calendar.Year,
   moves: List<Move>,
 ) {
-  game = players.year_of(seed, moves)
+  game = players.year_of(seed, moves, year)
   var latest = Map<(Person, Person), Text>()
   for note in game.notes {
     (who, of, total) = match note.entry {

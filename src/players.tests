@@ -1,4 +1,5 @@
 // Matchmakers who play a whole year. They can read minds, but have only the player's actions.
+import ./calendar { Year }
 import ./folk { Person, Virtue }
 import ./mind { Belief, Mind }
 import ./opinion
@@ -7,8 +8,8 @@ import ./village { Action, Village }
 
 pub type Conscience = honest | lying
 
-pub fn played_year(seed: u64, conscience: Conscience) -> Village {
-  var game = Village.new(seed)
+pub fn played_year(seed: u64, conscience: Conscience, year: Year = :gentle) -> Village {
+  var game = Village.new(seed, year)
   while not game.is_over() { play_one(edit game, conscience) }
   game
 }
@@ -131,8 +132,8 @@ pub fn set_up(edit game: Village, move: Move) -> Action {
 }
 
 // A whole year, in which she makes the moves over and over.
-pub fn year_of(seed: u64, moves: [Move]) -> Village {
-  var game = Village.new(seed)
+pub fn year_of(seed: u64, moves: [Move], year: Year = :gentle) -> Village {
+  var game = Village.new(seed, year)
   while not game.is_over() {
     action: Action = if moves.is_empty() {
       :wait
@@ -148,8 +149,8 @@ pub fn year_of(seed: u64, moves: [Move]) -> Village {
 
 // A year spent matchmaking, so that it has proposals, with one of the moves on every third watch
 // while they last.
-pub fn busy_year(seed: u64, conscience: Conscience, moves: [Move]) -> Village {
-  var game = Village.new(seed), unused = moves.reversed()
+pub fn busy_year(seed: u64, conscience: Conscience, moves: [Move], year: Year) -> Village {
+  var game = Village.new(seed, year), unused = moves.reversed()
   while not game.is_over() {
     if game.now() % 3 == 0 and unused.pop() is some(move) {
       action = set_up(edit game, move)

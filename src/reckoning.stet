@@ -72,8 +72,17 @@ pub fn summary(game: Village) -> List<Line> {
   lies = memories.count(memory => memory.source is :invented)
   tellings = memories.count(memory => memory.source is :told(_, _))
   bent = memories.count(memory => memory.source is :told(_, bend) and bend is not :faithful)
+  lines.push([])
+  if game.revealed_meddler() is some(meddler) {
+    slanders = memories.count(memory => memory.source is :slander)
+    lines.push([
+      run("The meddler was "),
+      name(meddler),
+      run(", who made up {slanders.with_noun("slander")}."),
+    ])
+  }
+
   lines + [
-    [],
     [
       run(
         "You told {lies.with_noun("lie")}, and were caught {game.times_caught().with_noun("time")}."
@@ -90,13 +99,19 @@ pub fn summary(game: Village) -> List<Line> {
   ]
 }
 
-pub fn rumor_row(rumor: Rumor) -> Line {
+pub fn rumor_row(record: Chronicle, rumor: Rumor) -> Line {
+  liar: Text = match rumor.origin {
+    :event(_) => ""
+    :lie(_) => " (your lie)"
+    :slander(id) => " ({record.memories[id].holder.title}'s lie)"
+  }
+
   counts = "{"{rumor.tellings}".pad_start(4)} {"{rumor.versions.size}".pad_start(5)}  "
   [
     run(counts),
     run(calendar.date(rumor.when).pad_end(12), ink.faint),
     quote(rumor.versions[0]),
-    run(if rumor.origin is :lie(_) { " (your lie)" } else { "" }, ink.key),
+    run(liar, ink.key),
   ]
 }
 
@@ -113,6 +128,10 @@ pub fn origin_line(record: Chronicle, origin: rumors.Origin) -> Line {
       ]
     }
     :lie(id) => [run("Your lie: ", ink.heading), quote(record.memories[id].story)]
+    :slander(id) => [
+      run("{record.memories[id].holder.title}'s lie: ", ink.heading),
+      quote(record.memories[id].story),
+    ]
   }
 }
 
@@ -134,7 +153,7 @@ pub fn branch_row(record: Chronicle, branch: Branch) -> Line {
     :saw(_) => line.push(
       run(if memory.holder == memory.story.about { " was the one" } else { " saw it" }, ink.faint)
     )
-    :invented => line.push(run(" made it up", ink.faint))
+    :invented | :slander => line.push(run(" made it up", ink.faint))
     :told(_, _) if record.is_confrontation(branch.id) =>
       line.push(run(" was confronted with it", ink.faint))
     :told(_, :faithful) => {}
@@ -160,7 +179,10 @@ pub fn meeting(game: Village, id: MemoryId) -> List<Line> {
       ],
       [run("  "), quote(memory.story)],
     ]
-    :invented => [[setting, run("you made it up.")], [run("  "), quote(memory.story)]]
+    :invented | :slander => [
+      [setting, run("{memory.holder.title} made it up.")],
+      [run("  "), quote(memory.story)],
+    ]
     :told(parent, bend) => {
       before = record.memories[parent]
       [

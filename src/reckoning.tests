@@ -23,9 +23,10 @@ fn is_same_belief(record: Chronicle, one: MemoryId, other: MemoryId) -> Bool {
 // The diary and the denials are written as a confrontation happens, so they can judge the tree.
 test "in any year, a row names a confrontation just where there was one, or else what was heard" (
   seed: u64,
+  year: calendar.Year,
   moves: List<Move>,
 ) {
-  game = players.year_of(seed, moves)
+  game = players.year_of(seed, moves, year)
   record = game.chronicle
   var confronted = List<(calendar.Watch, Person, Person)>()
   for id, memory in record.memories {
@@ -114,10 +115,11 @@ fn true_manner(record: Chronicle, id: MemoryId, teller: Person) -> Text {
 
 test "in any year, each meeting is shown as it was, and each bend had its cause in the teller's head" (
   seed: u64,
+  year: calendar.Year,
   conscience: Conscience,
   moves: List<Move>,
 ) {
-  game = players.busy_year(seed, conscience, moves)
+  game = players.busy_year(seed, conscience, moves, year)
   record = game.chronicle
   for id, memory in record.memories {
     :told(parent, bend) = memory.source else continue
@@ -176,6 +178,10 @@ fn expect_true_beginning(game: Village, id: MemoryId) {
   if memory.source is :invented {
     expect heading == "Your lie: {words}" and row_of(record, id) == "you made it up"
     expect meeting(game, id).map(text_of) == ["{setting}: you made it up.", "  {words}"]
+  } else if memory.source is :slander {
+    expect memory.holder == game.revealed_meddler()
+    expect heading == "{who}'s lie: {words}" and row_of(record, id) == "{who} made it up"
+    expect meeting(game, id).map(text_of) == ["{setting}: {who} made it up.", "  {words}"]
   } else {
     part = if memory.holder == memory.story.about { "was the one" } else { "saw it" }
     expect heading == "The truth: {words} ({calendar.date(memory.when)}, {place.phrase})"
@@ -187,10 +193,11 @@ fn expect_true_beginning(game: Village, id: MemoryId) {
 
 test "in any year, reading the trees gives back who had which story from whom, for every telling" (
   seed: u64,
+  year: calendar.Year,
   conscience: Conscience,
   moves: List<Move>,
 ) {
-  game = players.busy_year(seed, conscience, moves)
+  game = players.busy_year(seed, conscience, moves, year)
   record = game.chronicle
   var times_shown = List.filled(record.memories.size, 0)
   for rumor in rumors.all(record) {
@@ -226,7 +233,7 @@ fn fingerprint(game: Village) -> u32 {
   record = game.chronicle
   var lines = pages.diary_page(game) + pages.proposals_page(game) + summary(game)
   for rumor in rumors.all(record) {
-    lines.append([rumor_row(rumor), origin_line(record, rumor.origin)])
+    lines.append([rumor_row(record, rumor), origin_line(record, rumor.origin)])
     for branch in rumors.family_tree(record, rumor.origin) {
       lines.append([branch_row(record, branch)] + meeting(game, branch.id))
     }

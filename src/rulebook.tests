@@ -9,8 +9,15 @@ import ./story { Story }
 
 const nine_days = 27
 
-// `teller` is none if they saw it.
-pub data Known { id: MemoryId, story: Story, age: Int, teller: Person?, is_denied: Bool }
+// `teller` is none if they saw it, or made it up.
+pub data Known {
+  id: MemoryId,
+  story: Story,
+  age: Int,
+  teller: Person?,
+  is_denied: Bool,
+  is_made_up: Bool,
+}
 
 // All that a villager had to go on at one moment.
 pub data Head { who: Person, prizes: Virtue, known: List<Known> }
@@ -28,7 +35,15 @@ pub fn Head.at(record: Chronicle, who: Person, prizes: Virtue, now: Watch, size:
 
     is_denied =
       memory.denied is some(when) and (when < now or (when == now and denial_of(record, id) < size))
-    known.push(Known { id, story: memory.story, age: now - memory.when, teller, is_denied })
+    is_made_up = memory.source is :slander
+    known.push(Known {
+      id,
+      story: memory.story,
+      age: now - memory.when,
+      teller,
+      is_denied,
+      is_made_up,
+    })
   }
 
   Head { who, prizes, known }
@@ -70,8 +85,16 @@ fn Head.faith_in(self, teller: Person) -> Int {
   if teller.home == @who.home { 3 } else { 2 }
 }
 
-fn Head.firmness(self, known: Known) -> Int {
-  if known.is_denied { return 0 }
+fn Head.is_echo_of_own_slander(self, known: Known) -> Bool {
+  known.teller is not none
+    and known.story.tone < 0
+    and @known.any(
+      own => own.is_made_up and Story { ..own.story, tone: known.story.tone } == known.story
+    )
+}
+
+pub fn Head.firmness(self, known: Known) -> Int {
+  if known.is_denied or known.is_made_up or @is_echo_of_own_slander(known) { return 0 }
   if @is_wrong_to_face(known) { return 3 }
   lost = known.age / nine_days
   if known.teller is some(teller) { max(@faith_in(teller) - lost, 0) } else { max(3 - lost, 1) }
@@ -155,4 +178,15 @@ pub fn Head.prospects(self) -> List<Person> {
           and known.age < nine_days
       )
   )
+}
+
+// Whether they have reason to believe that these two are courting, or betrothed.
+pub fn Head.knows_of_match(self, one: Person, other: Person) -> Bool {
+  one != other
+    and @known.any(
+      known => known.story.mentions(one)
+        and known.story.mentions(other)
+        and known.story.tone >= (if known.story.topic is :feeling(_) { 2 } else { 1 })
+        and @firmness(known) > 0
+    )
 }

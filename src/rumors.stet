@@ -5,7 +5,7 @@ import ./calendar { Watch }
 import ./chronicle { Chronicle, EventId, Memory, MemoryId }
 import ./story { Story }
 
-pub type Origin = event(EventId) | lie(MemoryId)
+pub type Origin = event(EventId) | lie(MemoryId) | slander(MemoryId)
 
 pub data Rumor {
   origin: Origin,
@@ -24,6 +24,7 @@ spec fn ancestor(memories: [Memory], id: MemoryId) -> Origin? {
   match (try memories.get(id)).source {
     :saw(event) => :event(event)
     :invented => :lie(id)
+    :slander => :slander(id)
     :told(parent, _) => if parent < id { ancestor(memories, parent) } else { none }
   }
 }
@@ -34,7 +35,11 @@ pub fn origin_of(record: Chronicle, id: MemoryId) -> Origin {
   trail = record.trail(id)
   first = trail[trail.size - 1]
   proof one_ancestor(record, trail, trail.size - 1)
-  if record.memories[first].source is :saw(event) { :event(event) } else { :lie(first) }
+  match record.memories[first].source {
+    :saw(event) => :event(event)
+    :slander => :slander(first)
+    else => :lie(first)
+  }
 }
 
 // Every story that was told at least once, with the most changed first.

@@ -1,15 +1,17 @@
+import ./calendar
 import ./players { Conscience }
 import ./story { Story }
 
 test "a game that's saved and loaded at every watch ends just like one that never was" {
   conscience = each(Conscience.all)
-  var game = Village.new(6)
+  year = each(calendar.Year.all)
+  var game = Village.new(6, year)
   while not game.is_over() {
     players.play_one(edit game, conscience)
     game = decode(encode(game)) else panic("it didn't load")
   }
 
-  expect game == players.played_year(6, conscience)
+  expect game == players.played_year(6, conscience, year)
 }
 
 test "a damaged or shortened save is refused" (position: u16, flipped_bits: u8) {
@@ -22,8 +24,8 @@ test "a damaged or shortened save is refused" (position: u16, flipped_bits: u8) 
 // Village 3 on Spring 3, as the game saved it before there were meddlers.
 const old_save: [u8] = embed "samples/before_meddlers.save"
 
-test "a year that was saved before there were meddlers opens as it was" {
-  var game = Village.new(3)
+test "a year that was saved before there were meddlers opens as a gentle one" {
+  var game = Village.new(3, :gentle)
   game.walk_to(:mill)
   game.play(:lie(:ada, Story { about: :dunn, topic: :deed(:horse), tone: 1 }))
   for _ in 0..5 { game.play(:wait) }

@@ -436,6 +436,14 @@ test "the last watch leads to the reckoning, and N begins another year" {
   expect game.press("nN").contains("Spring 1, morning") and game.app.village.seed == 2
 }
 
+test "N keeps the kind of year" {
+  year = each(calendar.Year.all)
+  var game = Table.new(players.year_of(1, [], year))
+  expect game.press("").contains("The meddler was ") == (year is :meddled)
+  _ = game.press("N")
+  expect game.app.village == Village.new(2, year)
+}
+
 test "at year's end a rumor's tree shows each meeting, and why the story changed" {
   var game = Table.new(players.played_year(1, :honest))
   expect game.press("2\r").contains("The truth: ")

@@ -68,7 +68,9 @@ fn people_tab(edit app: App) {
 
 fn reckoning_tab(edit app: App) {
   page("reckoning", reckoning.summary(app.village))
-  if ui.is_pressed(:char('N')) { app = App.new(Village.new(app.village.seed +% 1)) }
+  if ui.is_pressed(:char('N')) {
+    app = App.new(Village.new(app.village.seed +% 1, app.village.year()))
+  }
 }
 
 fn rumors_tab(edit app: App) {
@@ -81,8 +83,9 @@ fn rumors_tab(edit app: App) {
       + if app.rumor_filter is :hers { " (only those that you told)" } else { "" },
     style: ink.heading,
   )
-  app.rumor =
-    ui.list("rumors", listed.size, app.rumor, at => { paragraph(reckoning.rumor_row(listed[at])) })
+  app.rumor = ui.list("rumors", listed.size, app.rumor, at => {
+    paragraph(reckoning.rumor_row(app.village.chronicle, listed[at]))
+  })
 
   if picked is some(villager) { app.filter_rumors(:about(villager)) }
   if ui.is_pressed(:char('y')) { app.filter_rumors(:hers) }

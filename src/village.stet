@@ -3,13 +3,14 @@ part village_courting, village_life, village_rules, village_talk
 
 import bytes { Bytes }
 import random { Rng }
-import ./calendar { Watch }
+import ./calendar { Watch, Year }
 import ./chronicle { Chronicle, Memory, MemoryId }
 import ./conduct
 import ./courtship { Answer, Occasion }
 import ./dice
 import ./folk { Nature, Person, Place, Whereabouts }
 import ./gossip
+import ./meddling
 import ./mind { Belief, Mind }
 import ./notebook { Entry, Note, Outcome }
 import ./opinion { Opinion }
@@ -27,18 +28,36 @@ pub type Village {
   pub readonly register: Register = Register.new(),
   pub readonly proposals: List<Proposal> = [],
   pub readonly notes: List<Note> = [],
+  // None in a gentle year, as every year was that was saved without this.
+  meddler: Person? = none,
 }
 
 pub Village is Bytes { is_saved = true }
 
-pub fn Village.new(seed: u64) -> Village {
+pub fn Village.new(seed: u64, year: Year = :gentle) -> Village {
   var rng = random.stream(seed, 0)
   past.Past { natures, chronicle } = past.make(edit rng)
   var village = Village { seed, natures, chronicle, whereabouts: Whereabouts.at_home() }
+  if year is :meddled { village.meddler = meddler_of(seed) }
   village.note_sights(0)
   village.walk_to(Person.you.work)
   village.plan_rounds(edit rng)
   village
+}
+
+// This has dice of its own, so that a village is otherwise the same in both kinds of year.
+fn meddler_of(seed: u64) -> Person {
+  var rng = random.stream(seed, 1)
+  dice.one_of(edit rng, folk.elders)
+}
+
+pub fn Village.year(self) -> Year {
+  if @meddler is none { :gentle } else { :meddled }
+}
+
+// No other module can tell who it is until the year is over.
+pub fn Village.revealed_meddler(self) -> Person? {
+  if @is_over() { @meddler } else { none }
 }
 
 // The watch that's about to be played.

@@ -274,9 +274,10 @@ fn echo(edit village: Village, listener: Person, told: Story) {
 
 test "in any year, she's caught just when a lie of hers is denied, before everybody there" (
   seed: u64,
+  year: Year,
   moves: List<Move>,
 ) {
-  var village = Village.new(seed), unused = moves.reversed()
+  var village = Village.new(seed, year), unused = moves.reversed()
   while not village.is_over() {
     if unused.pop() is some(move) {
       visit(edit village, move.villager)
@@ -338,9 +339,10 @@ test "whatever she does short of lying, she's never caught" (
 
 test "whatever she says in any village, the year runs to its end and every answer is explained" (
   seed: u64,
+  year: Year,
   lies: List<(Person, Story)>,
 ) {
-  var village = Village.new(seed), unused = lies.reversed()
+  var village = Village.new(seed, year), unused = lies.reversed()
   while not village.is_over() {
     if village.now() % 2 == 0 and unused.pop() is some((villager, told)) {
       visit(edit village, villager)
@@ -402,7 +404,7 @@ fn is_confession(record: Chronicle, memory: chronicle.Memory, villager: Person) 
   match memory.source {
     :told(parent, _) => record.memories[parent].holder == villager
     :saw(_) => record.memories.count(other => other.source == memory.source) <= 2
-    :invented => false
+    :invented | :slander => false
   }
 }
 
@@ -481,10 +483,11 @@ test "in any village, a wish and a secret go by the trust that was shown" (seed:
 
 test "in any year, every answer and everybody's trust and opinions are what the rulebook gives" (
   seed: u64,
+  year: Year,
   conscience: Conscience,
   moves: List<Move>,
 ) {
-  village = players.busy_year(seed, conscience, moves)
+  village = players.busy_year(seed, conscience, moves, year)
   expect_proposals_explained(village)
   for villager in folk.villagers {
     thinker = village.mind_of(villager)
@@ -506,12 +509,16 @@ test "the rare refusals, for a partner or for a rival, are what the rulebook giv
 
 // The same village, but for a great deal that this villager doesn't know. Everybody else has
 // another nature and has been privately courted or wronged, two are secretly betrothed, and each of
-// `secrets` has been seen by its holder alone.
+// `secrets` has been seen by its holder alone. The meddler does know what each single prizes.
 fn unbeknown_to(villager: Person, village: Village, secrets: [(Person, Story)]) -> Village {
   var world = copy village, sights = copy secrets
   others = folk.villagers.filter(other => other != villager)
   for other in others {
     world.natures[Int(other)] = village.nature_of(others[(Int(other) + 5) % others.size])
+    if villager == village.meddler and other.is_young() {
+      world.natures[Int(other)].prizes = village.nature_of(other).prizes
+    }
+
     tone: Tone = if (Int(other) + village.now()) % 2 == 0 { 3 } else { -3 }
     sights.push((other, Story { about: villager, topic: :feeling(other), tone }))
     sights.push((other, Story { about: villager, topic: :deed(:rent), tone }))
@@ -526,7 +533,9 @@ fn unbeknown_to(villager: Person, village: Village, secrets: [(Person, Story)]) 
     could_be_old_news = told.about != villager
       and village.chronicle.are_together(holder, villager)
       and known.any(belief => belief.story.topic == told.topic)
-    if not could_be_old_news {
+    could_be_slander = villager == village.meddler and told.topic is :deed(_) and told.tone < 0
+    if not could_be_old_news
+        and not (could_be_slander and village.chronicle.are_together(holder, villager)) {
       world.chronicle.happen(world.chronicle.place_of(holder), told, [holder])
     }
   }
@@ -573,8 +582,13 @@ fn acts_of(villager: Person, take village: Village, luck: u64) -> List<Act> {
 
 // Tries each of these villagers in both worlds, at every watch of a year, and returns what they
 // did.
-fn acts_in_both_worlds(seed: u64, villagers: [Person], secrets: [(Person, Story)]) -> List<Act> {
-  var village = Village.new(seed), all_acts = List<Act>()
+fn acts_in_both_worlds(
+  seed: u64,
+  year: Year,
+  villagers: [Person],
+  secrets: [(Person, Story)],
+) -> List<Act> {
+  var village = Village.new(seed, year), all_acts = List<Act>()
   while village.now() < calendar.year_end - 1 {
     var begun = copy village
     begun.chronicle.begin_watch(begun.whereabouts)
@@ -592,7 +606,7 @@ fn acts_in_both_worlds(seed: u64, villagers: [Person], secrets: [(Person, Story)
 }
 
 test "nobody's walks, quarrels, gossip or courting are changed by what they don't know" {
-  acts = acts_in_both_worlds(each(u64(1), 2, 3), folk.villagers, [])
+  acts = acts_in_both_worlds(each(u64(1), 2, 3), each(Year.all), folk.villagers, [])
   feelings = acts.filter_map(act => if act is :did(told) and told.topic is :feeling(_) {
     told.tone
   } else {
@@ -607,9 +621,66 @@ test "nobody's walks, quarrels, gossip or courting are changed by what they don'
 
 test "in any village, no secret changes what a villager does" (
   seed: u64,
+  year: Year,
   who: u8,
   secrets: List<(Person, Story)>,
 ) {
   villager = folk.villagers[who % folk.villagers.size]
-  expect not acts_in_both_worlds(seed, [villager], secrets).is_empty()
+  expect not acts_in_both_worlds(seed, year, [villager], secrets).is_empty()
+}
+
+test "the village's number picks an elder to meddle, and a gentle year has none" {
+  meddlers = List.filled_by(
+    40,
+    seed => Village.new(u64(seed), :meddled).meddler else panic("nobody meddles"),
+  )
+  expect Set.of(meddlers) == Set.of(folk.elders)
+  expect Village.new(3, :meddled) == Village { ..Village.new(3, :gentle), meddler: meddlers[3] }
+  expect Village.new(3, :meddled).revealed_meddler() is none
+  expect not played_year(3, :honest, :gentle).chronicle.memories
+    .any(memory => memory.source is :slander)
+}
+
+// Judges each slander by what the meddler knew, and each telling by where the matchmaker stood.
+// Returns how many mouths each of those tellings was from the meddler.
+fn expect_fair_slanders(village: Village) -> Set<Int> {
+  record = village.chronicle
+  var distances = Set<Int>()
+  for id, memory in record.memories {
+    if memory.source is :slander {
+      expect memory.holder == village.meddler
+      :deed(tale) = memory.story.topic else panic("it isn't a deed")
+      head = head_of(village, memory.holder, memory.when, id)
+      expect memory.story.tone < 0
+        and folk.singles.any(
+          other => village.nature_of(other).prizes == tale.virtue
+            and head.knows_of_match(memory.story.about, other)
+        )
+    }
+
+    trail = record.trail(id).map(step => record.memories[step])
+    first = trail[trail.size - 1]
+    if first.source is not :slander or trail.size == 1 { continue }
+    distances.add(trail.size - 1)
+    if trail[1].holder == village.meddler
+        and trail[1].story.about == first.story.about
+        and trail[1].story.tone < 0 {
+      whereabouts = record.watches[memory.when]
+      expect whereabouts.place_of(:you) != whereabouts.place_of(trail[1].holder)
+    }
+  }
+
+  distances
+}
+
+test "the meddler's slanders are told, and passed on by others" {
+  expect expect_fair_slanders(played_year(1, :honest, :meddled)).has_all(Set.of([1, 2, 3]))
+}
+
+test "in any year, the meddler slanders only pairs that they know of, and never before her" (
+  seed: u64,
+  conscience: Conscience,
+  moves: List<Move>,
+) {
+  _ = expect_fair_slanders(players.busy_year(seed, conscience, moves, :meddled))
 }

@@ -13,6 +13,7 @@ fn Village.live(edit self, villager: Person, edit rng: Rng) {
   }
 
   if @court(villager, edit rng) { return }
+  if villager == @meddler and @meddle(villager, edit rng) { return }
 
   company = @chronicle.company_of(villager).filter(other => other != villager and other is not :you)
   if company.is_empty() { return }
@@ -22,6 +23,21 @@ fn Village.live(edit self, villager: Person, edit rng: Rng) {
   for _ in 0..rounds_of_talk {
     @converse(villager, dice.one_of(edit rng, company), edit rng)
   }
+}
+
+// Returns whether they spent the watch on it.
+fn Village.meddle(edit self, meddler: Person, edit rng: Rng) -> Bool {
+  thinker = @mind_of(meddler)
+  wishes = folk.singles.map(single => @nature_of(single).prizes)
+  slander = meddling.choose_slander(thinker, wishes, @chronicle.company_of(meddler), edit rng)
+    else return false
+  if @is_old_news(slander.listener, slander.story) { return true }
+
+  // However often they tell it, it's one rumor.
+  id = thinker.slanders.first_where(earlier => earlier.story == slander.story)?.id
+    else @chronicle.slander(meddler, slander.story)
+  _ = @chronicle.tell(id, slander.listener, :faithful)
+  true
 }
 
 fn deed_in_character(doer: Person, nature: Nature, edit rng: Rng) -> Story {
