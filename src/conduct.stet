@@ -2,14 +2,14 @@
 //
 // Each choice is made from their Mind, who's with them and the dice, so nothing else can sway it.
 import random { Rng }
-import ./calendar { Watch }
+import ./calendar { Watch, Year }
 import ./courtship
 import ./dice
 import ./folk { Person, Place }
 import ./gossip
 import ./mind { Belief, Mind }
 import ./opinion
-import ./story { Tone }
+import ./story { Story, Tone }
 
 // Chances in percent, in each watch spent near a sweetheart, or in each conversation.
 const courting_chance = 50
@@ -33,7 +33,7 @@ pub fn destination(walker: Mind, watch: Watch, edit rng: Rng) -> Place {
 
 pub type Suit = declare(Person) | propose(Person)
 
-pub fn choose_suit(suitor: Mind, company: [Person], edit rng: Rng) -> Suit? {
+pub fn choose_suit(suitor: Mind, company: [Person], year: Year, edit rng: Rng) -> Suit? {
   // Nobody courts their kin or somebody who isn't there, or while they're promised, or without
   // love.
   claim if result is some(:declare(beloved) | :propose(beloved)) {
@@ -43,11 +43,25 @@ pub fn choose_suit(suitor: Mind, company: [Person], edit rng: Rng) -> Suit? {
       and opinion.liking(suitor, beloved) >= if result is some(:propose(_)) { 30 } else { 22 }
   }
 
+  // Nobody proposes over a doubt of their own, or within three days of a "not yet".
+  claim if result is some(:propose(beloved)) {
+    (year is :gentle or not mind.has_doubt(suitor, beloved)) and every belief in suitor.beliefs {
+      if belief.basis is :seen
+          and belief.story == Story { about: beloved, topic: :troth(suitor.who), tone: 1 } {
+        suitor.now - belief.when >= 9
+      }
+    }
+  }
+
   beloved = try courtship.sweetheart(suitor)
   if not company.has(beloved) { return none }
   if courtship.partner_of(suitor, suitor.who) is not none { return none }
   if not dice.happens(edit rng, courting_chance) { return none }
-  if courtship.dares_to_propose(suitor, beloved) { :propose(beloved) } else { :declare(beloved) }
+  if courtship.dares_to_propose(suitor, beloved, year) {
+    :propose(beloved)
+  } else {
+    :declare(beloved)
+  }
 }
 
 // A remark is a compliment or a quarrel, by its tone.
@@ -65,7 +79,7 @@ pub fn choose_talk(speaker: Mind, other: Person, edit rng: Rng) -> Talk {
     }
   }
 
-  if gossip.doubts_about(speaker, other).max_by(doubt => (doubt.story.tone.abs(), doubt.when))
+  if gossip.fresh_hearsay(speaker, other).max_by(doubt => (doubt.story.tone.abs(), doubt.when))
         is some(doubt)
       and dice.happens(edit rng, gossip.doubting_chance(doubt.story)) {
     return :confront(doubt)

@@ -1,12 +1,16 @@
 // Whom a villager courts, when they propose, and how they answer.
+import ./calendar { Year }
 import ./chronicle { Chronicle }
 import ./folk { Person, Virtue }
-import ./mind { Mind }
+import ./mind { Belief, Mind }
 import ./opinion { Opinion, liking }
-import ./story
+import ./story { Story }
 
 // How often a suitor has shown or admitted their feelings before they dare to propose.
 const declarations_before_proposing = 2
+
+// How long a suitor who was told "not yet" waits to ask again.
+const waiting_time = 3 * calendar.watches_per_day
 
 // Who they believe this person is promised or married to. About others, they may be out of date.
 pub fn partner_of(thinker: Mind, person: Person) -> Person? {
@@ -52,7 +56,32 @@ pub fn sweetheart(thinker: Mind) -> Person? {
   if liking(thinker, beloved) >= opinion.smitten { beloved } else { none }
 }
 
-pub fn dares_to_propose(suitor: Mind, beloved: Person) -> Bool {
+// The hearsay that holds them back from marrying this person.
+fn doubts(hearer: Mind, suitor: Person, year: Year) -> List<Belief> {
+  claim result.is_empty() == (year is :gentle or not mind.has_doubt(hearer, suitor))
+  claim every doubt in result {
+    hearer.beliefs.has(doubt) and mind.is_doubt(hearer, suitor, doubt)
+  }
+
+  if year is :gentle { return [] }
+  hearer.beliefs.filter(
+    belief => belief.story.about == suitor
+      and belief.story.tone < 0
+      and belief.story.topic is :deed(tale)
+      and tale.virtue == hearer.prizes
+      and hearer.is_unsettled(belief)
+  )
+}
+
+fn was_lately_put_off(suitor: Mind, beloved: Person) -> Bool {
+  suitor.beliefs.any(
+    belief => belief.basis is :seen
+      and belief.story == Story { about: beloved, topic: :troth(suitor.who), tone: story.put_off }
+      and suitor.age_of(belief) < waiting_time
+  )
+}
+
+pub fn dares_to_propose(suitor: Mind, beloved: Person, year: Year) -> Bool {
   declarations = suitor.beliefs.count(
     belief => belief.basis is :seen
       and belief.story.about == suitor.who
@@ -62,6 +91,8 @@ pub fn dares_to_propose(suitor: Mind, beloved: Person) -> Bool {
   partner_of(suitor, suitor.who) is none
     and liking(suitor, beloved) >= opinion.in_love
     and declarations >= declarations_before_proposing
+    and not was_lately_put_off(suitor, beloved)
+    and doubts(suitor, beloved, year).is_empty()
 }
 
 // It takes more to say yes than to stand by it at the altar.
@@ -80,15 +111,24 @@ pub type Verdict =
   | not_enough
   | promised_to(Person)
   | prefers(Opinion)  // Their opinion of a rival.
+  | not_yet(doubts: List<Belief>)
 
 pub data Answer { opinion: Opinion, verdict: Verdict }
 
-pub fn answer(asked: Mind, suitor: Person, occasion: Occasion) -> Answer {
+pub fn answer(asked: Mind, suitor: Person, occasion: Occasion, year: Year) -> Answer {
   // The reasons given are the ones that decided it.
   claim result.opinion == opinion.form(asked, suitor)
   claim match result.verdict {
     :yes => result.opinion.total() >= due_liking(occasion)
       and (partner_of(asked, asked.who) else suitor) == suitor
+      and (year is :gentle or not mind.has_doubt(asked, suitor))
+    :not_yet(held) => result.opinion.total() >= due_liking(occasion)
+      and (partner_of(asked, asked.who) else suitor) == suitor
+      and year is :meddled
+      and held.size > 0
+      and every doubt in held {
+        asked.beliefs.has(doubt) and mind.is_doubt(asked, suitor, doubt)
+      }
     :not_enough => result.opinion.total() < due_liking(occasion)
     :promised_to(other) => other != suitor and partner_of(asked, asked.who) == other
     :prefers(rival) => rival == opinion.form(asked, rival.of)
@@ -114,7 +154,8 @@ pub fn answer(asked: Mind, suitor: Person, occasion: Occasion) -> Answer {
     if rival.total() > view.total() { return Answer { opinion: view, verdict: :prefers(rival) } }
   }
 
-  Answer { opinion: view, verdict: :yes }
+  held = doubts(asked, suitor, year)
+  Answer { opinion: view, verdict: if held.is_empty() { :yes } else { :not_yet(held) } }
 }
 
 // Every reason for an answer is a memory of the one who gives it.
@@ -124,9 +165,10 @@ pub proof fn reasons_are_their_own(
   prizes: Virtue,
   suitor: Person,
   occasion: Occasion,
+  year: Year,
 ) {
   claim if mind.recall(record, asked, prizes) returns thinker {
-    if answer(thinker, suitor, occasion) returns given {
+    if answer(thinker, suitor, occasion, year) returns given {
       every reason in given.opinion.reasons {
         mind.is_own(record, asked, reason.belief) and reason.belief.story.about == suitor
       }

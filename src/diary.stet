@@ -4,7 +4,7 @@ import ./calendar
 import ./chronicle { MemoryId }
 import ./folk { Person }
 import ./ink { name, run }
-import ./mind { Credence }
+import ./mind { Belief, Credence }
 import ./notebook { Entry, Outcome }
 import ./opinion { Opinion }
 import ./phrases
@@ -164,10 +164,30 @@ pub fn headline(proposal: Proposal) -> Line {
       asked,
       run(" says yes! They're to wed at the {feast}."),
     ]
+    (:proposal, :not_yet(_)) => [
+      heart,
+      suitor,
+      run(" proposes, and "),
+      asked,
+      run(" says not yet."),
+    ]
     (:proposal, _) => [heart, suitor, run(" proposes, and "), asked, run(" says no.")]
     (:altar, :yes) => [heart, suitor, run(" and "), asked, run(" are married at the {feast}!")]
+    (:altar, :not_yet(_)) => [
+      heart,
+      asked,
+      run(" tells "),
+      suitor,
+      run(" not yet, at the {feast}. {delay(proposal.when)}"),
+    ]
     (:altar, _) => [heart, asked, run(" jilts "), suitor, run(" at the {feast}!")]
   }
+}
+
+fn delay(feast: calendar.Watch) -> Text {
+  next = calendar.Season.all.get(Int(calendar.season(feast)) + 1)
+    else return "There's no feast left this year."
+  "The wedding waits for the {next.feast}."
 }
 
 // Why a proposal was made and answered as it was, from what each of them believed at the time.
@@ -179,9 +199,18 @@ pub fn explanation(proposal: Proposal) -> List<Line> {
     :not_enough => [run("A yes takes {needed}, and "), name(asked), run(" falls short.")]
     :promised_to(other) => [name(asked), run(" is already pledged to "), name(other), run(".")]
     :prefers(rival) => [name(asked), run(" thinks more of "), name(rival.of), run(".")]
+    :not_yet(_) => [
+      run("A yes takes {needed}. "),
+      name(asked),
+      run(" has that, but is held back by doubt:"),
+    ]
   }
 
   var lines: List<Line> = [verdict]
+  if answer.verdict is :not_yet(doubts) {
+    lines.append(doubts.map(doubt => belief_row("?", doubt)))
+  }
+
   lines.append(reasons(asked, answer.opinion))
   if answer.verdict is :prefers(rival) { lines.append(reasons(asked, rival)) }
   lines + reasons(proposal.suitor, proposal.suitors_opinion)
@@ -202,19 +231,14 @@ pub fn reasons(who: Person, view: Opinion) -> List<Line> {
     lines.push([run("     Nothing, seen or heard, that counts either way.", ink.faint)])
   }
 
-  for reason in view.reasons {
-    source: Text = if reason.belief.teller() is some(teller) {
-      "from {teller.title}"
-    } else {
-      "saw it"
-    }
+  lines + view.reasons.map(reason => belief_row(signed(reason.weight), reason.belief))
+}
 
-    lines.push([
-      run("{signed(reason.weight).pad_start(4)} "),
-      quote(reason.belief.story),
-      run(" ({source}, {calendar.date(reason.belief.when)})", ink.faint),
-    ])
-  }
-
-  lines
+fn belief_row(mark: Str, belief: Belief) -> Line {
+  source: Text = if belief.teller() is some(teller) { "from {teller.title}" } else { "saw it" }
+  [
+    run("{mark.pad_start(4)} "),
+    quote(belief.story),
+    run(" ({source}, {calendar.date(belief.when)})", ink.faint),
+  ]
 }

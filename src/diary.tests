@@ -53,7 +53,10 @@ fn opinion_rows(who: Person, view: Opinion) -> List<Text> {
 }
 
 test "each kind of answer is explained by its own verdict, and by the right people's reasons" {
-  proposals = players.played_year(5, :honest).proposals + players.played_year(8, :lying).proposals
+  proposals = players.played_year(5, :honest).proposals
+    + players.played_year(8, :lying).proposals
+    + players.played_year(1, :honest, :meddled).proposals
+  expect proposals.any(proposal => proposal.answer.verdict is :not_yet(_))
   expect proposals.any(proposal => proposal.answer.verdict is :yes)
   expect proposals.any(proposal => proposal.answer.verdict is :not_enough)
   expect proposals.any(proposal => proposal.answer.verdict is :promised_to(_))
@@ -67,8 +70,18 @@ test "each kind of answer is explained by its own verdict, and by the right peop
         :not_enough => "A yes takes {needed}, and {asked.title} falls short."
         :promised_to(other) => "{asked.title} is already pledged to {other.title}."
         :prefers(rival) => "{asked.title} thinks more of {rival.of.title}."
+        :not_yet(_) => "A yes takes {needed}. {asked.title} has that, but is held back by doubt:"
       },
     ]
+    if verdict is :not_yet(doubts) {
+      for doubt in doubts {
+        teller = doubt.teller() else panic("it isn't hearsay")
+        expected.push(
+          "   ? {phrases.clause(doubt.story)} (from {teller.title}, {calendar.date(doubt.when)})"
+        )
+      }
+    }
+
     expected.append(opinion_rows(asked, proposal.answer.opinion))
     if verdict is :prefers(rival) { expected.append(opinion_rows(asked, rival)) }
     expected.append(opinion_rows(proposal.suitor, proposal.suitors_opinion))

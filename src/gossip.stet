@@ -134,7 +134,7 @@ pub fn worst_enemy(thinker: Mind) -> Person? {
 }
 
 // Recent hearsay about somebody that they haven't yet put to that person.
-pub fn doubts_about(asker: Mind, subject: Person) -> List<Belief> {
+pub fn fresh_hearsay(asker: Mind, subject: Person) -> List<Belief> {
   claim every belief in result { asker.beliefs.has(belief) and belief.story.about == subject }
 
   asker.beliefs.filter(

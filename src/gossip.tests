@@ -50,7 +50,7 @@ test "they ask about hearsay, and not about what they saw" {
     heard(:dunn, gift),
     heard(:cora, deed(:dunn, :rent, 1)),
   ])
-  expect doubts_about(ada, :dunn).map(belief => belief.story) == [debt, deed(:dunn, :rent, 1)]
+  expect fresh_hearsay(ada, :dunn).map(belief => belief.story) == [debt, deed(:dunn, :rent, 1)]
 }
 
 test "they own up to what they did, and to what they have come to feel" {

@@ -188,6 +188,7 @@ fn Mind.care(self, told: Story) -> Int {
   match told.topic {
     :deed(tale) => if tale.virtue == @prizes { 3 } else { 1 }
     :lying => 2
+    :troth(_) if told.tone == story.put_off => 0
     :feeling(other) | :troth(other) if other == @who => 2
     :feeling(other) if told.tone < 0 => if other.is_kin(@who) { 1 } else { 0 }
     :feeling(_) => if told.tone >= 2 and @who.may_marry(told.about) { -1 } else { 0 }
@@ -213,4 +214,19 @@ pub fn Mind.weigh(self, belief: Belief) -> Int {
 
 pub fn Mind.has_told(self, belief: Belief, listener: Person) -> Bool {
   @told.has((belief.id, listener))
+}
+
+// Whether it's hearsay of a deed or a feeling, which they still believe and haven't put to its
+// subject. An answer settles the story whoever else tells it, but a denied one can be told afresh.
+pub fn Mind.is_unsettled(self, belief: Belief) -> Bool {
+  claim result == due_unsettled(self, belief)
+
+  belief.basis is :heard(_, _)
+    and belief.story.topic is :deed(_) | :feeling(_)
+    and @credence(belief) > 0
+    and not @beliefs.any(
+      other => other.story == belief.story
+        and not other.is_denied
+        and @has_told(other, belief.story.about)
+    )
 }

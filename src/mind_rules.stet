@@ -63,6 +63,7 @@ spec fn due_care(thinker: Mind, told: Story) -> Int {
   could_wed = Int(who) < 8 and Int(told.about) < 8 and who.home != told.about.home
   match told.topic {
     :deed(tale) if tale.virtue == thinker.prizes => 3
+    :troth(_) if told.tone == 1 => 0
     :feeling(other) | :troth(other) if other == who => 2
     :lying => 2
     :deed(_) => 1
@@ -71,6 +72,31 @@ spec fn due_care(thinker: Mind, told: Story) -> Int {
     :feeling(_) if told.tone >= 2 and could_wed => -1
     else => 0
   }
+}
+
+spec fn due_unsettled(thinker: Mind, belief: Belief) -> Bool {
+  belief.basis is :heard(_, _)
+    and belief.story.topic is :deed(_) | :feeling(_)
+    and due_credence(thinker, belief) > 0
+    and every other in thinker.beliefs {
+      if other.story == belief.story and thinker.told.has((other.id, belief.story.about)) {
+        other.is_denied
+      }
+    }
+}
+
+// Whether it's hearsay that the suitor fails in the virtue that they prize, which they still
+// believe and haven't put to the suitor.
+pub spec fn is_doubt(thinker: Mind, suitor: Person, belief: Belief) -> Bool {
+  belief.story.about == suitor
+    and belief.story.tone < 0
+    and belief.story.topic is :deed(tale)
+    and tale.virtue == thinker.prizes
+    and due_unsettled(thinker, belief)
+}
+
+pub spec fn has_doubt(thinker: Mind, suitor: Person) -> Bool {
+  any belief in thinker.beliefs { is_doubt(thinker, suitor, belief) }
 }
 
 // With no fresh news, time only ever mends their trust in the matchmaker.

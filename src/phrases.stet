@@ -54,6 +54,7 @@ fn feeling(tone: Tone, other: Str) -> Text {
 fn troth(tone: Tone, other: Str) -> Text {
   if tone == story.married { return "married {other}" }
   if tone == story.jilted { return "jilted {other}" }
+  if tone == story.put_off { return "asked {other} to wait" }
   if tone == story.refused { "turned {other} down" } else { "is promised to {other}" }
 }
 

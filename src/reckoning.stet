@@ -41,13 +41,13 @@ pub fn summary(game: Village) -> List<Line> {
     [],
   ]
   for couple in game.register.couples {
-    lines.push([
-      run("♥ "),
-      name(couple.one),
-      run(" and "),
-      name(couple.other),
-      run(" {fit_in_words(game.fit_of(couple.one, couple.other))}"),
-    ])
+    fate = if couple.is_married {
+      fit_in_words(game.fit_of(couple.one, couple.other))
+    } else {
+      "are still only promised, because of a doubt."
+    }
+
+    lines.push([run("♥ "), name(couple.one), run(" and "), name(couple.other), run(" {fate}")])
   }
 
   for one in folk.singles {

@@ -17,6 +17,8 @@ pub data Known {
   teller: Person?,
   is_denied: Bool,
   is_made_up: Bool,
+  // Whether they have put this very telling to its subject.
+  is_put: Bool,
 }
 
 // All that a villager had to go on at one moment.
@@ -24,7 +26,13 @@ pub data Head { who: Person, prizes: Virtue, known: List<Known> }
 
 // Their head in the watch `now`, when the chronicle had just `size` memories.
 pub fn Head.at(record: Chronicle, who: Person, prizes: Virtue, now: Watch, size: Size) -> Head {
-  var known = List<Known>()
+  var known = List<Known>(), put = Set<MemoryId>()
+  for memory in record.memories[..size] {
+    if memory.source is :told(parent, _) and record.memories[parent].story.about == memory.holder {
+      put.add(parent)
+    }
+  }
+
   for id, memory in record.memories[..size] {
     if memory.holder != who { continue }
     teller: Person? = if memory.source is :told(parent, _) {
@@ -43,6 +51,7 @@ pub fn Head.at(record: Chronicle, who: Person, prizes: Virtue, now: Watch, size:
       teller,
       is_denied,
       is_made_up,
+      is_put: put.has(id),
     })
   }
 
@@ -107,6 +116,7 @@ fn Head.could_wed(self, other: Person) -> Bool {
 fn Head.care(self, told: Story) -> Int {
   match told.topic {
     :deed(tale) if tale.virtue == @prizes => 3
+    :troth(_) if told.tone == 1 => 0
     :feeling(other) | :troth(other) if other == @who => 2
     :lying => 2
     :deed(_) => 1
@@ -189,4 +199,26 @@ pub fn Head.knows_of_match(self, one: Person, other: Person) -> Bool {
         and known.story.tone >= (if known.story.topic is :feeling(_) { 2 } else { 1 })
         and @firmness(known) > 0
     )
+}
+
+// Hearsay of deeds or feelings that they still believe, and haven't put to its subject.
+pub fn Head.unsettled(self) -> List<Known> {
+  answered = @known.filter(known => known.is_put and not known.is_denied).map(known => known.story)
+  @known.filter(
+    known => known.teller is not none
+      and known.story.topic is :deed(_) | :feeling(_)
+      and @firmness(known) > 0
+      and not answered.has(known.story)
+  )
+}
+
+pub fn Head.doubts_of(self, suitor: Person) -> List<MemoryId> {
+  @unsettled()
+    .filter(
+      known => known.story.about == suitor
+        and known.story.tone < 0
+        and known.story.topic is :deed(tale)
+        and tale.virtue == @prizes
+    )
+    .map(known => known.id)
 }

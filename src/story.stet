@@ -34,6 +34,7 @@ pub type Tone = Int where -3 <= it <= 3 and it != 0
 // The tones of the topic `troth`.
 pub const jilted = -2
 pub const refused = -1
+pub const put_off = 1  // "not yet"
 pub const promised = 2
 pub const married = 3
 

@@ -105,9 +105,10 @@ fn words_of_dialog(screen: Str) -> Text {
 
 test "in any village, every announcement shows its keys throughout, and all of its reasons" (
   seed: u64,
+  kind: calendar.Year,
   extra_rows: u8,
 ) {
-  year = players.played_year(seed, :lying)
+  year = players.played_year(seed, :lying, kind)
   var game = Table.new(year, (min_columns, min_rows + extra_rows % 4))
   for position, proposal in year.proposals {
     game.app.tidings = [:proposal(position)]

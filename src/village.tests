@@ -1,4 +1,7 @@
+import ./diary
+import ./phrases
 import ./players { Conscience, Move, played_year }
+import ./reckoning
 import ./rulebook { Head }
 
 fn idle_year(seed: u64) -> Village {
@@ -62,7 +65,7 @@ fn expect_fair_opinion(head: Head, subject: Person, view: Opinion) {
 }
 
 // Works out a proposal and its answer again, from what each of them knew as it was made.
-fn expect_fair_answer(proposal: Proposal, suitor: Head, asked: Head) {
+fn expect_fair_answer(proposal: Proposal, suitor: Head, asked: Head, year: Year) {
   expect_fair_opinion(suitor, asked.who, proposal.suitors_opinion)
   expect_fair_opinion(asked, suitor.who, proposal.answer.opinion)
 
@@ -71,8 +74,14 @@ fn expect_fair_answer(proposal: Proposal, suitor: Head, asked: Head) {
   is_enough = liking >= if is_wedding { 10 } else { 22 }
   is_pledged_elsewhere = (asked.partner_of(asked.who) else suitor.who) != suitor.who
   rivals = asked.prospects().filter(other => not is_wedding and asked.liking(other) > liking)
+  doubts: List<MemoryId> = if year is :gentle { [] } else { asked.doubts_of(suitor.who) }
   match proposal.answer.verdict {
-    :yes => expect is_enough and not is_pledged_elsewhere and rivals.is_empty()
+    :yes =>
+      expect is_enough and not is_pledged_elsewhere and rivals.is_empty() and doubts.is_empty()
+    :not_yet(held) => {
+      expect is_enough and not is_pledged_elsewhere and rivals.is_empty()
+      expect not doubts.is_empty() and held.map(doubt => doubt.id) == doubts
+    }
     :not_enough => expect not is_enough and not is_pledged_elsewhere
     :promised_to(other) => expect is_pledged_elsewhere and asked.partner_of(asked.who) == other
     :prefers(rival) => {
@@ -81,9 +90,14 @@ fn expect_fair_answer(proposal: Proposal, suitor: Head, asked: Head) {
     }
   }
 
+  // The suitor has no doubt either, as they propose or marry.
+  if year is :meddled and (not is_wedding or proposal.answer.verdict is :yes) {
+    expect suitor.doubts_of(asked.who).is_empty()
+  }
+
   if is_wedding {
     expect suitor.partner_of(suitor.who) == asked.who
-    if proposal.answer.verdict is :yes { expect suitor.liking(asked.who) >= 10 }
+    if proposal.answer.verdict is :yes | :not_yet(_) { expect suitor.liking(asked.who) >= 10 }
   } else {
     expect suitor.partner_of(suitor.who) is none and suitor.liking(asked.who) >= 30
     expect suitor.prospects().has(asked.who)
@@ -123,9 +137,11 @@ fn expect_proposals_explained(village: Village) {
       proposal,
       head_of(village, proposal.suitor, proposal.when, id),
       head_of(village, proposal.asked, proposal.when, id),
+      village.year(),
     )
     expect memory.story.mentions(proposal.suitor) and memory.story.mentions(proposal.asked)
-    expect (memory.story.tone > 0) == (proposal.answer.verdict is :yes)
+    expect (memory.story.tone > 1) == (proposal.answer.verdict is :yes)
+    expect (memory.story.tone == 1) == (proposal.answer.verdict is :not_yet(_))
   }
 
   expect unjudged.is_empty()
@@ -139,7 +155,26 @@ fn expect_proposals_explained(village: Village) {
     }
   }
 
-  expect village.register.couples.all(couple => couple.is_married)
+  // Only a "not yet" at the last feast leaves a couple unmarried.
+  for couple in village.register.couples {
+    expect couple.is_married != village.proposals.any(
+      proposal => couple.has(proposal.asked)
+        and proposal.occasion is :altar
+        and proposal.when == calendar.year_end - 1
+        and proposal.answer.verdict is :not_yet(_)
+    )
+  }
+
+  // A suitor who's put off waits three days.
+  for at, first in village.proposals {
+    if first.answer.verdict is not :not_yet(_) { continue }
+    for again in village.proposals[at + 1..] {
+      if again.occasion is :proposal
+          and (again.suitor, again.asked) == (first.suitor, first.asked) {
+        expect again.when - first.when >= 9
+      }
+    }
+  }
 }
 
 test "villagers sometimes court and marry by themselves, but seldom enough to win the game" {
@@ -361,13 +396,13 @@ fn are_pledged(book: Register, one: Person, other: Person) -> Bool {
 
 // Troths aren't bent and every jilting is public, so the register can judge what's said and
 // believed. Returns how many jiltings the year had.
-fn expect_true_troths(seed: u64) -> Size {
-  var village = Village.new(seed)
+fn expect_true_troths(seed: u64, year: Year = :gentle) -> Size {
+  var village = Village.new(seed, year)
   while not village.is_over() {
     (before, first) = (village.register, village.chronicle.memories.size)
     players.meddle(edit village)
     for memory in village.chronicle.memories[first..] {
-      if memory.story.topic is :troth(other) and memory.story.tone > 0 {
+      if memory.story.topic is :troth(other) and memory.story.tone > story.put_off {
         is_new = village.proposals.any(
           proposal => proposal.when == memory.when
             and memory.story.mentions(proposal.suitor)
@@ -392,8 +427,11 @@ fn expect_true_troths(seed: u64) -> Size {
 
 test "a jilting ends the talk of a promise" { expect expect_true_troths(each(u64(11), 14, 24)) > 0 }
 
-test "in any village, nobody is said or believed to be promised when they're free" (seed: u64) {
-  _ = expect_true_troths(seed)
+test "in any village, nobody is said or believed to be promised when they're free" (
+  seed: u64,
+  year: Year,
+) {
+  _ = expect_true_troths(seed, year)
 }
 
 // Whether she has this of a villager's feelings from their own lips: they told her, or they spoke
@@ -683,4 +721,105 @@ test "in any year, the meddler slanders only pairs that they know of, and never 
   moves: List<Move>,
 ) {
   _ = expect_fair_slanders(players.busy_year(seed, conscience, moves, :meddled))
+}
+
+test "a doubt puts off a proposal, as the rulebook gives it" {
+  village = played_year(1, :honest, :meddled)
+  expect village.proposals.any(
+    proposal => proposal.occasion is :proposal and proposal.answer.verdict is :not_yet(_)
+  )
+  expect_proposals_explained(village)
+}
+
+const may_feast = calendar.year_start + 26
+
+fn deed_of(village: Village, doer: Person, judge: Person, tone: Tone) -> Story {
+  Story { about: doer, topic: :deed(story.tales_of(village.nature_of(judge).prizes)[0]), tone }
+}
+
+// A feast is about to begin, in a village with no other past than this. Ada is promised to Dunn,
+// and likes him at +40, though the meddler has just told her ill of him.
+fn feast_with_a_doubt(feast: Watch) -> Village {
+  together = Whereabouts { places: [Place.green; folk.head_count] }
+  var village = Village {
+    ..Village.new(3, :meddled),
+    chronicle: Chronicle.new(together),
+    whereabouts: together,
+    notes: [],
+  }
+
+  meddler = village.meddler else panic("nobody meddles")
+  (praise, ill_deed, adas) = (
+    deed_of(village, :dunn, :ada, 3),
+    deed_of(village, :dunn, :ada, -1),
+    deed_of(village, :ada, :dunn, 3),
+  )
+  trifle = story.Tale.all.first_where(tale => tale.virtue != village.nature_of(:ada).prizes)
+    else panic("there's one virtue")
+  village.chronicle.happen(:green, Story { about: :dunn, topic: :deed(trifle), tone: 1 }, [
+    :ada,
+    :dunn,
+  ])
+
+  var apart = copy together
+  apart.move(:you, :well)
+  while village.now() < feast { village.chronicle.begin_watch(apart) }
+  for told in [praise, adas, Story { about: :dunn, topic: :feeling(:ada), tone: 3 }] {
+    village.chronicle.happen(:green, told, [:ada, :dunn])
+  }
+
+  village.register.betroth(:ada, :dunn)
+  village.announce(:ada, :dunn, story.promised)
+  slander = village.chronicle.slander(meddler, ill_deed)
+  _ = village.chronicle.tell(slander, :ada, :faithful)
+  village
+}
+
+fn grudges_of(village: Village, villager: Person) -> List<Belief> {
+  village.mind_of(villager).beliefs.filter(belief => belief.is_grudge_of(villager))
+}
+
+fn text_of(lines: [diary.Line]) -> Text {
+  lines.map(line => line.map(part => part.text).join("")).join("\n")
+}
+
+test "a doubt at the altar is a not yet that names the story, and they stay betrothed" {
+  var village = feast_with_a_doubt(may_feast)
+  village.play(:wait)
+  [vow] = village.proposals else panic("there wasn't one answer")
+  expect vow.asked == :ada and vow.answer.opinion.total() == 40
+  expect text_of([diary.headline(vow)])
+    == "♥ Ada tells Dunn not yet, at the May Feast. The wedding waits for the Midsummer Fair."
+  expect text_of(diary.explanation(vow))
+    .contains("? {phrases.clause(deed_of(village, :dunn, :ada, -1))} (from ")
+  expect village.register.couples == [register.Couple { one: :ada, other: :dunn }]
+  for (one, other) in [(Person.ada, Person.dunn), (:dunn, :ada)] {
+    expect grudges_of(village, one).is_empty()
+      and courtship.partner_of(village.mind_of(one), one) == other
+  }
+
+  while village.now() <= may_feast + calendar.watches_per_season { village.play(:wait) }
+  expect village.proposals.count(put => put.occasion is :altar and put.asked is :ada | :dunn) == 2
+}
+
+test "a no at the altar comes before the other's doubt" {
+  var village = feast_with_a_doubt(may_feast)
+  village.chronicle.happen(:green, deed_of(village, :ada, :dunn, -3), [:ada, :dunn])
+  village.chronicle.happen(:green, Story { about: :ada, topic: :feeling(:dunn), tone: -3 }, [
+    :ada,
+    :dunn,
+  ])
+  village.hold_weddings()
+  expect village.proposals.map(vow => (vow.asked, vow.answer.verdict)) == [(:dunn, :not_enough)]
+  expect village.register.is_free(:ada)
+}
+
+test "a couple that's put off at the last feast isn't married, and doesn't count" {
+  var village = feast_with_a_doubt(calendar.year_end - 1)
+  village.play(:wait)
+  expect text_of([diary.headline(village.proposals[0])])
+    .ends_with("There's no feast left this year.")
+  expect village.good_matches() == 0
+  expect text_of(reckoning.summary(village))
+    .contains("♥ Ada and Dunn are still only promised, because of a doubt.")
 }

@@ -13,8 +13,10 @@ pub data Proposal {
 
 // Returns whether they spent the watch on it.
 fn Village.court(edit self, villager: Person, edit rng: Rng) -> Bool {
-  claim before conduct.choose_suit(suitor, company, _) {
-    suitor == (old self).mind_of(villager) and company == (old @chronicle).company_of(villager)
+  claim before conduct.choose_suit(suitor, company, year, _) {
+    suitor == (old self).mind_of(villager)
+      and company == (old @chronicle).company_of(villager)
+      and year == (old self).year()
   }
 
   // They court just when they chose to.
@@ -33,7 +35,7 @@ fn Village.court(edit self, villager: Person, edit rng: Rng) -> Bool {
       and told == Story { about: villager, topic: :feeling(chosen), tone: 2 }
   }
 
-  suit = conduct.choose_suit(@mind_of(villager), @chronicle.company_of(villager), edit rng)
+  suit = conduct.choose_suit(@mind_of(villager), @chronicle.company_of(villager), @year(), edit rng)
     else return false
   match suit {
     :propose(beloved) => @propose(villager, beloved)
@@ -46,7 +48,7 @@ fn Village.court(edit self, villager: Person, edit rng: Rng) -> Bool {
 
 fn Village.proposal(self, suitor: Person, asked: Person, occasion: Occasion) -> Proposal {
   claim result.suitor == suitor and result.asked == asked and result.occasion == occasion
-  claim result.answer == courtship.answer(@mind_of(asked), suitor, occasion)
+  claim result.answer == courtship.answer(@mind_of(asked), suitor, occasion, @year())
   claim result.suitors_opinion == opinion.form(@mind_of(suitor), asked)
 
   Proposal {
@@ -55,7 +57,7 @@ fn Village.proposal(self, suitor: Person, asked: Person, occasion: Occasion) -> 
     suitor,
     asked,
     suitors_opinion: opinion.form(@mind_of(suitor), asked),
-    answer: courtship.answer(@mind_of(asked), suitor, occasion),
+    answer: courtship.answer(@mind_of(asked), suitor, occasion, @year()),
   }
 }
 
@@ -86,6 +88,8 @@ fn Village.propose(edit self, suitor: Person, asked: Person) {
     // allow(slow-guard): there are at most four couples.
     @register.betroth(suitor, asked)
     @announce(suitor, asked, story.promised)
+  } else if proposal.answer.verdict is :not_yet(_) {
+    @announce(asked, suitor, story.put_off)
   } else {
     @announce(asked, suitor, story.refused)
   }
@@ -93,11 +97,12 @@ fn Village.propose(edit self, suitor: Person, asked: Person) {
   @record(proposal)
 }
 
-// At a feast each betrothed couple is asked once more, and either of them may have cooled.
+// At a feast each betrothed couple is asked once more, and either of them may have cooled, or have
+// a doubt.
 fn Village.hold_weddings(edit self) {
   claim @unnoted_exposures() == (old self).unnoted_exposures()
 
-  // Every wedding and every jilting is kept with its reasons.
+  // Every wedding, jilting and delay is kept with its reasons.
   claim before Village.record(_, vow) { Village.proposal returned vow }
   claim Village.record.calls.size == (old @register).couples.count(couple => not couple.is_married)
 
@@ -114,10 +119,13 @@ fn Village.hold_weddings(edit self) {
       @proposal(couple.one, couple.other, :altar),
       @proposal(couple.other, couple.one, :altar),
     ]
-    if vows.first_where(vow => vow.answer.verdict is not :yes) is some(refusal) {
+    if vows.first_where(vow => vow.answer.verdict is not :yes | :not_yet(_)) is some(refusal) {
       @register.break_off(couple.one)
       @announce(refusal.asked, refusal.suitor, story.jilted)
       @record(refusal)
+    } else if vows.first_where(vow => vow.answer.verdict is :not_yet(_)) is some(delay) {
+      @announce(delay.asked, delay.suitor, story.put_off)
+      @record(delay)
     } else {
       @register.marry(couple.one)
       @announce(couple.one, couple.other, story.married)

@@ -106,7 +106,7 @@ spec fn have_vowed(book: Register, person: Person) -> Bool {
 spec fn was_refused_at_altar(person: Person) -> Bool {
   any Village.proposal returned put {
     put.occasion is :altar
-      and put.answer.verdict is not :yes
+      and put.answer.verdict is not :yes | :not_yet(_)
       and (put.asked == person or put.suitor == person)
   }
 }
