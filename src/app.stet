@@ -116,11 +116,22 @@ pub fn App.listener(edit self) -> Person? {
   person
 }
 
+// The same, if they also trust her enough to be questioned.
+pub fn App.confidant(edit self) -> Person? {
+  person = try @listener()
+  if @village.objection_to_inquiry(person) is :too_little_trust {
+    @notice = "{person.title} distrusts you, and won't do that for you."
+    return none
+  }
+
+  person
+}
+
 pub fn App.choose(edit self, choice: Choice) {
   @selected = 0
   match choice {
     :next(question) => if menu.of(@village, question).items.is_empty() {
-      @notice = "You have nothing of the kind to tell yet. Listen to people first."
+      @notice = menu.why_empty(question)
     } else {
       @questions.push(question)
     }

@@ -49,6 +49,11 @@ pub fn date_and_hour(watch: Watch) -> Text {
   if year_start <= watch < year_end { "{date(watch)}, {hour(watch).name}" } else { date(watch) }
 }
 
+// As it's said in a sentence.
+pub fn on_date(watch: Watch) -> Text {
+  if watch < year_start { date(watch) } else { "on {date_and_hour(watch)}" }
+}
+
 pub fn feast_notice(watch: Watch) -> Text {
   feast = season(watch).feast
   match days_per_season - day_of_season(watch) {

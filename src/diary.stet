@@ -110,7 +110,27 @@ pub fn line(game: Village, entry: Entry) -> Line {
     :told(id, before, after) => telling(game, id, before, after)
     :confrontation(id, outcome) => confrontation(game, id, outcome)
     :proposal(position) => headline(game.proposals[position])
+    :traced(id, asked) => [
+      run("You ask "),
+      name(memories[id].holder),
+      run(" who told them that "),
+      quote(asked),
+      run(". "),
+    ] + provenance(game, id)
   }
+}
+
+// How a villager came by this memory, which is one step up its family tree.
+pub fn provenance(game: Village, id: MemoryId) -> Line {
+  memory = game.chronicle.memories[id]
+  source: Line = match memory.source {
+    :saw(_) => [name(memory.holder), run(" saw it")]
+    :invented | :slander => [name(memory.holder), run(" made it up")]
+    :told(_, _) if teller_of(game, id) is :you => [run("You told "), name(memory.holder)]
+    :told(_, _) => [name(teller_of(game, id)), run(" told "), name(memory.holder)]
+  }
+
+  source + [run(", {calendar.on_date(memory.when)}: \""), quote(memory.story), run("\".")]
 }
 
 fn telling(game: Village, id: MemoryId, before: Int, after: Int) -> Line {

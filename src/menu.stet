@@ -1,9 +1,10 @@
 // The questions that lead from a key such as p to something that the matchmaker does.
+import ./calendar
 import ./diary { Line }
 import ./folk { Person, Virtue }
 import ./ink { name, run }
 import ./story { Story, Topic }
-import ./village { Action, Kind, Village }
+import ./village { Action, Kind, Lead, Village }
 
 pub type Question =
   | whom_to_visit
@@ -14,6 +15,8 @@ pub type Question =
   | which_topic(listener: Person, subject: Person)
   | toward_whom(listener: Person, subject: Person)
   | how_tall(listener: Person, subject: Person, Topic)
+  | whom_to_inquire_about(listener: Person)
+  | which_lead(listener: Person, subject: Person)
 
 pub type Choice = next(Question) | act(Action) | visit(Person)
 
@@ -70,6 +73,17 @@ pub fn of(game: Village, question: Question) -> Menu {
       ),
     }
     :how_tall(listener, subject, topic) => lies_menu(listener, subject, topic)
+    :whom_to_inquire_about(listener) => inquiry_menu(game, listener)
+    :which_lead(listener, subject) => leads_menu(game, listener, subject)
+  }
+}
+
+// What to tell the player, if the question's menu has nothing in it.
+pub fn why_empty(question: Question) -> Text {
+  match question {
+    :whom_to_inquire_about(listener) =>
+      "You know of no story that {listener.title} has. Listen to them first."
+    else => "You have nothing of the kind to tell yet. Listen to people first."
   }
 }
 
@@ -161,4 +175,43 @@ fn lies_menu(listener: Person, subject: Person, topic: Topic) -> Menu {
   }
 
   Menu { title: "Swear to {listener.title} that…", items }
+}
+
+fn inquiry_menu(game: Village, listener: Person) -> Menu {
+  leads = game.leads(listener)
+  var items = List<Item>()
+  for subject in Person.all {
+    count = leads.count(lead => lead.story.about == subject)
+    if count == 0 { continue }
+    items.push(
+      person_item(
+        subject,
+        count.with_noun("story", "stories"),
+        :next(:which_lead(listener, subject)),
+      )
+    )
+  }
+
+  Menu { title: "Ask {listener.title} who told them a story of whom?", items }
+}
+
+fn leads_menu(game: Village, listener: Person, subject: Person) -> Menu {
+  var items = List<Item>()
+  for lead in game.leads(listener).filter(lead => lead.story.about == subject) {
+    items.push(Item {
+      key: digit(items.size),
+      label: lead_label(lead),
+      choice: :act(:trace(listener, lead)),
+    })
+  }
+
+  Menu { title: "Ask {listener.title} who told them that…", items }
+}
+
+fn lead_label(lead: Lead) -> Line {
+  [
+    diary.strength(lead.story.tone),
+    diary.quote(lead.story),
+    run(" ({lead.clue.words}, {calendar.date(lead.when)})", ink.faint),
+  ]
 }

@@ -2,6 +2,7 @@
 import ./calendar { Watch }
 import ./chronicle { MemoryId }
 import ./folk { Person, Virtue }
+import ./story { Story }
 
 // A MemoryId here is one of her own memories, unless it says otherwise.
 pub type Entry =
@@ -20,6 +21,8 @@ pub type Entry =
   // memory of her lie, though they may have heard the same story again since.
   | confrontation(MemoryId, Outcome)
   | proposal(position: Size)
+  // A villager's memory, of which they said how they came by it, and the words that she asked in.
+  | traced(MemoryId, asked: Story)
 
 pub type Outcome = owned | denied | exposed
 

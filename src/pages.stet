@@ -51,6 +51,7 @@ pub fn villager_page(game: Village, villager: Person) -> List<Line> {
       about_them.reversed().map(id => sourced(game, id)),
     )
     + section("What {villager.title} has said", from_them.reversed().map(id => quoted(game, id)))
+    + section("Where {villager.title}'s stories came from", answers(game, villager))
     + section("What you've told {villager.title}", from_you.reversed().map(id => quoted(game, id)))
 }
 
@@ -71,6 +72,18 @@ fn quoted(game: Village, id: MemoryId) -> Line {
   memory = game.chronicle.memories[id]
   remark = if game.chronicle.is_lie(id) and memory.holder is not :you { " (a lie)" } else { "" }
   dated(memory.when, [diary.quote(memory.story), run(remark, ink.faint)])
+}
+
+// What they said when she asked who had told them, the latest first.
+fn answers(game: Village, villager: Person) -> List<Line> {
+  var ids = List<MemoryId>()
+  for note in reverse game.notes {
+    if note.entry is :traced(id, _) and game.chronicle.memories[id].holder == villager {
+      ids.push_unique(id)
+    }
+  }
+
+  ids.map(id => diary.provenance(game, id))
 }
 
 fn sourced(game: Village, id: MemoryId) -> Line {

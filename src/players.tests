@@ -121,10 +121,12 @@ pub fn set_up(edit game: Village, move: Move) -> Action {
   Move { villager, told, choice } = move
   game.walk_to(game.whereabouts.place_of(villager))
   stock = game.stock(told.about, :secret) + game.stock(told.about, :praise)
-  action: Action = match choice % 4 {
+  leads = game.leads(villager)
+  action: Action = match choice % 6 {
     0 => :lie(villager, told)
     1 => :ask(villager, told.about)
     2 if not stock.is_empty() => :pass_on(villager, stock[choice % stock.size])
+    4 if not leads.is_empty() => :trace(villager, leads[(choice / 6) % leads.size])
     else => :listen(villager)
   }
 

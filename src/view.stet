@@ -55,17 +55,18 @@ fn village_screen(edit app: App, columns: Size, rows: Size) {
   } else {
     hints([
       ("l", "listen"),
-      ("a", "ask about"),
+      ("a", "ask"),
       ("p", "praise"),
-      ("s", "tell a secret"),
+      ("s", "secret"),
       ("f", "fib"),
-      ("Space", "wait"),
+      ("w", "who told you?"),
     ])
     hints([
+      ("Space", "wait"),
       ("v", "visit"),
       ("0-9", "walk"),
       ("Tab", "turn"),
-      ("r", "run time"),
+      ("r", "run"),
       ("n", "notebook"),
       ("?", "help"),
       ("q", "quit"),
@@ -225,6 +226,10 @@ fn talking_keys(edit app: App) {
 
   if ui.is_pressed(:char('f')) and app.listener() is some(listener) {
     app.choose(:next(:whom_to_lie_about(listener)))
+  }
+
+  if ui.is_pressed(:char('w')) and app.confidant() is some(listener) {
+    app.choose(:next(:whom_to_inquire_about(listener)))
   }
 }
 

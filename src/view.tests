@@ -1,6 +1,7 @@
 import ./mind
 import ./phrases
 import ./players
+import ./saves
 import ./story
 
 // The game on a screen, with no terminal.
@@ -386,13 +387,19 @@ test "in any village, every story that she could pass on can be read whole" (see
   }
 }
 
+test "in any village, every story that she could ask about can be read whole" (seed: u64) {
+  var game = Table.new(players.played_year(seed, :lying, :meddled))
+  game.app.tab = none
+  for subject in Person.all { game.expect_whole_menu(:which_lead(:ada, subject)) }
+}
+
 test "Esc backs out of a menu a step at a time, and takes no time" {
   expect screen_after("vafd\x1b").contains("Lie to Ada about whom?")
   expect screen_after("vafd\x1b\x1b") == screen_after("va")
 }
 
 test "talking to nobody takes no time" {
-  screen = screen_after(each("8l", "8a", "8p", "8s", "8f"))
+  screen = screen_after(each("8l", "8a", "8p", "8s", "8f", "8w"))
   expect screen.contains("nobody here") and screen.contains("Spring 1, morning")
 }
 
@@ -636,4 +643,83 @@ test "no run of keys breaks the game, early or late, at any size" (
     game.session.advance(time_per_watch)
     expect game.press("").contains("good matches")
   }
+}
+
+fn words_of(screen: Str) -> Text { screen.words().list().join(" ") }
+
+// Chooses the first item of the open menu that has these words, and returns the screen's words.
+fn Table.pick(edit self, words: Str) -> Text {
+  question = @app.questions.last() else panic("no menu is open")
+  at = menu.of(@app.village, question).items
+      .find_where(item => item.label.map(part => part.text).join("").contains(words))
+    else panic("the menu doesn't offer {words}")
+  words_of(@press("{down.repeat(at)}\r"))
+}
+
+test "w follows a story back to its witness, and the notebook keeps the answers" {
+  var game = Table.new(Village.new(3, :gentle))
+  game.wait_until(calendar.year_start + 4)
+  expect game.press("vkl").contains("Kit says Ada let the long ditch choke.")
+  (before, praise) = (game.app.village.now(), game.app.village.stock(:ada, :praise))
+  trail = [
+    (
+      "vkwa",
+      "Ada let the long ditch choke",
+      `Elsa told Kit, on Spring 1, evening: "Ada cleared the long ditch alone".`,
+    ),
+    (
+      "vewa",
+      "Ada cleared the long ditch alone",
+      `Jory told Elsa, on Spring 1, morning: "Ada was out ditching before dawn".`,
+    ),
+    (
+      "vjwa",
+      "Ada was out ditching before dawn",
+      `Jory saw it, last winter: "Ada was out ditching before dawn".`,
+    ),
+  ]
+  for (keys, words, answer) in trail {
+    _ = game.press(keys)
+    expect game.pick(words).contains("who told them that {words}. {answer}")
+  }
+
+  expect game.app.village.now() == before + 3
+  expect game.app.village.stock(:ada, :praise) == praise
+
+  var later =
+    Table.new(saves.decode(saves.encode(game.app.village)) else panic("it didn't load"), (80, 60))
+  for (keys, _, answer) in trail {
+    expect words_of(later.press("n2")).contains(answer)
+    expect words_of(later.press("1{keys[1..2]}")).contains(answer)
+    _ = later.press("n")
+  }
+}
+
+test "w on her own lie leads to her, and nobody is caught" {
+  var game = Table.new(Village.new(3, :gentle))
+  _ = game.press("vafd33vawd")
+  expect game.pick("Dunn calmed a kicking mule")
+    .contains(`You told Ada, on Spring 1, morning: "Dunn calmed a kicking mule".`)
+  expect game.app.tidings.is_empty() and game.app.village.times_caught() == 0
+}
+
+test "w says why not, and takes no time, without two points of trust or a story to choose" {
+  (keys, reason) = each(
+    ("va", "You know of no story that Ada has."),
+    ("vafd31\rva", "Ada distrusts you, and won't do that for you."),
+  )
+  var game = Table.new(Village.new(3))
+  _ = game.press(keys)
+  before = game.app.village
+  expect game.press("w").contains(reason) and game.app.village == before
+}
+
+test "w goes by the trust on the screen, and two points are enough" {
+  var game = Table.new(Village.new(3))
+  _ = game.press("vafd31")
+  game.wait_until(summer_1)
+  expect game.press("vaw").contains("Ada distrusts you")
+  expect game.press(" va").contains("Ada is wary of you")
+  _ = game.press("wd")
+  expect game.pick("Dunn snatched a child").contains("You told Ada")
 }

@@ -1,4 +1,5 @@
 import ./diary
+import ./pages
 import ./phrases
 import ./players { Conscience, Move, played_year }
 import ./reckoning
@@ -822,4 +823,85 @@ test "a couple that's put off at the last feast isn't married, and doesn't count
   expect village.good_matches() == 0
   expect text_of(reckoning.summary(village))
     .contains("♥ Ada and Dunn are still only promised, because of a doubt.")
+}
+
+// The memories of this villager's that she knows of, worked out from the chronicle where it can be.
+fn due_leads(village: Village, villager: Person) -> Set<MemoryId> {
+  memories = village.chronicle.memories
+  var ids = Set<MemoryId>()
+  for id, memory in memories {
+    parent = memory.parent() else continue
+    teller = memories[parent].holder
+    if memory.holder is :you { ids.add(parent) }
+    if teller is :you { ids.add(id) }
+  }
+
+  for note in village.notes {
+    if note.entry is :confrontation(id, _) { ids.add(id) }
+    if note.entry is :traced(id, _) { ids.extend(village.chronicle.trail(id).first_items(2)) }
+  }
+
+  for proposal in village.proposals {
+    var opinions: List<Opinion> = [proposal.suitors_opinion, proposal.answer.opinion]
+    if proposal.answer.verdict is :prefers(rival) { opinions.push(rival) }
+    ids.extend(opinions.flat_map(view => view.reasons).map(reason => reason.belief.id))
+    if proposal.answer.verdict is :not_yet(doubts) { ids.extend(doubts.map(doubt => doubt.id)) }
+  }
+
+  ids.retain(id => memories[id].holder == villager)
+  ids
+}
+
+test "in any year, she can ask about just the stories that she knows of, in words that she has read" (
+  seed: u64,
+  conscience: Conscience,
+  year: Year,
+  moves: List<Move>,
+) {
+  village = players.busy_year(seed, conscience, moves, year)
+  notebook = text_of(pages.diary_page(village) + pages.proposals_page(village))
+  for villager in folk.villagers {
+    leads = village.leads(villager)
+    expect Set.of(leads.map(lead => lead.id)) == due_leads(village, villager)
+    for lead in leads { expect notebook.contains(phrases.clause(lead.story)) }
+  }
+}
+
+test "in any year, every answer is true, and the trail ends at a witness, at her or at the meddler" (
+  seed: u64,
+  year: Year,
+  picks: List<u8>,
+) {
+  var village = Village.new(seed, year)
+  while village.now() < calendar.year_start + 50 { players.play_one(edit village, :honest) }
+  for pick in picks.first_items(4) {
+    leads = village.leads(folk.villagers[pick % 12])
+    var lead = leads.get(pick / 12) else leads.last() else continue
+    while not village.is_over() {
+      memory = village.chronicle.memories[lead.id]
+      (who, words) = (memory.holder, phrases.clause(memory.story))
+      when: Text = if memory.when < 36 {
+        "last winter"
+      } else {
+        "on {calendar.date_and_hour(memory.when)}"
+      }
+
+      teller = memory.parent().map(parent => village.chronicle.memories[parent].holder)
+      source: Text = match teller {
+        some(:you) => "You told {who.title}"
+        some(other) => "{other.title} told {who.title}"
+        none if memory.source is :saw(_) => "{who.title} saw it"
+        none => "{(village.meddler else :you).title} made it up"
+      }
+
+      answer = entries_from(edit village, who, :trace(who, lead))[0]
+      expect text_of([diary.line(village, answer)])
+        .contains(`. ` + source + ", {when}: \"{words}\".")
+      if (teller else :you) is :you { break }
+      lead = village.leads(teller else :you)
+          .first_where(next => next.clue is :traced and next.story == memory.story)
+        else panic("the trail goes cold")
+      expect lead.id == memory.parent()
+    }
+  }
 }

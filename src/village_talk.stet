@@ -7,8 +7,16 @@ pub type Action =
   | ask(Person, about: Person)
   | pass_on(Person, MemoryId)
   | lie(Person, Story)
+  | trace(Person, Lead)
 
-pub type Objection = year_is_over | not_here | no_trust | about_themselves | not_her_memory
+pub type Objection =
+  | year_is_over
+  | not_here
+  | no_trust
+  | about_themselves
+  | not_her_memory
+  | too_little_trust
+  | not_on_offer
 
 pub fn Village.objection(self, action: Action) -> Objection? {
   if @is_over() { return :year_is_over }
@@ -22,6 +30,8 @@ pub fn Village.objection(self, action: Action) -> Objection? {
       if memory.holder is not :you { return :not_her_memory }
       @objection_to_subject(villager, memory.story.about)
     }
+    :trace(villager, lead) if not @leads(villager).has(lead) => :not_on_offer
+    :trace(villager, _) => @objection_to_inquiry(villager)
   }
 }
 
@@ -39,7 +49,7 @@ fn Village.talk(edit self, action: Action, edit rng: Rng) {
     :ask(villager, subject) => villager != subject
     :lie(villager, told) => villager != told.about
     :pass_on(villager, id) => not is_brought_home(@chronicle, id, villager)
-    :wait | :listen(_) => true
+    :wait | :listen(_) | :trace(_, _) => true
   }
 
   claim before Chronicle.tell(record, parent, listener, _) {
@@ -75,6 +85,7 @@ fn Village.talk(edit self, action: Action, edit rng: Rng) {
     :ask(villager, subject) => @ask(villager, subject)
     :pass_on(villager, id) => @pass_on(villager, id)
     :lie(villager, told) => @pass_on(villager, @chronicle.invent(told))
+    :trace(_, lead) => @trace(lead)
   }
 }
 

@@ -1,0 +1,69 @@
+// Following a story back: what the matchmaker knows that each villager has, and asking about it.
+part of village
+
+// How she knows that they have it.
+pub table Clue | words: Str {
+  told         | "told you"
+  from_you     | "from you"
+  traced       | "traced"
+  reason       | "a reason"
+  doubt        | "a doubt"
+}
+
+// A villager's memory that she knows of. `story` has the words that she knows it by, which aren't
+// the memory's own if they bent it in telling her.
+pub data Lead { id: MemoryId, story: Story, clue: Clue, when: Watch }
+
+// The stories that her notebook shows this villager to have, the latest first.
+pub fn Village.leads(self, villager: Person) -> List<Lead> {
+  var leads = List<Lead>()
+  for note in reverse @notes {
+    for (id, told, clue) in @clues_in(note.entry) {
+      if @chronicle.memories[id].holder != villager { continue }
+      if leads.any(later => later.id == id and later.story == told) { continue }
+      leads.push(Lead { id, story: told, clue, when: note.when })
+    }
+  }
+
+  leads
+}
+
+fn Village.clues_in(self, entry: Entry) -> List<(MemoryId, Story, Clue)> {
+  memories = @chronicle.memories
+  match entry {
+    :heard(id) | :overheard(id, _) | :confided(id) | :gave_reason(id, _) => @step_up(id, :told)
+    :confrontation(id, :owned | :denied) => [(id, memories[id].story, :told)]
+    :told(id, _, _) => [(id, memories[id].story, :from_you)]
+    :traced(id, _) => [(id, memories[id].story, Clue.told)] + @step_up(id, :traced)
+    :proposal(position) => clues_in_answer(@proposals[position])
+    else => []
+  }
+}
+
+// The teller's memory, in the words that its hearer had from them.
+fn Village.step_up(self, id: MemoryId, clue: Clue) -> List<(MemoryId, Story, Clue)> {
+  memory = @chronicle.memories[id]
+  if memory.parent() is some(parent) { [(parent, memory.story, clue)] } else { [] }
+}
+
+fn clues_in_answer(proposal: Proposal) -> List<(MemoryId, Story, Clue)> {
+  var reasons = proposal.answer.opinion.reasons + proposal.suitors_opinion.reasons
+  var doubts = List<Belief>()
+  match proposal.answer.verdict {
+    :prefers(rival) => reasons.extend(rival.reasons)
+    :not_yet(held) => doubts.extend(held)
+    else => {}
+  }
+
+  doubts.map(doubt => (doubt.id, doubt.story, Clue.doubt))
+    + reasons.map(reason => (reason.belief.id, reason.belief.story, Clue.reason))
+}
+
+// Whether this villager trusts her enough to be questioned.
+pub fn Village.objection_to_inquiry(self, villager: Person) -> Objection? {
+  if @objection_to_talking(villager) is some(objection) { return objection }
+  if @mind_of(villager).trust() < mind.open_hearted { :too_little_trust } else { none }
+}
+
+// The answer is read from the chronicle, so it can't be false, and it makes no memory of hers.
+fn Village.trace(edit self, lead: Lead) { @note(:traced(lead.id, lead.story)) }
