@@ -78,12 +78,12 @@ pub fn App.walk_to(edit self, place: Place) {
 }
 
 pub fn App.play(edit self, action: Action) {
-  // Each exposure and answer that the watch adds to the diary is announced, in the diary's order,
-  // and nothing else is.
+  // Each exposure, unmasking and answer that the watch adds to the diary is announced, in the
+  // diary's order, and nothing else is.
   claim @tidings
     == old @tidings
       + @village.notes[(old @village).notes.size..]
-        .filter(note => note.entry is :confrontation(_, :exposed) | :proposal(_))
+        .filter(note => note.entry is :confrontation(_, :exposed) | :unmasked(_, _) | :proposal(_))
         .map(note => note.entry)
 
   @chosen = @companion()
@@ -91,7 +91,9 @@ pub fn App.play(edit self, action: Action) {
   notes_before = @village.notes.size
   @village.play(action)
   for note in @village.notes[notes_before..] {
-    if note.entry is :proposal(_) | :confrontation(_, :exposed) { @tidings.push(note.entry) }
+    if note.entry is :proposal(_) | :confrontation(_, :exposed) | :unmasked(_, _) {
+      @tidings.push(note.entry)
+    }
   }
 
   if @village.is_over() { @open_notebook() }

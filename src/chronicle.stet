@@ -58,6 +58,14 @@ pub type Chronicle {
     if event.story.topic is :lying { @memories.any(memory => memory.source is :invented) }
   }
 
+  // Nobody is unmasked unless they have made something up.
+  // allow(slow-guard): it takes a watch to unmask somebody.
+  claim every event in @events {
+    if event.story.topic is :meddling {
+      @memories.any(memory => memory.source is :slander and memory.holder == event.story.about)
+    }
+  }
+
   // The past is never rewritten, and nothing is forgotten. A memory can only be marked as denied.
   claim every method {
     @watches.starts_with(old @watches)
@@ -143,6 +151,9 @@ pub fn Chronicle.happen(edit self, place: Place, story: Story, onlookers: [Perso
   }
 
   proved require if story.topic is :lying { @memories.any(memory => memory.source is :invented) }
+  proved require if story.topic is :meddling {
+    @memories.any(memory => memory.source is :slander and memory.holder == story.about)
+  }
 
   witnesses = onlookers.filter(holder => @place_of(holder) == place)
   sights =

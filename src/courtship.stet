@@ -19,6 +19,7 @@ pub fn partner_of(thinker: Mind, person: Person) -> Person? {
     :troth(other) = belief.story.topic else continue
     if not belief.story.mentions(person) { continue }
     if person == thinker.who and belief.basis is not :seen { continue }
+    if thinker.is_from_meddler(belief) { continue }
 
     match_made = if other == person { belief.story.about } else { other }
     if belief.story.tone == story.married { return match_made }

@@ -102,3 +102,10 @@ test "a suitor waits three days after a not yet, and thinks no better or worse f
 test "nobody proposes over a doubt of their own" {
   expect not dares_with(heard(:ivy, cowardice)) and dares_with(heard(:ivy, cowardice), :gentle)
 }
+
+test "an unmasked meddler isn't believed even about a troth" {
+  news = heard(:ivy, troth(:gwen, :finn, story.promised))
+  unmasking = seen(Story { about: :ivy, topic: :meddling, tone: -2 })
+  expect partner_of(mind_of(:ada, [news]), :finn) == :gwen
+  expect partner_of(mind_of(:ada, [news, unmasking]), :finn) is none
+}

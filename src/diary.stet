@@ -110,14 +110,16 @@ pub fn line(game: Village, entry: Entry) -> Line {
     :told(id, before, after) => telling(game, id, before, after)
     :confrontation(id, outcome) => confrontation(game, id, outcome)
     :proposal(position) => headline(game.proposals[position])
-    :traced(id, asked) => [
-      run("You ask "),
-      name(memories[id].holder),
-      run(" who told them that "),
-      quote(asked),
-      run(". "),
-    ] + provenance(game, id)
+    :traced(id, asked) => inquiry(game, id, asked)
+    :unmasked(id, asked) => inquiry(game, id, asked)
+      + [run(" {memories[id].holder.title} is unmasked as the meddler!", ink.alarm)]
   }
+}
+
+fn inquiry(game: Village, id: MemoryId, asked: Story) -> Line {
+  villager = name(game.chronicle.memories[id].holder)
+  [run("You ask "), villager, run(" who told them that "), quote(asked), run(". ")]
+    + provenance(game, id)
 }
 
 // How a villager came by this memory, which is one step up its family tree.
@@ -164,10 +166,7 @@ fn confrontation(game: Village, id: MemoryId, outcome: Outcome) -> Line {
     match outcome {
       :owned => run("It isn't denied.")
       :denied => run("It's hotly denied.")
-      :exposed => run("It's denied, and you swore to it. You're caught in a lie!", Style {
-        color: :red,
-        bold: true,
-      })
+      :exposed => run("It's denied, and you swore to it. You're caught in a lie!", ink.alarm)
     },
   ]
 }

@@ -27,7 +27,7 @@ fn is_broken_promise(teller: Mind, told: Story) -> Bool {
 
 // Bad news travels faster than good, and a scandal fastest.
 pub fn relish(told: Story) -> Int {
-  told.tone.abs() + if told.topic is :lying { 4 } else if told.tone < 0 { 1 } else { 0 }
+  told.tone.abs() + if told.topic is :lying | :meddling { 4 } else if told.tone < 0 { 1 } else { 0 }
 }
 
 // What they could tell this listener, the juiciest first.

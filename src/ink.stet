@@ -6,6 +6,7 @@ pub const plain = Style {}
 pub const faint = Style { dim: true }
 pub const strong = Style { bold: true }
 pub const heading = Style { color: :cyan, bold: true }
+pub const alarm = Style { color: :red, bold: true }
 pub const key = Style { color: :yellow, bold: true }
 
 pub fn run(text: Str, style: Style = plain) -> Run { Run { text, style } }

@@ -100,26 +100,48 @@ fn faith_in(teller: Person, who: Person, now: Watch, beliefs: [Belief]) -> Crede
   claim result == due_faith(teller, who, now, beliefs)
 
   if teller is :you { return faith_in_matchmaker(now, beliefs) }
+  if is_discredited(teller, now, beliefs) { return 0 }
   if beliefs.any(belief => belief.story.about == teller and belief.is_grudge_of(who)) { return 1 }
   if teller.is_kin(who) { 3 } else { 2 }
 }
 
+// Whether they have seen this villager unmasked, or heard of it less than a season before this
+// watch.
+fn is_discredited(teller: Person, when: Watch, beliefs: [Belief]) -> Bool {
+  claim result == any belief in beliefs { discredits(belief, teller, when) }
+
+  beliefs.any(
+    belief => belief.story.topic is :meddling
+      and belief.story.about == teller
+      and belief.story.tone <= -2
+      and teller is not :you
+      and (belief.basis is :seen or when - belief.when < fading_time)
+  )
+}
+
+// Whether they had it from somebody that they know for the meddler.
+pub fn Mind.is_from_meddler(self, belief: Belief) -> Bool {
+  belief.teller() is some(teller) and teller is not :you and @faith[Int(teller)] == 0
+}
+
 // What a lie costs. Each one that they saw exposed takes two points for a season and one for good,
-// and talk of a lie takes one more for a season, if it's news to them.
+// and talk of a lie takes one more for a season, if it's news to them, and isn't from somebody
+// that they already knew for the meddler.
 fn faith_in_matchmaker(now: Watch, beliefs: [Belief]) -> Credence {
   claim result == due_trust(now, beliefs)
 
   var doubt = 0, has_heard_news = false
   for done, belief in beliefs {
-    invariant has_heard_news
-      == any talk in beliefs[..done] { is_news(talk, beliefs) and now - talk.when < 27 }
+    invariant has_heard_news == any at in 0..done { costs_trust(beliefs, at, now) }
 
     if not belief.shows_her_lying() { continue }
     is_recent = now - belief.when < fading_time
     if belief.basis is :seen {
       doubt += if is_recent { 2 } else { 1 }
     } else if is_recent and not has_seen_lately(belief.when, beliefs) {
-      has_heard_news = true
+      is_ignored =
+        belief.teller() is some(teller) and is_discredited(teller, belief.when, beliefs[..done])
+      if not is_ignored { has_heard_news = true }
     }
   }
 
@@ -188,6 +210,7 @@ fn Mind.care(self, told: Story) -> Int {
   match told.topic {
     :deed(tale) => if tale.virtue == @prizes { 3 } else { 1 }
     :lying => 2
+    :meddling => 0
     :troth(_) if told.tone == story.put_off => 0
     :feeling(other) | :troth(other) if other == @who => 2
     :feeling(other) if told.tone < 0 => if other.is_kin(@who) { 1 } else { 0 }

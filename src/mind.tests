@@ -87,3 +87,29 @@ test "the meddler believes no slander of their own, even when it comes back" {
     expect ivy.credence(heard(:ada, other)) == 3
   }
 }
+
+const unmasking = Story { about: :kit, topic: :meddling, tone: -2 }
+
+test "seeing the meddler unmasked takes all credit from their word for good, and hearing of it for nine days" {
+  (earlier, later) = (heard(:kit, deed(:dunn, :rent, 1), 5), heard(:kit, deed(:dunn, :rent, 1)))
+  for news in [
+    seen(unmasking, 100),
+    heard(:ivy, unmasking, 26),
+    heard(:you, unmasking.bent(:soured)),
+  ] {
+    expect weight(earlier, [news]) == 0 and weight(later, [news]) == 0
+    expect weight(heard(:lob, later.story), [news]) == 2 and trust_after([news]) == 3
+  }
+
+  for news in [heard(:ivy, unmasking, 27), heard(:ivy, unmasking.bent(:softened))] {
+    expect weight(earlier, [news]) == 2 and weight(later, [news]) == 2
+  }
+}
+
+test "an unmasked meddler's talk of her lying costs nothing, but what it had cost stays lost" {
+  expect trust_after([seen(unmasking), heard(:kit, scandal)]) == 3
+  expect trust_after([heard(:ivy, unmasking, 26), heard(:kit, scandal)]) == 3
+  expect trust_after([heard(:ivy, unmasking, 27), heard(:kit, scandal)]) == 2
+  expect trust_after([seen(unmasking), heard(:lob, scandal)]) == 2
+  expect trust_after([heard(:kit, scandal), seen(unmasking)]) == 2
+}

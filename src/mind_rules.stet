@@ -21,18 +21,37 @@ spec fn is_news(talk: Belief, beliefs: [Belief]) -> Bool {
   }
 }
 
+// Whether this belief takes all credit from that villager's word, during the watch `now`.
+spec fn discredits(belief: Belief, teller: Person, now: Int) -> Bool {
+  teller is not :you
+    and belief.story.about == teller
+    and belief.story.topic is :meddling
+    and belief.story.tone <= -2
+    and (belief.basis is :seen or now - belief.when < 27)
+}
+
+// Whether the belief at this position is news of her lying from the last nine days, whose teller
+// had credit as they told it.
+spec fn costs_trust(beliefs: [Belief], at: Int, now: Int) -> Bool {
+  talk = beliefs.get(at) else return false
+  is_news(talk, beliefs) and now - talk.when < 27 and every earlier in 0..at {
+    if talk.basis is :heard(teller, _) { not discredits(beliefs[earlier], teller, talk.when) }
+  }
+}
+
 // In the matchmaker, during the watch `now`.
 pub spec fn due_trust(now: Int, beliefs: [Belief]) -> Int {
   seen = beliefs.count(belief => is_scandal(belief) and belief.basis is :seen)
   seen_lately =
     beliefs.count(belief => is_scandal(belief) and belief.basis is :seen and now - belief.when < 27)
-  heard_lately = any talk in beliefs { is_news(talk, beliefs) and now - talk.when < 27 }
+  heard_lately = any at in 0..beliefs.size { costs_trust(beliefs, at, now) }
 
   max(3 - seen - seen_lately - if heard_lately { 1 } else { 0 }, 0)
 }
 
 spec fn due_faith(teller: Person, who: Person, now: Int, beliefs: [Belief]) -> Int {
   if teller is :you { return due_trust(now, beliefs) }
+  if any belief in beliefs { discredits(belief, teller, now) } { return 0 }
   if any belief in beliefs { belief.story.about == teller and is_wrong_to(who, belief) } {
     return 1
   }

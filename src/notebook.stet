@@ -23,6 +23,8 @@ pub type Entry =
   | proposal(position: Size)
   // A villager's memory, of which they said how they came by it, and the words that she asked in.
   | traced(MemoryId, asked: Story)
+  // The same, of a slander that they had made up.
+  | unmasked(MemoryId, asked: Story)
 
 pub type Outcome = owned | denied | exposed
 

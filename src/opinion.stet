@@ -37,7 +37,7 @@ fn heading(told: Story, who: Person) -> Heading {
       :kindness => :kindness
       :honesty => :honesty
     }
-    :lying => :honesty
+    :lying | :meddling => :honesty
     :feeling(other) => if other == who { :toward_me } else { :toward_others }
     :troth(_) => :troth
   }

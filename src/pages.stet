@@ -78,7 +78,8 @@ fn quoted(game: Village, id: MemoryId) -> Line {
 fn answers(game: Village, villager: Person) -> List<Line> {
   var ids = List<MemoryId>()
   for note in reverse game.notes {
-    if note.entry is :traced(id, _) and game.chronicle.memories[id].holder == villager {
+    if note.entry is :traced(id, _) | :unmasked(id, _)
+        and game.chronicle.memories[id].holder == villager {
       ids.push_unique(id)
     }
   }

@@ -15,7 +15,9 @@ pub data Past { natures: List<Nature>, chronicle: Chronicle }
 
 // A watch in which these people meet, and everybody else stays at home.
 type Scene { place: Place, cast: List<Person>, stories: List<Story> }
-  claim every told in @stories { @cast.has(told.about) and told.topic is not :lying }
+  claim every told in @stories {
+    @cast.has(told.about) and told.topic is not :lying | :meddling
+  }
 
 pub fn make(edit rng: Rng) -> Past {
   couples = pair_off(edit rng)

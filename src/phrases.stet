@@ -65,6 +65,13 @@ table lying(tone: Tone) -> Str {
   else => "meant no harm by that tale"
 }
 
+table meddling(tone: Tone) -> Str {
+  -3   => "would poison every match in the parish"
+  -2   => "was unmasked as the meddler"
+  -1   => "spoke out of turn about a match"
+  else => "only wants the young to choose well"
+}
+
 // Villagers speak of the player by her trade.
 fn name_in_story(person: Person) -> Str {
   if person is :you { "the matchmaker" } else { person.title }
@@ -78,6 +85,7 @@ pub fn clause(told: Story) -> Text {
     :feeling(other) => feeling(told.tone, name_in_story(other))
     :troth(other) => troth(told.tone, name_in_story(other))
     :lying => lying(told.tone)
+    :meddling => meddling(told.tone)
   }
 
   "{name_in_story(told.about)} {predicate}"

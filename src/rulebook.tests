@@ -70,6 +70,19 @@ fn denial_of(record: Chronicle, id: MemoryId) -> MemoryId {
   ) else panic("it was denied, but nobody asked")
 }
 
+fn Head.unmaskings_of(self, teller: Person?) -> List<Known> {
+  @known.filter(
+    known => known.story.topic is :meddling
+      and known.story.tone <= -2
+      and known.story.about == teller
+      and teller != :you
+  )
+}
+
+fn Head.gives_no_credit_to(self, teller: Person?) -> Bool {
+  @unmaskings_of(teller).any(known => known.teller is none or known.age < nine_days)
+}
+
 pub fn Head.trust(self) -> Int {
   scandals = @known.filter(known => known.story.topic is :lying and known.story.tone <= -2)
   sights = scandals.filter(known => known.teller is none)
@@ -77,6 +90,8 @@ pub fn Head.trust(self) -> Int {
   has_news = scandals.any(
     talk => talk.teller is not none
       and talk.age < nine_days
+      and not @unmaskings_of(talk.teller)
+        .any(news => news.id < talk.id and (news.teller is none or news.age < talk.age + nine_days))
       and sights.all(sight => sight.age >= talk.age + nine_days)
   )
   max(3 - lost - if has_news { 1 } else { 0 }, 0)
@@ -90,6 +105,7 @@ fn Head.is_wrong_to_face(self, known: Known) -> Bool {
 
 fn Head.faith_in(self, teller: Person) -> Int {
   if teller is :you { return @trust() }
+  if @gives_no_credit_to(teller) { return 0 }
   if @known.any(known => known.story.about == teller and @is_wrong_to_face(known)) { return 1 }
   if teller.home == @who.home { 3 } else { 2 }
 }
@@ -134,7 +150,7 @@ pub fn Head.weight(self, known: Known) -> Int {
 fn Head.heading(self, told: Story) -> Text {
   match told.topic {
     :deed(tale) => tale.virtue.name
-    :lying => "honesty"
+    :lying | :meddling => "honesty"
     :feeling(other) => if other == @who { "toward me" } else { "toward others" }
     :troth(_) => "troth"
   }
@@ -166,6 +182,7 @@ pub fn Head.partner_of(self, person: Person) -> Person? {
   for known in @known {
     if person == @who and known.teller is not none { continue }
     :troth(other) = known.story.topic else continue
+    if @gives_no_credit_to(known.teller) { continue }
     if known.story.about == person { pledges.push((other, known.story.tone)) }
     if other == person { pledges.push((known.story.about, known.story.tone)) }
   }

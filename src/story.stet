@@ -27,6 +27,7 @@ pub type Topic =
   | feeling(toward: Person)
   | troth(toward: Person)  // proposals and weddings
   | lying                  // only ever said of the matchmaker
+  | meddling               // only ever said of the meddler, once they're unmasked
 
 // How well a story speaks of its subject, from damning to glowing.
 pub type Tone = Int where -3 <= it <= 3 and it != 0
@@ -44,7 +45,7 @@ pub data Story { about: Person, topic: Topic, tone: Tone }
 pub fn Story.other(self) -> Person? {
   match @topic {
     :feeling(person) | :troth(person) => person
-    :deed(_) | :lying => none
+    :deed(_) | :lying | :meddling => none
   }
 }
 

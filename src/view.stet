@@ -121,7 +121,8 @@ fn help_dialog(edit app: App) {
 fn tidings_dialog(edit app: App, entry: Entry, rows: Size) {
   // The border and the hints take the rest.
   room = rows - 4
-  ui.dialog("tidings {entry}", "The whole village is talking", width: :fixed(78), () => {
+  title = if entry is :unmasked(_, _) { "The meddler" } else { "The whole village is talking" }
+  ui.dialog("tidings {entry}", title, width: :fixed(78), () => {
     ui.scroll("reasons", height: :at_most(room), () => {
       paragraph(diary.line(app.village, entry))
       if entry is :proposal(position) {

@@ -195,6 +195,10 @@ fn Village.note_sights(edit self, first: MemoryId) {
 // Something happens where this person is, in full view.
 fn Village.happen_beside(edit self, person: Person, told: Story) {
   proved require told.about == person and told.topic is not :lying
+  proved require if told.topic is :meddling {
+    @chronicle.memories.any(memory => memory.source is :slander and memory.holder == person)
+  }
+
   claim @unnoted_exposures() == (old self).unnoted_exposures()
 
   first = @chronicle.memories.size

@@ -565,8 +565,8 @@ fn unbeknown_to(villager: Person, village: Village, secrets: [(Person, Story)]) 
 
   known = village.mind_of(villager).beliefs
   for (holder, told) in sights {
-    // Troths and exposures don't happen in private.
-    if not others.has(holder) or told.topic is :troth(_) | :lying { continue }
+    // Troths, exposures and unmaskings don't happen in private.
+    if not others.has(holder) or told.topic is :troth(_) | :lying | :meddling { continue }
 
     // A listener who has had a story already cuts its teller short, which is the listener's doing.
     could_be_old_news = told.about != villager
@@ -838,7 +838,9 @@ fn due_leads(village: Village, villager: Person) -> Set<MemoryId> {
 
   for note in village.notes {
     if note.entry is :confrontation(id, _) { ids.add(id) }
-    if note.entry is :traced(id, _) { ids.extend(village.chronicle.trail(id).first_items(2)) }
+    if note.entry is :traced(id, _) | :unmasked(id, _) {
+      ids.extend(village.chronicle.trail(id).first_items(2))
+    }
   }
 
   for proposal in village.proposals {
@@ -897,11 +899,11 @@ test "in any year, every answer is true, and the trail ends at a witness, at her
       answer = entries_from(edit village, who, :trace(who, lead))[0]
       expect text_of([diary.line(village, answer)])
         .contains(`. ` + source + ", {when}: \"{words}\".")
+      expect (answer is :unmasked(_, _)) == (teller is none and memory.source is not :saw(_))
       if (teller else :you) is :you { break }
       lead = village.leads(teller else :you)
-          .first_where(next => next.clue is :traced and next.story == memory.story)
+          .first_where(next => next.id == memory.parent() and next.story == memory.story)
         else panic("the trail goes cold")
-      expect lead.id == memory.parent()
     }
   }
 }

@@ -34,7 +34,8 @@ fn Village.clues_in(self, entry: Entry) -> List<(MemoryId, Story, Clue)> {
     :heard(id) | :overheard(id, _) | :confided(id) | :gave_reason(id, _) => @step_up(id, :told)
     :confrontation(id, :owned | :denied) => [(id, memories[id].story, :told)]
     :told(id, _, _) => [(id, memories[id].story, :from_you)]
-    :traced(id, _) => [(id, memories[id].story, Clue.told)] + @step_up(id, :traced)
+    :traced(id, _) | :unmasked(id, _) =>
+      [(id, memories[id].story, Clue.told)] + @step_up(id, :traced)
     :proposal(position) => clues_in_answer(@proposals[position])
     else => []
   }
@@ -66,4 +67,11 @@ pub fn Village.objection_to_inquiry(self, villager: Person) -> Objection? {
 }
 
 // The answer is read from the chronicle, so it can't be false, and it makes no memory of hers.
-fn Village.trace(edit self, lead: Lead) { @note(:traced(lead.id, lead.story)) }
+// If they made it up, everybody there sees them unmasked.
+fn Village.trace(edit self, lead: Lead) {
+  memory = @chronicle.memories[lead.id]
+  if memory.source is not :slander { return @note(:traced(lead.id, lead.story)) }
+
+  @note(:unmasked(lead.id, lead.story))
+  @happen_beside(memory.holder, Story { about: memory.holder, topic: :meddling, tone: -2 })
+}
