@@ -15,8 +15,11 @@ pub type Question =
   | which_topic(listener: Person, subject: Person)
   | toward_whom(listener: Person, subject: Person)
   | how_tall(listener: Person, subject: Person, Topic)
-  | whom_to_inquire_about(listener: Person)
-  | which_lead(listener: Person, subject: Person)
+  | whom_to_inquire_about(listener: Person, Inquiry)
+  | which_lead(listener: Person, subject: Person, Inquiry)
+
+// "Who told you that?", or "Have it out with them."
+pub type Inquiry = source | dispute
 
 pub type Choice = next(Question) | act(Action) | visit(Person)
 
@@ -73,15 +76,17 @@ pub fn of(game: Village, question: Question) -> Menu {
       ),
     }
     :how_tall(listener, subject, topic) => lies_menu(listener, subject, topic)
-    :whom_to_inquire_about(listener) => inquiry_menu(game, listener)
-    :which_lead(listener, subject) => leads_menu(game, listener, subject)
+    :whom_to_inquire_about(listener, inquiry) => inquiry_menu(game, listener, inquiry)
+    :which_lead(listener, subject, inquiry) => leads_menu(game, listener, subject, inquiry)
   }
 }
 
 // What to tell the player, if the question's menu has nothing in it.
 pub fn why_empty(question: Question) -> Text {
   match question {
-    :whom_to_inquire_about(listener) =>
+    :whom_to_inquire_about(listener, :dispute) =>
+      "You know of no hearsay that {listener.title} could put to anybody here."
+    :whom_to_inquire_about(listener, :source) =>
       "You know of no story that {listener.title} has. Listen to them first."
     else => "You have nothing of the kind to tell yet. Listen to people first."
   }
@@ -177,8 +182,12 @@ fn lies_menu(listener: Person, subject: Person, topic: Topic) -> Menu {
   Menu { title: "Swear to {listener.title} that…", items }
 }
 
-fn inquiry_menu(game: Village, listener: Person) -> Menu {
-  leads = game.leads(listener)
+fn leads_for(game: Village, listener: Person, inquiry: Inquiry) -> List<Lead> {
+  if inquiry is :source { game.leads(listener) } else { game.disputes(listener) }
+}
+
+fn inquiry_menu(game: Village, listener: Person, inquiry: Inquiry) -> Menu {
+  leads = leads_for(game, listener, inquiry)
   var items = List<Item>()
   for subject in Person.all {
     count = leads.count(lead => lead.story.about == subject)
@@ -187,25 +196,37 @@ fn inquiry_menu(game: Village, listener: Person) -> Menu {
       person_item(
         subject,
         count.with_noun("story", "stories"),
-        :next(:which_lead(listener, subject)),
+        :next(:which_lead(listener, subject, inquiry)),
       )
     )
   }
 
-  Menu { title: "Ask {listener.title} who told them a story of whom?", items }
-}
-
-fn leads_menu(game: Village, listener: Person, subject: Person) -> Menu {
-  var items = List<Item>()
-  for lead in game.leads(listener).filter(lead => lead.story.about == subject) {
-    items.push(Item {
-      key: digit(items.size),
-      label: lead_label(lead),
-      choice: :act(:trace(listener, lead)),
-    })
+  title: Text = match inquiry {
+    :source => "Ask {listener.title} who told them a story of whom?"
+    :dispute => "With whom should {listener.title} have it out?"
   }
 
-  Menu { title: "Ask {listener.title} who told them that…", items }
+  Menu { title, items }
+}
+
+fn leads_menu(game: Village, listener: Person, subject: Person, inquiry: Inquiry) -> Menu {
+  var items = List<Item>()
+  for lead in leads_for(game, listener, inquiry).filter(lead => lead.story.about == subject) {
+    action: Action = if inquiry is :source {
+      :trace(listener, lead)
+    } else {
+      :have_out(listener, lead.id)
+    }
+
+    items.push(Item { key: digit(items.size), label: lead_label(lead), choice: :act(action) })
+  }
+
+  title: Text = match inquiry {
+    :source => "Ask {listener.title} who told them that…"
+    :dispute => "Have {listener.title} ask {subject.title} if it's true that…"
+  }
+
+  Menu { title, items }
 }
 
 fn lead_label(lead: Lead) -> Line {

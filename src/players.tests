@@ -127,6 +127,8 @@ pub fn set_up(edit game: Village, move: Move) -> Action {
     1 => :ask(villager, told.about)
     2 if not stock.is_empty() => :pass_on(villager, stock[choice % stock.size])
     4 if not leads.is_empty() => :trace(villager, leads[(choice / 6) % leads.size])
+    5 if villager is not :you and game.disputes(villager).last() is some(lead) =>
+      :have_out(villager, lead.id)
     else => :listen(villager)
   }
 

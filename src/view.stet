@@ -60,6 +60,7 @@ fn village_screen(edit app: App, columns: Size, rows: Size) {
       ("s", "secret"),
       ("f", "fib"),
       ("w", "who told you?"),
+      ("d", "have it out"),
     ])
     hints([
       ("Space", "wait"),
@@ -230,7 +231,11 @@ fn talking_keys(edit app: App) {
   }
 
   if ui.is_pressed(:char('w')) and app.confidant() is some(listener) {
-    app.choose(:next(:whom_to_inquire_about(listener)))
+    app.choose(:next(:whom_to_inquire_about(listener, :source)))
+  }
+
+  if ui.is_pressed(:char('d')) and app.confidant() is some(listener) {
+    app.choose(:next(:whom_to_inquire_about(listener, :dispute)))
   }
 }
 

@@ -390,7 +390,7 @@ test "in any village, every story that she could pass on can be read whole" (see
 test "in any village, every story that she could ask about can be read whole" (seed: u64) {
   var game = Table.new(players.played_year(seed, :lying, :meddled))
   game.app.tab = none
-  for subject in Person.all { game.expect_whole_menu(:which_lead(:ada, subject)) }
+  for subject in Person.all { game.expect_whole_menu(:which_lead(:ada, subject, :source)) }
 }
 
 test "Esc backs out of a menu a step at a time, and takes no time" {
@@ -399,7 +399,7 @@ test "Esc backs out of a menu a step at a time, and takes no time" {
 }
 
 test "talking to nobody takes no time" {
-  screen = screen_after(each("8l", "8a", "8p", "8s", "8f", "8w"))
+  screen = screen_after(each("8l", "8a", "8p", "8s", "8f", "8w", "8d"))
   expect screen.contains("nobody here") and screen.contains("Spring 1, morning")
 }
 
@@ -819,4 +819,36 @@ test "an elder who only passed on an ill story, or soured one, isn't unmasked, e
   }
 
   expect was_soured.size == 2
+}
+
+test "d waits for the subject to be there, and her own lie can get her caught" {
+  var game = Table.new(Village.new(3, :gentle))
+  expect game.press("vafd33va").contains("Well: Ada")
+  expect not game.app.village.company().has(:dunn)
+  expect game.press("d").contains("You know of no hearsay that Ada could put to anybody here.")
+
+  game.wait_until(calendar.year_start + 3)
+  screen = game.press("va")
+  expect screen.contains("Spring 2, morning") and screen.contains("Mill: Ada Dunn")
+  _ = game.press("dd")
+  _ = game.pick("Dunn calmed a kicking mule")
+  expect words_of_dialog(game.press("")).contains(
+    "Ada confronts Dunn with the talk that Dunn calmed a kicking mule. It's denied, and you swore to it."
+  )
+
+  expect game.press("\rva").contains("Ada distrusts you")
+  caught = game.app.village
+  expect caught.now() == calendar.year_start + 4
+  expect game.press(each("w", "d")).contains("Ada distrusts you, and won't do that for you.")
+  expect game.app.village == caught
+
+  game.wait_until(calendar.year_end)
+  game.open_tree("Spring 1", "Dunn calmed a kicking mule")
+  expect game.press("").contains("Dunn was confronted with it")
+}
+
+test "every key's hint fits the smallest screen" {
+  screen = screen_after("")
+  expect screen.contains("w who told you?  d have it out") and screen.contains("? help  q quit")
+  expect not screen.contains("…")
 }

@@ -1,4 +1,5 @@
-// Following a story back: what the matchmaker knows that each villager has, and asking about it.
+// Following a story back: what the matchmaker knows that each villager has, asking who told
+// them, and getting them to have it out.
 part of village
 
 // How she knows that they have it.
@@ -60,6 +61,20 @@ fn clues_in_answer(proposal: Proposal) -> List<(MemoryId, Story, Clue)> {
     + reasons.map(reason => (reason.belief.id, reason.belief.story, Clue.reason))
 }
 
+// Those of the leads that this villager could put to somebody who's here. Each has the id of the
+// memory that they'd put, which is another telling of it if they no longer go by that one.
+pub fn Village.disputes(self, villager: Person) -> List<Lead> {
+  asker = @mind_of(villager)
+  company = @company().filter(other => other != villager)
+  @leads(villager).filter_map(lead => {
+    held = @chronicle.memories[lead.id].story
+    if held.about != lead.story.about or not company.has(held.about) { return none }
+    tellings = asker.beliefs.filter(belief => belief.story == held and asker.is_unsettled(belief))
+    telling = try (tellings.first_where(belief => belief.id == lead.id) else tellings.last())
+    Lead { ..lead, id: telling.id }
+  })
+}
+
 // Whether this villager trusts her enough to be questioned.
 pub fn Village.objection_to_inquiry(self, villager: Person) -> Objection? {
   if @objection_to_talking(villager) is some(objection) { return objection }
@@ -74,4 +89,14 @@ fn Village.trace(edit self, lead: Lead) {
 
   @note(:unmasked(lead.id, lead.story))
   @happen_beside(memory.holder, Story { about: memory.holder, topic: :meddling, tone: -2 })
+}
+
+fn Village.have_out(edit self, villager: Person, id: MemoryId) {
+  require @chronicle.memories[id].story.about is not :you
+
+  asker = @mind_of(villager)
+  @confront(
+    asker,
+    asker.beliefs.first_where(belief => belief.id == id) else panic("it isn't theirs"),
+  )
 }

@@ -8,6 +8,7 @@ pub type Action =
   | pass_on(Person, MemoryId)
   | lie(Person, Story)
   | trace(Person, Lead)
+  | have_out(Person, MemoryId)
 
 pub type Objection =
   | year_is_over
@@ -30,8 +31,10 @@ pub fn Village.objection(self, action: Action) -> Objection? {
       if memory.holder is not :you { return :not_her_memory }
       @objection_to_subject(villager, memory.story.about)
     }
-    :trace(villager, lead) if not @leads(villager).has(lead) => :not_on_offer
-    :trace(villager, _) => @objection_to_inquiry(villager)
+    :trace(villager, lead) => @objection_to_inquiry(villager)
+      else if @leads(villager).has(lead) { none } else { :not_on_offer }
+    :have_out(villager, id) => @objection_to_inquiry(villager)
+      else if @disputes(villager).any(lead => lead.id == id) { none } else { :not_on_offer }
   }
 }
 
@@ -49,7 +52,7 @@ fn Village.talk(edit self, action: Action, edit rng: Rng) {
     :ask(villager, subject) => villager != subject
     :lie(villager, told) => villager != told.about
     :pass_on(villager, id) => not is_brought_home(@chronicle, id, villager)
-    :wait | :listen(_) | :trace(_, _) => true
+    :wait | :listen(_) | :trace(_, _) | :have_out(_, _) => true
   }
 
   claim before Chronicle.tell(record, parent, listener, _) {
@@ -86,6 +89,7 @@ fn Village.talk(edit self, action: Action, edit rng: Rng) {
     :pass_on(villager, id) => @pass_on(villager, id)
     :lie(villager, told) => @pass_on(villager, @chronicle.invent(told))
     :trace(_, lead) => @trace(lead)
+    :have_out(villager, id) => @have_out(villager, id)
   }
 }
 
