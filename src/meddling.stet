@@ -7,7 +7,9 @@ import ./folk { Person, Virtue }
 import ./mind { Mind }
 import ./story { Story, Tone }
 
-// The chance in percent of telling a bystander, in a watch when neither of a pair can be reached.
+// Chances in percent: of meddling in a watch when the matchmaker is elsewhere, and then of telling
+// a bystander, if none of a pair is within reach. README.md's counts of wins depend on these.
+const meddling_chance = 30
 const bystander_chance = 30
 
 // How long they leave a slander to work, before they tell the same person another.
@@ -58,7 +60,7 @@ pub fn choose_slander(
   company: [Person],
   edit rng: Rng,
 ) -> Slander? {
-  if company.has(:you) { return none }
+  if company.has(:you) or not dice.happens(edit rng, meddling_chance) { return none }
   marks = marks_of(meddler)
 
   // A mild story is seldom put to its subject, so it lasts.

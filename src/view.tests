@@ -754,7 +754,7 @@ fn Table.is_unsettled(self, villager: Person, belief: mind.Belief) -> Bool {
 }
 
 test "unmasking the meddler alone leaves a doubt standing, and doing it at a feast clears it" {
-  (start, single, doubt) = first_direct_doubt(2)
+  (start, single, doubt) = first_direct_doubt(4)
   elder = doubt.teller() else panic("it isn't hearsay")
   var game = Table.new(start)
   expect game.ask_source(single, doubt.story).contains("{elder.title} told {single.title}, on ")

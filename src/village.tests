@@ -2,8 +2,10 @@ import ./diary
 import ./pages
 import ./phrases
 import ./players { Conscience, Move, played_year }
+import ./recipes
 import ./reckoning
 import ./rulebook { Head }
+import ./rumors
 
 fn idle_year(seed: u64) -> Village {
   var village = Village.new(seed)
@@ -974,4 +976,29 @@ test "in any year, she can have out just what the rulebook calls unsettled, and 
   moves: List<Move>,
 ) {
   expect_due_disputes(seed, year, moves)
+}
+
+test "in any year of inquiry, only the meddler is unmasked, and every answer is the rulebook's" (
+  seed: u64,
+) {
+  village = recipes.played_year(seed, :praise_and_inquiry, :meddled)
+  record = village.chronicle
+  expect_proposals_explained(village)
+  _ = expect_fair_slanders(village)
+  expect village.times_caught() == 0
+    and not rumors.all(record).any(rumor => rumor.origin is :lie(_))
+
+  unmaskings = record.events.filter(event => event.story.topic is :meddling)
+  expect unmaskings.map(event => event.when)
+    == village.notes.filter(note => note.entry is :unmasked(_, _)).map(note => note.when)
+  for event in unmaskings {
+    expect event.story.about == village.meddler
+    for onlooker in record.watches[event.when].people_at(event.place) {
+      if onlooker is :you { continue }
+      thinker = village.mind_of(onlooker)
+      expect thinker.beliefs.all(
+        belief => belief.teller() != village.meddler or thinker.credence(belief) == 0
+      )
+    }
+  }
 }
