@@ -16,24 +16,31 @@ pub fn lines() -> List<Line> {
         ink.strong,
       ),
     ],
-    [run("Ada, Bram, Cora, Dunn, Elsa, Finn, Gwen and Hugh are single. Two may wed")],
-    [run("unless they're kin. They suit if each truly has the virtue the other prizes.")],
-    [],
-    key("v", "Visit somebody. Digits and arrows walk, and Tab turns to another."),
+    [run("Ada to Hugh are single. Two who aren't kin may wed, and suit if each truly")],
+    [
+      run(
+        "has the virtue the other prizes. They court and say yes at +{opinion.smitten}, propose at"
+      ),
+    ],
+    [
+      run(
+        "+{opinion.in_love}, and wed at a feast. Only the best and worst story of each kind count."
+      ),
+    ],
+    [run("Talk fades, but grudges don't. Friends sweeten a story, and enemies sour it.")],
+    key("v", "Visit. Digits and arrows walk, at no cost in time, and Tab turns."),
     key("l", "Listen: first to what they want, then to their secrets, and to news."),
     key("a", "Ask what they think of somebody. A warm word is worth carrying."),
     key("p  s", "Pass on praise or a secret. The virtue they prize counts threefold."),
     key("f", "Fib. If they check and it's denied, all your words count for less."),
-    key("Space", "Wait, watch and overhear. r lets time run. Walking takes no time."),
-    key("n", "Open your notebook. q quits, and the game saves itself."),
-    [],
-    [
-      run(
-        "They court and say yes at +{opinion.smitten}, propose at +{opinion.in_love}, and wed at the next feast."
-      ),
-    ],
-    [run("Only the best and the worst story of each kind count, so vary your praise.")],
-    [run("Talk fades, but grudges don't. Friends sweeten a story as they retell it,")],
-    [run("and enemies sour it, so mind whom you tell, and whom you believe.")],
+    key("w", "Who told you that? Follow a story they have back, a step at a time."),
+    key("d", "Have it out: they put hearsay to its subject, who must be here too."),
+    key("Space", "Wait, watch and overhear. r lets time run. n opens your notebook."),
+    [run("Talk takes a watch. w and d need somebody who trusts you, or is only wary.")],
+    [run("An elder, the meddler, slanders couples behind your back. Hearsay against")],
+    [run("the prized virtue is a doubt, which turns a yes into \"not yet\": the suitor")],
+    [run("waits three days, or the wedding a feast. Clear it with d, or trace it with")],
+    [run("w to unmask the meddler. Those who see that never believe them again, and")],
+    [run("hearers don't for nine days. --new --gentle has no meddler and no \"not yet\".")],
   ]
 }

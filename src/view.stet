@@ -108,8 +108,7 @@ fn run_time(edit app: App) {
 fn help_dialog(edit app: App) {
   ui.dialog("help", "The Village Matchmaker", width: :fixed(80), () => {
     for line in help.lines() { paragraph(line) }
-    ui.label("")
-    hints([("Enter", "play"), ("q", "quit")])
+    hints([("Enter", "play"), ("q", "quit (the game saves itself)")])
     for key in [Key.enter, :escape, :char(' '), :char('?')] {
       if ui.is_pressed(key) { app.is_reading_help = false }
     }

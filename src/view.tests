@@ -625,6 +625,17 @@ test "rumors can be narrowed to one villager, or to the matchmaker's own" {
 test "? explains the game, in lines that fit" {
   screen = screen_after("?")
   for line in help.lines() { expect screen.contains(line.map(part => part.text).join("")) }
+  for words in [
+    "w  Who told you that?",
+    "d  Have it out",
+    "meddler",
+    "doubt",
+    "--gentle",
+    "Enter play",
+  ] {
+    expect screen.contains(words)
+  }
+
   expect screen_after("?\r") == screen_after("")
 }
 
