@@ -112,7 +112,7 @@ fn is_accounted_for(watches: [Whereabouts], events: [Event], memories: [Memory],
       and were_together(watches, memory.when, memories[parent].holder, memory.holder)
       and memories[parent].story.bent(bend) == memory.story
     :invented => memory.holder is :you
-    :slander => memory.holder is not :you
+    :slander => folk.elders.has(memory.holder)
   }
 }
 
@@ -182,7 +182,7 @@ pub fn Chronicle.invent(edit self, story: Story) -> MemoryId {
 
 // The meddler makes something up.
 pub fn Chronicle.slander(edit self, meddler: Person, story: Story) -> MemoryId {
-  require meddler is not :you
+  require folk.elders.has(meddler)
 
   @memories.push(Memory { holder: meddler, when: @now(), story, source: :slander })
   @memories.size - 1

@@ -69,6 +69,7 @@ pub type Talk = confront(doubt: Belief) | remark(Tone) | gossip | small_talk
 
 pub fn choose_talk(speaker: Mind, other: Person, edit rng: Rng) -> Talk {
   claim if result is :confront(doubt) { speaker.beliefs.has(doubt) and doubt.story.about == other }
+  claim if result is :confront(doubt) { doubt.basis is :heard(_, _) }
 
   // Nobody picks a quarrel without a grudge, or pays a compliment that they don't mean.
   claim if result is :remark(tone) {

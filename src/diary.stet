@@ -124,6 +124,17 @@ fn inquiry(game: Village, id: MemoryId, asked: Story) -> Line {
 
 // How a villager came by this memory, which is one step up its family tree.
 pub fn provenance(game: Village, id: MemoryId) -> Line {
+  // It names the real teller, or says how it began, and gives the words that the villager had.
+  claim result.has(quote(game.chronicle.memories[id].story))
+  claim match game.chronicle.memories[id].source {
+    :told(parent, _) if game.chronicle.memories[parent].holder is :you =>
+      result[0].text == "You told "
+    :told(parent, _) =>
+      result[0] == name(game.chronicle.memories[parent].holder) and result[1].text == " told "
+    :saw(_) => result[1].text == " saw it"
+    :invented | :slander => result[1].text == " made it up"
+  }
+
   memory = game.chronicle.memories[id]
   source: Line = match memory.source {
     :saw(_) => [name(memory.holder), run(" saw it")]

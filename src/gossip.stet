@@ -34,7 +34,9 @@ pub fn relish(told: Story) -> Int {
 pub fn news_for(teller: Mind, listener: Person) -> List<Belief> {
   claim every belief in result { teller.beliefs.has(belief) }
 
-  claim every belief in result { belief.story.about != teller.who }
+  claim every belief in result {
+    belief.story.about != teller.who and belief.basis is not :made_up
+  }
 
   // Chronicle.is_confrontation relies on this.
   claim every belief in result { belief.story.about != listener }
@@ -136,6 +138,7 @@ pub fn worst_enemy(thinker: Mind) -> Person? {
 // Recent hearsay about somebody that they haven't yet put to that person.
 pub fn fresh_hearsay(asker: Mind, subject: Person) -> List<Belief> {
   claim every belief in result { asker.beliefs.has(belief) and belief.story.about == subject }
+  claim every belief in result { belief.basis is :heard(_, _) }
 
   asker.beliefs.filter(
     belief => belief.story.about == subject

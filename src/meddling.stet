@@ -30,8 +30,12 @@ fn shows_a_match(told: Story) -> Bool {
 // Each of every pair that they know of, unless they believe that one is married or pledged
 // elsewhere.
 fn marks_of(meddler: Mind) -> List<Mark> {
+  claim every mark in result { mark.who != mark.suitor }
+
   var marks = List<Mark>()
   for belief in meddler.beliefs {
+    invariant every mark in marks { mark.who != mark.suitor }
+
     if not shows_a_match(belief.story) or meddler.credence(belief) == 0 { continue }
     other = belief.story.other() else continue
     marks.push_unique(Mark { who: other, suitor: belief.story.about })
@@ -60,6 +64,15 @@ pub fn choose_slander(
   company: [Person],
   edit rng: Rng,
 ) -> Slander? {
+  // It's an ill deed, and it's told behind the backs of both the matchmaker and its subject.
+  claim if result is some(slander) {
+    slander.story.topic is :deed(_)
+      and slander.story.tone < 0
+      and not company.has(:you)
+      and company.has(slander.listener)
+      and slander.listener != slander.story.about
+  }
+
   if company.has(:you) or not dice.happens(edit rng, meddling_chance) { return none }
   marks = marks_of(meddler)
 
@@ -97,6 +110,10 @@ fn untold(
   virtue: Virtue,
   tone: Tone,
 ) -> List<Story> {
+  claim every told in result {
+    told.about == subject and told.topic is :deed(_) and told.tone == tone
+  }
+
   deeds = story.tales_of(virtue).map(tale => Story { about: subject, topic: :deed(tale), tone })
   deeds.filter(
     told => not meddler.slanders.any(

@@ -48,6 +48,7 @@ pub spec fn is_grounded(thinker: Mind, of: Person, reason: Reason) -> Bool {
   thinker.beliefs.has(reason.belief)
     and reason.belief.story.about == of
     and reason.weight == thinker.weigh(reason.belief)
+    and reason.belief.basis is not :made_up
 }
 
 // Whether the belief is among the reasons, or else one like it that counts for at least as much.

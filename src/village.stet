@@ -35,6 +35,8 @@ pub type Village {
 pub Village is Bytes { is_saved = true }
 
 pub fn Village.new(seed: u64, year: Year = :gentle) -> Village {
+  claim result.year() == year
+
   var rng = random.stream(seed, 0)
   past.Past { natures, chronicle } = past.make(edit rng)
   var village = Village { seed, natures, chronicle, whereabouts: Whereabouts.at_home() }
@@ -136,10 +138,18 @@ pub fn Village.play(edit self, action: Action) {
   }
 
   // A villager is brought a story of themselves only by somebody who chose to confront them with
-  // it, so that's what a family tree can call it.
+  // it, or whom she got to, so that's what a family tree can call it.
   claim before Chronicle.tell(record, parent, listener, _) {
-    is_asked_if_own(record, parent, listener)
+    is_asked_if_own(record, parent, listener) or (action is :have_out(_, id) and id == parent)
   }
+
+  // Only the meddler makes up a slander, and never tells one where she's standing.
+  claim @meddler == old @meddler
+  claim before Chronicle.slander(_, teller, _) { teller == old @meddler }
+  claim before Chronicle.tell(record, parent, _, _) { not is_slander_before_her(record, parent) }
+
+  // Nobody is unmasked, but for the very slander of theirs that she's asking about.
+  claim before Chronicle.happen(record, _, told, _) { is_unmasked_justly(record, told, action) }
 
   // Nobody is promised without saying yes, or married unless both say it at the altar, or
   // jilted unless one says no there.

@@ -84,6 +84,18 @@ pub fn Village.objection_to_inquiry(self, villager: Person) -> Objection? {
 // The answer is read from the chronicle, so it can't be false, and it makes no memory of hers.
 // If they made it up, everybody there sees them unmasked.
 fn Village.trace(edit self, lead: Lead) {
+  // The answer is always written down, and it's an unmasking just if they made the story up.
+  claim @notes.get((old @notes).size)?.entry
+    == if (old @chronicle).memories[lead.id].source is :slander {
+      Entry.unmasked(lead.id, lead.story)
+    } else {
+      Entry.traced(lead.id, lead.story)
+    }
+
+  // Any other answer gives nobody a memory, so she has nothing new to pass on.
+  claim (old @chronicle).memories[lead.id].source is :slander or @chronicle == old @chronicle
+  claim @unnoted_exposures() == (old self).unnoted_exposures()
+
   memory = @chronicle.memories[lead.id]
   if memory.source is not :slander { return @note(:traced(lead.id, lead.story)) }
 
@@ -93,6 +105,7 @@ fn Village.trace(edit self, lead: Lead) {
 
 fn Village.have_out(edit self, villager: Person, id: MemoryId) {
   require @chronicle.memories[id].story.about is not :you
+  require @chronicle.memories[id].source is :told(_, _)
 
   asker = @mind_of(villager)
   @confront(

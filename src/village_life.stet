@@ -27,6 +27,18 @@ fn Village.live(edit self, villager: Person, edit rng: Rng) {
 
 // Returns whether they spent the watch on it.
 fn Village.meddle(edit self, meddler: Person, edit rng: Rng) -> Bool {
+  claim @unnoted_exposures() == (old self).unnoted_exposures()
+  claim before meddling.choose_slander(plotter, _, company, _) {
+    plotter == (old self).mind_of(meddler) and company == (old @chronicle).company_of(meddler)
+  }
+
+  claim before Chronicle.tell(record, parent, listener, bend) {
+    bend is :faithful
+      and listener is not :you
+      and not is_brought_home(record, parent, listener)
+      and not is_slander_before_her(record, parent)
+  }
+
   thinker = @mind_of(meddler)
   wishes = folk.singles.map(single => @nature_of(single).prizes)
   slander = meddling.choose_slander(thinker, wishes, @chronicle.company_of(meddler), edit rng)
@@ -59,6 +71,7 @@ fn Village.converse(edit self, villager: Person, other: Person, edit rng: Rng) {
     is_asked_if_own(record, parent, listener)
   }
 
+  claim before Chronicle.tell(record, parent, _, _) { not is_slander_before_her(record, parent) }
   claim before Village.note(village, entry) { is_fair(village, entry) }
   claim before Chronicle.deny(record, id) { is_exposed_if_lie(record, id) }
   claim before Village.note(_, entry) { entry is not :wish(_, _) }
@@ -66,6 +79,7 @@ fn Village.converse(edit self, villager: Person, other: Person, edit rng: Rng) {
     if record.memories.get(parent) is some(had) { not tells_of_self(had, listener, bend) }
   }
 
+  claim before Chronicle.happen(_, _, told, _) { told.topic is not :meddling }
   claim before Chronicle.happen(_, _, _, onlookers) {
     onlookers == Person.all or not onlookers.has(:you)
   }
@@ -96,6 +110,8 @@ fn Village.converse(edit self, villager: Person, other: Person, edit rng: Rng) {
 // to it, she's caught in a lie before everybody there, whether she's there herself or not.
 fn Village.confront(edit self, asker: Mind, doubt: Belief) {
   proved require @is_mind_now(asker) and asker.beliefs.has(doubt) and doubt.story.about is not :you
+  proved require doubt.basis is :heard(_, _)
+  claim before Village.note(_, entry) { entry is not :wish(_, _) }
   claim @unnoted_exposures() == (old self).unnoted_exposures()
   claim before Village.note(village, entry) { is_fair(village, entry) }
   claim before Chronicle.deny(record, id) { is_exposed_if_lie(record, id) }
@@ -155,6 +171,7 @@ pub fn Village.times_caught(self) -> Size {
 
 fn Village.chat(edit self, teller: Mind, listener: Person, edit rng: Rng) {
   proved require @is_mind_now(teller)
+  claim before Chronicle.tell(record, parent, _, _) { not is_slander_before_her(record, parent) }
   claim before Chronicle.tell(record, parent, _, bend) {
     bend is :faithful or is_bent_by(teller, record, parent, bend)
   }

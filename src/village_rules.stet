@@ -110,3 +110,18 @@ spec fn was_refused_at_altar(person: Person) -> Bool {
       and (put.asked == person or put.suitor == person)
   }
 }
+
+// Whether this is a slander in its maker's mouth, with the matchmaker standing by.
+spec fn is_slander_before_her(record: Chronicle, parent: MemoryId) -> Bool {
+  record.memories.get(parent) is some(had)
+    and had.source is :slander
+    and record.are_together(had.holder, :you)
+}
+
+spec fn is_unmasked_justly(record: Chronicle, told: Story, action: Action) -> Bool {
+  told.topic is not :meddling
+    or (action is :trace(_, lead)
+      and record.memories.get(lead.id) is some(asked)
+      and asked.source is :slander
+      and asked.holder == told.about)
+}

@@ -51,20 +51,34 @@ fn Village.talk(edit self, action: Action, edit rng: Rng) {
   proved require match action {
     :ask(villager, subject) => villager != subject
     :lie(villager, told) => villager != told.about
-    :pass_on(villager, id) => not is_brought_home(@chronicle, id, villager)
+    :pass_on(villager, id) =>
+      not is_brought_home(@chronicle, id, villager) and @chronicle.memories.get(id)?.holder == :you
     :wait | :listen(_) | :trace(_, _) | :have_out(_, _) => true
   }
 
   claim before Chronicle.tell(record, parent, listener, _) {
-    not is_brought_home(record, parent, listener)
+    not is_brought_home(record, parent, listener) or (action is :have_out(_, id) and id == parent)
   }
 
-  claim before Village.note(_, entry) { entry is not :confrontation(_, _) }
+  claim before Village.note(_, entry) {
+    entry is not :confrontation(_, _) or action is :have_out(_, _)
+  }
+
+  claim before Chronicle.tell(record, parent, _, bend) { is_caused(record, parent, bend) }
+  claim before Chronicle.tell(record, parent, _, _) { not is_slander_before_her(record, parent) }
+  claim before Chronicle.happen(record, _, told, _) { is_unmasked_justly(record, told, action) }
   claim @unnoted_exposures() == (old self).unnoted_exposures()
 
   // Nothing that she says gets a show of feeling, private or public, from anybody who distrusts
-  // her.
-  claim before Chronicle.happen(_, _, told, _) { (old self).was_open_hearted(told.about) }
+  // her. Only a confrontation or an unmasking can make a scene, and that's in full view.
+  claim before Chronicle.happen(_, _, told, onlookers) {
+    if action is :trace(_, _) | :have_out(_, _) {
+      onlookers == Person.all or not onlookers.has(:you)
+    } else {
+      (old self).was_open_hearted(told.about)
+    }
+  }
+
   claim before Chronicle.tell(record, parent, listener, bend) {
     if record.memories.get(parent) is some(had) and bares_heart(had, listener, bend) {
       (old self).was_open_hearted(had.holder)
@@ -96,8 +110,12 @@ fn Village.talk(edit self, action: Action, edit rng: Rng) {
 fn Village.listen(edit self, villager: Person, edit rng: Rng) {
   claim @unnoted_exposures() == (old self).unnoted_exposures()
   claim before Chronicle.tell(record, parent, _, bend) { is_caused(record, parent, bend) }
+  claim before Chronicle.tell(record, parent, _, _) { not is_slander_before_her(record, parent) }
 
-  claim before Chronicle.happen(_, _, told, _) { (old self).was_open_hearted(told.about) }
+  claim before Chronicle.happen(_, _, told, _) {
+    told.topic is :feeling(_) and (old self).was_open_hearted(told.about)
+  }
+
   claim before Chronicle.tell(record, parent, listener, bend) {
     if record.memories.get(parent) is some(had) and bares_heart(had, listener, bend) {
       (old self).was_open_hearted(had.holder)
