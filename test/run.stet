@@ -55,6 +55,7 @@ fn main() {
 
   // Enter dismisses any news of proposals, and Space does nothing once the year is over.
   game.press(" {"\r".repeat(8)}".repeat(110), "that you hoped for")
+  game.press("", "The meddler was ")
   game.press("2\r", "The truth: ")
   game.quit()
 }
