@@ -50,7 +50,7 @@
 - A gentle year has no meddler, and doubts hold nobody back in it. A year that was saved before there were meddlers is gentle, and N begins a year of the same kind as the last.
 - The meddler is the elder that the village's number picks, and is named only when unmasked and at year's end.
 - The meddler learns of a pair by seeing or believing that one is sweet on the other, has been told "not yet" or is promised. They then make up ill deeds of each, in the virtue that the other prizes, and tell them to that other or to somebody who may pass them on. They never do so where I'm standing.
-- The meddler believes no slander of their own, even when it comes back to them milder or worse. To anybody else it's ordinary hearsay, and its denial unmasks nobody.
+- The meddler believes no slander of their own, even when it comes back to them milder or worse. If it comes back pinned on somebody else, they don't know it for theirs. To anybody else it's ordinary hearsay, and its denial unmasks nobody.
 - A doubt is hearsay that a suitor fails in the virtue that the hearer prizes, which they still believe and haven't put to the suitor. A story that was owned up to is no doubt, whoever else tells it. One that was denied is a doubt again if I repeat it.
 - A doubt turns a yes into "not yet", which is kept with all of that villager's doubts, and leaves no grudge. The suitor waits three days to ask them again. At the altar a no from either comes first, and one answer is kept. The wedding waits for the next feast, and a couple that's still waiting at year's end doesn't count.
 - `w` and `d` take a watch, and need two points of trust on the screen. With less, or nothing to choose, I'm told why and no time passes.
