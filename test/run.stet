@@ -1,5 +1,5 @@
-// Plays the built program, PROGRAM, on a terminal of its own: a visit, a restart, the rest of the
-// year and a rumor's family tree.
+// Plays the built program, PROGRAM, on a terminal of its own: a visit, a restart, a question, the
+// rest of the year and a rumor's family tree.
 import exec
 import settings
 import tasks
@@ -52,10 +52,16 @@ fn main() {
   game = Game.start()
   game.press("", "Spring 1, noon")
   game.press("", "Ada confides")
+  game.press("vapd1", "You tell Ada: Dunn ")
+  game.press("vawd", "Ask Ada who told them that")
+  game.press("1", "Spring 2, morning")
 
   // Enter dismisses any news of proposals, and Space does nothing once the year is over.
   game.press(" {"\r".repeat(8)}".repeat(110), "that you hoped for")
   game.press("", "The meddler was ")
-  game.press("2\r", "The truth: ")
+
+  // The one rumor that she told is sure to begin with a truth, where another might be a slander.
+  game.press("2y", "only those that you told")
+  game.press("\r", "The truth: ")
   game.quit()
 }
