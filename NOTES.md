@@ -1,10 +1,8 @@
 # Notes
 
 ## Open questions about the spec
-- May somebody propose while they have a doubt of their own? The ticket only says that a doubt turns a yes into "not yet", but also that nobody is betrothed over one. Today they go on courting, and don't propose until it's gone.
-- If the meddler told somebody of my lying, and is then unmasked, do I get that point of trust back? They give no credit to anything that the meddler told them, but case 6 says that nobody's trust in me changes. Today a point that's already lost stays lost for its nine days, and the meddler's later talk costs nothing.
-- May I pass on that the meddler was unmasked? An answer gives me no story, but I saw this happen. Today I may, as a secret.
-- If I bring the meddler their own slander, and ask who told them that, are they unmasked? Today they aren't. One step up that telling is me, so I have to trace it to them.
+- Does somebody who distrusts me confide their wish along with a doubt? The ticket leaves that line out only if I know the wish, but rule 9 says that a wish takes two points. Today, at one point, I get the doubts and no wish.
+- Should the diary under the map grow for a long answer? At 80 by 24 it has seven rows, and the ticket's third case takes eight. Today it ends in "… and more, in the notebook.", as any long watch does, and the doubts are read there.
 
 ## Rules that must always hold
 1. Villagers know only what they saw where they stood, or were told by someone who stood there too, and they act on nothing else. The meddler also knows what each single prizes.
@@ -20,6 +18,8 @@
 11. Every answer to "who told you that?" is true, so the trail ends at a witness, at me or at the meddler.
 12. Nobody is unmasked for a story that they didn't make up, and no slander counts as my lie.
 13. Nobody is betrothed or married over a doubt, except in a gentle year.
+14. Every doubt that I'm shown is one that the villager really has of that person, as I ask.
+15. Showing a doubt changes no villager's mind, and no family tree.
 
 ## Other rules that a player would notice
 - The goal is three couples. A couple is well suited when each truly has the virtue that the other prizes.
@@ -32,7 +32,7 @@
 - A belief loses a point of that every nine days. Hearsay fades to nothing, a sight to one point, and a wrong done to their face not at all.
 - Only the best and the worst story about a person count under each heading: each virtue, feelings toward the hearer, feelings toward others, and troths.
 - Hearing that a possible spouse is sweet on somebody else counts against them.
-- A villager courts at +22, and proposes at +30 after showing it twice. The answer is yes at +22, unless they're promised, like somebody else better or have a doubt. A refused suitor gives up on that person for nine days.
+- A villager courts at +22, and proposes at +30 after showing it twice. With a doubt of their own they go on courting, and don't propose until it's gone. The answer is yes at +22, unless they're promised, like somebody else better or have a doubt. A refused suitor gives up on that person for nine days.
 - A feeling is called hostile at -12 or less, cool at -6 or less, warm from +10, smitten from +22 and in love from +30, and otherwise indifferent. Where the two could never marry, because they're kin or either is an elder, +22 or more is "devoted".
 - A betrothed couple weds at the next feast, unless either has fallen below +10, and jilts the other, or has a doubt. The matchmaker is taken to the green for each feast, but may leave.
 - News is passed on for four days. Friends and kin soften it or pin it on an enemy, enemies sour it, and others bend it by habit. News of troths isn't bent, and a promise that has been broken is no longer passed on. A friend is somebody at +10 or more, and an enemy at -6 or less, with 10 added for kin.
@@ -41,7 +41,7 @@
 - The menu of lies shows each one whole, with its risk: "seldom checked", "often checked" or, for the grandest, "usually checked".
 - Only what the matchmaker swore to at first hand can get her caught. It does whenever her listener has that very story denied, however long ago she told it and whoever has told them since. Passing on hearsay that turns out false costs nothing.
 - Seeing her caught costs two of a villager's three points of trust for nine days, and one for good. Hearing of it, however often, costs one for nine days, unless the story was softened. For somebody who has seen her caught, talk counts only if they hear it nine days or more after they last saw that, and then it's on top of what they've lost for good. A first sight replaces earlier talk. They tell secrets only at three, open their hearts at two, and won't talk at none.
-- At one point of trust, asking still takes a watch, and shows the feeling with its number and its reasons. But they confess nothing, whether love, warmth or dislike, so I get no story of their feelings to pass on. What I was told earlier stays mine.
+- At one point of trust, asking still takes a watch, and shows the feeling with its number, its reasons and any doubts. But they confess nothing, whether love, warmth or dislike, so I get no story of their feelings to pass on. What I was told earlier stays mine.
 - A wish, a secret and a confession go by the trust that the screen shows as I speak, even if the nine days run out in that very watch. So does whether they show whom they care for when I only listen.
 - Proposals, weddings and her own exposure reach the matchmaker wherever she is. Everything else she has to see or hear.
 - A row of a family tree says "was confronted with it" only where a villager asked the story's subject whether it was true. Any other telling, even one that I overheard or that's now about its hearer, is the hearer's name alone, or "NAME heard: STORY" if it changed.
@@ -53,8 +53,10 @@
 - The meddler believes no slander of their own, even when it comes back to them milder or worse. If it comes back pinned on somebody else, they don't know it for theirs. To anybody else it's ordinary hearsay, and its denial unmasks nobody.
 - A doubt is hearsay that a suitor fails in the virtue that the hearer prizes, which they still believe and haven't put to the suitor. A story that was owned up to is no doubt, whoever else tells it. One that was denied is a doubt again if I repeat it.
 - A doubt turns a yes into "not yet", which is kept with all of that villager's doubts, and leaves no grudge. The suitor waits three days to ask them again. At the altar a no from either comes first, and one answer is kept. The wedding waits for the next feast, and a couple that's still waiting at year's end doesn't count.
+- Asking a single about somebody that they could marry shows their doubts of that person after the reasons, unless the year is gentle or either is really married. A promise, to anybody, doesn't stop it. Their wish comes before the doubts, if I don't know it and the screen shows two points of trust, and counts as if I had listened for it.
+- Each doubt gets a line, the oldest first, even if it was a reason. A story that they've had twice gets one, for the earliest telling that's still a doubt, and that's the telling that `w` and `d` mark "a doubt". The line names no teller, and gives me no story to pass on.
 - `w` and `d` take a watch, and need two points of trust on the screen. With less, or nothing to choose, I'm told why and no time passes.
 - `w` offers each story that I heard my companion tell, told them, traced to them, or had as their reason or doubt, in the words that I know it by. A story that they came by twice can have two rows. They say who told them, when and in what words, or what they saw and when. That gives me no story to pass on.
-- Asked about a slander that they made up, the meddler is unmasked, as often as I ask. Those who see it give no credit, for good, to anything that the meddler told or tells them, even news of a troth. Those who hear of it, unsoftened, do the same for nine days. The meddler goes on meddling.
+- Asked about a slander that they made up, the meddler is unmasked, as often as I ask. If I bring it to them myself, one step up that telling is me, so I still have to trace it to them. Those who see it give no credit, for good, to anything that the meddler told or tells them, even news of a troth. Those who hear of it, unsoftened, do the same for nine days. A point of trust that the meddler's talk has already cost me stays lost for its nine days, and their later talk costs nothing. I may pass on the unmasking, as a secret. The meddler goes on meddling.
 - `d` offers those of the same stories that are hearsay of a deed or a feeling, which my companion still believes and hasn't put to its subject, who is here. They confront the subject at once, before any wedding, in the words that they believe. If they named the wrong person to me, I have to ask with `w` first.
 - In a crowd, the line that names my company leaves out my companion's habit, and then all but the others' initials, so that the trust can be read whole.
