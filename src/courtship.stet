@@ -58,7 +58,7 @@ pub fn sweetheart(thinker: Mind) -> Person? {
 }
 
 // The hearsay that holds them back from marrying this person.
-fn doubts(hearer: Mind, suitor: Person, year: Year) -> List<Belief> {
+pub fn doubts(hearer: Mind, suitor: Person, year: Year) -> List<Belief> {
   claim result.is_empty() == (year is :gentle or not mind.has_doubt(hearer, suitor))
   claim every doubt in result {
     hearer.beliefs.has(doubt) and mind.is_doubt(hearer, suitor, doubt)

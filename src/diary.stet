@@ -113,6 +113,12 @@ pub fn line(game: Village, entry: Entry) -> Line {
     :traced(id, asked) => inquiry(game, id, asked)
     :unmasked(id, asked) => inquiry(game, id, asked)
       + [run(" {memories[id].holder.title} is unmasked as the meddler!", ink.alarm)]
+    :doubt(id) => [
+      name(memories[id].holder),
+      run(" has a doubt: "),
+      quote(memories[id].story),
+      run("."),
+    ]
   }
 }
 

@@ -25,6 +25,8 @@ pub type Entry =
   | traced(MemoryId, asked: Story)
   // The same, of a slander that they had made up.
   | unmasked(MemoryId, asked: Story)
+  // A villager's memory, which was a doubt of theirs when she asked about its subject.
+  | doubt(MemoryId)
 
 pub type Outcome = owned | denied | exposed
 

@@ -26,6 +26,10 @@ pub fn Register.is_free(self, person: Person) -> Bool {
   not @couples.any(couple => couple.has(person))
 }
 
+pub fn Register.is_married(self, person: Person) -> Bool {
+  @couples.any(couple => couple.is_married and couple.has(person))
+}
+
 pub fn Register.betroth(edit self, one: Person, other: Person) {
   require @is_free(one) and @is_free(other) and one.may_marry(other)
 
@@ -47,6 +51,7 @@ test "a betrothal can be broken off, and a marriage can't" {
   register.betroth(:ada, :dunn)
   register.betroth(:bram, :elsa)
   register.marry(:dunn)
+  expect folk.singles.filter(single => register.is_married(single)) == [:ada, :dunn]
   register.break_off(:ada)
   register.break_off(:elsa)
   expect register.couples == [Couple { one: :ada, other: :dunn, is_married: true }]

@@ -863,3 +863,93 @@ test "every key's hint fits the smallest screen" {
   expect screen.contains("w who told you?  d have it out") and screen.contains("? help  q quit")
   expect not screen.contains("…")
 }
+
+// Types keys that ask a villager about somebody, and returns the diary's lines of the answer.
+fn Table.answer_to(edit self, keys: Str) -> List<Text> {
+  first = @app.village.notes.size
+  _ = @press(keys)
+  @app.village.notes[first..]
+    .filter(
+      note => note.entry is :opinion(_, _, _)
+        | :admitted(_)
+        | :gave_reason(_, _)
+        | :wish(_, _)
+        | :doubt(_)
+    )
+    .map(note => diary.line(@app.village, note.entry).map(part => part.text).join(""))
+}
+
+// The rows of the menu that these keys open, which is then closed.
+fn Table.offers(edit self, keys: Str) -> List<Text> {
+  _ = @press(keys)
+  items = menu.of(@app.village, @app.questions.last() else panic("no menu is open")).items
+  @app.questions.clear()
+  items.map(item => item.label[1..].map(part => part.text).join(""))
+}
+
+test "asking shows each doubt once, the oldest first" {
+  var game = Table.new(Village.new(3, :meddled))
+  for keys in ["val", "vafd34", "vafd34", " ", "vafd34"] {
+    _ = game.press(keys)
+    game.dismiss()
+  }
+
+  answer = game.answer_to("vaad")
+  reason = answer.find_where(line => line.starts_with("Ada believes")) else panic("no reason")
+  expect answer[reason + 1..] == [
+    "Ada has a doubt: Dunn ran from a yapping dog.",
+    "Ada has a doubt: Dunn shrieked at a spark.",
+  ]
+}
+
+fn cora_in_love(size: (Int, Int) = (80, 24)) -> Table {
+  var game = Table.new(Village.new(37, :meddled), size)
+  game.wait_until(calendar.year_start + 23)
+  game
+}
+
+test "a doubt that wasn't a reason can be traced and had out, but not passed on" {
+  var game = cora_in_love()
+  answer = game.answer_to("vcaf")
+  expect answer[0] == "Cora's feeling for Finn: in love (+36)."
+  expect answer[1].starts_with("You can pass that on as a secret: ")
+  expect answer[4..] == [
+    "Cora believes Finn is scared of a mule (-6).",
+    "Cora has a doubt: Finn shrieked at a spark.",
+    "Cora has a doubt: Finn is scared of a mule.",
+  ]
+
+  for keys in ["vcwf", "vcdf"] {
+    expect game.offers(keys).filter(row => row.contains("a doubt")) == [
+      "Finn is scared of a mule (a doubt, Spring 8)",
+      "Finn shrieked at a spark (a doubt, Spring 8)",
+    ]
+  }
+
+  secrets = game.offers("vcsf").join("\n")
+  expect secrets.contains("Finn is scared of a mule") and not secrets.contains("spark")
+}
+
+test "a doubt that has been had out is no longer shown" {
+  var game = cora_in_love()
+  _ = game.press("vcafvcdf")
+  expect game.pick("Finn is scared of a mule").contains("It's hotly denied.")
+  answer = game.answer_to("vcaf")
+  expect answer[0] == "Cora's feeling for Finn: smitten (+27)."
+  reason = answer.find_last_where(line => line.starts_with("Cora believes")) else panic("no reason")
+  expect answer[reason + 1..] == ["Cora has a doubt: Finn shrieked at a spark."]
+}
+
+test "asking ends at the reasons in a gentle year, for another virtue, and for kin or an elder" {
+  (year, lie, question) = each(
+    (calendar.Year.gentle, "vafd34", "vaad"),
+    (calendar.Year.meddled, "vafd14", "vaad"),
+    (calendar.Year.meddled, "vafb34", "vaab"),
+    (calendar.Year.meddled, "vifd34", "viad"),
+    (calendar.Year.meddled, "vafj34", "vaaj"),
+  )
+  var game = Table.new(Village.new(3, year))
+  _ = game.press(lie)
+  [feeling, reason] = game.answer_to(question) else panic("it isn't two lines")
+  expect feeling.contains("'s feeling for ") and reason.contains(" believes ")
+}

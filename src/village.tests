@@ -839,7 +839,7 @@ fn due_leads(village: Village, villager: Person) -> Set<MemoryId> {
   }
 
   for note in village.notes {
-    if note.entry is :confrontation(id, _) { ids.add(id) }
+    if note.entry is :confrontation(id, _) | :doubt(id) { ids.add(id) }
     if note.entry is :traced(id, _) | :unmasked(id, _) {
       ids.extend(village.chronicle.trail(id).first_items(2))
     }
@@ -1001,4 +1001,16 @@ test "in any year of inquiry, only the meddler is unmasked, and every answer is 
       )
     }
   }
+}
+
+test "a promise doesn't hide a doubt, and a marriage of either does" {
+  (one, other) =
+    each((Person.ada, Person.dunn), (Person.ada, Person.finn), (Person.elsa, Person.dunn))
+  is_married = each(false, true)
+  var village = Village.new(3, :meddled)
+  _ = entries_from(edit village, :ada, :lie(:ada, deed_of(village, :dunn, :ada, -1)))
+  village.register.betroth(one, other)
+  if is_married { village.register.marry(one) }
+  entries = entries_from(edit village, :ada, :ask(:ada, :dunn))
+  expect entries.any(entry => entry is :doubt(_)) == not is_married
 }

@@ -37,6 +37,7 @@ fn Village.clues_in(self, entry: Entry) -> List<(MemoryId, Story, Clue)> {
     :told(id, _, _) => [(id, memories[id].story, :from_you)]
     :traced(id, _) | :unmasked(id, _) =>
       [(id, memories[id].story, Clue.told)] + @step_up(id, :traced)
+    :doubt(id) => [(id, memories[id].story, :doubt)]
     :proposal(position) => clues_in_answer(@proposals[position])
     else => []
   }

@@ -205,6 +205,26 @@ fn Village.ask(edit self, villager: Person, subject: Person) {
 
     @note(:gave_reason(@chronicle.tell(reason.belief.id, :you, :faithful), reason.weight))
   }
+
+  @show_doubts(speaker, subject)
+}
+
+// These go in the notebook alone, so she has no story to pass on, and nobody has told one.
+fn Village.show_doubts(edit self, speaker: Mind, subject: Person) {
+  if not speaker.who.may_marry(subject) { return }
+  if @register.is_married(speaker.who) or @register.is_married(subject) { return }
+
+  doubts = first_tellings(courtship.doubts(speaker, subject, @year()))
+  for doubt in doubts { @note(:doubt(doubt.id)) }
+}
+
+fn first_tellings(beliefs: [Belief]) -> List<Belief> {
+  var firsts = List<Belief>()
+  for belief in beliefs {
+    if not firsts.any(first => first.story == belief.story) { firsts.push(belief) }
+  }
+
+  firsts
 }
 
 fn Village.pass_on(edit self, listener: Person, id: MemoryId) {
