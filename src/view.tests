@@ -887,7 +887,42 @@ fn Table.offers(edit self, keys: Str) -> List<Text> {
   items.map(item => item.label[1..].map(part => part.text).join(""))
 }
 
-test "asking shows each doubt once, the oldest first" {
+test "a doubt comes with the wish that explains it, as if she had listened for it" {
+  var game = Table.new(Village.new(3, :meddled))
+  _ = game.press("vafd34vaad")
+  if each(false, true) {
+    game = Table.new(saves.decode(saves.encode(game.app.village)) else panic("it didn't load"))
+  }
+
+  lines = [
+    "Ada believes Dunn is scared of a mule (-9).",
+    `Ada confides: "I could only love somebody brave."`,
+    "Ada has a doubt: Dunn is scared of a mule.",
+  ]
+  expect game.press("").contains(lines.join("\n"))
+  expect game.press("n1a").contains("Wants somebody brave.")
+  expect game.press("nvafd").contains("(Ada wants somebody brave)")
+
+  game.app.questions.clear()
+  expect game.press("val")
+    .contains("Ada confides a secret: last winter Ada built a new wagon in a week.")
+  expect game.app.village.notes.count(note => note.entry is :wish(_, _)) == 1
+}
+
+test "somebody who distrusts her shows a doubt but no wish, even as their trust mends" {
+  var game = Table.new(Village.new(3, :meddled))
+  _ = game.press("vafd31")
+  game.wait_until(summer_1 - 1)
+  expect game.press("vafh34va").contains("Ada distrusts you")
+  doubt = game.answer_to("vaah").last() else panic("no answer")
+  expect doubt.starts_with("Ada has a doubt: Hugh ") and not game.app.village.knows_wish_of(:ada)
+
+  expect game.press("va").contains("Ada is wary of you")
+  expect game.answer_to("vaah").last_items(2).join(" ")
+    == `Ada confides: "I could only love somebody brave." ` + doubt
+}
+
+test "asking shows each doubt once, the oldest first, and no wish that she knows" {
   var game = Table.new(Village.new(3, :meddled))
   for keys in ["val", "vafd34", "vafd34", " ", "vafd34"] {
     _ = game.press(keys)
@@ -915,6 +950,7 @@ test "a doubt that wasn't a reason can be traced and had out, but not passed on"
   expect answer[1].starts_with("You can pass that on as a secret: ")
   expect answer[4..] == [
     "Cora believes Finn is scared of a mule (-6).",
+    `Cora confides: "I could only love somebody brave."`,
     "Cora has a doubt: Finn shrieked at a spark.",
     "Cora has a doubt: Finn is scared of a mule.",
   ]

@@ -215,6 +215,12 @@ fn Village.show_doubts(edit self, speaker: Mind, subject: Person) {
   if @register.is_married(speaker.who) or @register.is_married(subject) { return }
 
   doubts = first_tellings(courtship.doubts(speaker, subject, @year()))
+  if doubts.is_empty() { return }
+
+  if speaker.shown_trust() >= mind.open_hearted and not @knows_wish_of(speaker.who) {
+    @note(:wish(speaker.who, speaker.prizes))
+  }
+
   for doubt in doubts { @note(:doubt(doubt.id)) }
 }
 
