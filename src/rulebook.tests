@@ -125,7 +125,7 @@ pub fn Head.firmness(self, known: Known) -> Int {
   if known.teller is some(teller) { max(@faith_in(teller) - lost, 0) } else { max(3 - lost, 1) }
 }
 
-fn Head.could_wed(self, other: Person) -> Bool {
+pub fn Head.could_wed(self, other: Person) -> Bool {
   Int(@who) < 8 and Int(other) < 8 and other.home != @who.home
 }
 
