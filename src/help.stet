@@ -30,7 +30,7 @@ pub fn lines() -> List<Line> {
     [run("Talk fades, but grudges don't. Friends sweeten a story, and enemies sour it.")],
     key("v", "Visit. Digits and arrows walk, at no cost in time, and Tab turns."),
     key("l", "Listen: first to what they want, then to their secrets, and to news."),
-    key("a", "Ask what they think of somebody. A warm word is worth carrying."),
+    key("a", "Ask what they think of somebody, and any doubts. Carry a warm word."),
     key("p  s", "Pass on praise or a secret. The virtue they prize counts threefold."),
     key("f", "Fib. If they check and it's denied, all your words count for less."),
     key("w", "Who told you that? Follow a story they have back, a step at a time."),

@@ -626,6 +626,7 @@ test "? explains the game, in lines that fit" {
   screen = screen_after("?")
   for line in help.lines() { expect screen.contains(line.map(part => part.text).join("")) }
   for words in [
+    "a  Ask what they think of somebody, and any doubts.",
     "w  Who told you that?",
     "d  Have it out",
     "meddler",
