@@ -151,6 +151,9 @@ pub fn Village.play(edit self, action: Action) {
   // Nobody is unmasked, but for the very slander of theirs that she's asking about.
   claim before Chronicle.happen(record, _, told, _) { is_unmasked_justly(record, told, action) }
 
+  // She's shown a doubt only as she asks, and it's one that this villager has of that person.
+  claim before Village.note(village, entry) { is_real_if_doubt(village, entry, action) }
+
   // Nobody is promised without saying yes, or married unless both say it at the altar, or
   // jilted unless one says no there.
   claim before Register.betroth(_, suitor, asked) { said_yes(asked, suitor, :proposal) }

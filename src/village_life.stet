@@ -74,7 +74,7 @@ fn Village.converse(edit self, villager: Person, other: Person, edit rng: Rng) {
   claim before Chronicle.tell(record, parent, _, _) { not is_slander_before_her(record, parent) }
   claim before Village.note(village, entry) { is_fair(village, entry) }
   claim before Chronicle.deny(record, id) { is_exposed_if_lie(record, id) }
-  claim before Village.note(_, entry) { entry is not :wish(_, _) }
+  claim before Village.note(_, entry) { entry is not :wish(_, _) | :doubt(_) }
   claim before Chronicle.tell(record, parent, listener, bend) {
     if record.memories.get(parent) is some(had) { not tells_of_self(had, listener, bend) }
   }
@@ -111,7 +111,7 @@ fn Village.converse(edit self, villager: Person, other: Person, edit rng: Rng) {
 fn Village.confront(edit self, asker: Mind, doubt: Belief) {
   proved require @is_mind_now(asker) and asker.beliefs.has(doubt) and doubt.story.about is not :you
   proved require doubt.basis is :heard(_, _)
-  claim before Village.note(_, entry) { entry is not :wish(_, _) }
+  claim before Village.note(_, entry) { entry is not :wish(_, _) | :doubt(_) }
   claim @unnoted_exposures() == (old self).unnoted_exposures()
   claim before Village.note(village, entry) { is_fair(village, entry) }
   claim before Chronicle.deny(record, id) { is_exposed_if_lie(record, id) }

@@ -125,3 +125,21 @@ spec fn is_unmasked_justly(record: Chronicle, told: Story, action: Action) -> Bo
       and asked.source is :slander
       and asked.holder == told.about)
 }
+
+spec fn is_doubt_in(thinker: Mind, subject: Person, id: MemoryId) -> Bool {
+  any belief in thinker.beliefs { belief.id == id and mind.is_doubt(thinker, subject, belief) }
+}
+
+// Whether a doubt is in the mind that was last recalled, which is that of the one she's asking.
+spec fn is_real_if_doubt(village: Village, entry: Entry, action: Action) -> Bool {
+  if entry is :doubt(id) {
+    village.meddler is not none
+      and action is :ask(villager, subject)
+      and last Village.mind_of returned speaker
+      and speaker.who == villager
+      and speaker.now == village.chronicle.now()
+      and is_doubt_in(speaker, subject, id)
+  } else {
+    true
+  }
+}

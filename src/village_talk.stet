@@ -67,6 +67,7 @@ fn Village.talk(edit self, action: Action, edit rng: Rng) {
   claim before Chronicle.tell(record, parent, _, bend) { is_caused(record, parent, bend) }
   claim before Chronicle.tell(record, parent, _, _) { not is_slander_before_her(record, parent) }
   claim before Chronicle.happen(record, _, told, _) { is_unmasked_justly(record, told, action) }
+  claim before Village.note(village, entry) { is_real_if_doubt(village, entry, action) }
   claim @unnoted_exposures() == (old self).unnoted_exposures()
 
   // Nothing that she says gets a show of feeling, private or public, from anybody who distrusts
@@ -196,6 +197,9 @@ fn tone_of_feeling(liking: Int, may_marry: Bool) -> Tone? {
 
 fn Village.ask(edit self, villager: Person, subject: Person) {
   claim @unnoted_exposures() == (old self).unnoted_exposures()
+  claim before Village.note(_, entry) {
+    if entry is :doubt(id) { is_doubt_in((old self).mind_of(villager), subject, id) }
+  }
 
   speaker = @mind_of(villager)
   view = opinion.form(speaker, subject)
@@ -211,6 +215,10 @@ fn Village.ask(edit self, villager: Person, subject: Person) {
 
 // These go in the notebook alone, so she has no story to pass on, and nobody has told one.
 fn Village.show_doubts(edit self, speaker: Mind, subject: Person) {
+  // Minds and family trees are worked out from the chronicle, so none of them changes.
+  claim identical(self, Village { ..old self, notes: @notes })
+  claim @unnoted_exposures() == (old self).unnoted_exposures()
+
   if not speaker.who.may_marry(subject) { return }
   if @register.is_married(speaker.who) or @register.is_married(subject) { return }
 
@@ -225,6 +233,8 @@ fn Village.show_doubts(edit self, speaker: Mind, subject: Person) {
 }
 
 fn first_tellings(beliefs: [Belief]) -> List<Belief> {
+  claim every first in result { beliefs.has(first) }
+
   var firsts = List<Belief>()
   for belief in beliefs {
     if not firsts.any(first => first.story == belief.story) { firsts.push(belief) }
