@@ -67,6 +67,7 @@ fn Village.talk(edit self, action: Action, edit rng: Rng) {
   claim before Chronicle.tell(record, parent, _, bend) { is_caused(record, parent, bend) }
   claim before Chronicle.tell(record, parent, _, _) { not is_slander_before_her(record, parent) }
   claim before Chronicle.happen(record, _, told, _) { is_unmasked_justly(record, told, action) }
+  claim before Village.note(village, entry) { is_fair(village, entry) }
   claim before Village.note(village, entry) { is_real_if_doubt(village, entry, action) }
   claim @unnoted_exposures() == (old self).unnoted_exposures()
 
