@@ -37,3 +37,35 @@ I saw each of these, and don't count them as bugs.
 - A second copy, a terminal that's closed in mid-play, no terminal, no HOME, and the largest village number followed by N.
 - Every initial in the notebook, keys outside ASCII, and resizing from 20 by 3 to 400 by 150.
 - One story passed back and forth all year, for a tree of 214 tellings. Its deepest rows wrap and are hard to follow, but can be read.
+
+## 2027-01-06, a second review, of d034a59
+
+One small bug more. The code hasn't changed since the review above, so its bug is still open. The cases are set up in the same way.
+
+### Bug: after a refusal, Tab leaves the wrong person on the screen
+
+- **Input.** Village 3: type `vafd34`, wait twice, and type `vadd1`, which gets me caught. Type `vaw`, which Ada refuses, and press Tab.
+- **The right answer.** The line under the map reads "Forge: Ada Bram Gwen · Bram trusts you, and makes every tale taller.", as it does if I leave out the `w`. README.md says that "Tab turns to the next person there". That line is the only place that shows whom I've turned to, and "the trust on the screen" that rule 9 goes by.
+- **What it did.** The line still reads "Ada distrusts you, and won't do that for you.", so Tab seems to have done nothing. But I have turned, and `l` spends a watch on Bram, who confides his wish.
+
+  It needs no lie. In village 3, `vaw` and Tab leave "You know of no story that Ada has. Listen to them first." If I do as it says and type `l`, I listen to Dunn. The line also outlasts opening and closing a menu or the notebook.
+
+### For the owner to decide
+
+I saw each of these, and don't count them as bugs.
+
+1. **Having out a doubt that's owned up to leaves a grudge for good, and no page says so.** Village 12: type `vafd24`, wait twice, and type `vadd1`. "It isn't denied.", and "Dunn had sharp words for Ada." `vaad` shows that she has gone from cool (-9) to hostile (-15), and the sharp words still count -6 on Winter 7. README.md says only that `d` clears a doubt, and that nobody picks a quarrel unless they feel hostile. This retort reads and weighs just as a quarrel does, and comes whatever they feel.
+2. **Talk of one lie can cost trust for far more than nine days.** Village 27: type `vafd31`, which gets me caught, wait 47 times, and type `vi`. Ivy only heard of it, and has been wary since Spring 1, for nearly 16 days, because she heard it again in worse words. NOTES.md says "Hearing of it, however often, costs one for nine days". Should each hearing begin the nine days again?
+3. **Tracing a doubt takes away its mark.** Village 37: wait 23 times, type `vcaf` and `vcwf1`, wait once, and type `vcdf`. The story of the mule is still a doubt, but reads "(told you, Spring 9)", beside the other's "(a doubt, Spring 8)".
+4. **`w` says "told you" of talk that I only overheard.** Village 3: wait twice, and type `vdwh`. Dunn told that story to Cora, as the diary says.
+5. **The meddler believes and spreads their own slander if it comes back as praise.** Village 376: wait out the year, and open "Cora fritters every penny on ale (Jory's lie)". Jory hears it back as "Cora stood the carters a round", and tells Elsa "Cora paid a widow's rent". A test asks for this, but README.md and NOTES.md say that they don't believe it "even when it comes back to them milder". It happened in 1 of 400 idle years.
+6. **A lie that's "usually checked" was checked about half the time.** I told one single a brave deed of another in the first watch, and then waited. Of 150 such lies at each strength, 13 "seldom checked", 43 "often checked" and 73 "usually checked" were put to their subject.
+
+### Tried, with nothing found
+
+- Reading the game's code again, mostly for the interface's state and for what happens that no page describes.
+- The start of 3,000 villages. Each has two crushes, one piece of praise for each single, and a well-suited match for each with a quarrel in the way.
+- Killing the game with a menu, the notebook or the help open, and just after 20 quick waits. Each came back at the same watch. Ctrl-C while time runs, and Ctrl-Z and `fg`.
+- Stopping the clock with unusual keys, and shrinking the terminal while it runs, which holds the clock.
+- A `--folder` that's a file, or has spaces, braces, `..` or a closing slash. An empty XDG_STATE_HOME, TERM=dumb, LANG=C, piped output and bad flags.
+- The pages at year's end: both ends of the diary, the end of a tree and of the rumors, a filter after scrolling, and Enter on an empty list.
