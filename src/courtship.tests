@@ -35,6 +35,37 @@ test "a promise holds until it's broken" {
   expect answer(mind_of(:ada, freed), :finn, :proposal, :gentle).verdict == :yes
 }
 
+fn troth_weights(beliefs: [Belief]) -> List<Int> {
+  opinion.form(mind_of(:ada, copy beliefs), :dunn).reasons.map(reason => reason.weight)
+}
+
+test "a promise counts for nothing once either has broken it, and a new one counts again" {
+  promise = troth(:dunn, :ada, story.promised)
+  (jilting, grudge) = each(
+    (troth(:dunn, :ada, story.jilted), List.filled(1, -12)),
+    (troth(:ada, :dunn, story.jilted), List<Int>()),
+  )
+
+  // They can be promised and parted at one feast.
+  broken: List<Belief> = [seen(promise, each(5, 6)), seen(jilting, 5)]
+  expect troth_weights(broken) == grudge
+  expect troth_weights(broken + [heard(:ivy, promise)]) == grudge
+  expect troth_weights(broken + [seen(promise, 4)]) == [12] + grudge
+
+  // Her own proposal is a new promise to him, and doesn't mend his.
+  expect troth_weights(broken + [seen(troth(:ada, :dunn, story.promised))]) == grudge
+}
+
+test "a promise outlasts a not yet, talk of a jilting, and the end of any other promise" {
+  news = each(
+    seen(troth(:ada, :dunn, story.put_off)),
+    heard(:ivy, troth(:ada, :dunn, story.jilted)),
+    seen(troth(:ada, :finn, story.jilted)),
+    seen(troth(:gwen, :dunn, story.jilted)),
+  )
+  expect troth_weights([seen(troth(:dunn, :ada, story.promised), 1), news]) == [12]
+}
+
 test "nobody pines for kin, or for somebody who has just refused them" {
   expect sweetheart(mind_of(:cora, [seen(deed(:dunn, :wolf, 3)), seen(feeling(:dunn, :cora, 3))]))
     is none

@@ -221,7 +221,7 @@ fn Mind.care(self, told: Story) -> Int {
 
 // What a belief does for its subject in this villager's eyes.
 pub fn Mind.weigh(self, belief: Belief) -> Int {
-  claim result == belief.story.tone * due_care(self, belief.story) * due_credence(self, belief)
+  claim result == due_weight(self, belief)
   claim -27 <= result <= 27
 
   // What was denied to their face counts for nothing, and a wrong done to it is never outlived.

@@ -93,6 +93,24 @@ spec fn due_care(thinker: Mind, told: Story) -> Int {
   }
 }
 
+// Whether it's word of a promise to them that they saw broken, by either of the two. Only seeing a
+// promise made after that shows that it's a new one.
+pub spec fn is_known_broken(thinker: Mind, promise: Belief) -> Bool {
+  (who, suitor) = (thinker.who, promise.story.about)
+  promise.story == Story { about: suitor, topic: :troth(who), tone: 2 }
+    and any jilting in thinker.beliefs {
+      jilting.basis is :seen
+        and (jilting.story == Story { about: suitor, topic: :troth(who), tone: -2 }
+          or jilting.story == Story { about: who, topic: :troth(suitor), tone: -2 })
+        and not (promise.basis is :seen and promise.when > jilting.when)
+    }
+}
+
+spec fn due_weight(thinker: Mind, belief: Belief) -> Int {
+  if is_known_broken(thinker, belief) { return 0 }
+  belief.story.tone * due_care(thinker, belief.story) * due_credence(thinker, belief)
+}
+
 spec fn due_unsettled(thinker: Mind, belief: Belief) -> Bool {
   belief.basis is :heard(_, _)
     and belief.story.topic is :deed(_) | :feeling(_)

@@ -79,6 +79,13 @@ pub fn form(thinker: Mind, of: Person) -> Opinion {
   // No heading counts twice on the same side.
   claim counts_once(result.reasons, thinker.who)
 
+  // A promise is a reason only to the one that it was made to, and never once they saw it broken.
+  claim every reason in result.reasons {
+    if reason.belief.story.topic is :troth(other) and reason.belief.story.tone == 2 {
+      other == thinker.who and not mind.is_known_broken(thinker, reason.belief)
+    }
+  }
+
   var reasons = List<Reason>()
   for done, belief in thinker.beliefs {
     invariant every reason in reasons { is_grounded(thinker, of, reason) }

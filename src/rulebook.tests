@@ -143,7 +143,22 @@ fn Head.care(self, told: Story) -> Int {
   }
 }
 
+// Whether it's a promise of their own that they have since seen end in a jilting. They'd have seen
+// a new one for themselves, so talk of one is out of date whenever it comes.
+fn Head.is_void(self, promise: Known) -> Bool {
+  if promise.story.topic != :troth(@who) or promise.story.tone != 2 { return false }
+  @known.any(
+    known => known.teller is none
+      and known.story.topic is :troth(_)
+      and known.story.tone == -2
+      and known.story.mentions(@who)
+      and known.story.mentions(promise.story.about)
+      and (known.id > promise.id or promise.teller is not none)
+  )
+}
+
 pub fn Head.weight(self, known: Known) -> Int {
+  if @is_void(known) { return 0 }
   known.story.tone * @care(known.story) * @firmness(known)
 }
 

@@ -397,6 +397,24 @@ fn are_pledged(book: Register, one: Person, other: Person) -> Bool {
   book.couples.any(couple => couple.has(one) and couple.has(other))
 }
 
+// Whoever said yes gives that promise as a reason just while the register has it awaiting a
+// wedding.
+fn expect_only_standing_promises_count(village: Village) {
+  accepted =
+    village.proposals.filter(put => put.occasion is :proposal and put.answer.verdict is :yes)
+  for promise in accepted {
+    couple = village.register.couples.first_where(couple => couple.has(promise.asked))
+    latest = accepted.last_where(put => put.asked == promise.asked or put.suitor == promise.asked)
+    stands = couple?.is_married == false and latest == promise
+    is_reason = opinion.form(village.mind_of(promise.asked), promise.suitor).reasons.any(
+      reason => reason.belief.story.topic is :troth(_)
+        and reason.belief.story.tone == story.promised
+        and reason.belief.when == promise.when
+    )
+    expect is_reason == stands
+  }
+}
+
 // Troths aren't bent and every jilting is public, so the register can judge what's said and
 // believed. Returns how many jiltings the year had.
 fn expect_true_troths(seed: u64, year: Year = :gentle) -> Size {
@@ -421,6 +439,8 @@ fn expect_true_troths(seed: u64, year: Year = :gentle) -> Size {
         expect are_pledged(village.register, single, partner)
       }
     }
+
+    expect_only_standing_promises_count(village)
   }
 
   village.chronicle.events.count(
