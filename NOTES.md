@@ -20,6 +20,7 @@
 13. Nobody is betrothed or married over a doubt, except in a gentle year.
 14. Every doubt that I'm shown is one that the villager really has of that person, as I ask.
 15. Showing a doubt changes no villager's mind, and no family tree.
+16. A promise that a villager knows was broken never counts in anybody's favor with them.
 
 ## Other rules that a player would notice
 - The goal is three couples. A couple is well suited when each truly has the virtue that the other prizes.
@@ -28,6 +29,7 @@
 - There are eight single villagers and four elders, the same in every village. Their natures, wishes, secrets and grudges differ. Any two singles from different cottages may marry.
 - Everybody starts with at least one well-suited match, and a quarrel in the way of it. Two start with a crush on somebody else.
 - A story counts for its strength (1 to 3), times how much the hearer cares, times how firmly they believe it. They care threefold about the virtue that they prize, and twofold about feelings or troths toward themselves and about the matchmaker's lying. They care once about other deeds, a jilting, and ill words for their kin. Other talk of feelings and troths counts for nothing, apart from jealousy, and so do a "not yet" and an unmasking.
+- A promise counts for nothing, and is no reason, once the one that it was made to has seen either of the two jilt the other. A "not yet" doesn't break it. A new promise between the same two counts, and doesn't revive the old one. Answers that were already given keep their reasons.
 - They believe their eyes, their kin and a matchmaker that they trust fully (3), other neighbors less (2), and somebody who has wronged them least (1).
 - A belief loses a point of that every nine days. Hearsay fades to nothing, a sight to one point, and a wrong done to their face not at all.
 - Only the best and the worst story about a person count under each heading: each virtue, feelings toward the hearer, feelings toward others, and troths.

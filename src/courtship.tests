@@ -36,7 +36,7 @@ test "a promise holds until it's broken" {
 }
 
 fn troth_weights(beliefs: [Belief]) -> List<Int> {
-  opinion.form(mind_of(:ada, copy beliefs), :dunn).reasons.map(reason => reason.weight)
+  opinion.form(mind_of(:ada, copy beliefs), :dunn).reasons.map(reason => reason.weight).sorted()
 }
 
 test "a promise counts for nothing once either has broken it, and a new one counts again" {
@@ -50,7 +50,7 @@ test "a promise counts for nothing once either has broken it, and a new one coun
   broken: List<Belief> = [seen(promise, each(5, 6)), seen(jilting, 5)]
   expect troth_weights(broken) == grudge
   expect troth_weights(broken + [heard(:ivy, promise)]) == grudge
-  expect troth_weights(broken + [seen(promise, 4)]) == [12] + grudge
+  expect troth_weights(broken + [seen(promise, 4)]) == grudge + [12]
 
   // Her own proposal is a new promise to him, and doesn't mend his.
   expect troth_weights(broken + [seen(troth(:ada, :dunn, story.promised))]) == grudge

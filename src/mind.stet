@@ -219,6 +219,18 @@ fn Mind.care(self, told: Story) -> Int {
   }
 }
 
+// Whether it's a promise to them that either of the two has since broken. They'd have seen a new
+// promise for themselves, so any talk of one is of the old.
+fn Mind.saw_broken(self, promise: Belief) -> Bool {
+  promise.story.topic == :troth(@who)
+    and promise.story.tone == story.promised
+    and @beliefs.any(
+      jilting => jilting.basis is :seen
+        and jilting.story.is_jilting_between(@who, promise.story.about)
+        and (jilting.when >= promise.when or promise.basis is not :seen)
+    )
+}
+
 // What a belief does for its subject in this villager's eyes.
 pub fn Mind.weigh(self, belief: Belief) -> Int {
   claim result == due_weight(self, belief)
@@ -232,6 +244,7 @@ pub fn Mind.weigh(self, belief: Belief) -> Int {
   claim if belief.story.tone < 0 { result <= 0 }
   claim if belief.story.tone > 0 and belief.story.topic is :deed(_) { result >= 0 }
 
+  if @saw_broken(belief) { return 0 }
   belief.story.tone * @care(belief.story) * @credence(belief)
 }
 

@@ -242,9 +242,9 @@ fn fingerprint(game: Village) -> u32 {
   crc.crc32(0, lines.map(text_of).join("\n"))
 }
 
-// The numbers came from the game as it was before there were meddlers.
-test "a gentle year has the diary and the trees that it always had" {
+// The numbers came from earlier versions of the game.
+test "a gentle year with no jilting has the diary and the trees that it always had" {
   expect fingerprint(players.year_of(3, [])) == 1237722136
-  expect fingerprint(players.played_year(5, :honest)) == 3376178903
+  expect fingerprint(players.played_year(3, :honest)) == 2368870774
   expect fingerprint(players.played_year(8, :lying)) == 1955908253
 }

@@ -51,6 +51,12 @@ pub fn Story.other(self) -> Person? {
 
 pub fn Story.mentions(self, person: Person) -> Bool { @about == person or @other() == person }
 
+// Whether it says that either of these two jilted the other.
+pub fn Story.is_jilting_between(self, one: Person, other: Person) -> Bool {
+  @tone == jilted
+    and ((@about == one and @topic == :troth(other)) or (@about == other and @topic == :troth(one)))
+}
+
 pub type Bend =
   | faithful
   | softened         // by fondness for its subject

@@ -211,11 +211,11 @@ test "a watch can announce two exposures, or one on either side of an answer" {
 }
 
 test "the last watch's announcements come in their order, before the reckoning" {
-  var almost_over = Village.new(9)
+  var almost_over = Village.new(26)
   while almost_over.now() < calendar.year_end - 1 { players.play_one(edit almost_over, :honest) }
   var game = Table.new(almost_over)
   lie = story.Story { about: :bram, topic: :deed(:horse), tone: 3 }
-  expect game.expect_announcements(:lie(:ada, lie)) == [:exposure, :answer]
+  expect game.expect_announcements(:lie(:ada, lie)) == [:exposure, :answer, :answer]
   expect game.press("").contains("that you hoped for")
 }
 
