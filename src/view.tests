@@ -1026,3 +1026,29 @@ test "a promise that's only waiting for the next feast still counts" {
   expect answer[0] == "Ada's feeling for Finn: warm (+14)."
   expect answer.has("Ada believes Finn is promised to Ada (+12).")
 }
+
+test "after a refusal, Tab names the person that she has turned to" {
+  var game = Table.new(Village.new(3, :meddled))
+  _ = game.press("vafd34  vadd1")
+  game.dismiss()
+  expect game.press("vaw").contains("Ada distrusts you, and won't do that for you.")
+  expect game.press("\t")
+    .contains("\nForge: Ada Bram Gwen · Bram trusts you, and makes every tale taller.\n")
+}
+
+test "a refusal lasts until the next key, unless that's refused too" {
+  (keys, line) = each(
+    ("\t", "Mill: Ada Dunn · Dunn trusts you, and mixes people up."),
+    ("n\x1b", "Mill: Ada Dunn · Ada trusts you, and speaks plainly."),
+    ("x", "Mill: Ada Dunn · Ada trusts you, and speaks plainly."),
+    ("w", "You know of no story that Ada has. Listen to them first."),
+    ("d", "You know of no hearsay that Ada could put to anybody here."),
+  )
+  var game = Table.new(Village.new(3, :meddled))
+  game.app.warning = "Not saved"
+  _ = game.press("vaw")
+  game.session.advance(time_per_watch)
+  expect game.press("").contains("You know of no story that Ada has. Listen to them first.")
+  screen = game.press(keys)
+  expect screen.contains("\n{line}\n") and screen.starts_with("Not saved")
+}
