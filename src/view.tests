@@ -1052,3 +1052,38 @@ test "a refusal lasts until the next key, unless that's refused too" {
   screen = game.press(keys)
   expect screen.contains("\n{line}\n") and screen.starts_with("Not saved")
 }
+
+const talk_keys = "lapsfwd"
+
+fn Table.is_at_the_map(self) -> Bool {
+  @app.tab is none
+    and @app.questions.is_empty()
+    and @app.tidings.is_empty()
+    and not @app.is_reading_help
+}
+
+test "after any keys, the line names whom she would talk to, unless the last one was refused" (
+  is_caught: Bool,
+  choices: List<u8>,
+) {
+  var game = Table.new(Village.new(3, :meddled))
+  _ = game.press(if is_caught { "vafd31\r" } else { "va" })
+  keys = "{talk_keys}wdwd\t\t\t\r\x1b\x1b\x1bnv?r 138x".char_list()
+  for choice in choices.first_items(60) {
+    key = "{keys[choice % keys.size]}"
+    before = game.app.village.now()
+    could_talk = game.is_at_the_map() and not game.app.is_time_running
+    screen = game.press(key)
+    if not game.is_at_the_map() { continue }
+
+    // A key that talks is refused if it opens no menu and takes no time.
+    was_refused = could_talk and talk_keys.contains(key) and game.app.village.now() == before
+    words: Text = if game.app.companion() is some(person) {
+      "· {person.title} "
+    } else {
+      "You're alone "
+    }
+
+    expect screen.contains(words) != was_refused
+  }
+}
