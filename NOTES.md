@@ -21,6 +21,7 @@
 14. Every doubt that I'm shown is one that the villager really has of that person, as I ask.
 15. Showing a doubt changes no villager's mind, and no family tree.
 16. A promise that a villager knows was broken never counts in anybody's favor with them.
+17. Unless my last key was refused, the line under the map names the person that I would talk to.
 
 ## Other rules that a player would notice
 - The goal is three couples. A couple is well suited when each truly has the virtue that the other prizes.
@@ -61,4 +62,5 @@
 - `w` offers each story that I heard my companion tell, told them, traced to them, or had as their reason or doubt, in the words that I know it by. A story that they came by twice can have two rows. They say who told them, when and in what words, or what they saw and when. That gives me no story to pass on.
 - Asked about a slander that they made up, the meddler is unmasked, as often as I ask. If I bring it to them myself, one step up that telling is me, so I still have to trace it to them. Those who see it give no credit, for good, to anything that the meddler told or tells them, even news of a troth. Those who hear of it, unsoftened, do the same for nine days. A point of trust that the meddler's talk has already cost me stays lost for its nine days, and their later talk costs nothing. I may pass on the unmasking, as a secret. The meddler goes on meddling.
 - `d` offers those of the same stories that are hearsay of a deed or a feeling, which my companion still believes and hasn't put to its subject, who is here. They confront the subject at once, before any wedding, in the words that they believe. If they named the wrong person to me, I have to ask with `w` first.
+- A refusal takes the place of the line that names my company until my next key, even one that does nothing. The warning that the game isn't saved stays for as long as that's so.
 - In a crowd, the line that names my company leaves out my companion's habit, and then all but the others' initials, so that the trust can be read whole.

@@ -31,7 +31,7 @@ pub data App {
   // The menus that are open, of which the last is showing, and its selected item.
   questions: List<Question> = [],
   selected: Size = 0,
-  // Shown until the next thing that the player does.
+  // Why the last key was refused, if it was.
   notice: Text = "",
   is_reading_help: Bool = false,
   // Shown for as long as the game can't be saved.
@@ -67,7 +67,6 @@ pub fn App.turn_to_next(edit self) {
 pub fn App.is_anybody_walking(self) -> Bool { @frames_walked < map.walk_frames }
 
 fn App.set_out(edit self) {
-  @notice.clear()
   @set_out_from = @village.whereabouts
   @frames_walked = 0
 }

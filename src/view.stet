@@ -24,6 +24,12 @@ const min_rows = 24
 
 // This runs again after every key or timer, so it changes the state only inside a handler.
 pub fn show(edit app: App) {
+  // This comes before the key's own handler, which may refuse it in turn.
+  ui.intercept_keys(event => {
+    if event is :key(_, _) { app.notice.clear() }
+    false
+  })
+
   ui.with_size((columns, rows) => {
     if columns < min_columns or rows < min_rows {
       ui.text(
