@@ -1087,3 +1087,20 @@ test "after any keys, the line names whom she would talk to, unless the last one
     expect screen.contains(words) != was_refused
   }
 }
+
+// Whether the labels of the map's last row are in sight.
+fn has_whole_map(screen: Str) -> Bool { screen.contains("6 Fields") and screen.contains("0 Yew") }
+
+test "a long answer is all on the screen, until she walks or another watch passes" {
+  var game = cora_in_love()
+  answer = game.answer_to("vcaf")
+  expect answer.size == 8 and answer[7] == "Cora has a doubt: Finn is scared of a mule."
+  for keys in ["", "\t", "n\x1b", "v\x1b"] {
+    expect game.press(keys).contains("\n{answer.join("\n")}\n")
+  }
+
+  expect not has_whole_map(game.press(""))
+  _ = game.press(each("1", "\x1b[A", "va", " "))
+  game.dismiss()
+  expect has_whole_map(game.press(""))
+}
