@@ -1,8 +1,7 @@
 # Notes
 
 ## Open questions about the spec
-- Does somebody who distrusts me confide their wish along with a doubt? The ticket leaves that line out only if I know the wish, but rule 9 says that a wish takes two points. Today, at one point, I get the doubts and no wish.
-- Should the diary under the map grow for a long answer? At 80 by 24 it has seven rows, and the ticket's third case takes eight. Today it ends in "… and more, in the notebook.", as any long watch does, and the doubts are read there.
+None.
 
 ## Rules that must always hold
 1. Villagers know only what they saw where they stood, or were told by someone who stood there too, and they act on nothing else. The meddler also knows what each single prizes.
@@ -57,6 +56,7 @@
 - A doubt is hearsay that a suitor fails in the virtue that the hearer prizes, which they still believe and haven't put to the suitor. A story that was owned up to is no doubt, whoever else tells it. One that was denied is a doubt again if I repeat it.
 - A doubt turns a yes into "not yet", which is kept with all of that villager's doubts, and leaves no grudge. The suitor waits three days to ask them again. At the altar a no from either comes first, and one answer is kept. The wedding waits for the next feast, and a couple that's still waiting at year's end doesn't count.
 - Asking a single about somebody that they could marry shows their doubts of that person after the reasons, unless the year is gentle or either is really married. A promise, to anybody, doesn't stop it. Their wish comes before the doubts, if I don't know it and the screen shows two points of trust, and counts as if I had listened for it.
+- The whole answer to `a` is on the screen, and takes as many of the map's rows as it needs, until I walk or another watch passes. Any key that walks or visits brings the map back, even if I'm already there. The date, my company and the keys stay in sight, and the rest of that watch's talk may be left to the notebook. A game that's opened again shows the answer whole if I'm where I asked.
 - Each doubt gets a line, the oldest first, even if it was a reason. A story that they've had twice gets one, for the earliest telling that's still a doubt, and that's the telling that `w` and `d` mark "a doubt". The line names no teller, and gives me no story to pass on.
 - `w` and `d` take a watch, and need two points of trust on the screen. With less, or nothing to choose, I'm told why and no time passes.
 - `w` offers each story that I heard my companion tell, told them, traced to them, or had as their reason or doubt, in the words that I know it by. A story that they came by twice can have two rows. They say who told them, when and in what words, or what they saw and when. That gives me no story to pass on.

@@ -24,6 +24,8 @@ pub data App {
   // Where everybody was before they started walking.
   set_out_from: Whereabouts,
   frames_walked: Int = map.walk_frames,
+  // Whether the matchmaker has walked since the last watch.
+  has_walked: Bool = false,
   // Whether watches are going by without the player.
   is_time_running: Bool = false,
   // The entries of the diary that have yet to be announced, the earliest first.
@@ -47,7 +49,8 @@ pub data App {
 }
 
 pub fn App.new(take game: Village) -> App {
-  var app = App { set_out_from: game.whereabouts, village: game }
+  has_walked = game.here() != game.chronicle.place_of(:you)
+  var app = App { set_out_from: game.whereabouts, has_walked, village: game }
   if app.village.is_over() { app.open_notebook() }
   app
 }
@@ -73,6 +76,7 @@ fn App.set_out(edit self) {
 
 pub fn App.walk_to(edit self, place: Place) {
   @set_out()
+  @has_walked = true
   @village.walk_to(place)
 }
 
@@ -87,6 +91,7 @@ pub fn App.play(edit self, action: Action) {
 
   @chosen = @companion()
   @set_out()
+  @has_walked = false
   notes_before = @village.notes.size
   @village.play(action)
   for note in @village.notes[notes_before..] {

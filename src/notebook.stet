@@ -28,6 +28,11 @@ pub type Entry =
   // A villager's memory, which was a doubt of theirs when she asked about its subject.
   | doubt(MemoryId)
 
+// Whether it's of a kind that makes up the answer, when she asks what somebody thinks.
+pub fn Entry.is_answer(self) -> Bool {
+  self is :opinion(_, _, _) | :admitted(_) | :gave_reason(_, _) | :wish(_, _) | :doubt(_)
+}
+
 pub type Outcome = owned | denied | exposed
 
 pub data Note { when: Watch, entry: Entry }

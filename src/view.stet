@@ -49,7 +49,7 @@ fn village_screen(edit app: App, columns: Size, rows: Size) {
   ui.canvas((edit frame) => map.draw(edit frame, scene_of(app)))
   ui.styled_text(company_line(app, columns), wraps: false)
   ui.canvas(
-    height: :fixed(7 + (rows - min_rows) / 4),
+    height: :fixed(diary_rows(app, columns, rows)),
     (edit frame) => draw_diary(edit frame, app.village),
   )
   if app.is_time_running {
@@ -141,6 +141,22 @@ fn tidings_dialog(edit app: App, entry: Entry, rows: Size) {
     if ui.is_pressed(:char('q')) { ui.quit() }
     if ui.is_pressed(:enter) or ui.is_pressed(:escape) { _ = app.tidings.remove(0) }
   })
+}
+
+// Until she walks, the diary takes as many of the map's rows as it needs for the last watch's
+// answer, which is first among its entries.
+fn diary_rows(app: App, columns: Size, rows: Size) -> Size {
+  usual = 7 + (rows - min_rows) / 4
+  if app.has_walked { return usual }
+
+  game = app.village
+  fresh = game.notes.filter(note => note.when == game.now() - 1)
+  answer = fresh.filter(note => note.entry.is_answer())
+  answer_rows = answer.sum(note => tui.wrap(diary.line(game, note.entry), columns).size)
+
+  // One more row says that there's other talk. The date, the company and the keys keep their four.
+  needed = answer_rows + if fresh.size > answer.size { 1 } else { 0 }
+  min(max(usual, needed), rows - 4)
 }
 
 // The last watch's entries, with as many earlier ones as fit above them, dimmed.

@@ -1105,6 +1105,16 @@ test "a long answer is all on the screen, until she walks or another watch passe
   expect has_whole_map(game.press(""))
 }
 
+test "a game that's opened again shows a long answer if she's still where she asked" {
+  var game = cora_in_love()
+  answer = game.answer_to("vcaf").join("\n")
+  has_walked = each(false, true)
+  if has_walked { _ = game.press("1") }
+  var later = Table.new(saves.decode(saves.encode(game.app.village)) else panic("it didn't load"))
+  screen = later.press("")
+  expect screen.contains(answer) != has_walked and has_whole_map(screen) == has_walked
+}
+
 // Expects the answer to be in sight with the date, the company and the keys, and to take no row of
 // the map that it doesn't need. Returns how many lines it had.
 fn Table.expect_whole_answer(edit self, single: Person, subject: Person) -> Size {
