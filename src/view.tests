@@ -1168,3 +1168,32 @@ test "in any village and at any size, the whole of every answer is on the screen
 test "an answer with many doubts fits the smallest screen" {
   expect longest_answer(1, [0, 1, 2, 3, 4, 5, 6, 7, 8], (min_columns, min_rows)) == 13
 }
+
+// The rows of feelings on a villager's page.
+fn Table.feelings_of(edit self, villager: Person) -> List<Text> {
+  screen = @press("n{menu.key_of(villager)}")
+  _ = @press("n")
+  section = screen.cut_text("'s feelings, when you last knew them\n").1 else return []
+  rows = section.lines().map(row => words_of(row))
+  rows.first_items(rows.find_where(row => row.is_empty()) else rows.size)
+}
+
+test "the notebook takes in both feelings that a proposal shows, in a saved year too" {
+  var game = ada_and_finn()
+  game.wait_until(game.app.village.now() + 15)
+  if each(false, true) {
+    game = Table.new(saves.decode(saves.encode(game.app.village)) else panic("it didn't load"))
+  }
+
+  game.session.resize((80, 100))
+  expect game.feelings_of(:ada) == ["Spring 6 Finn: in love (+35)"]
+  expect game.feelings_of(:finn) == ["Spring 6 Ada: in love (+38)"]
+}
+
+test "the notebook takes in a feeling for a rival, and nothing of the rival's own" {
+  var game = Table.new(Village.new(8, :meddled), (80, 100))
+  game.wait_until(calendar.year_start + 12)
+  expect game.feelings_of(:bram) == ["Spring 4 Cora: smitten (+27)", "Spring 4 Gwen: smitten (+24)"]
+  expect game.feelings_of(:gwen) == ["Spring 4 Bram: in love (+31)"]
+  expect game.feelings_of(:cora).is_empty()
+}
