@@ -21,10 +21,11 @@ None.
 15. Showing a doubt changes no villager's mind, and no family tree.
 16. A promise that a villager knows was broken never counts in anybody's favor with them.
 17. Unless my last key was refused, the line under the map names the person that I would talk to.
+18. A feeling on a villager's page is the last one that I was shown, and never one that I wasn't.
 
 ## Other rules that a player would notice
 - The goal is three couples. A couple is well suited when each truly has the virtue that the other prizes.
-- A proposal is explained at once, in the notebook.
+- A proposal is explained at once, in the notebook. Each feeling that an answer shows, at a proposal or the altar, goes on its holder's page with that answer's date: the suitor's, that of the one who's asked, and theirs for a better-liked rival. Within a watch, the later in the diary wins.
 - Each answer to a proposal, each unmasking and each time that I'm caught is announced in the words of its diary entry. It stops the clock, and stays until Enter or Esc dismisses it, which Space doesn't. A watch's announcements come in the order that they happened, and the last watch's come before the reckoning.
 - There are eight single villagers and four elders, the same in every village. Their natures, wishes, secrets and grudges differ. Any two singles from different cottages may marry.
 - Everybody starts with at least one well-suited match, and a quarrel in the way of it. Two start with a crush on somebody else.

@@ -247,9 +247,7 @@ pub fn explanation(proposal: Proposal) -> List<Line> {
     lines.append(doubts.map(doubt => belief_row("?", doubt)))
   }
 
-  lines.append(reasons(asked, answer.opinion))
-  if answer.verdict is :prefers(rival) { lines.append(reasons(asked, rival)) }
-  lines + reasons(proposal.suitor, proposal.suitors_opinion)
+  lines + proposal.opinions().flat_map(((who, view)) => reasons(who, view))
 }
 
 pub fn reasons(who: Person, view: Opinion) -> List<Line> {

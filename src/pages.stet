@@ -172,6 +172,9 @@ fn feelings(game: Village, villager: Person) -> List<Line> {
       :opinion(who, of, total) if who == villager => latest[of] = (total, note.when)
       :told(id, _, total) if game.chronicle.memories[id].holder == villager =>
         latest[game.chronicle.memories[id].story.about] = (total, note.when)
+      :proposal(position) => for (who, view) in game.proposals[position].opinions() {
+        if who == villager { latest[view.of] = (view.total(), note.when) }
+      }
       else => {}
     }
   }

@@ -11,6 +11,13 @@ pub data Proposal {
   answer: Answer,
 }
 
+// The opinions that explain it, each with its holder, in the order that they're shown.
+pub fn Proposal.opinions(self) -> List<(Person, Opinion)> {
+  var opinions: List<(Person, Opinion)> = [(@asked, @answer.opinion)]
+  if @answer.verdict is :prefers(rival) { opinions.push((@asked, rival)) }
+  opinions + [(@suitor, @suitors_opinion)]
+}
+
 // Returns whether they spent the watch on it.
 fn Village.court(edit self, villager: Person, edit rng: Rng) -> Bool {
   claim before conduct.choose_suit(suitor, company, year, _) {
