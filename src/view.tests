@@ -1197,3 +1197,22 @@ test "the notebook takes in a feeling for a rival, and nothing of the rival's ow
   expect game.feelings_of(:gwen) == ["Spring 4 Bram: in love (+31)"]
   expect game.feelings_of(:cora).is_empty()
 }
+
+test "a doubt keeps its mark and its date when it's traced, until it's had out" {
+  var game = cora_in_love()
+  expect game.press("vcafvcwf1").contains("who told them that Finn is scared of a mule.")
+  game.wait_until(game.app.village.now() + 1)
+  for keys in ["vcwf", "vcdf"] {
+    expect game.offers(keys).filter(row => row.contains("a doubt")) == [
+      "Finn is scared of a mule (a doubt, Spring 8)",
+      "Finn shrieked at a spark (a doubt, Spring 8)",
+    ]
+  }
+
+  _ = game.press("vcdf")
+  expect game.pick("Finn is scared of a mule").contains("It's hotly denied.")
+  game.dismiss()
+  offers = game.offers("vcwf")
+  expect offers.has("Finn is scared of a mule (told you, Spring 9)")
+  expect offers.has("Finn shrieked at a spark (a doubt, Spring 8)")
+}
