@@ -1101,3 +1101,61 @@ test "in any year, asking shows just the doubts and the wish that are due, and c
 ) {
   _ = doubts_shown_in(seed, conscience)
 }
+
+fn marked_doubts(village: Village) -> List<Lead> {
+  folk.singles.flat_map(single => village.leads(single).filter(lead => lead.clue is :doubt))
+}
+
+// Half a year, in which she asks somebody about a doubt of theirs every other watch, if she can.
+fn half_year_of_asking(seed: u64) -> Village {
+  var village = Village.new(seed, :meddled)
+  while village.now() < calendar.year_start + 54 {
+    single = folk.singles[village.now() / 2 % folk.singles.size]
+    head = head_of(village, single, village.chronicle.now(), village.chronicle.memories.size)
+    doubted = folk.singles.first_where(
+      other => head.could_wed(other) and not head.doubts_of(other).is_empty()
+    )
+    if village.now() % 2 == 0 and doubted is some(subject) {
+      _ = entries_from(edit village, single, :ask(single, subject))
+    } else {
+      players.play_one(edit village, :honest)
+    }
+  }
+
+  village
+}
+
+// Traces each story that's marked as a doubt, and each retelling of one by its doubter, twice over.
+// Returns how many of the retellings were word for word.
+fn expect_doubts_outlast_tracing(seed: u64) -> Size {
+  var village = half_year_of_asking(seed), retellings = 0
+  (doubts, memories) = (marked_doubts(village), village.chronicle.memories)
+  village.chronicle.begin_watch(village.whereabouts)
+  for id, memory in memories {
+    if memory.holder is :you { continue }
+    if not doubts.any(doubt => doubt.id == id or doubt.id == memory.parent()) { continue }
+    answered = Lead { id, story: memory.story, clue: :told, when: village.chronicle.now() }
+    for _ in 0..2 { village.trace(answered) }
+    expect marked_doubts(village) == doubts
+
+    // Whatever wasn't marked as a doubt is marked afresh, for its holder and for their teller.
+    parent = memory.parent() else panic("it isn't hearsay")
+    for due in [answered, Lead { ..answered, id: parent, clue: :traced }] {
+      is_doubt = doubts.any(doubt => doubt.id == due.id and doubt.story == due.story)
+      expect village.leads(memories[due.id].holder).has(due) != is_doubt
+      if is_doubt and due.id == parent { retellings += 1 }
+    }
+  }
+
+  retellings
+}
+
+test "tracing a story to somebody who doubts it leaves their mark too" {
+  expect expect_doubts_outlast_tracing(1) > 0
+}
+
+test "in any village, no tracing changes which stories are marked as doubts, or their dates" (
+  seed: u64,
+) {
+  _ = expect_doubts_outlast_tracing(seed)
+}
