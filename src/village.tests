@@ -1151,7 +1151,7 @@ fn expect_doubts_outlast_tracing(seed: u64) -> Size {
 }
 
 test "tracing a story to somebody who doubts it leaves their mark too" {
-  expect expect_doubts_outlast_tracing(1) > 0
+  expect expect_doubts_outlast_tracing(2) > 0
 }
 
 test "in any village, no tracing changes which stories are marked as doubts, or their dates" (

@@ -15,18 +15,23 @@ pub table Clue | words: Str {
 // the memory's own if they bent it in telling her.
 pub data Lead { id: MemoryId, story: Story, clue: Clue, when: Watch }
 
-// The stories that her notebook shows this villager to have, the latest first.
+// The stories that her notebook shows this villager to have, the latest first. Each goes by its
+// latest clue, except that tracing settles nothing, and so leaves a doubt as it was.
 pub fn Village.leads(self, villager: Person) -> List<Lead> {
   var leads = List<Lead>()
-  for note in reverse @notes {
-    for (id, told, clue) in @clues_in(note.entry) {
+  for note in @notes {
+    for (id, told, clue) in @clues_in(note.entry).reversed() {
       if @chronicle.memories[id].holder != villager { continue }
-      if leads.any(later => later.id == id and later.story == told) { continue }
+      if leads.find_where(earlier => earlier.id == id and earlier.story == told) is some(at) {
+        if leads[at].clue is :doubt and note.entry is :traced(_, _) { continue }
+        _ = leads.remove(at)
+      }
+
       leads.push(Lead { id, story: told, clue, when: note.when })
     }
   }
 
-  leads
+  leads.reversed()
 }
 
 fn Village.clues_in(self, entry: Entry) -> List<(MemoryId, Story, Clue)> {
