@@ -60,7 +60,7 @@
 - Asking a single about somebody that they could marry shows their doubts of that person after the reasons, unless the year is gentle or either is really married. A promise, to anybody, doesn't stop it. Their wish comes before the doubts, if I don't know it and the screen shows two points of trust, and counts as if I had listened for it.
 - The whole answer to `a` is on the screen, and takes as many of the map's rows as it needs, until I walk or another watch passes. Any key that walks or visits brings the map back, even if I'm already there. The date, my company and the keys stay in sight, and the rest of that watch's talk may be left to the notebook. A game that's opened again shows the answer whole if I'm where I asked.
 - Each doubt gets a line, the oldest first, even if it was a reason. A story that they've had twice gets one, for the earliest telling that's still a doubt, and that's the telling that `w` and `d` mark "a doubt". The line names no teller, and gives me no story to pass on.
-- Tracing leaves the mark "a doubt" and its date as they were, also when the answer names a teller who has that doubt too. Anything else that shows me the story afresh still replaces the mark, such as having it out, which makes it "told you".
+- Tracing leaves the mark "a doubt" and its date as they were, also when the answer names a teller who has that doubt too. Anything else that shows me the story afresh still replaces the mark, such as having it out, which makes it "told you" unless that gets me caught.
 - `w` and `d` take a watch, and need two points of trust on the screen. With less, or nothing to choose, I'm told why and no time passes.
 - `w` offers each story that I heard my companion tell, told them, traced to them, or had as their reason or doubt, in the words that I know it by. A story that they came by twice can have two rows. They say who told them, when and in what words, or what they saw and when. That gives me no story to pass on.
 - Asked about a slander that they made up, the meddler is unmasked, as often as I ask. If I bring it to them myself, one step up that telling is me, so I still have to trace it to them. Those who see it give no credit, for good, to anything that the meddler told or tells them, even news of a troth. Those who hear of it, unsoftened, do the same for nine days. A point of trust that the meddler's talk has already cost me stays lost for its nine days, and their later talk costs nothing. I may pass on the unmasking, as a secret. The meddler goes on meddling.

@@ -242,7 +242,7 @@ fn fingerprint(game: Village) -> u32 {
   crc.crc32(0, lines.map(text_of).join("\n"))
 }
 
-// The numbers came from earlier versions of the game.
+// The numbers came from the game as it was before there were meddlers.
 test "a gentle year with no jilting has the diary and the trees that it always had" {
   expect fingerprint(players.year_of(3, [])) == 1237722136
   expect fingerprint(players.played_year(3, :honest)) == 2368870774
