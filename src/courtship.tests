@@ -1,9 +1,5 @@
-import ./minds { deed, feeling, heard, mind_of, seen }
-import ./story { Story, Tone }
-
-fn troth(about: Person, toward: Person, tone: Tone) -> Story {
-  Story { about, topic: :troth(toward), tone }
-}
+import ./minds { deed, feeling, heard, mind_of, seen, troth }
+import ./story
 
 // To Ada, Dunn is worth 30 with these, and Finn 45.
 const dunn_is_fine = [seen(deed(:dunn, :wolf, 2)), seen(feeling(:dunn, :ada, 2))]

@@ -1,6 +1,5 @@
 import ./players
-
-fn text_of(words: Line) -> Text { words.map(part => part.text).join("") }
+import ./texts { text_of }
 
 test "every entry of a year can be put into words" {
   game = players.played_year(1, each(players.Conscience.all))

@@ -1,5 +1,5 @@
 import ./calendar { Year }
-import ./minds { deed, feeling, heard, mind_of, seen }
+import ./minds { deed, feeling, heard, mind_of, seen, troth }
 import ./players
 import ./recipes { Recipe }
 import ./village
@@ -15,10 +15,6 @@ const wishes: List<Virtue> = [
   :honesty,
   :honesty,
 ]
-
-fn troth(about: Person, toward: Person, tone: Tone) -> Story {
-  Story { about, topic: :troth(toward), tone }
-}
 
 // All that Kit would say in this company, whatever the dice.
 fn slanders_of(beliefs: [mind.Belief], company: [Person]) -> Set<(Person, Story)> {

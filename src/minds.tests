@@ -14,6 +14,10 @@ pub fn feeling(about: Person, toward: Person, tone: Tone) -> Story {
   Story { about, topic: :feeling(toward), tone }
 }
 
+pub fn troth(about: Person, toward: Person, tone: Tone) -> Story {
+  Story { about, topic: :troth(toward), tone }
+}
+
 pub fn seen(story: Story, age: Int = 0) -> Belief {
   Belief { id: 0, story, when: today - age, basis: :seen }
 }

@@ -1,7 +1,6 @@
 import ./notebook
 import ./players { Conscience, Move }
-
-fn text_of(words: Line) -> Text { words.map(part => part.text).join("") }
+import ./texts { text_of, text_of_page }
 
 // A feeling as it should be shown, by the words of NOTES.md.
 fn due_feeling(who: Person, of: Person, total: Int) -> Text {
@@ -83,7 +82,7 @@ fn expect_last_feelings_shown(game: Village) {
   }
 
   for villager in folk.villagers {
-    page = villager_page(game, villager).map(text_of).join("\n")
+    page = text_of_page(villager_page(game, villager))
     section = page.cut_text("'s feelings, when you last knew them\n").1 else ""
     rows = section.cut_text("\n\n").0.lines().map(row => "{row}")
     due = Person.all.filter_map(of => latest.get((villager, of)).map(row => "{row}"))

@@ -4,8 +4,7 @@ import ./phrases
 import ./players { Conscience, Move }
 import ./rulebook { Head }
 import ./story { Story }
-
-fn text_of(words: Line) -> Text { words.map(part => part.text).join("") }
+import ./texts { text_of, text_of_page }
 
 fn row_of(record: Chronicle, id: MemoryId) -> Text {
   text_of(branch_row(record, Branch { id, lines: "" }))
@@ -239,7 +238,7 @@ fn fingerprint(game: Village) -> u32 {
     }
   }
 
-  crc.crc32(0, lines.map(text_of).join("\n"))
+  crc.crc32(0, text_of_page(lines))
 }
 
 // The numbers came from the game as it was before there were meddlers.

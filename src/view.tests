@@ -1,8 +1,10 @@
+import ./dates { may_feast, summer_1 }
 import ./mind
 import ./phrases
 import ./players
 import ./saves
 import ./story
+import ./texts { text_of, words_of }
 
 // The game on a screen, with no terminal.
 type Table { app: App, session: ui.Session }
@@ -94,14 +96,14 @@ test "an answer with more reasons than fit says how to go on, and the arrows sho
   var game = Table.new(year)
   game.app.tidings = [:proposal(longest)]
   expect game.press("").contains("Enter go on")
-  last_reason = lines[lines.size - 1].map(part => part.text).join("")
+  last_reason = text_of(lines[lines.size - 1])
   expect game.press(down.repeat(lines.size)).contains(last_reason)
 }
 
 // The words inside the dialog, whichever rows they're on.
 fn words_of_dialog(screen: Str) -> Text {
   rows = screen.lines().filter_map(row => (try row.cut_text("│").1).cut_text("│").0.cut_text("┃").0)
-  rows.join(" ").words().list().join(" ")
+  words_of(rows.join(" "))
 }
 
 test "in any village, every announcement shows its keys throughout, and all of its reasons" (
@@ -114,7 +116,7 @@ test "in any village, every announcement shows its keys throughout, and all of i
   for position, proposal in year.proposals {
     game.app.tidings = [:proposal(position)]
     var unread = ([diary.headline(proposal)] + diary.explanation(proposal)).map(
-      line => line.map(part => part.text).join("").words().list().join(" ")
+      line => words_of(text_of(line))
     )
     for step in 0..unread.size {
       shown = words_of_dialog(game.press(if step == 0 { "" } else { down }))
@@ -170,8 +172,8 @@ fn Table.expect_announcements(edit self, action: village.Action) -> List<News> {
     }
   )
 
-  entries = game.notes[before.notes.size..].reversed()
-    .map(note => diary.line(game, note.entry).map(part => part.text).join(""))
+  entries =
+    game.notes[before.notes.size..].reversed().map(note => text_of(diary.line(game, note.entry)))
   var exposures = entries.filter(entry => entry.ends_with("You're caught in a lie!"))
   var answers = entries.filter(entry => entry.starts_with("♥"))
   for item in news {
@@ -231,8 +233,6 @@ test "v and an initial visit somebody, and l listens to them" {
   expect screen_after("vdl").contains("Spring 1, noon")
 }
 
-const may_feast = summer_1 - 1
-
 test "the companion's trust can be read whole at a feast" {
   var game = Table.new(Village.new(3))
   game.wait_until(may_feast)
@@ -244,7 +244,7 @@ test "in any year, no crowd cuts short anybody's trust" (seed: u64) {
   while not game.app.village.is_over() {
     for villager in folk.villagers {
       game.app.choose(:visit(villager))
-      line = company_line(game.app, min_columns).map(part => part.text).join("")
+      line = text_of(company_line(game.app, min_columns))
       trust = diary.trust_in_words(game.app.village.mind_of(villager).trust())
       expect line.char_count() <= 80 and line.contains("· {villager.title} {trust}")
     }
@@ -264,7 +264,7 @@ test "kin and elders are devoted, where somebody who could marry is smitten" {
     ("vafd31\r", "Ada goes from 0 to smitten (+27)"),
   )
   var game = Table.new(Village.new(3))
-  expect game.press(keys).words().list().join(" ").contains(words)
+  expect words_of(game.press(keys)).contains(words)
 }
 
 const sweet_on_hugh = "Dunn is sweet on Hugh"
@@ -304,8 +304,6 @@ test "what was confessed before she was caught is still hers to tell" {
   while game.app.village.mind_of(:dunn).trust() > 1 { _ = game.press("vafd31\r") }
   expect game.secrets_of(:dunn).has(sweet_on_hugh)
 }
-
-const summer_1 = calendar.year_start + calendar.watches_per_season
 
 test "talk of a new lie costs a point with somebody who saw her caught long before" {
   var game = Table.new(Village.new(3))
@@ -362,7 +360,7 @@ fn Table.expect_whole_menu(edit self, question: menu.Question) {
   @app.questions = [question]
   for at, item in menu.of(@app.village, question).items {
     @app.selected = at
-    words = item.label.map(part => part.text).join("").words().list().join(" ")
+    words = words_of(text_of(item.label))
     expect words_of_dialog(@press("")).contains(words)
   }
 }
@@ -557,7 +555,7 @@ fn words_of_tree(screen: Str) -> Text {
   tree = screen.lines()[3..].join(" ").cut_text("──").0
   var words = copy tree
   for mark in ["│", "┃"] { words = words.replace(mark, " ") }
-  words.words().list().join(" ")
+  words_of(words)
 }
 
 test "a story that's far down a tree is written out to its end" {
@@ -578,7 +576,7 @@ test "in any village, the longest rows of the trees show every word at any width
   var rows = List<(Size, Size, Size, Text)>()
   for position, rumor in game.app.listed_rumors() {
     for at, branch in rumors.family_tree(record, rumor.origin) {
-      row = reckoning.branch_row(record, branch).map(part => part.text).join("")
+      row = text_of(reckoning.branch_row(record, branch))
       rows.push((row.char_count(), position, at, row.trim_prefix(branch.lines)))
     }
   }
@@ -606,7 +604,7 @@ test "every lie can be read whole in the list of rumors, and is marked as hers" 
   _ = game.press("2y")
   for at, rumor in game.app.listed_rumors() {
     game.app.rumor = at
-    shown = game.press("").replace("│", " ").replace("┃", " ").words().list().join(" ")
+    shown = words_of(game.press("").replace("│", " ").replace("┃", " "))
     expect shown.contains("{phrases.clause(rumor.versions[0])} (your lie)")
   }
 }
@@ -624,7 +622,7 @@ test "rumors can be narrowed to one villager, or to the matchmaker's own" {
 
 test "? explains the game, in lines that fit" {
   screen = screen_after("?")
-  for line in help.lines() { expect screen.contains(line.map(part => part.text).join("")) }
+  for line in help.lines() { expect screen.contains(text_of(line)) }
   for words in [
     "a  Ask what they think of somebody, and any doubts.",
     "w  Who told you that?",
@@ -657,13 +655,10 @@ test "no run of keys breaks the game, early or late, at any size" (
   }
 }
 
-fn words_of(screen: Str) -> Text { screen.words().list().join(" ") }
-
 // Chooses the first item of the open menu that has these words, and returns the screen's words.
 fn Table.pick(edit self, words: Str) -> Text {
   question = @app.questions.last() else panic("no menu is open")
-  at = menu.of(@app.village, question).items
-      .find_where(item => item.label.map(part => part.text).join("").contains(words))
+  at = menu.of(@app.village, question).items.find_where(item => text_of(item.label).contains(words))
     else panic("the menu doesn't offer {words}")
   words_of(@press("{down.repeat(at)}\r"))
 }
@@ -877,7 +872,7 @@ fn Table.answer_to(edit self, keys: Str) -> List<Text> {
         | :wish(_, _)
         | :doubt(_)
     )
-    .map(note => diary.line(@app.village, note.entry).map(part => part.text).join(""))
+    .map(note => text_of(diary.line(@app.village, note.entry)))
 }
 
 // The rows of the menu that these keys open, which is then closed.
@@ -885,7 +880,7 @@ fn Table.offers(edit self, keys: Str) -> List<Text> {
   _ = @press(keys)
   items = menu.of(@app.village, @app.questions.last() else panic("no menu is open")).items
   @app.questions.clear()
-  items.map(item => item.label[1..].map(part => part.text).join(""))
+  items.map(item => text_of(item.label[1..]))
 }
 
 test "a doubt comes with the wish that explains it, as if she had listened for it" {
@@ -1136,7 +1131,7 @@ fn Table.expect_whole_answer(edit self, single: Person, subject: Person) -> Size
 }
 
 fn Table.row_of_company(self, screen: Str) -> Size {
-  line = company_line(@app, min_columns).map(part => part.text).join("").cut_text("·").0
+  line = text_of(company_line(@app, min_columns)).cut_text("·").0
   screen.lines().find_where(row => row.starts_with(line)) else panic("the company is out of sight")
 }
 

@@ -1,3 +1,4 @@
+import ./dates { may_feast }
 import ./diary
 import ./pages
 import ./phrases
@@ -6,15 +7,10 @@ import ./recipes
 import ./reckoning
 import ./rulebook { Head }
 import ./rumors
-
-fn idle_year(seed: u64) -> Village {
-  var village = Village.new(seed)
-  while not village.is_over() { village.play(:wait) }
-  village
-}
+import ./texts { text_of, text_of_page }
 
 test "a year begins with everybody at work, and each feast brings them all to the green" {
-  village = idle_year(1)
+  village = players.year_of(1, [])
   first = village.chronicle.watches[calendar.year_start]
   expect Person.all.all(person => first.place_of(person) == person.work)
   for watch, whereabouts in village.chronicle.watches {
@@ -23,7 +19,7 @@ test "a year begins with everybody at work, and each feast brings them all to th
 }
 
 test "left alone, the village bends its stories in every way, and passes them far" {
-  chronicle = idle_year(1).chronicle
+  chronicle = players.year_of(1, []).chronicle
   bends = chronicle.memories.filter_map(memory => if memory.source is :told(_, bend) {
     bend
   } else {
@@ -37,11 +33,12 @@ test "left alone, the village bends its stories in every way, and passes them fa
 }
 
 test "the same seed gives the same year, and another seed another" {
-  expect idle_year(2) == idle_year(2) and idle_year(2).natures != idle_year(3).natures
+  expect players.year_of(2, []) == players.year_of(2, [])
+    and players.year_of(2, []).natures != players.year_of(3, []).natures
 }
 
 test "the notebook has what the matchmaker saw and overheard, and nothing else" {
-  village = idle_year(4)
+  village = players.year_of(4, [])
   for note in village.notes {
     if note.entry is :saw(id) | :overheard(id, _) {
       expect village.chronicle.memories[id].holder == :you
@@ -183,7 +180,7 @@ fn expect_proposals_explained(village: Village) {
 test "villagers sometimes court and marry by themselves, but seldom enough to win the game" {
   var weddings = 0, wins = 0
   for seed in 0..20 {
-    village = idle_year(u64(seed))
+    village = players.year_of(u64(seed), [])
     expect_proposals_explained(village)
     weddings += village.register.couples.size
     if village.good_matches() >= goal { wins += 1 }
@@ -250,7 +247,7 @@ test "the matchmaker can talk only to somebody who's there, and only from her ow
   expect village.objection(:listen(:you)) == :not_here
   expect village.objection(:ask(:ada, :ada)) == :about_themselves
   expect village.objection(:pass_on(:ada, each(0, 1_000_000))) == :not_her_memory
-  expect idle_year(1).objection(:wait) == :year_is_over
+  expect players.year_of(1, []).objection(:wait) == :year_is_over
 }
 
 test "an honest matchmaker can win, and is never caught in a lie" {
@@ -754,8 +751,6 @@ test "a doubt puts off a proposal, as the rulebook gives it" {
   expect_proposals_explained(village)
 }
 
-const may_feast = calendar.year_start + 26
-
 fn deed_of(village: Village, doer: Person, judge: Person, tone: Tone) -> Story {
   Story { about: doer, topic: :deed(story.tales_of(village.nature_of(judge).prizes)[0]), tone }
 }
@@ -802,18 +797,14 @@ fn grudges_of(village: Village, villager: Person) -> List<Belief> {
   village.mind_of(villager).beliefs.filter(belief => belief.is_grudge_of(villager))
 }
 
-fn text_of(lines: [diary.Line]) -> Text {
-  lines.map(line => line.map(part => part.text).join("")).join("\n")
-}
-
 test "a doubt at the altar is a not yet that names the story, and they stay betrothed" {
   var village = feast_with_a_doubt(may_feast)
   village.play(:wait)
   [vow] = village.proposals else panic("there wasn't one answer")
   expect vow.asked == :ada and vow.answer.opinion.total() == 40
-  expect text_of([diary.headline(vow)])
+  expect text_of(diary.headline(vow))
     == "♥ Ada tells Dunn not yet, at the May Feast. The wedding waits for the Midsummer Fair."
-  expect text_of(diary.explanation(vow))
+  expect text_of_page(diary.explanation(vow))
     .contains("? {phrases.clause(deed_of(village, :dunn, :ada, -1))} (from ")
   expect village.register.couples == [register.Couple { one: :ada, other: :dunn }]
   for (one, other) in [(Person.ada, Person.dunn), (:dunn, :ada)] {
@@ -840,10 +831,9 @@ test "a no at the altar comes before the other's doubt" {
 test "a couple that's put off at the last feast isn't married, and doesn't count" {
   var village = feast_with_a_doubt(calendar.year_end - 1)
   village.play(:wait)
-  expect text_of([diary.headline(village.proposals[0])])
-    .ends_with("There's no feast left this year.")
+  expect text_of(diary.headline(village.proposals[0])).ends_with("There's no feast left this year.")
   expect village.good_matches() == 0
-  expect text_of(reckoning.summary(village))
+  expect text_of_page(reckoning.summary(village))
     .contains("♥ Ada and Dunn are still only promised, because of a doubt.")
 }
 
@@ -883,7 +873,7 @@ test "in any year, she can ask about just the stories that she knows of, in word
   moves: List<Move>,
 ) {
   village = players.busy_year(seed, conscience, moves, year)
-  notebook = text_of(pages.diary_page(village) + pages.proposals_page(village))
+  notebook = text_of_page(pages.diary_page(village) + pages.proposals_page(village))
   for villager in folk.villagers {
     leads = village.leads(villager)
     expect Set.of(leads.map(lead => lead.id)) == due_leads(village, villager)
@@ -919,8 +909,7 @@ test "in any year, every answer is true, and the trail ends at a witness, at her
       }
 
       answer = entries_from(edit village, who, :trace(who, lead))[0]
-      expect text_of([diary.line(village, answer)])
-        .contains(`. ` + source + ", {when}: \"{words}\".")
+      expect text_of(diary.line(village, answer)).contains(`. ` + source + ", {when}: \"{words}\".")
       expect (answer is :unmasked(_, _)) == (teller is none and memory.source is not :saw(_))
       if (teller else :you) is :you { break }
       lead = village.leads(teller else :you)
