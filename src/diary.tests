@@ -2,7 +2,7 @@ import ./players
 import ./texts { text_of }
 
 test "every entry of a year can be put into words" {
-  game = players.played_year(1, each(players.Conscience.all))
+  game = players.played_year(1, each(players.Conscience.all), :gentle)
   for note in game.notes {
     text = text_of(line(game, note.entry))
     expect text.ends_with(".") or text.ends_with("!") or text.ends_with("\"")
@@ -10,7 +10,7 @@ test "every entry of a year can be put into words" {
 }
 
 test "an explanation shows every reason, with its weight and where it came from" {
-  game = players.played_year(1, :honest)
+  game = players.played_year(1, :honest, :gentle)
   expect game.proposals.size > 0
   for proposal in game.proposals {
     lines = explanation(proposal).map(words => text_of(words))
@@ -52,8 +52,8 @@ fn opinion_rows(who: Person, view: Opinion) -> List<Text> {
 }
 
 test "each kind of answer is explained by its own verdict, and by the right people's reasons" {
-  proposals = players.played_year(5, :honest).proposals
-    + players.played_year(8, :lying).proposals
+  proposals = players.played_year(5, :honest, :gentle).proposals
+    + players.played_year(8, :lying, :gentle).proposals
     + players.played_year(1, :honest, :meddled).proposals
   expect proposals.any(proposal => proposal.answer.verdict is :not_yet(_))
   expect proposals.any(proposal => proposal.answer.verdict is :yes)

@@ -17,7 +17,7 @@ fn due_feeling(who: Person, of: Person, total: Int) -> Text {
 }
 
 test "anybody's feeling for anybody has its due word, at any strength" {
-  game = Village.new(1)
+  game = Village.new(1, :gentle)
   for who in folk.villagers {
     for of in folk.villagers.filter(other => other != who) {
       for total in -13..=31 {

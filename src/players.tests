@@ -8,7 +8,7 @@ import ./village { Action, Village }
 
 pub type Conscience = honest | lying
 
-pub fn played_year(seed: u64, conscience: Conscience, year: Year = :gentle) -> Village {
+pub fn played_year(seed: u64, conscience: Conscience, year: Year) -> Village {
   var game = Village.new(seed, year)
   while not game.is_over() { play_one(edit game, conscience) }
   game
@@ -79,7 +79,7 @@ fn gain(thinker: Mind, told: Story) -> Int {
 
 // A game in which somebody will propose in the next watch, if the matchmaker waits.
 pub fn eve_of_a_proposal() -> Village {
-  var game = Village.new(1)
+  var game = Village.new(1, :gentle)
   loop {
     var next = copy game
     next.play(:wait)
@@ -136,7 +136,7 @@ pub fn set_up(edit game: Village, move: Move) -> Action {
 }
 
 // A whole year, in which she makes the moves over and over.
-pub fn year_of(seed: u64, moves: [Move], year: Year = :gentle) -> Village {
+pub fn year_of(seed: u64, moves: [Move], year: Year) -> Village {
   var game = Village.new(seed, year)
   while not game.is_over() {
     action: Action = if moves.is_empty() {

@@ -243,7 +243,7 @@ fn fingerprint(game: Village) -> u32 {
 
 // The numbers came from the game as it was before there were meddlers.
 test "a gentle year with no jilting has the diary and the trees that it always had" {
-  expect fingerprint(players.year_of(3, [])) == 1237722136
-  expect fingerprint(players.played_year(3, :honest)) == 2368870774
-  expect fingerprint(players.played_year(8, :lying)) == 1955908253
+  expect fingerprint(players.year_of(3, [], :gentle)) == 1237722136
+  expect fingerprint(players.played_year(3, :honest, :gentle)) == 2368870774
+  expect fingerprint(players.played_year(8, :lying, :gentle)) == 1955908253
 }

@@ -23,7 +23,7 @@ test "a family tree puts each telling under the memory that it came from" {
 }
 
 test "every telling of a whole year is in exactly one tree" {
-  record = players.played_year(5, :lying).chronicle
+  record = players.played_year(5, :lying, :gentle).chronicle
   var times_shown = List.filled(record.memories.size, 0)
   for rumor in all(record) {
     tree = family_tree(record, rumor.origin)

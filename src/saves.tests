@@ -15,7 +15,7 @@ test "a game that's saved and loaded at every watch ends just like one that neve
 }
 
 test "a damaged or shortened save is refused" (position: u16, flipped_bits: u8) {
-  var saved = encode(Village.new(1))
+  var saved = encode(Village.new(1, :gentle))
   at = position % saved.size
   if flipped_bits == 0 { saved.truncate(at) } else { saved[at] ^= flipped_bits }
   expect decode(saved) is none

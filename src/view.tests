@@ -28,8 +28,9 @@ fn Table.wait_until(edit self, watch: calendar.Watch) {
   }
 }
 
+// In the gentle year of village 1.
 fn screen_after(keys: Str) -> Text {
-  var game = Table.new(Village.new(1))
+  var game = Table.new(Village.new(1, :gentle))
   game.press(keys)
 }
 
@@ -42,7 +43,7 @@ test "digits and arrows walk without taking time, and Tab turns to the next pers
   expect screen_after("1").contains("Mill: Ada Dunn") and screen_after("1").contains("1, morning")
   expect screen_after("\x1b[B").contains("You're alone on the green.")
 
-  var game = Table.new(Village.new(1))
+  var game = Table.new(Village.new(1, :gentle))
   _ = game.press("1\t")
   expect game.app.companion() == :dunn
   _ = game.press("\t")
@@ -50,7 +51,7 @@ test "digits and arrows walk without taking time, and Tab turns to the next pers
 }
 
 test "people walk for a moment after each watch, and then the screen rests" {
-  var game = Table.new(Village.new(1))
+  var game = Table.new(Village.new(1, :gentle))
   _ = game.press(" ")
   for _ in 0..map.walk_frames {
     expect game.app.is_anybody_walking()
@@ -66,7 +67,7 @@ test "the diary shows what the matchmaker has seen" {
 }
 
 test "r lets time run until a key is pressed, and that key does nothing else" {
-  var game = Table.new(Village.new(1))
+  var game = Table.new(Village.new(1, :gentle))
   _ = game.press("r")
   game.session.advance(time_per_watch)
   expect game.press("").contains("Spring 1, noon")
@@ -87,7 +88,7 @@ test "a proposal stops the clock, and is explained" {
 }
 
 test "an answer with more reasons than fit says how to go on, and the arrows show the rest" {
-  year = players.played_year(13, :lying)
+  year = players.played_year(13, :lying, :gentle)
   longest = year.proposals.find_max_by(proposal => diary.explanation(proposal).size)
     else panic("nobody proposed")
   lines = diary.explanation(year.proposals[longest])
@@ -132,7 +133,7 @@ test "in any village, every announcement shows its keys throughout, and all of i
 test "being caught is announced until it's dismissed, though the diary has no room for it" {
   entry = "Ada confronts Dunn with the talk that Dunn snatched a child from under a wagon. "
     + "It's denied, and you swore to it. You're caught in a lie!"
-  var game = Table.new(Village.new(6))
+  var game = Table.new(Village.new(6, :gentle))
   _ = game.press("vafd31")
   game.wait_until(calendar.year_start + 3)
   screen = game.press("vhl")
@@ -146,13 +147,13 @@ test "being caught is announced until it's dismissed, though the diary has no ro
 }
 
 test "being caught stops the clock, and the Enter that told the lie doesn't dismiss the news" {
-  var running = Table.new(Village.new(6))
+  var running = Table.new(Village.new(6, :gentle))
   _ = running.press("vafd31  vhr")
   running.session.advance(time_per_watch)
   expect words_of_dialog(running.press("")).contains("You're caught in a lie!")
   expect not running.app.is_time_running
 
-  var game = Table.new(Village.new(3))
+  var game = Table.new(Village.new(3, :gentle))
   expect words_of_dialog(game.press("vafd3\r")).contains("You're caught in a lie!")
 }
 
@@ -191,7 +192,7 @@ fn Table.expect_announcements(edit self, action: village.Action) -> List<News> {
 
 // Returns what each watch of a liar's year announced.
 fn announcements_of_year(seed: u64) -> List<List<News>> {
-  var game = Table.new(Village.new(seed)), news = List<List<News>>()
+  var game = Table.new(Village.new(seed, :gentle)), news = List<List<News>>()
   while not game.app.village.is_over() {
     action = players.decide(edit game.app.village, :lying)
     news.push(game.expect_announcements(action))
@@ -213,7 +214,7 @@ test "a watch can announce two exposures, or one on either side of an answer" {
 }
 
 test "the last watch's announcements come in their order, before the reckoning" {
-  var almost_over = Village.new(26)
+  var almost_over = Village.new(26, :gentle)
   while almost_over.now() < calendar.year_end - 1 { players.play_one(edit almost_over, :honest) }
   var game = Table.new(almost_over)
   lie = story.Story { about: :bram, topic: :deed(:horse), tone: 3 }
@@ -222,7 +223,7 @@ test "the last watch's announcements come in their order, before the reckoning" 
 }
 
 test "a terminal that's too small is told so" {
-  var game = Table.new(Village.new(1), each((79, 24), (80, 23)))
+  var game = Table.new(Village.new(1, :gentle), each((79, 24), (80, 23)))
   expect game.press(" ").contains("needs a terminal")
     and game.app.village.now() == calendar.year_start
 }
@@ -234,13 +235,13 @@ test "v and an initial visit somebody, and l listens to them" {
 }
 
 test "the companion's trust can be read whole at a feast" {
-  var game = Table.new(Village.new(3))
+  var game = Table.new(Village.new(3, :gentle))
   game.wait_until(may_feast)
   expect game.press("vh").contains("Green: A B C D E F G Hugh I J K L · Hugh trusts you.")
 }
 
 test "in any year, no crowd cuts short anybody's trust" (seed: u64) {
-  var game = Table.new(Village.new(seed))
+  var game = Table.new(Village.new(seed, :gentle))
   while not game.app.village.is_over() {
     for villager in folk.villagers {
       game.app.choose(:visit(villager))
@@ -263,19 +264,19 @@ test "kin and elders are devoted, where somebody who could marry is smitten" {
     ("vifd31", "Ivy goes from 0 to devoted (+27)"),
     ("vafd31\r", "Ada goes from 0 to smitten (+27)"),
   )
-  var game = Table.new(Village.new(3))
+  var game = Table.new(Village.new(3, :gentle))
   expect words_of(game.press(keys)).contains(words)
 }
 
 const sweet_on_hugh = "Dunn is sweet on Hugh"
 
 test "somebody who trusts the matchmaker confesses a feeling when asked" {
-  var game = Table.new(Village.new(3))
+  var game = Table.new(Village.new(3, :gentle))
   expect game.press("vdah").contains("You can pass that on as a secret: {sweet_on_hugh}.")
 }
 
 test "somebody who distrusts her shows the feeling and its reasons, but confesses nothing" {
-  var game = Table.new(Village.new(3))
+  var game = Table.new(Village.new(3, :gentle))
   expect game.press("vafd31\rvd").contains("Dunn distrusts you")
   screen = game.press("vdah")
   expect screen.contains("Dunn's feeling for Hugh: smitten (+27).")
@@ -286,7 +287,7 @@ test "somebody who distrusts her shows the feeling and its reasons, but confesse
 }
 
 test "nobody confesses until the screen stops saying that they distrust her" {
-  var game = Table.new(Village.new(3))
+  var game = Table.new(Village.new(3, :gentle))
   _ = game.press("vafd31")
   game.wait_until(game.app.village.now() + mind.fading_time - 1)
   expect game.press("vd").contains("Dunn distrusts you")
@@ -299,14 +300,14 @@ test "nobody confesses until the screen stops saying that they distrust her" {
 }
 
 test "what was confessed before she was caught is still hers to tell" {
-  var game = Table.new(Village.new(3))
+  var game = Table.new(Village.new(3, :gentle))
   _ = game.press("vdah")
   while game.app.village.mind_of(:dunn).trust() > 1 { _ = game.press("vafd31\r") }
   expect game.secrets_of(:dunn).has(sweet_on_hugh)
 }
 
 test "talk of a new lie costs a point with somebody who saw her caught long before" {
-  var game = Table.new(Village.new(3))
+  var game = Table.new(Village.new(3, :gentle))
   _ = game.press("vafd31\r")
   game.wait_until(summer_1)
   expect words_of_dialog(game.press("vbfg31")).contains("You're caught in a lie!")
@@ -316,7 +317,7 @@ test "talk of a new lie costs a point with somebody who saw her caught long befo
 }
 
 test "nobody confides their wish until the screen stops saying that they distrust her" {
-  var game = Table.new(Village.new(3))
+  var game = Table.new(Village.new(3, :gentle))
   _ = game.press("vafd31")
   game.wait_until(summer_1)
   expect game.press("vd").contains("Dunn distrusts you")
@@ -366,7 +367,7 @@ fn Table.expect_whole_menu(edit self, question: menu.Question) {
 }
 
 test "every lie and its risk can be read whole" {
-  var game = Table.new(Village.new(1))
+  var game = Table.new(Village.new(1, :gentle))
   subject = folk.villagers.max_by(villager => villager.title.size) else panic("nobody lives here")
   for tale in story.Tale.all {
     game.expect_whole_menu(:how_tall(:ada, subject, :deed(tale)))
@@ -378,7 +379,7 @@ test "every lie and its risk can be read whole" {
 }
 
 test "in any village, every story that she could pass on can be read whole" (seed: u64) {
-  var game = Table.new(players.played_year(seed, :lying))
+  var game = Table.new(players.played_year(seed, :lying, :gentle))
   game.app.tab = none
   for subject in folk.villagers {
     for kind in village.Kind.all { game.expect_whole_menu(:which_story(:ada, subject, kind)) }
@@ -427,7 +428,7 @@ test "the notebook keeps each proposal's reasons" {
 const down = "\x1b[B"
 
 test "the last watch leads to the reckoning, and N begins another year" {
-  var almost_over = Village.new(1)
+  var almost_over = Village.new(1, :gentle)
   while almost_over.now() < calendar.year_end - 1 { players.play_one(edit almost_over, :honest) }
   var game = Table.new(almost_over)
   expect not game.press("n").contains("Rumors")
@@ -451,7 +452,7 @@ test "N keeps the kind of year" {
 }
 
 test "at year's end a rumor's tree shows each meeting, and why the story changed" {
-  var game = Table.new(players.played_year(1, :honest))
+  var game = Table.new(players.played_year(1, :honest, :gentle))
   expect game.press("2\r").contains("The truth: ")
   record = game.app.village.chronicle
   for branch in rumors.family_tree(record, game.app.listed_rumors()[0].origin) {
@@ -498,7 +499,7 @@ fn Table.select_meeting(edit self, words: Str) -> Text {
 }
 
 test "a story that's pinned on its own hearer is written out, and a real confrontation is named" {
-  var game = Table.new(Village.new(1))
+  var game = Table.new(Village.new(1, :gentle))
   game.wait_until(calendar.year_end)
   game.open_tree("Winter 6", "Lob botched a roof and left it to leak")
   screen = game.press("")
@@ -507,7 +508,7 @@ test "a story that's pinned on its own hearer is written out, and a real confron
 }
 
 test "a story that's muddled with its own hearer is written out, with the meeting" {
-  var game = Table.new(Village.new(5))
+  var game = Table.new(Village.new(5, :gentle))
   game.wait_until(calendar.year_end)
   game.open_tree("Spring 9", "Dunn had sharp words for Elsa")
   screen = game.select_meeting("Summer 1, morning, in the fields: Lob told Cora.")
@@ -518,7 +519,7 @@ test "a story that's muddled with its own hearer is written out, with the meetin
 }
 
 test "the matchmaker isn't confronted with talk of her that she overhears" {
-  var game = Table.new(Village.new(3))
+  var game = Table.new(Village.new(3, :gentle))
   _ = game.press("vafd31")
   game.wait_until(calendar.year_end)
   game.open_tree("Spring 1", "the matchmaker was caught in a lie")
@@ -526,7 +527,7 @@ test "the matchmaker isn't confronted with talk of her that she overhears" {
 }
 
 test "the meeting under a tree says who was confronted, and what you only overheard" {
-  var game = Table.new(Village.new(3))
+  var game = Table.new(Village.new(3, :gentle))
   _ = game.press("vafd31")
   game.wait_until(calendar.year_end)
   game.open_tree("Spring 1", "Dunn snatched a child from under a wagon")
@@ -542,7 +543,7 @@ test "the meeting under a tree says who was confronted, and what you only overhe
 }
 
 test "a tree says that you were there, and not that you was" {
-  var game = Table.new(players.played_year(1, :honest))
+  var game = Table.new(players.played_year(1, :honest, :gentle))
   passed_on = game.app.listed_rumors()
       .first_where(rumor => rumor.is_hers and 0 < rumor.when < calendar.year_start)
     else panic("she passed on nothing that she saw last winter")
@@ -559,7 +560,7 @@ fn words_of_tree(screen: Str) -> Text {
 }
 
 test "a story that's far down a tree is written out to its end" {
-  var game = Table.new(Village.new(57))
+  var game = Table.new(Village.new(57, :gentle))
   game.wait_until(calendar.year_end)
   game.open_tree("Spring 1", "Ada ran from a yapping dog")
   screen = game.select_meeting("Autumn 4, morning, at the forge: Bram told Gwen.")
@@ -571,7 +572,8 @@ test "in any village, the longest rows of the trees show every word at any width
   seed: u64,
   extra_columns: u8,
 ) {
-  var game = Table.new(players.played_year(seed, :lying), (min_columns + extra_columns % 20, 24))
+  var game =
+    Table.new(players.played_year(seed, :lying, :gentle), (min_columns + extra_columns % 20, 24))
   record = game.app.village.chronicle
   var rows = List<(Size, Size, Size, Text)>()
   for position, rumor in game.app.listed_rumors() {
@@ -590,7 +592,7 @@ test "in any village, the longest rows of the trees show every word at any width
 }
 
 test "every lie can be read whole in the list of rumors, and is marked as hers" {
-  var year = Village.new(1)
+  var year = Village.new(1, :gentle)
   for tale in story.Tale.all {
     for tone in [-3, 3] {
       year.walk_to(year.whereabouts.place_of(:lob))
@@ -610,7 +612,7 @@ test "every lie can be read whole in the list of rumors, and is marked as hers" 
 }
 
 test "rumors can be narrowed to one villager, or to the matchmaker's own" {
-  var game = Table.new(players.played_year(1, :lying))
+  var game = Table.new(players.played_year(1, :lying, :gentle))
   _ = game.press("2c")
   expect game.app.listed_rumors()
     .all(rumor => rumor.versions.any(version => version.mentions(:cora)))
@@ -643,7 +645,7 @@ test "no run of keys breaks the game, early or late, at any size" (
   is_late: Bool,
   is_large: Bool,
 ) {
-  var start = Village.new(1)
+  var start = Village.new(1, :gentle)
   while is_late and start.now() < calendar.year_end - 3 { start.play(:wait) }
   var game = Table.new(start, if is_large { (201, 57) } else { (80, 24) })
   _ = game.press("")
@@ -715,14 +717,14 @@ test "w says why not, and takes no time, without two points of trust or a story 
     ("va", "You know of no story that Ada has."),
     ("vafd31\rva", "Ada distrusts you, and won't do that for you."),
   )
-  var game = Table.new(Village.new(3))
+  var game = Table.new(Village.new(3, :gentle))
   _ = game.press(keys)
   before = game.app.village
   expect game.press("w").contains(reason) and game.app.village == before
 }
 
 test "w goes by the trust on the screen, and two points are enough" {
-  var game = Table.new(Village.new(3))
+  var game = Table.new(Village.new(3, :gentle))
   _ = game.press("vafd31")
   game.wait_until(summer_1)
   expect game.press("vaw").contains("Ada distrusts you")

@@ -34,7 +34,7 @@ pub type Village {
 
 pub Village is Bytes { is_saved = true }
 
-pub fn Village.new(seed: u64, year: Year = :gentle) -> Village {
+pub fn Village.new(seed: u64, year: Year) -> Village {
   claim result.year() == year
 
   var rng = random.stream(seed, 0)

@@ -10,7 +10,7 @@ import ./rumors
 import ./texts { text_of, text_of_page }
 
 test "a year begins with everybody at work, and each feast brings them all to the green" {
-  village = players.year_of(1, [])
+  village = players.year_of(1, [], :gentle)
   first = village.chronicle.watches[calendar.year_start]
   expect Person.all.all(person => first.place_of(person) == person.work)
   for watch, whereabouts in village.chronicle.watches {
@@ -19,7 +19,7 @@ test "a year begins with everybody at work, and each feast brings them all to th
 }
 
 test "left alone, the village bends its stories in every way, and passes them far" {
-  chronicle = players.year_of(1, []).chronicle
+  chronicle = players.year_of(1, [], :gentle).chronicle
   bends = chronicle.memories.filter_map(memory => if memory.source is :told(_, bend) {
     bend
   } else {
@@ -33,12 +33,12 @@ test "left alone, the village bends its stories in every way, and passes them fa
 }
 
 test "the same seed gives the same year, and another seed another" {
-  expect players.year_of(2, []) == players.year_of(2, [])
-    and players.year_of(2, []).natures != players.year_of(3, []).natures
+  expect players.year_of(2, [], :gentle) == players.year_of(2, [], :gentle)
+    and players.year_of(2, [], :gentle).natures != players.year_of(3, [], :gentle).natures
 }
 
 test "the notebook has what the matchmaker saw and overheard, and nothing else" {
-  village = players.year_of(4, [])
+  village = players.year_of(4, [], :gentle)
   for note in village.notes {
     if note.entry is :saw(id) | :overheard(id, _) {
       expect village.chronicle.memories[id].holder == :you
@@ -180,7 +180,7 @@ fn expect_proposals_explained(village: Village) {
 test "villagers sometimes court and marry by themselves, but seldom enough to win the game" {
   var weddings = 0, wins = 0
   for seed in 0..20 {
-    village = players.year_of(u64(seed), [])
+    village = players.year_of(u64(seed), [], :gentle)
     expect_proposals_explained(village)
     weddings += village.register.couples.size
     if village.good_matches() >= goal { wins += 1 }
@@ -202,7 +202,7 @@ fn entries_from(edit village: Village, villager: Person, action: Action) -> List
 }
 
 test "a villager confides their wish first, and then their secrets" {
-  var village = Village.new(1)
+  var village = Village.new(1, :gentle)
   expect entries_from(edit village, :ada, :listen(:ada))[0]
     == :wish(:ada, village.nature_of(:ada).prizes)
   for tone in [3, -2] {
@@ -215,7 +215,7 @@ test "a villager confides their wish first, and then their secrets" {
 }
 
 test "praise raises the listener's opinion once" {
-  var village = Village.new(1)
+  var village = Village.new(1, :gentle)
   praise = village.stock(:finn, :praise)[0]
   :told(_, before, after) =
     entries_from(edit village, :ada, :pass_on(:ada, praise))[0] else panic("not told")
@@ -226,7 +226,7 @@ test "praise raises the listener's opinion once" {
 }
 
 test "a lie starts a rumor of its own, and asking brings it back as a reason" {
-  var village = Village.new(1)
+  var village = Village.new(1, :gentle)
   tale = story.tales_of(village.nature_of(:ada).prizes)[0]
   lie = Story { about: :finn, topic: :deed(tale), tone: -3 }
   _ = entries_from(edit village, :ada, :lie(:ada, lie))
@@ -241,19 +241,19 @@ test "a lie starts a rumor of its own, and asking brings it back as a reason" {
 }
 
 test "the matchmaker can talk only to somebody who's there, and only from her own memory" {
-  var village = Village.new(1)
+  var village = Village.new(1, :gentle)
   visit(edit village, :ada)
   expect village.objection(:listen(:ada)) is none and village.objection(:listen(:bram)) == :not_here
   expect village.objection(:listen(:you)) == :not_here
   expect village.objection(:ask(:ada, :ada)) == :about_themselves
   expect village.objection(:pass_on(:ada, each(0, 1_000_000))) == :not_her_memory
-  expect players.year_of(1, []).objection(:wait) == :year_is_over
+  expect players.year_of(1, [], :gentle).objection(:wait) == :year_is_over
 }
 
 test "an honest matchmaker can win, and is never caught in a lie" {
   var wins = 0
   for seed in 0..10 {
-    village = played_year(u64(seed), :honest)
+    village = played_year(u64(seed), :honest, :gentle)
     expect_proposals_explained(village)
     expect village.times_caught() == 0
     if village.good_matches() >= goal { wins += 1 }
@@ -263,7 +263,7 @@ test "an honest matchmaker can win, and is never caught in a lie" {
 }
 
 test "a liar is caught, by somebody who then disbelieves the lie and trusts her less" {
-  village = played_year(each(u64(1), 2, 3), :lying)
+  village = played_year(each(u64(1), 2, 3), :lying, :gentle)
   expect_proposals_explained(village)
   expect village.times_caught() > 0
   for note in village.notes {
@@ -276,7 +276,7 @@ test "a liar is caught, by somebody who then disbelieves the lie and trusts her 
 }
 
 test "a lie that's denied gets her caught, even if its hearer has had it again as hearsay" {
-  var village = Village.new(0)
+  var village = Village.new(0, :gentle)
   tale = story.tales_of(village.nature_of(:ada).prizes)[0]
   lie = Story { about: :finn, topic: :deed(tale), tone: 3 }
   _ = entries_from(edit village, :ada, :lie(:ada, lie))
@@ -352,7 +352,7 @@ test "whatever she does short of lying, she's never caught" (
   seed: u64,
   moves: List<(Person, Person, u8)>,
 ) {
-  var village = Village.new(seed)
+  var village = Village.new(seed, :gentle)
   for (villager, subject, choice) in moves {
     visit(edit village, villager)
     stock = village.stock(subject, :secret) + village.stock(subject, :praise)
@@ -414,7 +414,7 @@ fn expect_only_standing_promises_count(village: Village) {
 
 // Troths aren't bent and every jilting is public, so the register can judge what's said and
 // believed. Returns how many jiltings the year had.
-fn expect_true_troths(seed: u64, year: Year = :gentle) -> Size {
+fn expect_true_troths(seed: u64, year: Year) -> Size {
   var village = Village.new(seed, year)
   while not village.is_over() {
     (before, first) = (village.register, village.chronicle.memories.size)
@@ -445,7 +445,9 @@ fn expect_true_troths(seed: u64, year: Year = :gentle) -> Size {
   )
 }
 
-test "a jilting ends the talk of a promise" { expect expect_true_troths(each(u64(11), 14, 24)) > 0 }
+test "a jilting ends the talk of a promise" {
+  expect expect_true_troths(each(u64(11), 14, 24), :gentle) > 0
+}
 
 test "in any village, nobody is said or believed to be promised when they're free" (
   seed: u64,
@@ -471,7 +473,7 @@ test "in any year, nobody confesses a feeling at under two points of trust, what
   moves: List<Move>,
 ) {
   // She lies until she's caught, so that there's always somebody who distrusts her.
-  var village = Village.new(seed)
+  var village = Village.new(seed, :gentle)
   while village.times_caught() == 0 and not village.is_over() {
     players.play_one(edit village, :lying)
   }
@@ -514,7 +516,7 @@ fn expect_due_confidence(take village: Village, single: Person, trust: Int) {
 // Tries listening to each single villager in the watches on either side of a change in their trust.
 // Returns the trust of those for whom it was just about to mend.
 fn expect_due_confidences(seed: u64) -> Set<Int> {
-  var village = Village.new(seed), mending = Set<Int>()
+  var village = Village.new(seed, :gentle), mending = Set<Int>()
   while not village.is_over() {
     (now, size) = (village.chronicle.now(), village.chronicle.memories.size)
     for single in folk.singles {
@@ -558,7 +560,7 @@ test "in any year, every answer and everybody's trust and opinions are what the 
 }
 
 test "the rare refusals, for a partner or for a rival, are what the rulebook gives too" {
-  (pledged, torn) = (played_year(5, :honest), played_year(8, :lying))
+  (pledged, torn) = (played_year(5, :honest, :gentle), played_year(8, :lying, :gentle))
   expect pledged.proposals.any(proposal => proposal.answer.verdict is :promised_to(_))
   expect torn.proposals.any(proposal => proposal.answer.verdict is :prefers(_))
   expect_proposals_explained(pledged)
