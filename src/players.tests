@@ -2,9 +2,22 @@
 import ./calendar { Year }
 import ./folk { Person, Virtue }
 import ./mind { Belief, Mind }
+import ./notebook { Entry }
 import ./opinion
 import ./story { Story }
 import ./village { Action, Village }
+
+pub fn visit(edit game: Village, villager: Person) {
+  game.walk_to(game.whereabouts.place_of(villager))
+}
+
+// Plays a watch beside this villager, and returns what it added to the notebook.
+pub fn entries_from(edit game: Village, villager: Person, action: Action) -> List<Entry> {
+  visit(edit game, villager)
+  first = game.notes.size
+  game.play(action)
+  game.notes[first..].map(note => note.entry)
+}
 
 pub type Conscience = honest | lying
 
@@ -22,7 +35,7 @@ pub fn play_one(edit game: Village, conscience: Conscience) {
 // Walks to where she'll spend the next watch, and returns what she does there.
 pub fn decide(edit game: Village, conscience: Conscience) -> Action {
   for (villager, action) in ideas(game, conscience) {
-    game.walk_to(game.whereabouts.place_of(villager))
+    visit(edit game, villager)
     if game.objection(action) is none { return action }
   }
 
@@ -91,7 +104,7 @@ pub fn eve_of_a_proposal() -> Village {
 // One watch of a matchmaker who makes couples only to break them up, and then hears what's said.
 pub fn meddle(edit game: Village) {
   if mischief(game) is some((villager, action)) {
-    game.walk_to(game.whereabouts.place_of(villager))
+    visit(edit game, villager)
     if game.objection(action) is none { return game.play(action) }
   }
 
@@ -119,7 +132,7 @@ pub data Move { villager: Person, told: Story, choice: u8 }
 // Walks to the move's villager, and returns what she does there. She waits if they object.
 pub fn set_up(edit game: Village, move: Move) -> Action {
   Move { villager, told, choice } = move
-  game.walk_to(game.whereabouts.place_of(villager))
+  visit(edit game, villager)
   stock = game.stock(told.about, :secret) + game.stock(told.about, :praise)
   leads = game.leads(villager)
   action: Action = match choice % 6 {

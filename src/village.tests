@@ -1,8 +1,9 @@
+import ./audits { expect_fair_courtships, expect_fair_opinion, expect_fair_slanders, head_of }
 import ./dates { may_feast }
 import ./diary
 import ./pages
 import ./phrases
-import ./players { Conscience, Move, played_year }
+import ./players { Conscience, Move, entries_from, played_year, visit }
 import ./recipes
 import ./reckoning
 import ./rulebook { Head }
@@ -49,156 +50,16 @@ test "the notebook has what the matchmaker saw and overheard, and nothing else" 
     == village.chronicle.memories.count(memory => memory.holder is :you)
 }
 
-fn head_of(village: Village, villager: Person, now: Watch, size: Size) -> Head {
-  Head.at(village.chronicle, villager, village.nature_of(villager).prizes, now, size)
-}
-
-// Each reason has the weight and the source that it should, and none is missing or counted twice.
-fn expect_fair_opinion(head: Head, subject: Person, view: Opinion) {
-  expect view.of == subject
-  expect view.reasons.map(reason => reason.weight).sorted() == head.weights_for(subject)
-  for reason in view.reasons {
-    known = head.known.first_where(known => known.id == reason.belief.id) else panic("not theirs")
-    expect reason.weight == head.weight(known)
-    expect reason.belief.story == known.story and reason.belief.teller() == known.teller
-  }
-}
-
-// Works out a proposal and its answer again, from what each of them knew as it was made.
-fn expect_fair_answer(proposal: Proposal, suitor: Head, asked: Head, year: Year) {
-  expect_fair_opinion(suitor, asked.who, proposal.suitors_opinion)
-  expect_fair_opinion(asked, suitor.who, proposal.answer.opinion)
-
-  is_wedding = proposal.occasion is :altar
-  liking = asked.liking(suitor.who)
-  is_enough = liking >= if is_wedding { 10 } else { 22 }
-  is_pledged_elsewhere = (asked.partner_of(asked.who) else suitor.who) != suitor.who
-  rivals = asked.prospects().filter(other => not is_wedding and asked.liking(other) > liking)
-  doubts: List<MemoryId> = if year is :gentle { [] } else { asked.doubts_of(suitor.who) }
-  match proposal.answer.verdict {
-    :yes =>
-      expect is_enough and not is_pledged_elsewhere and rivals.is_empty() and doubts.is_empty()
-    :not_yet(held) => {
-      expect is_enough and not is_pledged_elsewhere and rivals.is_empty()
-      expect not doubts.is_empty() and held.map(doubt => doubt.id) == doubts
-    }
-    :not_enough => expect not is_enough and not is_pledged_elsewhere
-    :promised_to(other) => expect is_pledged_elsewhere and asked.partner_of(asked.who) == other
-    :prefers(rival) => {
-      expect is_enough and not is_pledged_elsewhere and rivals.has(rival.of)
-      expect_fair_opinion(asked, rival.of, rival)
-    }
-  }
-
-  // The suitor has no doubt either, as they propose or marry.
-  if year is :meddled and (not is_wedding or proposal.answer.verdict is :yes) {
-    expect suitor.doubts_of(asked.who).is_empty()
-  }
-
-  if is_wedding {
-    expect suitor.partner_of(suitor.who) == asked.who
-    if proposal.answer.verdict is :yes | :not_yet(_) { expect suitor.liking(asked.who) >= 10 }
-  } else {
-    expect suitor.partner_of(suitor.who) is none and suitor.liking(asked.who) >= 30
-    expect suitor.prospects().has(asked.who)
-    expect suitor.prospects().all(other => suitor.liking(other) <= suitor.liking(asked.who))
-  }
-}
-
-// Checks a finished year's proposals against the chronicle, without the code that decided them.
-fn expect_proposals_explained(village: Village) {
-  for proposal in village.proposals {
-    var total = 0
-    for reason in proposal.answer.opinion.reasons {
-      memory = village.chronicle.memories[reason.belief.id]
-      expect memory.holder == proposal.asked and memory.when <= proposal.when
-      expect memory.story == reason.belief.story and memory.story.about == proposal.suitor
-      total += reason.weight
-    }
-
-    if proposal.answer.verdict is :yes { expect total >= proposal.occasion.needed }
-    if proposal.answer.verdict is :not_enough { expect total < proposal.occasion.needed }
-    whereabouts = village.chronicle.watches[proposal.when]
-    expect whereabouts.place_of(proposal.suitor) == whereabouts.place_of(proposal.asked)
-  }
-
-  // Whatever is said of a troth began with a recorded answer.
-  troths = village.chronicle.events.filter(event => event.story.topic is :troth(_))
-  expect troths.map(event => event.when) == village.proposals.map(proposal => proposal.when)
-
-  // The first memory of that news marks the moment of the answer.
-  var unjudged = village.proposals.reversed(), last_event = -1
-  for id, memory in village.chronicle.memories {
-    :saw(event) = memory.source else continue
-    if memory.story.topic is not :troth(_) or event == last_event { continue }
-    last_event = event
-    proposal = unjudged.pop() else panic("it has no answer")
-    expect_fair_answer(
-      proposal,
-      head_of(village, proposal.suitor, proposal.when, id),
-      head_of(village, proposal.asked, proposal.when, id),
-      village.year(),
-    )
-    expect memory.story.mentions(proposal.suitor) and memory.story.mentions(proposal.asked)
-    expect (memory.story.tone > 1) == (proposal.answer.verdict is :yes)
-    expect (memory.story.tone == 1) == (proposal.answer.verdict is :not_yet(_))
-  }
-
-  expect unjudged.is_empty()
-
-  // Each villager's own memory of being promised agrees with the register.
-  for single in folk.singles {
-    match courtship.partner_of(village.mind_of(single), single) {
-      some(partner) =>
-        expect village.register.couples.any(couple => couple.has(single) and couple.has(partner))
-      none => expect village.register.is_free(single)
-    }
-  }
-
-  // Only a "not yet" at the last feast leaves a couple unmarried.
-  for couple in village.register.couples {
-    expect couple.is_married != village.proposals.any(
-      proposal => couple.has(proposal.asked)
-        and proposal.occasion is :altar
-        and proposal.when == calendar.year_end - 1
-        and proposal.answer.verdict is :not_yet(_)
-    )
-  }
-
-  // A suitor who's put off waits three days.
-  for at, first in village.proposals {
-    if first.answer.verdict is not :not_yet(_) { continue }
-    for again in village.proposals[at + 1..] {
-      if again.occasion is :proposal
-          and (again.suitor, again.asked) == (first.suitor, first.asked) {
-        expect again.when - first.when >= 9
-      }
-    }
-  }
-}
-
 test "villagers sometimes court and marry by themselves, but seldom enough to win the game" {
   var weddings = 0, wins = 0
   for seed in 0..20 {
     village = players.year_of(u64(seed), [], :gentle)
-    expect_proposals_explained(village)
+    expect_fair_courtships(village)
     weddings += village.register.couples.size
     if village.good_matches() >= goal { wins += 1 }
   }
 
   expect weddings > 0 and wins == 0
-}
-
-fn visit(edit village: Village, villager: Person) {
-  village.walk_to(village.whereabouts.place_of(villager))
-}
-
-// Plays a watch beside this villager, and returns what it added to the notebook.
-fn entries_from(edit village: Village, villager: Person, action: Action) -> List<Entry> {
-  visit(edit village, villager)
-  first = village.notes.size
-  village.play(action)
-  village.notes[first..].map(note => note.entry)
 }
 
 test "a villager confides their wish first, and then their secrets" {
@@ -254,7 +115,7 @@ test "an honest matchmaker can win, and is never caught in a lie" {
   var wins = 0
   for seed in 0..10 {
     village = played_year(u64(seed), :honest, :gentle)
-    expect_proposals_explained(village)
+    expect_fair_courtships(village)
     expect village.times_caught() == 0
     if village.good_matches() >= goal { wins += 1 }
   }
@@ -264,7 +125,7 @@ test "an honest matchmaker can win, and is never caught in a lie" {
 
 test "a liar is caught, by somebody who then disbelieves the lie and trusts her less" {
   village = played_year(each(u64(1), 2, 3), :lying, :gentle)
-  expect_proposals_explained(village)
+  expect_fair_courtships(village)
   expect village.times_caught() > 0
   for note in village.notes {
     :confrontation(id, :exposed) = note.entry else continue
@@ -387,7 +248,7 @@ test "whatever she says in any village, the year runs to its end and every answe
     }
   }
 
-  expect_proposals_explained(village)
+  expect_fair_courtships(village)
 }
 
 fn are_pledged(book: Register, one: Person, other: Person) -> Bool {
@@ -548,7 +409,7 @@ test "in any year, every answer and everybody's trust and opinions are what the 
   moves: List<Move>,
 ) {
   village = players.busy_year(seed, conscience, moves, year)
-  expect_proposals_explained(village)
+  expect_fair_courtships(village)
   for villager in folk.villagers {
     thinker = village.mind_of(villager)
     head = head_of(village, villager, village.chronicle.now(), village.chronicle.memories.size)
@@ -563,8 +424,8 @@ test "the rare refusals, for a partner or for a rival, are what the rulebook giv
   (pledged, torn) = (played_year(5, :honest, :gentle), played_year(8, :lying, :gentle))
   expect pledged.proposals.any(proposal => proposal.answer.verdict is :promised_to(_))
   expect torn.proposals.any(proposal => proposal.answer.verdict is :prefers(_))
-  expect_proposals_explained(pledged)
-  expect_proposals_explained(torn)
+  expect_fair_courtships(pledged)
+  expect_fair_courtships(torn)
 }
 
 // The same village, but for a great deal that this villager doesn't know. Everybody else has
@@ -701,38 +562,6 @@ test "the village's number picks an elder to meddle, and a gentle year has none"
     .any(memory => memory.source is :slander)
 }
 
-// Judges each slander by what the meddler knew, and each telling by where the matchmaker stood.
-// Returns how many mouths each of those tellings was from the meddler.
-fn expect_fair_slanders(village: Village) -> Set<Int> {
-  record = village.chronicle
-  var distances = Set<Int>()
-  for id, memory in record.memories {
-    if memory.source is :slander {
-      expect memory.holder == village.meddler
-      :deed(tale) = memory.story.topic else panic("it isn't a deed")
-      head = head_of(village, memory.holder, memory.when, id)
-      expect memory.story.tone < 0
-        and folk.singles.any(
-          other => village.nature_of(other).prizes == tale.virtue
-            and head.knows_of_match(memory.story.about, other)
-        )
-    }
-
-    trail = record.trail(id).map(step => record.memories[step])
-    first = trail[trail.size - 1]
-    if first.source is not :slander or trail.size == 1 { continue }
-    distances.add(trail.size - 1)
-    if trail[1].holder == village.meddler
-        and trail[1].story.about == first.story.about
-        and trail[1].story.tone < 0 {
-      whereabouts = record.watches[memory.when]
-      expect whereabouts.place_of(:you) != whereabouts.place_of(trail[1].holder)
-    }
-  }
-
-  distances
-}
-
 test "the meddler's slanders are told, and passed on by others" {
   expect expect_fair_slanders(played_year(1, :honest, :meddled)).has_all(Set.of([1, 2, 3]))
 }
@@ -750,7 +579,7 @@ test "a doubt puts off a proposal, as the rulebook gives it" {
   expect village.proposals.any(
     proposal => proposal.occasion is :proposal and proposal.answer.verdict is :not_yet(_)
   )
-  expect_proposals_explained(village)
+  expect_fair_courtships(village)
 }
 
 fn deed_of(village: Village, doer: Person, judge: Person, tone: Tone) -> Story {
@@ -976,7 +805,7 @@ fn expect_due_disputes(seed: u64, year: Year, moves: [Move]) {
     village.play(action)
   }
 
-  expect_proposals_explained(village)
+  expect_fair_courtships(village)
 }
 
 test "nobody is offered a story of themselves to have out" { expect_due_disputes(0, :gentle, []) }
@@ -994,7 +823,7 @@ test "in any year of inquiry, only the meddler is unmasked, and every answer is 
 ) {
   village = recipes.played_year(seed, :praise_and_inquiry, :meddled)
   record = village.chronicle
-  expect_proposals_explained(village)
+  expect_fair_courtships(village)
   _ = expect_fair_slanders(village)
   expect village.times_caught() == 0
     and not rumors.all(record).any(rumor => rumor.origin is :lie(_))
