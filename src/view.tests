@@ -2,37 +2,9 @@ import ./dates { may_feast, summer_1 }
 import ./mind
 import ./phrases
 import ./players
-import ./saves
+import ./screens { Table, ada_and_finn, cora_in_love, down, screen_after, words_of_dialog }
 import ./story
 import ./texts { text_of, words_of }
-
-// The game on a screen, with no terminal.
-type Table { app: App, session: ui.Session }
-
-fn Table.new(take game: Village, size: (Int, Int) = (80, 24)) -> Table {
-  Table { app: App.new(game), session: ui.Session.new(size) }
-}
-
-// Returns the text on the screen after these keys are typed.
-fn Table.press(edit self, keys: Str) -> Text {
-  @session.send_keys(keys, uses_alt: false)
-  edit app = @app
-  frame = @session.render((edit provider) => with ui.View = edit provider { show(edit app) })
-  frame.text()
-}
-
-// Lets the watches go by, without walking, and dismisses each announcement.
-fn Table.wait_until(edit self, watch: calendar.Watch) {
-  while @app.village.now() < watch or not @app.tidings.is_empty() {
-    _ = @press(if @app.tidings.is_empty() { " " } else { "\r" })
-  }
-}
-
-// In the gentle year of village 1.
-fn screen_after(keys: Str) -> Text {
-  var game = Table.new(Village.new(1, :gentle))
-  game.press(keys)
-}
 
 test "Space lets a watch go by" {
   expect screen_after("").contains("Spring 1, morning")
@@ -99,12 +71,6 @@ test "an answer with more reasons than fit says how to go on, and the arrows sho
   expect game.press("").contains("Enter go on")
   last_reason = text_of(lines[lines.size - 1])
   expect game.press(down.repeat(lines.size)).contains(last_reason)
-}
-
-// The words inside the dialog, whichever rows they're on.
-fn words_of_dialog(screen: Str) -> Text {
-  rows = screen.lines().filter_map(row => (try row.cut_text("│").1).cut_text("│").0.cut_text("┃").0)
-  words_of(rows.join(" "))
 }
 
 test "in any village, every announcement shows its keys throughout, and all of its reasons" (
@@ -328,11 +294,6 @@ test "nobody confides their wish until the screen stops saying that they distrus
   expect game.press("l").contains("Dunn confides: \"I could only love somebody honest.\"")
 }
 
-fn Table.secrets_of(self, subject: Person) -> List<Text> {
-  game = @app.village
-  game.stock(subject, :secret).map(id => phrases.clause(game.chronicle.memories[id].story))
-}
-
 test "p praises somebody, by its keys or by the arrows" {
   expect screen_after("vapf").contains("firsthand")
   expect screen_after("vapf1").contains("You tell Ada: Finn ")
@@ -425,8 +386,6 @@ test "the notebook keeps each proposal's reasons" {
   expect game.press(" \rn3").contains("proposes, and") and game.press("").contains("'s feeling for")
 }
 
-const down = "\x1b[B"
-
 test "the last watch leads to the reckoning, and N begins another year" {
   var almost_over = Village.new(1, :gentle)
   while almost_over.now() < calendar.year_end - 1 { players.play_one(edit almost_over, :honest) }
@@ -477,14 +436,6 @@ test "at year's end a rumor's tree shows each meeting, and why the story changed
   }
 
   expect game.press("\x1b").contains(reckoning.rumor_columns)
-}
-
-// Opens the family tree of the rumor that began in these words.
-fn Table.open_tree(edit self, date: Str, words: Str) {
-  position = @app.listed_rumors().find_where(
-    rumor => calendar.date(rumor.when) == date and phrases.clause(rumor.versions[0]) == words
-  ) else panic("there's no such rumor")
-  _ = @press("2{down.repeat(position)}\r")
 }
 
 // Moves down the open tree until the meeting below it has these words, and returns the screen.
@@ -657,14 +608,6 @@ test "no run of keys breaks the game, early or late, at any size" (
   }
 }
 
-// Chooses the first item of the open menu that has these words, and returns the screen's words.
-fn Table.pick(edit self, words: Str) -> Text {
-  question = @app.questions.last() else panic("no menu is open")
-  at = menu.of(@app.village, question).items.find_where(item => text_of(item.label).contains(words))
-    else panic("the menu doesn't offer {words}")
-  words_of(@press("{down.repeat(at)}\r"))
-}
-
 test "w follows a story back to its witness, and the notebook keeps the answers" {
   var game = Table.new(Village.new(3, :gentle))
   game.wait_until(calendar.year_start + 4)
@@ -695,8 +638,7 @@ test "w follows a story back to its witness, and the notebook keeps the answers"
   expect game.app.village.now() == before + 3
   expect game.app.village.stock(:ada, :praise) == praise
 
-  var later =
-    Table.new(saves.decode(saves.encode(game.app.village)) else panic("it didn't load"), (80, 60))
+  var later = game.reopened((80, 60))
   for (keys, _, answer) in trail {
     expect words_of(later.press("n2")).contains(answer)
     expect words_of(later.press("1{keys[1..2]}")).contains(answer)
@@ -737,10 +679,6 @@ test "w goes by the trust on the screen, and two points are enough" {
 fn Table.ask_source(edit self, villager: Person, told: story.Story) -> Text {
   _ = @press("v{menu.key_of(villager)}w{menu.key_of(told.about)}")
   @pick(phrases.clause(told))
-}
-
-fn Table.dismiss(edit self) {
-  while not @app.tidings.is_empty() { _ = @press("\r") }
 }
 
 // A game in which a single has just said "not yet" over a slander that they had from the meddler.
@@ -862,35 +800,10 @@ test "every key's hint fits the smallest screen" {
   expect not screen.contains("…")
 }
 
-// Types keys that ask a villager about somebody, and returns the diary's lines of the answer.
-fn Table.answer_to(edit self, keys: Str) -> List<Text> {
-  first = @app.village.notes.size
-  _ = @press(keys)
-  @app.village.notes[first..]
-    .filter(
-      note => note.entry is :opinion(_, _, _)
-        | :admitted(_)
-        | :gave_reason(_, _)
-        | :wish(_, _)
-        | :doubt(_)
-    )
-    .map(note => text_of(diary.line(@app.village, note.entry)))
-}
-
-// The rows of the menu that these keys open, which is then closed.
-fn Table.offers(edit self, keys: Str) -> List<Text> {
-  _ = @press(keys)
-  items = menu.of(@app.village, @app.questions.last() else panic("no menu is open")).items
-  @app.questions.clear()
-  items.map(item => text_of(item.label[1..]))
-}
-
 test "a doubt comes with the wish that explains it, as if she had listened for it" {
   var game = Table.new(Village.new(3, :meddled))
   _ = game.press("vafd34vaad")
-  if each(false, true) {
-    game = Table.new(saves.decode(saves.encode(game.app.village)) else panic("it didn't load"))
-  }
+  if each(false, true) { game = game.reopened() }
 
   lines = [
     "Ada believes Dunn is scared of a mule (-9).",
@@ -933,12 +846,6 @@ test "asking shows each doubt once, the oldest first, and no wish that she knows
     "Ada has a doubt: Dunn ran from a yapping dog.",
     "Ada has a doubt: Dunn shrieked at a spark.",
   ]
-}
-
-fn cora_in_love(size: (Int, Int) = (80, 24)) -> Table {
-  var game = Table.new(Village.new(37, :meddled), size)
-  game.wait_until(calendar.year_start + 23)
-  game
 }
 
 test "a doubt that wasn't a reason can be traced and had out, but not passed on" {
@@ -986,13 +893,6 @@ test "asking ends at the reasons in a gentle year, for another virtue, and for k
   _ = game.press(lie)
   [feeling, reason] = game.answer_to(question) else panic("it isn't two lines")
   expect feeling.contains("'s feeling for ") and reason.contains(" believes ")
-}
-
-// Ada and Finn have each been told a fine lie of the other.
-fn ada_and_finn() -> Table {
-  var game = Table.new(Village.new(0, :meddled))
-  _ = game.press("vaff31vffa41")
-  game
 }
 
 test "somebody who was jilted no longer credits the promise, though the jilting's reasons do" {
@@ -1107,7 +1007,7 @@ test "a game that's opened again shows a long answer if she's still where she as
   answer = game.answer_to("vcaf").join("\n")
   has_walked = each(false, true)
   if has_walked { _ = game.press("1") }
-  var later = Table.new(saves.decode(saves.encode(game.app.village)) else panic("it didn't load"))
+  var later = game.reopened()
   screen = later.press("")
   expect screen.contains(answer) != has_walked and has_whole_map(screen) == has_walked
 }
@@ -1178,9 +1078,7 @@ fn Table.feelings_of(edit self, villager: Person) -> List<Text> {
 test "the notebook takes in both feelings that a proposal shows, in a saved year too" {
   var game = ada_and_finn()
   game.wait_until(game.app.village.now() + 15)
-  if each(false, true) {
-    game = Table.new(saves.decode(saves.encode(game.app.village)) else panic("it didn't load"))
-  }
+  if each(false, true) { game = game.reopened() }
 
   game.session.resize((80, 100))
   expect game.feelings_of(:ada) == ["Spring 6 Finn: in love (+35)"]
