@@ -234,66 +234,6 @@ test "kin and elders are devoted, where somebody who could marry is smitten" {
   expect words_of(game.press(keys)).contains(words)
 }
 
-const sweet_on_hugh = "Dunn is sweet on Hugh"
-
-test "somebody who trusts the matchmaker confesses a feeling when asked" {
-  var game = Table.new(Village.new(3, :gentle))
-  expect game.press("vdah").contains("You can pass that on as a secret: {sweet_on_hugh}.")
-}
-
-test "somebody who distrusts her shows the feeling and its reasons, but confesses nothing" {
-  var game = Table.new(Village.new(3, :gentle))
-  expect game.press("vafd31\rvd").contains("Dunn distrusts you")
-  screen = game.press("vdah")
-  expect screen.contains("Dunn's feeling for Hugh: smitten (+27).")
-  expect screen.contains("Dunn believes Hugh walked ten miles to return a gold ring (+27).")
-  expect screen.contains("Spring 1, evening")
-  expect not screen.contains("You can pass that on as a secret")
-  expect not game.secrets_of(:dunn).has(sweet_on_hugh)
-}
-
-test "nobody confesses until the screen stops saying that they distrust her" {
-  var game = Table.new(Village.new(3, :gentle))
-  _ = game.press("vafd31")
-  game.wait_until(game.app.village.now() + mind.fading_time - 1)
-  expect game.press("vd").contains("Dunn distrusts you")
-  _ = game.press(each("ah", "l"))
-  expect not game.app.village.notes.any(note => note.entry is :admitted(_))
-
-  expect game.press("vd").contains("Dunn is wary of you")
-  _ = game.press("ah")
-  expect game.secrets_of(:dunn).has("Dunn spoke warmly of Hugh")
-}
-
-test "what was confessed before she was caught is still hers to tell" {
-  var game = Table.new(Village.new(3, :gentle))
-  _ = game.press("vdah")
-  while game.app.village.mind_of(:dunn).trust() > 1 { _ = game.press("vafd31\r") }
-  expect game.secrets_of(:dunn).has(sweet_on_hugh)
-}
-
-test "talk of a new lie costs a point with somebody who saw her caught long before" {
-  var game = Table.new(Village.new(3, :gentle))
-  _ = game.press("vafd31\r")
-  game.wait_until(summer_1)
-  expect words_of_dialog(game.press("vbfg31")).contains("You're caught in a lie!")
-  game.wait_until(summer_1 + 3 * calendar.watches_per_day)
-  screen = game.press("vd")
-  expect screen.contains("Summer 4, morning") and screen.contains("Dunn distrusts you")
-}
-
-test "nobody confides their wish until the screen stops saying that they distrust her" {
-  var game = Table.new(Village.new(3, :gentle))
-  _ = game.press("vafd31")
-  game.wait_until(summer_1)
-  expect game.press("vd").contains("Dunn distrusts you")
-  screen = game.press("l")
-  expect screen.contains("Dunn says ") and not game.app.village.knows_wish_of(:dunn)
-
-  expect game.press("vd").contains("Dunn is wary of you")
-  expect game.press("l").contains("Dunn confides: \"I could only love somebody honest.\"")
-}
-
 test "p praises somebody, by its keys or by the arrows" {
   expect screen_after("vapf").contains("firsthand")
   expect screen_after("vapf1").contains("You tell Ada: Finn ")

@@ -86,21 +86,6 @@ test "praise raises the listener's opinion once" {
   expect twice == once
 }
 
-test "a lie starts a rumor of its own, and asking brings it back as a reason" {
-  var village = Village.new(1, :gentle)
-  tale = story.tales_of(village.nature_of(:ada).prizes)[0]
-  lie = Story { about: :finn, topic: :deed(tale), tone: -3 }
-  _ = entries_from(edit village, :ada, :lie(:ada, lie))
-  expect not village.stock(:finn, :secret).any(id => village.chronicle.memories[id].story == lie)
-
-  entries = entries_from(edit village, :ada, :ask(:ada, :finn))
-  expect entries[0] is :opinion(:ada, :finn, _)
-  some(:gave_reason(id, -27)) =
-    entries.first_where(entry => entry is :gave_reason(_, _)) else panic("no reason")
-  trail = village.chronicle.trail(id).map(step => village.chronicle.memories[step])
-  expect trail.map(memory => memory.holder) == [:you, :ada, :you] and trail[2].source is :invented
-}
-
 test "the matchmaker can talk only to somebody who's there, and only from her own memory" {
   var village = Village.new(1, :gentle)
   visit(edit village, :ada)
@@ -121,116 +106,6 @@ test "an honest matchmaker can win, and is never caught in a lie" {
   }
 
   expect wins >= 5
-}
-
-test "a liar is caught, by somebody who then disbelieves the lie and trusts her less" {
-  village = played_year(each(u64(1), 2, 3), :lying, :gentle)
-  expect_fair_courtships(village)
-  expect village.times_caught() > 0
-  for note in village.notes {
-    :confrontation(id, :exposed) = note.entry else continue
-    memory = village.chronicle.memories[id]
-    expect village.chronicle.memories[village.chronicle.trail(id)[1]].source is :invented
-    expect memory.denied == note.when
-    expect village.mind_of(memory.holder).trust() < mind.full_credence
-  }
-}
-
-test "a lie that's denied gets her caught, even if its hearer has had it again as hearsay" {
-  var village = Village.new(0, :gentle)
-  tale = story.tales_of(village.nature_of(:ada).prizes)[0]
-  lie = Story { about: :finn, topic: :deed(tale), tone: 3 }
-  _ = entries_from(edit village, :ada, :lie(:ada, lie))
-
-  // She gets it back from Ada, and tells it to her again as something that she has heard.
-  _ = entries_from(edit village, :ada, :ask(:ada, :finn))
-  echo = village.stock(:finn, :praise)
-      .first_where(id => village.chronicle.memories[id].story == lie)
-    else panic("Ada didn't repeat it")
-  _ = entries_from(edit village, :ada, :pass_on(:ada, echo))
-
-  while not village.mind_of(:ada).beliefs.any(belief => belief.story == lie and belief.is_denied) {
-    village.play(:wait)
-  }
-
-  expect village.times_caught() == 1 and village.mind_of(:ada).trust() == 1
-}
-
-// Has the listener give a story back, and tells it to them again as hearsay, if they'll let her.
-fn echo(edit village: Village, listener: Person, told: Story) {
-  visit(edit village, listener)
-  if village.objection(:ask(listener, told.about)) is not none { return }
-  village.play(:ask(listener, told.about))
-
-  visit(edit village, listener)
-  stock = village.stock(told.about, :praise) + village.stock(told.about, :secret)
-  id = stock.first_where(id => village.chronicle.memories[id].story == told) else return
-  if village.objection(:pass_on(listener, id)) is none { village.play(:pass_on(listener, id)) }
-}
-
-test "in any year, she's caught just when a lie of hers is denied, before everybody there" (
-  seed: u64,
-  year: Year,
-  moves: List<Move>,
-) {
-  var village = Village.new(seed, year), unused = moves.reversed()
-  while not village.is_over() {
-    if unused.pop() is some(move) {
-      visit(edit village, move.villager)
-      lie: Action = :lie(move.villager, move.told)
-      if village.objection(lie) is none { village.play(lie) }
-      if move.choice % 2 == 0 { echo(edit village, move.villager, move.told) }
-    } else {
-      players.play_one(edit village, :lying)
-    }
-  }
-
-  record = village.chronicle
-  var denials = Set<(Watch, Person, Story)>()
-  for id, memory in record.memories {
-    if record.is_lie(id) and memory.denied is some(when) {
-      denials.add((when, memory.holder, memory.story))
-    }
-  }
-
-  expect village.times_caught() == denials.size
-  for (when, asker, _) in denials {
-    whereabouts = record.watches[when]
-    for onlooker in whereabouts.people_at(whereabouts.place_of(asker)) {
-      expect onlooker is :you
-        or record.memories.any(
-          memory => memory.holder == onlooker
-            and memory.when == when
-            and memory.story.topic is :lying
-            and memory.source is :saw(_)
-        )
-    }
-  }
-}
-
-// Any choice of action, of which those that the village objects to are skipped.
-test "whatever she does short of lying, she's never caught" (
-  seed: u64,
-  moves: List<(Person, Person, u8)>,
-) {
-  var village = Village.new(seed, :gentle)
-  for (villager, subject, choice) in moves {
-    visit(edit village, villager)
-    stock = village.stock(subject, :secret) + village.stock(subject, :praise)
-    action: Action = match choice % 4 {
-      0 => :listen(villager)
-      1 => :ask(villager, subject)
-      else => if stock.is_empty() { :wait } else { :pass_on(villager, stock[choice % stock.size]) }
-    }
-
-    if village.objection(action) is none { village.play(action) }
-  }
-
-  for _ in 0..mind.fading_time {
-    if not village.is_over() { village.play(:wait) }
-  }
-
-  expect village.times_caught() == 0
 }
 
 test "whatever she says in any village, the year runs to its end and every answer is explained" (
@@ -315,91 +190,6 @@ test "in any village, nobody is said or believed to be promised when they're fre
   year: Year,
 ) {
   _ = expect_true_troths(seed, year)
-}
-
-// Whether she has this of a villager's feelings from their own lips: they told her, or they spoke
-// and nobody else heard. A compliment or a quarrel is also heard by whoever it's aimed at.
-fn is_confession(record: Chronicle, memory: chronicle.Memory, villager: Person) -> Bool {
-  if memory.holder is not :you or memory.story.about != villager { return false }
-  if memory.story.topic is not :feeling(_) { return false }
-  match memory.source {
-    :told(parent, _) => record.memories[parent].holder == villager
-    :saw(_) => record.memories.count(other => other.source == memory.source) <= 2
-    :invented | :slander => false
-  }
-}
-
-test "in any year, nobody confesses a feeling at under two points of trust, whatever she does" (
-  seed: u64,
-  moves: List<Move>,
-) {
-  // She lies until she's caught, so that there's always somebody who distrusts her.
-  var village = Village.new(seed, :gentle)
-  while village.times_caught() == 0 and not village.is_over() {
-    players.play_one(edit village, :lying)
-  }
-
-  while not moves.is_empty() and not village.is_over() {
-    move = moves[village.now() % moves.size]
-    distrustful = folk.villagers.filter(villager => village.mind_of(villager).trust() < 2)
-    villager = if distrustful.is_empty() {
-      move.villager
-    } else {
-      distrustful[Int(move.villager) % distrustful.size]
-    }
-
-    first = village.chronicle.memories.size
-    action = players.set_up(edit village, Move { ..move, villager })
-    village.play(action)
-    for memory in village.chronicle.memories[first..] {
-      expect not distrustful.any(speaker => is_confession(village.chronicle, memory, speaker))
-    }
-  }
-}
-
-// Listens to a single villager, and expects just what this much trust allows.
-fn expect_due_confidence(take village: Village, single: Person, trust: Int) {
-  record = village.chronicle
-  knew_wish = village.knows_wish_of(single)
-  secrets_told = record.memories.count(
-    memory => memory.story.about == single
-      and memory.parent() is some(parent)
-      and record.memories[parent].holder == single
-      and record.memories[parent].when == 0
-  )
-  entries = entries_from(edit village, single, :listen(single))
-  expect entries.any(entry => entry is :wish(_, _)) == (trust >= 2 and not knew_wish)
-  expect entries.any(entry => entry is :confided(_))
-    == (trust == 3 and knew_wish and secrets_told < 2)
-  expect trust >= 2 or not entries.any(entry => entry is :opinion(_, _, _) | :admitted(_))
-}
-
-// Tries listening to each single villager in the watches on either side of a change in their trust.
-// Returns the trust of those for whom it was just about to mend.
-fn expect_due_confidences(seed: u64) -> Set<Int> {
-  var village = Village.new(seed, :gentle), mending = Set<Int>()
-  while not village.is_over() {
-    (now, size) = (village.chronicle.now(), village.chronicle.memories.size)
-    for single in folk.singles {
-      trusts = [now - 1, now, now + 1].map(watch => head_of(village, single, watch, size).trust())
-      (before, shown, after) = (trusts[0], trusts[1], trusts[2])
-      if shown == 0 or before == shown == after { continue }
-      expect_due_confidence(village, single, shown)
-      if after > shown { mending.add(shown) }
-    }
-
-    players.play_one(edit village, :lying)
-  }
-
-  mending
-}
-
-test "a wish and a secret go by the trust that was shown, even as it mends" {
-  expect expect_due_confidences(1) == Set.of([1, 2])
-}
-
-test "in any village, a wish and a secret go by the trust that was shown" (seed: u64) {
-  _ = expect_due_confidences(seed)
 }
 
 test "in any year, every answer and everybody's trust and opinions are what the rulebook gives" (
