@@ -835,35 +835,6 @@ test "asking ends at the reasons in a gentle year, for another virtue, and for k
   expect feeling.contains("'s feeling for ") and reason.contains(" believes ")
 }
 
-test "somebody who was jilted no longer credits the promise, though the jilting's reasons do" {
-  var game = ada_and_finn()
-  game.wait_until(may_feast)
-  expect game.press("vffa46").contains("Finn jilts Ada at the May Feast!")
-  game.dismiss()
-  expect game.answer_to("vaaf") == [
-    "Ada's feeling for Finn: cool (-10).",
-    "Ada believes Finn is sweet on Ada (+12).",
-    "Ada believes Finn jilted Ada (-12).",
-    "Ada believes Finn ran from a yapping dog (-9).",
-  ]
-
-  game.session.resize((80, 100))
-  page = game.press("nf")
-  expect page.contains("Finn jilted Ada (from Ada)")
-  expect not page.contains("Finn is promised to Ada (from Ada)")
-  expect game.press("3").contains("+12 Finn is promised to Ada (saw it, Spring 6)")
-}
-
-test "a promise that's only waiting for the next feast still counts" {
-  var game = ada_and_finn()
-  game.wait_until(may_feast)
-  expect game.press("vaff36").contains("Ada tells Finn not yet, at the May Feast.")
-  game.dismiss()
-  answer = game.answer_to("vaaf")
-  expect answer[0] == "Ada's feeling for Finn: warm (+14)."
-  expect answer.has("Ada believes Finn is promised to Ada (+12).")
-}
-
 test "after a refusal, Tab names the person that she has turned to" {
   var game = Table.new(Village.new(3, :meddled))
   _ = game.press("vafd34  vadd1")

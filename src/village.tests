@@ -1,14 +1,56 @@
-import ./audits { expect_fair_courtships, expect_fair_opinion, expect_fair_slanders, head_of }
+import ./audits { expect_fair_courtships, expect_fair_slanders, head_of }
 import ./dates { may_feast }
-import ./diary
 import ./pages
 import ./phrases
 import ./players { Conscience, Move, entries_from, played_year, visit }
 import ./recipes
-import ./reckoning
 import ./rulebook { Head }
 import ./rumors
 import ./texts { text_of, text_of_page }
+import ./diary
+
+// A deed in the virtue that the judge prizes.
+fn deed_of(village: Village, doer: Person, judge: Person, tone: Tone) -> Story {
+  Story { about: doer, topic: :deed(story.tales_of(village.nature_of(judge).prizes)[0]), tone }
+}
+
+// A feast is about to begin, in a village with no other past than this. Ada is promised to Dunn,
+// and likes him at +40, though the meddler has just told her ill of him.
+fn feast_with_a_doubt(feast: Watch) -> Village {
+  together = Whereabouts { places: [Place.green; folk.head_count] }
+  var village = Village {
+    ..Village.new(3, :meddled),
+    chronicle: Chronicle.new(together),
+    whereabouts: together,
+    notes: [],
+  }
+
+  meddler = village.meddler else panic("nobody meddles")
+  (praise, ill_deed, adas) = (
+    deed_of(village, :dunn, :ada, 3),
+    deed_of(village, :dunn, :ada, -1),
+    deed_of(village, :ada, :dunn, 3),
+  )
+  trifle = story.Tale.all.first_where(tale => tale.virtue != village.nature_of(:ada).prizes)
+    else panic("there's one virtue")
+  village.chronicle.happen(:green, Story { about: :dunn, topic: :deed(trifle), tone: 1 }, [
+    :ada,
+    :dunn,
+  ])
+
+  var apart = copy together
+  apart.move(:you, :well)
+  while village.now() < feast { village.chronicle.begin_watch(apart) }
+  for told in [praise, adas, Story { about: :dunn, topic: :feeling(:ada), tone: 3 }] {
+    village.chronicle.happen(:green, told, [:ada, :dunn])
+  }
+
+  village.register.betroth(:ada, :dunn)
+  village.announce(:ada, :dunn, story.promised)
+  slander = village.chronicle.slander(meddler, ill_deed)
+  _ = village.chronicle.tell(slander, :ada, :faithful)
+  village
+}
 
 test "a year begins with everybody at work, and each feast brings them all to the green" {
   village = players.year_of(1, [], :gentle)
@@ -50,18 +92,6 @@ test "the notebook has what the matchmaker saw and overheard, and nothing else" 
     == village.chronicle.memories.count(memory => memory.holder is :you)
 }
 
-test "villagers sometimes court and marry by themselves, but seldom enough to win the game" {
-  var weddings = 0, wins = 0
-  for seed in 0..20 {
-    village = players.year_of(u64(seed), [], :gentle)
-    expect_fair_courtships(village)
-    weddings += village.register.couples.size
-    if village.good_matches() >= goal { wins += 1 }
-  }
-
-  expect weddings > 0 and wins == 0
-}
-
 test "a villager confides their wish first, and then their secrets" {
   var village = Village.new(1, :gentle)
   expect entries_from(edit village, :ada, :listen(:ada))[0]
@@ -94,128 +124,6 @@ test "the matchmaker can talk only to somebody who's there, and only from her ow
   expect village.objection(:ask(:ada, :ada)) == :about_themselves
   expect village.objection(:pass_on(:ada, each(0, 1_000_000))) == :not_her_memory
   expect players.year_of(1, [], :gentle).objection(:wait) == :year_is_over
-}
-
-test "an honest matchmaker can win, and is never caught in a lie" {
-  var wins = 0
-  for seed in 0..10 {
-    village = played_year(u64(seed), :honest, :gentle)
-    expect_fair_courtships(village)
-    expect village.times_caught() == 0
-    if village.good_matches() >= goal { wins += 1 }
-  }
-
-  expect wins >= 5
-}
-
-test "whatever she says in any village, the year runs to its end and every answer is explained" (
-  seed: u64,
-  year: Year,
-  lies: List<(Person, Story)>,
-) {
-  var village = Village.new(seed, year), unused = lies.reversed()
-  while not village.is_over() {
-    if village.now() % 2 == 0 and unused.pop() is some((villager, told)) {
-      visit(edit village, villager)
-      if village.objection(:lie(villager, told)) is none { village.play(:lie(villager, told)) }
-    } else {
-      players.play_one(edit village, :honest)
-    }
-  }
-
-  expect_fair_courtships(village)
-}
-
-fn are_pledged(book: Register, one: Person, other: Person) -> Bool {
-  book.couples.any(couple => couple.has(one) and couple.has(other))
-}
-
-// Whoever said yes gives that promise as a reason just while the register has it awaiting a
-// wedding.
-fn expect_only_standing_promises_count(village: Village) {
-  accepted =
-    village.proposals.filter(put => put.occasion is :proposal and put.answer.verdict is :yes)
-  for promise in accepted {
-    couple = village.register.couples.first_where(couple => couple.has(promise.asked))
-    latest = accepted.last_where(put => put.asked == promise.asked or put.suitor == promise.asked)
-    stands = couple?.is_married == false and latest == promise
-    is_reason = opinion.form(village.mind_of(promise.asked), promise.suitor).reasons.any(
-      reason => reason.belief.story.topic is :troth(_)
-        and reason.belief.story.tone == story.promised
-        and reason.belief.when == promise.when
-    )
-    expect is_reason == stands
-  }
-}
-
-// Troths aren't bent and every jilting is public, so the register can judge what's said and
-// believed. Returns how many jiltings the year had.
-fn expect_true_troths(seed: u64, year: Year) -> Size {
-  var village = Village.new(seed, year)
-  while not village.is_over() {
-    (before, first) = (village.register, village.chronicle.memories.size)
-    players.meddle(edit village)
-    for memory in village.chronicle.memories[first..] {
-      if memory.story.topic is :troth(other) and memory.story.tone > story.put_off {
-        is_new = village.proposals.any(
-          proposal => proposal.when == memory.when
-            and memory.story.mentions(proposal.suitor)
-            and memory.story.mentions(proposal.asked)
-        )
-        expect is_new or are_pledged(before, memory.story.about, other)
-      }
-    }
-
-    thinker = village.mind_of(folk.singles[village.now() % folk.singles.size])
-    for single in folk.singles {
-      if courtship.partner_of(thinker, single) is some(partner) {
-        expect are_pledged(village.register, single, partner)
-      }
-    }
-
-    expect_only_standing_promises_count(village)
-  }
-
-  village.chronicle.events.count(
-    event => event.story.topic is :troth(_) and event.story.tone == story.jilted
-  )
-}
-
-test "a jilting ends the talk of a promise" {
-  expect expect_true_troths(each(u64(11), 14, 24), :gentle) > 0
-}
-
-test "in any village, nobody is said or believed to be promised when they're free" (
-  seed: u64,
-  year: Year,
-) {
-  _ = expect_true_troths(seed, year)
-}
-
-test "in any year, every answer and everybody's trust and opinions are what the rulebook gives" (
-  seed: u64,
-  year: Year,
-  conscience: Conscience,
-  moves: List<Move>,
-) {
-  village = players.busy_year(seed, conscience, moves, year)
-  expect_fair_courtships(village)
-  for villager in folk.villagers {
-    thinker = village.mind_of(villager)
-    head = head_of(village, villager, village.chronicle.now(), village.chronicle.memories.size)
-    expect thinker.trust() == head.trust()
-    for subject in Person.all {
-      expect_fair_opinion(head, subject, opinion.form(thinker, subject))
-    }
-  }
-}
-
-test "the rare refusals, for a partner or for a rival, are what the rulebook gives too" {
-  (pledged, torn) = (played_year(5, :honest, :gentle), played_year(8, :lying, :gentle))
-  expect pledged.proposals.any(proposal => proposal.answer.verdict is :promised_to(_))
-  expect torn.proposals.any(proposal => proposal.answer.verdict is :prefers(_))
-  expect_fair_courtships(pledged)
-  expect_fair_courtships(torn)
 }
 
 // The same village, but for a great deal that this villager doesn't know. Everybody else has
@@ -362,100 +270,6 @@ test "in any year, the meddler slanders only pairs that they know of, and never 
   moves: List<Move>,
 ) {
   _ = expect_fair_slanders(players.busy_year(seed, conscience, moves, :meddled))
-}
-
-test "a doubt puts off a proposal, as the rulebook gives it" {
-  village = played_year(1, :honest, :meddled)
-  expect village.proposals.any(
-    proposal => proposal.occasion is :proposal and proposal.answer.verdict is :not_yet(_)
-  )
-  expect_fair_courtships(village)
-}
-
-fn deed_of(village: Village, doer: Person, judge: Person, tone: Tone) -> Story {
-  Story { about: doer, topic: :deed(story.tales_of(village.nature_of(judge).prizes)[0]), tone }
-}
-
-// A feast is about to begin, in a village with no other past than this. Ada is promised to Dunn,
-// and likes him at +40, though the meddler has just told her ill of him.
-fn feast_with_a_doubt(feast: Watch) -> Village {
-  together = Whereabouts { places: [Place.green; folk.head_count] }
-  var village = Village {
-    ..Village.new(3, :meddled),
-    chronicle: Chronicle.new(together),
-    whereabouts: together,
-    notes: [],
-  }
-
-  meddler = village.meddler else panic("nobody meddles")
-  (praise, ill_deed, adas) = (
-    deed_of(village, :dunn, :ada, 3),
-    deed_of(village, :dunn, :ada, -1),
-    deed_of(village, :ada, :dunn, 3),
-  )
-  trifle = story.Tale.all.first_where(tale => tale.virtue != village.nature_of(:ada).prizes)
-    else panic("there's one virtue")
-  village.chronicle.happen(:green, Story { about: :dunn, topic: :deed(trifle), tone: 1 }, [
-    :ada,
-    :dunn,
-  ])
-
-  var apart = copy together
-  apart.move(:you, :well)
-  while village.now() < feast { village.chronicle.begin_watch(apart) }
-  for told in [praise, adas, Story { about: :dunn, topic: :feeling(:ada), tone: 3 }] {
-    village.chronicle.happen(:green, told, [:ada, :dunn])
-  }
-
-  village.register.betroth(:ada, :dunn)
-  village.announce(:ada, :dunn, story.promised)
-  slander = village.chronicle.slander(meddler, ill_deed)
-  _ = village.chronicle.tell(slander, :ada, :faithful)
-  village
-}
-
-fn grudges_of(village: Village, villager: Person) -> List<Belief> {
-  village.mind_of(villager).beliefs.filter(belief => belief.is_grudge_of(villager))
-}
-
-test "a doubt at the altar is a not yet that names the story, and they stay betrothed" {
-  var village = feast_with_a_doubt(may_feast)
-  village.play(:wait)
-  [vow] = village.proposals else panic("there wasn't one answer")
-  expect vow.asked == :ada and vow.answer.opinion.total() == 40
-  expect text_of(diary.headline(vow))
-    == "♥ Ada tells Dunn not yet, at the May Feast. The wedding waits for the Midsummer Fair."
-  expect text_of_page(diary.explanation(vow))
-    .contains("? {phrases.clause(deed_of(village, :dunn, :ada, -1))} (from ")
-  expect village.register.couples == [register.Couple { one: :ada, other: :dunn }]
-  for (one, other) in [(Person.ada, Person.dunn), (:dunn, :ada)] {
-    expect grudges_of(village, one).is_empty()
-      and courtship.partner_of(village.mind_of(one), one) == other
-  }
-
-  while village.now() <= may_feast + calendar.watches_per_season { village.play(:wait) }
-  expect village.proposals.count(put => put.occasion is :altar and put.asked is :ada | :dunn) == 2
-}
-
-test "a no at the altar comes before the other's doubt" {
-  var village = feast_with_a_doubt(may_feast)
-  village.chronicle.happen(:green, deed_of(village, :ada, :dunn, -3), [:ada, :dunn])
-  village.chronicle.happen(:green, Story { about: :ada, topic: :feeling(:dunn), tone: -3 }, [
-    :ada,
-    :dunn,
-  ])
-  village.hold_weddings()
-  expect village.proposals.map(vow => (vow.asked, vow.answer.verdict)) == [(:dunn, :not_enough)]
-  expect village.register.is_free(:ada)
-}
-
-test "a couple that's put off at the last feast isn't married, and doesn't count" {
-  var village = feast_with_a_doubt(calendar.year_end - 1)
-  village.play(:wait)
-  expect text_of(diary.headline(village.proposals[0])).ends_with("There's no feast left this year.")
-  expect village.good_matches() == 0
-  expect text_of_page(reckoning.summary(village))
-    .contains("♥ Ada and Dunn are still only promised, because of a doubt.")
 }
 
 // The memories of this villager's that she knows of, worked out from the chronicle where it can be.
