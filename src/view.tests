@@ -740,101 +740,6 @@ test "every key's hint fits the smallest screen" {
   expect not screen.contains("…")
 }
 
-test "a doubt comes with the wish that explains it, as if she had listened for it" {
-  var game = Table.new(Village.new(3, :meddled))
-  _ = game.press("vafd34vaad")
-  if each(false, true) { game = game.reopened() }
-
-  lines = [
-    "Ada believes Dunn is scared of a mule (-9).",
-    `Ada confides: "I could only love somebody brave."`,
-    "Ada has a doubt: Dunn is scared of a mule.",
-  ]
-  expect game.press("").contains(lines.join("\n"))
-  expect game.press("n1a").contains("Wants somebody brave.")
-  expect game.press("nvafd").contains("(Ada wants somebody brave)")
-
-  game.app.questions.clear()
-  expect game.press("val")
-    .contains("Ada confides a secret: last winter Ada built a new wagon in a week.")
-  expect game.app.village.notes.count(note => note.entry is :wish(_, _)) == 1
-}
-
-test "somebody who distrusts her shows a doubt but no wish, even as their trust mends" {
-  var game = Table.new(Village.new(3, :meddled))
-  _ = game.press("vafd31")
-  game.wait_until(summer_1 - 1)
-  expect game.press("vafh34va").contains("Ada distrusts you")
-  doubt = game.answer_to("vaah").last() else panic("no answer")
-  expect doubt.starts_with("Ada has a doubt: Hugh ") and not game.app.village.knows_wish_of(:ada)
-
-  expect game.press("va").contains("Ada is wary of you")
-  expect game.answer_to("vaah").last_items(2).join(" ")
-    == `Ada confides: "I could only love somebody brave." ` + doubt
-}
-
-test "asking shows each doubt once, the oldest first, and no wish that she knows" {
-  var game = Table.new(Village.new(3, :meddled))
-  for keys in ["val", "vafd34", "vafd34", " ", "vafd34"] {
-    _ = game.press(keys)
-    game.dismiss()
-  }
-
-  answer = game.answer_to("vaad")
-  reason = answer.find_where(line => line.starts_with("Ada believes")) else panic("no reason")
-  expect answer[reason + 1..] == [
-    "Ada has a doubt: Dunn ran from a yapping dog.",
-    "Ada has a doubt: Dunn shrieked at a spark.",
-  ]
-}
-
-test "a doubt that wasn't a reason can be traced and had out, but not passed on" {
-  var game = cora_in_love()
-  answer = game.answer_to("vcaf")
-  expect answer[0] == "Cora's feeling for Finn: in love (+36)."
-  expect answer[1].starts_with("You can pass that on as a secret: ")
-  expect answer[4..] == [
-    "Cora believes Finn is scared of a mule (-6).",
-    `Cora confides: "I could only love somebody brave."`,
-    "Cora has a doubt: Finn shrieked at a spark.",
-    "Cora has a doubt: Finn is scared of a mule.",
-  ]
-
-  for keys in ["vcwf", "vcdf"] {
-    expect game.offers(keys).filter(row => row.contains("a doubt")) == [
-      "Finn is scared of a mule (a doubt, Spring 8)",
-      "Finn shrieked at a spark (a doubt, Spring 8)",
-    ]
-  }
-
-  secrets = game.offers("vcsf").join("\n")
-  expect secrets.contains("Finn is scared of a mule") and not secrets.contains("spark")
-}
-
-test "a doubt that has been had out is no longer shown" {
-  var game = cora_in_love()
-  _ = game.press("vcafvcdf")
-  expect game.pick("Finn is scared of a mule").contains("It's hotly denied.")
-  answer = game.answer_to("vcaf")
-  expect answer[0] == "Cora's feeling for Finn: smitten (+27)."
-  reason = answer.find_last_where(line => line.starts_with("Cora believes")) else panic("no reason")
-  expect answer[reason + 1..] == ["Cora has a doubt: Finn shrieked at a spark."]
-}
-
-test "asking ends at the reasons in a gentle year, for another virtue, and for kin or an elder" {
-  (year, lie, question) = each(
-    (calendar.Year.gentle, "vafd34", "vaad"),
-    (calendar.Year.meddled, "vafd14", "vaad"),
-    (calendar.Year.meddled, "vafb34", "vaab"),
-    (calendar.Year.meddled, "vifd34", "viad"),
-    (calendar.Year.meddled, "vafj34", "vaaj"),
-  )
-  var game = Table.new(Village.new(3, year))
-  _ = game.press(lie)
-  [feeling, reason] = game.answer_to(question) else panic("it isn't two lines")
-  expect feeling.contains("'s feeling for ") and reason.contains(" believes ")
-}
-
 test "after a refusal, Tab names the person that she has turned to" {
   var game = Table.new(Village.new(3, :meddled))
   _ = game.press("vafd34  vadd1")

@@ -1,5 +1,5 @@
 // The state of a game, and the passing of time.
-part village_courting, village_inquiry, village_life, village_rules, village_talk
+part village_asking, village_courting, village_inquiry, village_life, village_rules, village_talk
 
 import bytes { Bytes }
 import random { Rng }

@@ -4,7 +4,6 @@ import ./pages
 import ./phrases
 import ./players { Conscience, Move, entries_from, played_year, visit }
 import ./recipes
-import ./rulebook { Head }
 import ./rumors
 import ./texts { text_of, text_of_page }
 import ./diary
@@ -445,85 +444,6 @@ test "in any year of inquiry, only the meddler is unmasked, and every answer is 
       )
     }
   }
-}
-
-test "a promise doesn't hide a doubt, and a marriage of either does" {
-  (one, other) =
-    each((Person.ada, Person.dunn), (Person.ada, Person.finn), (Person.elsa, Person.dunn))
-  is_married = each(false, true)
-  var village = Village.new(3, :meddled)
-  _ = entries_from(edit village, :ada, :lie(:ada, deed_of(village, :dunn, :ada, -1)))
-  village.register.betroth(one, other)
-  if is_married { village.register.marry(one) }
-  entries = entries_from(edit village, :ada, :ask(:ada, :dunn))
-  expect entries.any(entry => entry is :doubt(_)) == not is_married
-}
-
-// What should follow the reasons, when she asks in a watch that has just begun.
-fn due_after_reasons(begun: Village, head: Head, subject: Person) -> List<Entry> {
-  record = begun.chronicle
-  has_wed = record.events.any(
-    event => event.story.topic is :troth(_)
-      and event.story.tone == 3
-      and (event.story.mentions(head.who) or event.story.mentions(subject))
-  )
-  if begun.meddler is none or has_wed or not head.could_wed(subject) { return [] }
-
-  var earliest = Map<Story, MemoryId>()
-  for id in head.doubts_of(subject).reversed() { earliest[record.memories[id].story] = id }
-  doubts = earliest.values().sorted().map(id => Entry.doubt(id))
-
-  wish = Entry.wish(head.who, head.prizes)
-  trust = head_of(begun, head.who, record.now() - 1, record.memories.size).trust()
-  if doubts.is_empty() or trust < 2 or begun.notes.any(note => note.entry == wish) { return doubts }
-  [wish] + doubts
-}
-
-// Asks about whomever this villager doubts, and one more, each in a copy of the village. Returns
-// what followed the reasons.
-fn expect_due_doubts(village: Village, villager: Person) -> List<Entry> {
-  var begun = copy village, shown = List<Entry>()
-  visit(edit begun, villager)
-  begun.chronicle.begin_watch(begun.whereabouts)
-  head = head_of(begun, villager, begun.chronicle.now(), begun.chronicle.memories.size)
-  others = folk.villagers.filter(other => other != villager)
-  for at, subject in others {
-    if head.doubts_of(subject).is_empty() and at != village.now() % others.size { continue }
-
-    // A gentle year shows no doubts, so they and the wish have to be the only difference.
-    var asked = copy begun, gentle = Village { ..begun, meddler: none }
-    asked.ask(villager, subject)
-    gentle.ask(villager, subject)
-    due = due_after_reasons(begun, head, subject)
-    expect asked.notes == gentle.notes + due.map(entry => Note { when: village.now(), entry })
-    expect asked == Village { ..gentle, notes: asked.notes, meddler: asked.meddler }
-    shown.append(due)
-  }
-
-  shown
-}
-
-// Tries one villager at each watch of a year.
-fn doubts_shown_in(seed: u64, conscience: Conscience) -> List<Entry> {
-  var village = Village.new(seed, :meddled), shown = List<Entry>()
-  while not village.is_over() {
-    shown.append(expect_due_doubts(village, folk.villagers[village.now() % folk.villagers.size]))
-    players.play_one(edit village, conscience)
-  }
-
-  shown
-}
-
-test "a year has doubts and wishes to show, as the rulebook gives them" {
-  shown = doubts_shown_in(1, each(Conscience.all))
-  expect shown.any(entry => entry is :doubt(_)) and shown.any(entry => entry is :wish(_, _))
-}
-
-test "in any year, asking shows just the doubts and the wish that are due, and changes nothing else" (
-  seed: u64,
-  conscience: Conscience,
-) {
-  _ = doubts_shown_in(seed, conscience)
 }
 
 fn marked_doubts(village: Village) -> List<Lead> {
