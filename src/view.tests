@@ -1,4 +1,4 @@
-import ./dates { may_feast, summer_1 }
+import ./dates { may_feast }
 import ./mind
 import ./phrases
 import ./players
@@ -548,73 +548,6 @@ test "no run of keys breaks the game, early or late, at any size" (
   }
 }
 
-test "w follows a story back to its witness, and the notebook keeps the answers" {
-  var game = Table.new(Village.new(3, :gentle))
-  game.wait_until(calendar.year_start + 4)
-  expect game.press("vkl").contains("Kit says Ada let the long ditch choke.")
-  (before, praise) = (game.app.village.now(), game.app.village.stock(:ada, :praise))
-  trail = [
-    (
-      "vkwa",
-      "Ada let the long ditch choke",
-      `Elsa told Kit, on Spring 1, evening: "Ada cleared the long ditch alone".`,
-    ),
-    (
-      "vewa",
-      "Ada cleared the long ditch alone",
-      `Jory told Elsa, on Spring 1, morning: "Ada was out ditching before dawn".`,
-    ),
-    (
-      "vjwa",
-      "Ada was out ditching before dawn",
-      `Jory saw it, last winter: "Ada was out ditching before dawn".`,
-    ),
-  ]
-  for (keys, words, answer) in trail {
-    _ = game.press(keys)
-    expect game.pick(words).contains("who told them that {words}. {answer}")
-  }
-
-  expect game.app.village.now() == before + 3
-  expect game.app.village.stock(:ada, :praise) == praise
-
-  var later = game.reopened((80, 60))
-  for (keys, _, answer) in trail {
-    expect words_of(later.press("n2")).contains(answer)
-    expect words_of(later.press("1{keys[1..2]}")).contains(answer)
-    _ = later.press("n")
-  }
-}
-
-test "w on her own lie leads to her, and nobody is caught" {
-  var game = Table.new(Village.new(3, :gentle))
-  _ = game.press("vafd33vawd")
-  expect game.pick("Dunn calmed a kicking mule")
-    .contains(`You told Ada, on Spring 1, morning: "Dunn calmed a kicking mule".`)
-  expect game.app.tidings.is_empty() and game.app.village.times_caught() == 0
-}
-
-test "w says why not, and takes no time, without two points of trust or a story to choose" {
-  (keys, reason) = each(
-    ("va", "You know of no story that Ada has."),
-    ("vafd31\rva", "Ada distrusts you, and won't do that for you."),
-  )
-  var game = Table.new(Village.new(3, :gentle))
-  _ = game.press(keys)
-  before = game.app.village
-  expect game.press("w").contains(reason) and game.app.village == before
-}
-
-test "w goes by the trust on the screen, and two points are enough" {
-  var game = Table.new(Village.new(3, :gentle))
-  _ = game.press("vafd31")
-  game.wait_until(summer_1)
-  expect game.press("vaw").contains("Ada distrusts you")
-  expect game.press(" va").contains("Ada is wary of you")
-  _ = game.press("wd")
-  expect game.pick("Dunn snatched a child").contains("You told Ada")
-}
-
 // Asks who told them, by the keys and the menus, and returns the screen's words.
 fn Table.ask_source(edit self, villager: Person, told: story.Story) -> Text {
   _ = @press("v{menu.key_of(villager)}w{menu.key_of(told.about)}")
@@ -706,32 +639,6 @@ test "an elder who only passed on an ill story, or soured one, isn't unmasked, e
   }
 
   expect was_soured.size == 2
-}
-
-test "d waits for the subject to be there, and her own lie can get her caught" {
-  var game = Table.new(Village.new(3, :gentle))
-  expect game.press("vafd33va").contains("Well: Ada")
-  expect not game.app.village.company().has(:dunn)
-  expect game.press("d").contains("You know of no hearsay that Ada could put to anybody here.")
-
-  game.wait_until(calendar.year_start + 3)
-  screen = game.press("va")
-  expect screen.contains("Spring 2, morning") and screen.contains("Mill: Ada Dunn")
-  _ = game.press("dd")
-  _ = game.pick("Dunn calmed a kicking mule")
-  expect words_of_dialog(game.press("")).contains(
-    "Ada confronts Dunn with the talk that Dunn calmed a kicking mule. It's denied, and you swore to it."
-  )
-
-  expect game.press("\rva").contains("Ada distrusts you")
-  caught = game.app.village
-  expect caught.now() == calendar.year_start + 4
-  expect game.press(each("w", "d")).contains("Ada distrusts you, and won't do that for you.")
-  expect game.app.village == caught
-
-  game.wait_until(calendar.year_end)
-  game.open_tree("Spring 1", "Dunn calmed a kicking mule")
-  expect game.press("").contains("Dunn was confronted with it")
 }
 
 test "every key's hint fits the smallest screen" {
@@ -907,23 +814,4 @@ test "the notebook takes in a feeling for a rival, and nothing of the rival's ow
   expect game.feelings_of(:bram) == ["Spring 4 Cora: smitten (+27)", "Spring 4 Gwen: smitten (+24)"]
   expect game.feelings_of(:gwen) == ["Spring 4 Bram: in love (+31)"]
   expect game.feelings_of(:cora).is_empty()
-}
-
-test "a doubt keeps its mark and its date when it's traced, until it's had out" {
-  var game = cora_in_love()
-  expect game.press("vcafvcwf1").contains("who told them that Finn is scared of a mule.")
-  game.wait_until(game.app.village.now() + 1)
-  for keys in ["vcwf", "vcdf"] {
-    expect game.offers(keys).filter(row => row.contains("a doubt")) == [
-      "Finn is scared of a mule (a doubt, Spring 8)",
-      "Finn shrieked at a spark (a doubt, Spring 8)",
-    ]
-  }
-
-  _ = game.press("vcdf")
-  expect game.pick("Finn is scared of a mule").contains("It's hotly denied.")
-  game.dismiss()
-  offers = game.offers("vcwf")
-  expect offers.has("Finn is scared of a mule (told you, Spring 9)")
-  expect offers.has("Finn shrieked at a spark (a doubt, Spring 8)")
 }

@@ -1,21 +1,16 @@
-import ./audits { expect_fair_courtships, expect_fair_slanders, head_of }
-import ./dates { may_feast }
-import ./pages
-import ./phrases
+import ./audits { expect_fair_courtships, expect_fair_slanders }
 import ./players { Conscience, Move, entries_from, played_year, visit }
 import ./recipes
 import ./rumors
-import ./texts { text_of, text_of_page }
-import ./diary
 
 // A deed in the virtue that the judge prizes.
-fn deed_of(village: Village, doer: Person, judge: Person, tone: Tone) -> Story {
+pub fn deed_of(village: Village, doer: Person, judge: Person, tone: Tone) -> Story {
   Story { about: doer, topic: :deed(story.tales_of(village.nature_of(judge).prizes)[0]), tone }
 }
 
 // A feast is about to begin, in a village with no other past than this. Ada is promised to Dunn,
 // and likes him at +40, though the meddler has just told her ill of him.
-fn feast_with_a_doubt(feast: Watch) -> Village {
+pub fn feast_with_a_doubt(feast: Watch) -> Village {
   together = Whereabouts { places: [Place.green; folk.head_count] }
   var village = Village {
     ..Village.new(3, :meddled),
@@ -271,156 +266,6 @@ test "in any year, the meddler slanders only pairs that they know of, and never 
   _ = expect_fair_slanders(players.busy_year(seed, conscience, moves, :meddled))
 }
 
-// The memories of this villager's that she knows of, worked out from the chronicle where it can be.
-fn due_leads(village: Village, villager: Person) -> Set<MemoryId> {
-  memories = village.chronicle.memories
-  var ids = Set<MemoryId>()
-  for id, memory in memories {
-    parent = memory.parent() else continue
-    teller = memories[parent].holder
-    if memory.holder is :you { ids.add(parent) }
-    if teller is :you { ids.add(id) }
-  }
-
-  for note in village.notes {
-    if note.entry is :confrontation(id, _) | :doubt(id) { ids.add(id) }
-    if note.entry is :traced(id, _) | :unmasked(id, _) {
-      ids.extend(village.chronicle.trail(id).first_items(2))
-    }
-  }
-
-  for proposal in village.proposals {
-    var opinions: List<Opinion> = [proposal.suitors_opinion, proposal.answer.opinion]
-    if proposal.answer.verdict is :prefers(rival) { opinions.push(rival) }
-    ids.extend(opinions.flat_map(view => view.reasons).map(reason => reason.belief.id))
-    if proposal.answer.verdict is :not_yet(doubts) { ids.extend(doubts.map(doubt => doubt.id)) }
-  }
-
-  ids.retain(id => memories[id].holder == villager)
-  ids
-}
-
-test "in any year, she can ask about just the stories that she knows of, in words that she has read" (
-  seed: u64,
-  conscience: Conscience,
-  year: Year,
-  moves: List<Move>,
-) {
-  village = players.busy_year(seed, conscience, moves, year)
-  notebook = text_of_page(pages.diary_page(village) + pages.proposals_page(village))
-  for villager in folk.villagers {
-    leads = village.leads(villager)
-    expect Set.of(leads.map(lead => lead.id)) == due_leads(village, villager)
-    for lead in leads { expect notebook.contains(phrases.clause(lead.story)) }
-  }
-}
-
-test "in any year, every answer is true, and the trail ends at a witness, at her or at the meddler" (
-  seed: u64,
-  year: Year,
-  picks: List<u8>,
-) {
-  var village = Village.new(seed, year)
-  while village.now() < calendar.year_start + 50 { players.play_one(edit village, :honest) }
-  for pick in picks.first_items(4) {
-    leads = village.leads(folk.villagers[pick % 12])
-    var lead = leads.get(pick / 12) else leads.last() else continue
-    while not village.is_over() {
-      memory = village.chronicle.memories[lead.id]
-      (who, words) = (memory.holder, phrases.clause(memory.story))
-      when: Text = if memory.when < 36 {
-        "last winter"
-      } else {
-        "on {calendar.date_and_hour(memory.when)}"
-      }
-
-      teller = memory.parent().map(parent => village.chronicle.memories[parent].holder)
-      source: Text = match teller {
-        some(:you) => "You told {who.title}"
-        some(other) => "{other.title} told {who.title}"
-        none if memory.source is :saw(_) => "{who.title} saw it"
-        none => "{(village.meddler else :you).title} made it up"
-      }
-
-      answer = entries_from(edit village, who, :trace(who, lead))[0]
-      expect text_of(diary.line(village, answer)).contains(`. ` + source + ", {when}: \"{words}\".")
-      expect (answer is :unmasked(_, _)) == (teller is none and memory.source is not :saw(_))
-      if (teller else :you) is :you { break }
-      lead = village.leads(teller else :you)
-          .first_where(next => next.id == memory.parent() and next.story == memory.story)
-        else panic("the trail goes cold")
-    }
-  }
-}
-
-test "a doubt that's had out at the feast, and denied, lets them marry at that feast" {
-  var village = feast_with_a_doubt(may_feast - 1)
-  village.play(:ask(:ada, :dunn))
-  ill_deed = deed_of(village, :dunn, :ada, -1)
-  lead = village.disputes(:ada).first_where(lead => lead.story == ill_deed)
-    else panic("it isn't offered")
-  expect entries_from(edit village, :ada, :have_out(:ada, lead.id))[0]
-    == :confrontation(lead.id, :denied)
-  expect village.register.couples.has(register.Couple { one: :ada, other: :dunn, is_married: true })
-  expect village.times_caught() == 0
-  expect not village.chronicle.events.any(event => event.story.topic is :meddling)
-  expect village.objection(:have_out(:you, lead.id)) == :not_here
-  visit(edit village, :ada)
-  expect village.objection(:have_out(:ada, lead.id)) == :not_on_offer
-}
-
-// Has out whatever she can each evening, and makes the moves or plays honestly in between.
-fn expect_due_disputes(seed: u64, year: Year, moves: [Move]) {
-  var village = Village.new(seed, year), unused = moves.reversed()
-  while not village.is_over() {
-    if village.now() % 3 == 2 and village.company().first() is some(villager) {
-      record = village.chronicle
-      head = head_of(village, villager, record.now(), record.memories.size)
-      open = head.unsettled()
-        .filter(known => known.story.about != villager and village.company().has(known.story.about))
-      due = village.leads(villager).filter(
-        lead => open.any(
-          known => known.story == record.memories[lead.id].story
-            and known.story.about == lead.story.about
-        )
-      )
-      disputes = village.disputes(villager)
-      expect disputes.map(lead => lead.story) == due.map(lead => lead.story)
-      if disputes.first() is some(lead) {
-        action: Action = :have_out(villager, lead.id)
-        expect open.any(known => known.id == lead.id)
-        expect (village.objection(action) is none) == (head.trust() >= 2)
-        if head.trust() >= 2 {
-          village.play(action)
-          put = village.chronicle.memories[record.memories.size]
-          expect put.holder == lead.story.about and put.source == :told(lead.id, :faithful)
-          continue
-        }
-      }
-    }
-
-    action = if unused.pop() is some(move) {
-      players.set_up(edit village, move)
-    } else {
-      players.decide(edit village, :honest)
-    }
-
-    village.play(action)
-  }
-
-  expect_fair_courtships(village)
-}
-
-test "nobody is offered a story of themselves to have out" { expect_due_disputes(0, :gentle, []) }
-
-test "in any year, she can have out just what the rulebook calls unsettled, and it's put at once" (
-  seed: u64,
-  year: Year,
-  moves: List<Move>,
-) {
-  expect_due_disputes(seed, year, moves)
-}
-
 test "in any year of inquiry, only the meddler is unmasked, and every answer is the rulebook's" (
   seed: u64,
 ) {
@@ -444,62 +289,4 @@ test "in any year of inquiry, only the meddler is unmasked, and every answer is 
       )
     }
   }
-}
-
-fn marked_doubts(village: Village) -> List<Lead> {
-  folk.singles.flat_map(single => village.leads(single).filter(lead => lead.clue is :doubt))
-}
-
-// Half a year, in which she asks somebody about a doubt of theirs every other watch, if she can.
-fn half_year_of_asking(seed: u64) -> Village {
-  var village = Village.new(seed, :meddled)
-  while village.now() < calendar.year_start + 54 {
-    single = folk.singles[village.now() / 2 % folk.singles.size]
-    head = head_of(village, single, village.chronicle.now(), village.chronicle.memories.size)
-    doubted = folk.singles.first_where(
-      other => head.could_wed(other) and not head.doubts_of(other).is_empty()
-    )
-    if village.now() % 2 == 0 and doubted is some(subject) {
-      _ = entries_from(edit village, single, :ask(single, subject))
-    } else {
-      players.play_one(edit village, :honest)
-    }
-  }
-
-  village
-}
-
-// Traces each story that's marked as a doubt, and each retelling of one by its doubter, twice over.
-// Returns how many of the retellings were word for word.
-fn expect_doubts_outlast_tracing(seed: u64) -> Size {
-  var village = half_year_of_asking(seed), retellings = 0
-  (doubts, memories) = (marked_doubts(village), village.chronicle.memories)
-  village.chronicle.begin_watch(village.whereabouts)
-  for id, memory in memories {
-    if memory.holder is :you { continue }
-    if not doubts.any(doubt => doubt.id == id or doubt.id == memory.parent()) { continue }
-    answered = Lead { id, story: memory.story, clue: :told, when: village.chronicle.now() }
-    for _ in 0..2 { village.trace(answered) }
-    expect marked_doubts(village) == doubts
-
-    // Whatever wasn't marked as a doubt is marked afresh, for its holder and for their teller.
-    parent = memory.parent() else panic("it isn't hearsay")
-    for due in [answered, Lead { ..answered, id: parent, clue: :traced }] {
-      is_doubt = doubts.any(doubt => doubt.id == due.id and doubt.story == due.story)
-      expect village.leads(memories[due.id].holder).has(due) != is_doubt
-      if is_doubt and due.id == parent { retellings += 1 }
-    }
-  }
-
-  retellings
-}
-
-test "tracing a story to somebody who doubts it leaves their mark too" {
-  expect expect_doubts_outlast_tracing(2) > 0
-}
-
-test "in any village, no tracing changes which stories are marked as doubts, or their dates" (
-  seed: u64,
-) {
-  _ = expect_doubts_outlast_tracing(seed)
 }
