@@ -1,8 +1,6 @@
-import ./calendar { Year }
+import ./audits { expect_fair_slanders }
 import ./minds { deed, feeling, heard, mind_of, seen, troth }
-import ./players
-import ./recipes { Recipe }
-import ./village
+import ./players { Conscience, Move, played_year }
 
 // Ada prizes courage, and everybody else honesty.
 const wishes: List<Virtue> = [
@@ -47,28 +45,14 @@ test "nobody is slandered for a compliment, for devotion to kin, or once they're
   expect slanders_of([courting, seen(troth(:dunn, :ada, story.married))], company).is_empty()
 }
 
-// In villages 0 to 39.
-fn wins(play: fn(u64) -> village.Village) -> Int {
-  var count = 0
-  for seed in 0..40 {
-    if play(u64(seed)).good_matches() >= village.goal { count += 1 }
-  }
-
-  count
+test "the meddler's slanders are told, and passed on by others" {
+  expect expect_fair_slanders(played_year(1, :honest, :meddled)).has_all(Set.of([1, 2, 3]))
 }
 
-// README.md gives these counts. The meddler has to hold praise to 20, and allow inquiry 30.
-test "praise alone wins most gentle years and few with a meddler, where w and d win most again" {
-  set_time_limit(120s)
-  (recipe, year, count) = each(
-    (Recipe.praise, Year.gentle, 34),
-    (Recipe.praise, Year.meddled, 9),
-    (Recipe.praise_and_inquiry, Year.meddled, 35),
-  )
-  expect wins(seed => recipes.played_year(seed, recipe, year)) == count
-}
-
-test "even praise that's chosen by reading minds doesn't beat the meddler" {
-  set_time_limit(120s)
-  expect wins(seed => players.played_year(seed, :honest, :meddled)) <= 20
+test "in any year, the meddler slanders only pairs that they know of, and never before her" (
+  seed: u64,
+  conscience: Conscience,
+  moves: List<Move>,
+) {
+  _ = expect_fair_slanders(players.busy_year(seed, conscience, moves, :meddled))
 }

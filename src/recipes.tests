@@ -2,6 +2,7 @@
 import ./calendar { Year }
 import ./chronicle { MemoryId }
 import ./folk { Person, Virtue }
+import ./players
 import ./story { Story }
 import ./village { Action, Lead, Village }
 
@@ -194,4 +195,30 @@ fn inquiries(edit game: Village, courtships: [(Person, Person)]) -> List<Idea> {
   }
 
   ideas
+}
+
+// In villages 0 to 39.
+fn wins(play: fn(u64) -> Village) -> Int {
+  var count = 0
+  for seed in 0..40 {
+    if play(u64(seed)).good_matches() >= village.goal { count += 1 }
+  }
+
+  count
+}
+
+// README.md gives these counts. The meddler has to hold praise to 20, and allow inquiry 30.
+test "praise alone wins most gentle years and few with a meddler, where w and d win most again" {
+  set_time_limit(120s)
+  (recipe, year, count) = each(
+    (Recipe.praise, Year.gentle, 34),
+    (Recipe.praise, Year.meddled, 9),
+    (Recipe.praise_and_inquiry, Year.meddled, 35),
+  )
+  expect wins(seed => played_year(seed, recipe, year)) == count
+}
+
+test "even praise that's chosen by reading minds doesn't beat the meddler" {
+  set_time_limit(120s)
+  expect wins(seed => players.played_year(seed, :honest, :meddled)) <= 20
 }

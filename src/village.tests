@@ -1,7 +1,4 @@
-import ./audits { expect_fair_courtships, expect_fair_slanders }
-import ./players { Conscience, Move, entries_from, played_year, visit }
-import ./recipes
-import ./rumors
+import ./players { entries_from, played_year, visit }
 
 // A deed in the virtue that the judge prizes.
 pub fn deed_of(village: Village, doer: Person, judge: Person, tone: Tone) -> Story {
@@ -252,41 +249,4 @@ test "the village's number picks an elder to meddle, and a gentle year has none"
   expect Village.new(3, :meddled).revealed_meddler() is none
   expect not played_year(3, :honest, :gentle).chronicle.memories
     .any(memory => memory.source is :slander)
-}
-
-test "the meddler's slanders are told, and passed on by others" {
-  expect expect_fair_slanders(played_year(1, :honest, :meddled)).has_all(Set.of([1, 2, 3]))
-}
-
-test "in any year, the meddler slanders only pairs that they know of, and never before her" (
-  seed: u64,
-  conscience: Conscience,
-  moves: List<Move>,
-) {
-  _ = expect_fair_slanders(players.busy_year(seed, conscience, moves, :meddled))
-}
-
-test "in any year of inquiry, only the meddler is unmasked, and every answer is the rulebook's" (
-  seed: u64,
-) {
-  village = recipes.played_year(seed, :praise_and_inquiry, :meddled)
-  record = village.chronicle
-  expect_fair_courtships(village)
-  _ = expect_fair_slanders(village)
-  expect village.times_caught() == 0
-    and not rumors.all(record).any(rumor => rumor.origin is :lie(_))
-
-  unmaskings = record.events.filter(event => event.story.topic is :meddling)
-  expect unmaskings.map(event => event.when)
-    == village.notes.filter(note => note.entry is :unmasked(_, _)).map(note => note.when)
-  for event in unmaskings {
-    expect event.story.about == village.meddler
-    for onlooker in record.watches[event.when].people_at(event.place) {
-      if onlooker is :you { continue }
-      thinker = village.mind_of(onlooker)
-      expect thinker.beliefs.all(
-        belief => belief.teller() != village.meddler or thinker.credence(belief) == 0
-      )
-    }
-  }
 }

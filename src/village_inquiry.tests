@@ -1,12 +1,12 @@
 // Which stories `w` offers, what it answers, and how it marks them.
 import ./audits { head_of }
 import ./dates { summer_1 }
+import ./diary
 import ./pages
 import ./phrases
 import ./players { Conscience, Move, entries_from }
 import ./screens { Table, cora_in_love }
 import ./texts { text_of, text_of_page, words_of }
-import ./diary
 
 // The memories of this villager's that she knows of, worked out from the chronicle where it can be.
 fn due_leads(village: Village, villager: Person) -> Set<MemoryId> {
