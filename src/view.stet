@@ -1,5 +1,5 @@
 // What the screen shows, and what each key does.
-part view_notebook
+part view_notebook, view_rumors
 
 import extra/term_ui as ui
 import extra/tui { Frame, Key, Style }

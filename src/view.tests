@@ -1,7 +1,6 @@
 import ./dates { may_feast }
-import ./phrases
 import ./players
-import ./screens { Table, ada_and_finn, cora_in_love, down, screen_after, words_of_dialog }
+import ./screens { Table, cora_in_love, down, screen_after, words_of_dialog }
 import ./story
 import ./texts { text_of, words_of }
 
@@ -302,216 +301,6 @@ test "talking to nobody takes no time" {
   expect screen.contains("nobody here") and screen.contains("Spring 1, morning")
 }
 
-test "the notebook opens at whoever was spoken to, and tracks who said what" {
-  expect screen_after("vdn").contains("Listen to Dunn")
-    and screen_after("vdln").contains("Wants somebody")
-  expect screen_after("nf").contains("Finn the plowman")
-    and screen_after("nf").contains("firsthand")
-  expect not screen_after("nf").contains("Is truly")
-
-  told = screen_after("vafd6a2na")
-  expect told.contains("What you've told Ada") and told.contains("Dunn is sweet on Ada (a lie)")
-  expect screen_after("vilni").contains("What Ivy has said")
-}
-
-test "the notebook's pages turn, and it closes" {
-  expect screen_after("vdln2").contains("Spring 1, morning\nDunn confides")
-  expect screen_after("n\x1b[D").contains("Nobody has proposed.")
-  expect screen_after("n3\x1b") == screen_after("")
-}
-
-test "the notebook keeps each proposal's reasons" {
-  var game = Table.new(players.eve_of_a_proposal())
-  expect game.press(" \rn3").contains("proposes, and") and game.press("").contains("'s feeling for")
-}
-
-test "the last watch leads to the reckoning, and N begins another year" {
-  var almost_over = Village.new(1, :gentle)
-  while almost_over.now() < calendar.year_end - 1 { players.play_one(edit almost_over, :honest) }
-  var game = Table.new(almost_over)
-  expect not game.press("n").contains("Rumors")
-  _ = game.press("n ")
-  while not game.app.tidings.is_empty() { _ = game.press("\r") }
-  expect game.press("").contains("that you hoped for") and game.press("3a").contains("Is truly")
-
-  // Nothing more can happen in that year.
-  finished = game.app.village
-  _ = game.press("\x1b 1lr")
-  expect game.app.village == finished
-  expect game.press("nN").contains("Spring 1, morning") and game.app.village.seed == 2
-}
-
-test "N keeps the kind of year" {
-  year = each(calendar.Year.all)
-  var game = Table.new(players.year_of(1, [], year))
-  expect game.press("").contains("The meddler was ") == (year is :meddled)
-  _ = game.press("N")
-  expect game.app.village == Village.new(2, year)
-}
-
-test "at year's end a rumor's tree shows each meeting, and why the story changed" {
-  var game = Table.new(players.played_year(1, :honest, :gentle))
-  expect game.press("2\r").contains("The truth: ")
-  record = game.app.village.chronicle
-  for branch in rumors.family_tree(record, game.app.listed_rumors()[0].origin) {
-    memory = record.memories[branch.id]
-    screen = game.press("")
-    expect screen.contains(record.watches[memory.when].place_of(memory.holder).phrase)
-    if memory.source is :told(parent, bend) {
-      (teller, hearer) = (record.memories[parent].holder.title, memory.holder.title)
-      manner: Text = if game.app.village.overheard_listener(branch.id) is some(listener) {
-        "you overheard {teller} tell {listener.title}."
-      } else if record.is_confrontation(branch.id) {
-        "{teller} confronted {hearer} with it."
-      } else {
-        "{teller} told {hearer}."
-      }
-
-      expect screen.contains(manner)
-      expect screen.contains("word for word") == (bend is :faithful)
-    }
-
-    _ = game.press(down)
-  }
-
-  expect game.press("\x1b").contains(reckoning.rumor_columns)
-}
-
-// Moves down the open tree until the meeting below it has these words, and returns the screen.
-fn Table.select_meeting(edit self, words: Str) -> Text {
-  while not @press("").contains(words) {
-    before = @app.branch
-    _ = @press(down)
-    if @app.branch == before { panic("no meeting has {words}") }
-  }
-
-  @press("")
-}
-
-test "a story that's pinned on its own hearer is written out, and a real confrontation is named" {
-  var game = Table.new(Village.new(1, :gentle))
-  game.wait_until(calendar.year_end)
-  game.open_tree("Winter 6", "Lob botched a roof and left it to leak")
-  screen = game.press("")
-  expect screen.contains("├─Gwen saw it\n│ └─Jory heard: Jory botched a roof and left it to leak\n")
-  expect screen.contains("│   ├─Dunn\n│   │ └─Lob was confronted with it\n")
-}
-
-test "a story that's muddled with its own hearer is written out, with the meeting" {
-  var game = Table.new(Village.new(5, :gentle))
-  game.wait_until(calendar.year_end)
-  game.open_tree("Spring 9", "Dunn had sharp words for Elsa")
-  screen = game.select_meeting("Summer 1, morning, in the fields: Lob told Cora.")
-  expect screen.contains("Lob mixes people up.")
-  rows = screen.lines()
-  lobs = rows.find_where(row => row.starts_with("├─Lob saw it")) else panic("Lob has no row")
-  expect rows[lobs + 1] == "│ └─Cora heard: Cora had sharp words for Elsa"
-}
-
-test "the matchmaker isn't confronted with talk of her that she overhears" {
-  var game = Table.new(Village.new(3, :gentle))
-  _ = game.press("vafd31")
-  game.wait_until(calendar.year_end)
-  game.open_tree("Spring 1", "the matchmaker was caught in a lie")
-  expect game.press("").contains("└─Hugh\n  ├─you\n  └─Ada heard: ")
-}
-
-test "the meeting under a tree says who was confronted, and what you only overheard" {
-  var game = Table.new(Village.new(3, :gentle))
-  _ = game.press("vafd31")
-  game.wait_until(calendar.year_end)
-  game.open_tree("Spring 1", "Dunn snatched a child from under a wagon")
-  expect game.press(down).contains("\nSpring 1, morning, at the mill: you told Ada.\n")
-  expect game.press(down)
-    .contains("\nSpring 1, morning, at the mill: Ada confronted Dunn with it.\n")
-
-  _ = game.press("\x1b")
-  game.app.rumor = 0
-  game.open_tree("Spring 1", "the matchmaker was caught in a lie")
-  _ = game.select_meeting("\nSpring 1, noon, at the mill: Dunn told Elsa.\n")
-  _ = game.select_meeting("\nSpring 1, noon, at the mill: you overheard Dunn tell Elsa.\n")
-}
-
-test "a tree says that you were there, and not that you was" {
-  var game = Table.new(players.played_year(1, :honest, :gentle))
-  passed_on = game.app.listed_rumors()
-      .first_where(rumor => rumor.is_hers and 0 < rumor.when < calendar.year_start)
-    else panic("she passed on nothing that she saw last winter")
-  game.open_tree("last winter", phrases.clause(passed_on.versions[0]))
-  expect game.select_meeting(": you w").contains(": you were there.")
-}
-
-// The words in the tree itself, above the meeting, whichever rows they're on.
-fn words_of_tree(screen: Str) -> Text {
-  tree = screen.lines()[3..].join(" ").cut_text("──").0
-  var words = copy tree
-  for mark in ["│", "┃"] { words = words.replace(mark, " ") }
-  words_of(words)
-}
-
-test "a story that's far down a tree is written out to its end" {
-  var game = Table.new(Village.new(57, :gentle))
-  game.wait_until(calendar.year_end)
-  game.open_tree("Spring 1", "Ada ran from a yapping dog")
-  screen = game.select_meeting("Autumn 4, morning, at the forge: Bram told Gwen.")
-  expect words_of_tree(screen)
-    .contains("Gwen heard: Jory hid up a tree while wolves took the flock")
-}
-
-test "in any village, the longest rows of the trees show every word at any width" (
-  seed: u64,
-  extra_columns: u8,
-) {
-  var game =
-    Table.new(players.played_year(seed, :lying, :gentle), (min_columns + extra_columns % 20, 24))
-  record = game.app.village.chronicle
-  var rows = List<(Size, Size, Size, Text)>()
-  for position, rumor in game.app.listed_rumors() {
-    for at, branch in rumors.family_tree(record, rumor.origin) {
-      row = text_of(reckoning.branch_row(record, branch))
-      rows.push((row.char_count(), position, at, row.trim_prefix(branch.lines)))
-    }
-  }
-
-  game.app.tab = :rumors
-  for (_, position, at, words) in rows.sorted().last_items(3) {
-    game.app.rumor = position
-    game.app.branch = at
-    expect words_of_tree(game.press("")).contains(words)
-  }
-}
-
-test "every lie can be read whole in the list of rumors, and is marked as hers" {
-  var year = Village.new(1, :gentle)
-  for tale in story.Tale.all {
-    for tone in [-3, 3] {
-      year.walk_to(year.whereabouts.place_of(:lob))
-      lie: village.Action = :lie(:lob, story.Story { about: :dunn, topic: :deed(tale), tone })
-      year.play(lie)
-    }
-  }
-
-  while not year.is_over() { year.play(:wait) }
-  var game = Table.new(year)
-  _ = game.press("2y")
-  for at, rumor in game.app.listed_rumors() {
-    game.app.rumor = at
-    shown = words_of(game.press("").replace("│", " ").replace("┃", " "))
-    expect shown.contains("{phrases.clause(rumor.versions[0])} (your lie)")
-  }
-}
-
-test "rumors can be narrowed to one villager, or to the matchmaker's own" {
-  var game = Table.new(players.played_year(1, :lying, :gentle))
-  _ = game.press("2c")
-  expect game.app.listed_rumors()
-    .all(rumor => rumor.versions.any(version => version.mentions(:cora)))
-  expect game.press("y").contains("(your lie)")
-    and game.app.listed_rumors().all(rumor => rumor.is_hers)
-  _ = game.press("y")
-  expect game.app.listed_rumors() == rumors.all(game.app.village.chronicle)
-}
-
 test "? explains the game, in lines that fit" {
   screen = screen_after("?")
   for line in help.lines() { expect screen.contains(text_of(line)) }
@@ -693,31 +482,4 @@ test "in any village and at any size, the whole of every answer is on the screen
 
 test "an answer with many doubts fits the smallest screen" {
   expect longest_answer(1, [0, 1, 2, 3, 4, 5, 6, 7, 8], (min_columns, min_rows)) == 13
-}
-
-// The rows of feelings on a villager's page.
-fn Table.feelings_of(edit self, villager: Person) -> List<Text> {
-  screen = @press("n{menu.key_of(villager)}")
-  _ = @press("n")
-  section = screen.cut_text("'s feelings, when you last knew them\n").1 else return []
-  rows = section.lines().map(row => words_of(row))
-  rows.first_items(rows.find_where(row => row.is_empty()) else rows.size)
-}
-
-test "the notebook takes in both feelings that a proposal shows, in a saved year too" {
-  var game = ada_and_finn()
-  game.wait_until(game.app.village.now() + 15)
-  if each(false, true) { game = game.reopened() }
-
-  game.session.resize((80, 100))
-  expect game.feelings_of(:ada) == ["Spring 6 Finn: in love (+35)"]
-  expect game.feelings_of(:finn) == ["Spring 6 Ada: in love (+38)"]
-}
-
-test "the notebook takes in a feeling for a rival, and nothing of the rival's own" {
-  var game = Table.new(Village.new(8, :meddled), (80, 100))
-  game.wait_until(calendar.year_start + 12)
-  expect game.feelings_of(:bram) == ["Spring 4 Cora: smitten (+27)", "Spring 4 Gwen: smitten (+24)"]
-  expect game.feelings_of(:gwen) == ["Spring 4 Bram: in love (+31)"]
-  expect game.feelings_of(:cora).is_empty()
 }
