@@ -1,5 +1,5 @@
 // What the screen shows, and what each key does.
-part view_notebook, view_rumors
+part view_notebook, view_rumors, view_talk, view_tidings
 
 import extra/term_ui as ui
 import extra/tui { Frame, Key, Style }
@@ -123,26 +123,6 @@ fn help_dialog(edit app: App) {
   })
 }
 
-// Space doesn't close this, since it may be held down to pass the time.
-fn tidings_dialog(edit app: App, entry: Entry, rows: Size) {
-  // The border and the hints take the rest.
-  room = rows - 4
-  title = if entry is :unmasked(_, _) { "The meddler" } else { "The whole village is talking" }
-  ui.dialog("tidings {entry}", title, width: :fixed(78), () => {
-    ui.scroll("reasons", height: :at_most(room), () => {
-      paragraph(diary.line(app.village, entry))
-      if entry is :proposal(position) {
-        for line in diary.explanation(app.village.proposals[position]) { paragraph(line) }
-      }
-    })
-
-    ui.label("")
-    hints([("Enter", "go on"), ("↑↓", "scroll"), ("q", "quit")])
-    if ui.is_pressed(:char('q')) { ui.quit() }
-    if ui.is_pressed(:enter) or ui.is_pressed(:escape) { _ = app.tidings.remove(0) }
-  })
-}
-
 // Until she walks, the diary takes as many of the map's rows as it needs for the last watch's
 // answer, which is first among its entries.
 fn diary_rows(app: App, columns: Size, rows: Size) -> Size {
@@ -231,56 +211,6 @@ fn company_names(game: Village, companion: Person, uses_initials: Bool) -> Line 
   }
 
   line
-}
-
-fn talking_keys(edit app: App) {
-  if ui.is_pressed(:char('l')) and app.listener() is some(listener) { app.play(:listen(listener)) }
-  if ui.is_pressed(:char('a')) and app.listener() is some(listener) {
-    app.choose(:next(:whom_to_ask_about(listener)))
-  }
-
-  if ui.is_pressed(:char('p')) and app.listener() is some(listener) {
-    app.choose(:next(:whom_to_talk_of(listener, :praise)))
-  }
-
-  if ui.is_pressed(:char('s')) and app.listener() is some(listener) {
-    app.choose(:next(:whom_to_talk_of(listener, :secret)))
-  }
-
-  if ui.is_pressed(:char('f')) and app.listener() is some(listener) {
-    app.choose(:next(:whom_to_lie_about(listener)))
-  }
-
-  if ui.is_pressed(:char('w')) and app.confidant() is some(listener) {
-    app.choose(:next(:whom_to_inquire_about(listener, :source)))
-  }
-
-  if ui.is_pressed(:char('d')) and app.confidant() is some(listener) {
-    app.choose(:next(:whom_to_inquire_about(listener, :dispute)))
-  }
-}
-
-fn menu_dialog(edit app: App, question: menu.Question) {
-  menu.Menu { title, items } = menu.of(app.village, question)
-  ui.dialog("menu {app.questions.size}", title, width: :fixed(80), () => {
-    app.selected = ui.list(
-      "items",
-      items.size,
-      app.selected,
-      height: :fixed(min(items.size, 14)),
-      at => {
-        stroke: Text = if items[at].key is some(key) { " {key} " } else { "   " }
-        ui.styled_text([ink.run(stroke, ink.key)] + items[at].label, wraps: false)
-      },
-    )
-    hints([("↑↓ Enter", "choose"), ("Esc", "back")])
-
-    if ui.is_pressed(:enter) { app.choose(items[app.selected].choice) }
-    if ui.is_pressed(:escape) { app.go_back() }
-    for item in items {
-      if item.key is some(key) and ui.is_pressed(:char(key)) { app.choose(item.choice) }
-    }
-  })
 }
 
 const arrows: [(Key, Int, Int); 4] = [(:left, -1, 0), (:right, 1, 0), (:up, 0, -1), (:down, 0, 1)]
