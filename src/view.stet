@@ -1,5 +1,5 @@
 // What the screen shows, and what each key does.
-part view_notebook, view_rumors, view_talk, view_tidings
+part view_company, view_diary, view_notebook, view_rumors, view_talk, view_tidings
 
 import extra/term_ui as ui
 import extra/tui { Frame, Key, Style }
@@ -123,46 +123,6 @@ fn help_dialog(edit app: App) {
   })
 }
 
-// Until she walks, the diary takes as many of the map's rows as it needs for the last watch's
-// answer, which is first among its entries.
-fn diary_rows(app: App, columns: Size, rows: Size) -> Size {
-  usual = 7 + (rows - min_rows) / 4
-  if app.has_walked { return usual }
-
-  game = app.village
-  fresh = game.notes.filter(note => note.when == game.now() - 1)
-  answer = fresh.filter(note => note.entry.is_answer())
-  answer_rows = answer.sum(note => tui.wrap(diary.line(game, note.entry), columns).size)
-
-  // One more row says that there's other talk. The date, the company and the keys keep their four.
-  needed = answer_rows + if fresh.size > answer.size { 1 } else { 0 }
-  min(max(usual, needed), rows - 4)
-}
-
-// The last watch's entries, with as many earlier ones as fit above them, dimmed.
-fn draw_diary(edit frame: Frame, game: Village) {
-  var fresh = List<Line>(), earlier = List<Line>()
-  for note in game.notes {
-    if note.when == game.now() - 1 {
-      fresh.append(tui.wrap(diary.line(game, note.entry), frame.columns))
-    }
-  }
-
-  for note in game.notes.filter(note => note.when < game.now() - 1).last_items(frame.rows) {
-    faded = diary.line(game, note.entry).map(part => ink.run(part.text, ink.faint))
-    earlier.append(tui.wrap(faded, frame.columns))
-  }
-
-  if fresh.size > frame.rows {
-    fresh.truncate(frame.rows - 1)
-    fresh.push([ink.run("… and more, in the notebook.", ink.faint)])
-  }
-
-  for row, line in earlier.last_items(frame.rows - fresh.size) + fresh {
-    frame.put_row(0, row, line)
-  }
-}
-
 fn scene_of(app: App) -> map.Scene {
   map.Scene {
     watch: app.village.now(),
@@ -185,32 +145,6 @@ fn title_bar(app: App) {
     ui.spacer()
     ui.label("♥ {game.good_matches()} of {village.goal} good matches")
   })
-}
-
-// A crowd takes the room of the companion's habit, and then of the others' names, but never of the
-// trust.
-fn company_line(app: App, columns: Size) -> Line {
-  if not app.notice.is_empty() { return [ink.run(app.notice, ink.key)] }
-  companion = app.companion() else return [ink.run("You're alone {app.village.here().phrase}.")]
-  trust = "· {companion.title} {diary.trust_in_words(app.village.mind_of(companion).trust())}"
-  names = company_names(app.village, companion, uses_initials: false)
-  for ending in ["{trust}, and {companion.tongue.description}.", "{trust}."] {
-    line = names + [ink.run(ending, ink.faint)]
-    if line.sum(part => part.text.char_count()) <= columns { return line }
-  }
-
-  company_names(app.village, companion, uses_initials: true) + [ink.run("{trust}.", ink.faint)]
-}
-
-fn company_names(game: Village, companion: Person, uses_initials: Bool) -> Line {
-  var line: Line = [ink.run("{game.here().title}: ")]
-  for person in game.company() {
-    label = if uses_initials and person != companion { person.title[..1] } else { person.title }
-    line.push(ink.run(label, Style { ..ink.of_person(person), reverse: person == companion }))
-    line.push(ink.run(" "))
-  }
-
-  line
 }
 
 const arrows: [(Key, Int, Int); 4] = [(:left, -1, 0), (:right, 1, 0), (:up, 0, -1), (:down, 0, 1)]
