@@ -5,6 +5,7 @@ import ./dates { may_feast }
 import ./players { Move, entries_from, visit }
 import ./register { Couple }
 import ./screens { Table, words_of_dialog }
+import ./texts { words_of }
 import ./village { Action, Village, deed_of, feast_with_a_doubt }
 
 test "d waits for the subject to be there, and her own lie can get her caught" {
@@ -31,6 +32,25 @@ test "d waits for the subject to be there, and her own lie can get her caught" {
   game.wait_until(calendar.year_end)
   game.open_tree("Spring 1", "Dunn calmed a kicking mule")
   expect game.press("").contains("Dunn was confronted with it")
+}
+
+test "an ill story that's owned up to is no longer a doubt, but leaves a grudge that never fades" {
+  var game = Table.new(Village.new(12, :meddled))
+  _ = game.press("vafd24")
+  game.wait(2)
+  screen = words_of(game.press("vadd1"))
+  expect screen.contains("It isn't denied. You saw it: Dunn had sharp words for Ada.")
+
+  var later = game.reopened()
+  grudge = "Ada believes Dunn had sharp words for Ada (-6)."
+  answer = game.answer_to("vaad")
+  expect answer[0] == "Ada's feeling for Dunn: hostile (-15)."
+  expect answer.filter(line => line.starts_with("Ada believes"))
+    == ["Ada believes Dunn naps in other people's carts (-9).", grudge]
+  expect not answer.any(line => line.contains("doubt"))
+
+  later.wait(90)
+  expect later.answer_to("vaad").has(grudge)
 }
 
 test "a doubt that's had out at the feast, and denied, lets them marry at that feast" {

@@ -4,7 +4,9 @@ import ./calendar { Watch, Year }
 import ./folk { Person }
 import ./mind
 import ./players { Move, entries_from, played_year, visit }
+import ./screens { Table }
 import ./story { Story }
+import ./texts { words_of }
 import ./village { Action, Village }
 
 test "a lie starts a rumor of its own, and asking brings it back as a reason" {
@@ -20,6 +22,17 @@ test "a lie starts a rumor of its own, and asking brings it back as a reason" {
     entries.first_where(entry => entry is :gave_reason(_, _)) else panic("no reason")
   trail = village.chronicle.trail(id).map(step => village.chronicle.memories[step])
   expect trail.map(memory => memory.holder) == [:you, :ada, :you] and trail[2].source is :invented
+}
+
+test "her own lie is hearsay once it's said back to her, and its denial then costs nothing" {
+  var game = Table.new(Village.new(3, :meddled))
+  _ = game.press("vafd34vaad")
+  expect game.offers("vesd") == ["Dunn is scared of a mule (cowardly, from Ada)"]
+  _ = game.press("vesd1ve")
+  game.wait(1)
+  expect words_of(game.press("vedd1"))
+    .contains("Elsa confronts Dunn with the talk that Dunn is scared of a mule. It's hotly denied.")
+  expect game.app.village.times_caught() == 0 and game.press("ve").contains("Elsa trusts you")
 }
 
 test "a liar is caught, by somebody who then disbelieves the lie and trusts her less" {

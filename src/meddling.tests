@@ -1,6 +1,9 @@
 import ./audits { expect_fair_slanders }
 import ./minds { deed, feeling, heard, mind_of, seen, troth }
+import ./phrases
 import ./players { Conscience, Move, played_year }
+import ./screens { Table }
+import ./village { Village }
 
 // Ada prizes courage, and everybody else honesty.
 const wishes: List<Virtue> = [
@@ -43,6 +46,17 @@ test "nobody is slandered for a compliment, for devotion to kin, or once they're
   expect slanders_of([seen(feeling(:dunn, :ada, 1)), seen(feeling(:bram, :ada, 3))], company)
     .is_empty()
   expect slanders_of([courting, seen(troth(:dunn, :ada, story.married))], company).is_empty()
+}
+
+test "the meddler believes their own slander if it comes back as praise" {
+  var game = Table.new(Village.new(376, :meddled))
+  game.wait(84)
+  expect game.app.village.mind_of(:jory).slanders
+    .any(slander => phrases.clause(slander.story) == "Cora fritters every penny on ale")
+  expect game.answer_to("vjac") == [
+    "Jory's feeling for Cora: indifferent (+1).",
+    "Jory believes Cora stood the carters a round (+1).",
+  ]
 }
 
 test "the meddler's slanders are told, and passed on by others" {

@@ -45,6 +45,8 @@ pub fn Table.wait_until(edit self, watch: calendar.Watch) {
   }
 }
 
+pub fn Table.wait(edit self, watches: Size) { @wait_until(@app.village.now() + watches) }
+
 // In the gentle year of village 1.
 pub fn screen_after(keys: Str) -> Text {
   var game = Table.new(Village.new(1, :gentle))
@@ -65,12 +67,23 @@ pub fn Table.pick(edit self, words: Str) -> Text {
   words_of(@press("{down.repeat(at)}\r"))
 }
 
-// The rows of the menu that these keys open, which is then closed.
-pub fn Table.offers(edit self, keys: Str) -> List<Text> {
+// The items of the menu that these keys open, which is then closed.
+fn Table.menu_after(edit self, keys: Str) -> List<menu.Item> {
   _ = @press(keys)
   items = menu.of(@app.village, @app.questions.last() else panic("no menu is open")).items
   @app.questions.clear()
-  items.map(item => text_of(item.label[1..]))
+  items
+}
+
+// The rows of such a menu of stories, without their strengths.
+pub fn Table.offers(edit self, keys: Str) -> List<Text> {
+  @menu_after(keys).map(item => text_of(item.label[1..]))
+}
+
+// Who is on such a menu of people.
+pub fn Table.subjects_offered(edit self, keys: Str) -> List<Person> {
+  items = @menu_after(keys)
+  Person.all.filter(person => items.any(item => item.key == menu.key_of(person)))
 }
 
 // Types keys that ask a villager about somebody, and returns the diary's lines of the answer.

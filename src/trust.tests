@@ -30,7 +30,7 @@ test "somebody who distrusts her shows the feeling and its reasons, but confesse
 test "nobody confesses until the screen stops saying that they distrust her" {
   var game = Table.new(Village.new(3, :gentle))
   _ = game.press("vafd31")
-  game.wait_until(game.app.village.now() + mind.fading_time - 1)
+  game.wait(mind.fading_time - 1)
   expect game.press("vd").contains("Dunn distrusts you")
   _ = game.press(each("ah", "l"))
   expect not game.app.village.notes.any(note => note.entry is :admitted(_))
@@ -55,6 +55,19 @@ test "talk of a new lie costs a point with somebody who saw her caught long befo
   game.wait_until(summer_1 + 3 * calendar.watches_per_day)
   screen = game.press("vd")
   expect screen.contains("Summer 4, morning") and screen.contains("Dunn distrusts you")
+}
+
+test "talk of her lie costs its point until nine days after the last hearing" {
+  var game = Table.new(Village.new(27, :meddled))
+  expect words_of_dialog(game.press("vafd31")).contains("You're caught in a lie!")
+  game.wait(47)
+  hearings = game.app.village.mind_of(:ivy).beliefs.filter(belief => belief.story.topic is :lying)
+  expect hearings.map(belief => calendar.date(belief.when)) == ["Spring 1", "Spring 8"]
+
+  screen = game.press("vi")
+  expect screen.contains("Summer 8, morning") and screen.contains("Ivy is wary of you")
+  game.wait(1)
+  expect game.press("vi").contains("Ivy trusts you")
 }
 
 test "nobody confides their wish until the screen stops saying that they distrust her" {

@@ -47,7 +47,7 @@ test "unmasking the meddler alone leaves a doubt standing, and doing it at a fea
   loop {
     _ = game.press("v{menu.key_of(elder)}")
     if game.app.village.company() == [elder] { break }
-    game.wait_until(game.app.village.now() + 1)
+    game.wait(1)
   }
 
   _ = game.ask_source(elder, doubt.story)
@@ -59,9 +59,7 @@ test "unmasking the meddler alone leaves a doubt standing, and doing it at a fea
   expect game.is_unsettled(single, doubt)
   expect game.secrets_of(elder).has("{elder.title} was unmasked as the meddler")
 
-  while not calendar.is_feast(game.app.village.now()) {
-    game.wait_until(game.app.village.now() + 1)
-  }
+  while not calendar.is_feast(game.app.village.now()) { game.wait(1) }
 
   expect game.is_unsettled(single, doubt)
   _ = game.ask_source(elder, doubt.story)

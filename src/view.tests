@@ -1,6 +1,21 @@
 import ./screens { Table, screen_after }
 import ./texts { text_of }
 
+test "the example in README.md runs as it's shown" {
+  var game = Table.new(Village.new(3, :meddled))
+  expect game.press("val").contains(`Ada confides: "I could only love somebody brave."`)
+  expect game.press("vaph1")
+    .contains("You tell Ada: Hugh drove a wolf from the fold. Ada goes from +6 to smitten\n(+24).")
+  lines = [
+    "Ada's feeling for Hugh: smitten (+24).",
+    "You can pass that on as a secret: Ada is sweet on Hugh.",
+    "Ada believes Hugh drove a wolf from the fold (+18).",
+    "Ada believes Hugh walked ten miles to return a gold ring (+6).",
+    "You overhear Ada tell Dunn: Hugh fought off three wolves with a rake.",
+  ]
+  expect game.press("vaah").contains(lines.join("\n"))
+}
+
 test "Space lets a watch go by" {
   expect screen_after("").contains("Spring 1, morning")
   expect screen_after("   ").contains("Spring 2, morning")

@@ -37,7 +37,7 @@ fn Table.feelings_of(edit self, villager: Person) -> List<Text> {
 
 test "the notebook takes in both feelings that a proposal shows, in a saved year too" {
   var game = ada_and_finn()
-  game.wait_until(game.app.village.now() + 15)
+  game.wait(15)
   if each(false, true) { game = game.reopened() }
 
   game.session.resize((80, 100))

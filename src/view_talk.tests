@@ -26,6 +26,15 @@ test "s passes on a secret, once there is one" {
   expect screen_after("vdlvdlvasd1").contains("You tell Ada: Dunn ")
 }
 
+test "a secret that's said back to her moves from s to p" {
+  var game = Table.new(Village.new(3, :meddled))
+  _ = game.press("valval")
+  expect game.offers("vdsa").has("Ada built a new wagon in a week (hardworking, from Ada)")
+  _ = game.press("vdsa1vdaa")
+  expect game.offers("vdpa")[0] == "Ada built a new wagon in a week (hardworking, from Dunn)"
+  expect game.subjects_offered("vds") == [:finn, :gwen, :hugh]
+}
+
 test "f makes up a deed or a feeling" {
   expect screen_after("vafd").contains("That Dunn is brave, or cowardly")
   expect screen_after("vafd6a2").contains("You lie to Ada: Dunn is sweet on Ada.")

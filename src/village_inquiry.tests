@@ -5,7 +5,7 @@ import ./diary
 import ./pages
 import ./phrases
 import ./players { Conscience, Move, entries_from }
-import ./screens { Table, cora_in_love }
+import ./screens { Table, cora_in_love, words_of_dialog }
 import ./texts { text_of, text_of_page, words_of }
 
 // The memories of this villager's that she knows of, worked out from the chronicle where it can be.
@@ -50,6 +50,18 @@ test "in any year, she can ask about just the stories that she knows of, in word
     expect Set.of(leads.map(lead => lead.id)) == due_leads(village, villager)
     for lead in leads { expect notebook.contains(phrases.clause(lead.story)) }
   }
+}
+
+test "the reasons for a refusal can be traced, and so can those for a rival" {
+  var game = Table.new(Village.new(8, :meddled))
+  game.wait(12)
+  expect game.subjects_offered("vbw") == [:cora, :gwen]
+  expect game.offers("vbwc") == ["Cora waded an icy pond to save a dog (a reason, Spring 4)"]
+  expect game.offers("vbwg") == [
+    "Gwen sat up all night with a sick lamb (a reason, Spring 4)",
+    "Gwen is sweet on Bram (a reason, Spring 4)",
+    "Gwen keeps a crooked scale (a reason, Spring 4)",
+  ]
 }
 
 test "w says why not, and takes no time, without two points of trust or a story to choose" {
@@ -160,7 +172,7 @@ test "in any year, every answer is true, and the trail ends at a witness, at her
 test "a doubt keeps its mark and its date when it's traced, until it's had out" {
   var game = cora_in_love()
   expect game.press("vcafvcwf1").contains("who told them that Finn is scared of a mule.")
-  game.wait_until(game.app.village.now() + 1)
+  game.wait(1)
   for keys in ["vcwf", "vcdf"] {
     expect game.offers(keys).filter(row => row.contains("a doubt")) == [
       "Finn is scared of a mule (a doubt, Spring 8)",
@@ -174,6 +186,15 @@ test "a doubt keeps its mark and its date when it's traced, until it's had out" 
   offers = game.offers("vcwf")
   expect offers.has("Finn is scared of a mule (told you, Spring 9)")
   expect offers.has("Finn shrieked at a spark (a doubt, Spring 8)")
+}
+
+test "a doubt keeps its mark if having it out gets her caught" {
+  var game = Table.new(Village.new(3, :meddled))
+  _ = game.press("vafd34vaad")
+  game.wait(1)
+  expect words_of_dialog(game.press("vadd1")).contains("You're caught in a lie!")
+  game.wait(28)
+  expect game.offers("vawd") == ["Dunn is scared of a mule (a doubt, Spring 1)"]
 }
 
 fn marked_doubts(village: Village) -> List<Lead> {
