@@ -214,7 +214,8 @@ pub fn Chronicle.is_confrontation(self, id: MemoryId) -> Bool {
     and @memories[parent].story.about == hearer
 }
 
-// The memories by which a story reached this one, from it back to a witness or to a liar.
+// The memories by which a story reached this one, from it back to a witness or to whoever made
+// it up.
 pub fn Chronicle.trail(self, id: MemoryId) -> List<MemoryId> {
   require id < @memories.size
   claim terminates

@@ -65,11 +65,14 @@ pub fn choose_suit(suitor: Mind, company: [Person], year: Year, edit rng: Rng) -
 }
 
 // A remark is a compliment or a quarrel, by its tone.
-pub type Talk = confront(doubt: Belief) | remark(Tone) | gossip | small_talk
+pub type Talk = confront(hearsay: Belief) | remark(Tone) | gossip | small_talk
 
 pub fn choose_talk(speaker: Mind, other: Person, edit rng: Rng) -> Talk {
-  claim if result is :confront(doubt) { speaker.beliefs.has(doubt) and doubt.story.about == other }
-  claim if result is :confront(doubt) { doubt.basis is :heard(_, _) }
+  claim if result is :confront(hearsay) {
+    speaker.beliefs.has(hearsay) and hearsay.story.about == other
+  }
+
+  claim if result is :confront(hearsay) { hearsay.basis is :heard(_, _) }
 
   // Nobody picks a quarrel without a grudge, or pays a compliment that they don't mean.
   claim if result is :remark(tone) {
@@ -80,10 +83,11 @@ pub fn choose_talk(speaker: Mind, other: Person, edit rng: Rng) -> Talk {
     }
   }
 
-  if gossip.fresh_hearsay(speaker, other).max_by(doubt => (doubt.story.tone.abs(), doubt.when))
-        is some(doubt)
-      and dice.happens(edit rng, gossip.doubting_chance(doubt.story)) {
-    return :confront(doubt)
+  if gossip.fresh_hearsay(speaker, other)
+          .max_by(hearsay => (hearsay.story.tone.abs(), hearsay.when))
+        is some(hearsay)
+      and dice.happens(edit rng, gossip.confronting_chance(hearsay.story)) {
+    return :confront(hearsay)
   }
 
   if gossip.fondness(speaker, other) <= opinion.hostile and dice.happens(edit rng, quarrel_chance) {

@@ -152,7 +152,7 @@ pub fn fresh_hearsay(asker: Mind, subject: Person) -> List<Belief> {
 }
 
 // The taller the tale, the likelier they are to ask about it when they meet its subject.
-pub fn doubting_chance(told: Story) -> Int { [5, 30, 75][told.tone.abs() - 1] }
+pub fn confronting_chance(told: Story) -> Int { [5, 30, 75][told.tone.abs() - 1] }
 
 // Whether a story of themselves is near enough to let stand. Talk of a feeling is, if they have
 // come to feel that way by now, so a lie can come true.

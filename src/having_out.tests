@@ -43,14 +43,14 @@ test "an ill story that's owned up to is no longer a doubt, but leaves a grudge 
 
   var later = game.reopened()
   grudge = "Ada believes Dunn had sharp words for Ada (-6)."
-  answer = game.answer_to("vaad")
-  expect answer[0] == "Ada's feeling for Dunn: hostile (-15)."
-  expect answer.filter(line => line.starts_with("Ada believes"))
+  reply = game.reply_to("vaad")
+  expect reply[0] == "Ada's feeling for Dunn: hostile (-15)."
+  expect reply.filter(line => line.starts_with("Ada believes"))
     == ["Ada believes Dunn naps in other people's carts (-9).", grudge]
-  expect not answer.any(line => line.contains("doubt"))
+  expect not reply.any(line => line.contains("doubt"))
 
   later.wait(90)
-  expect later.answer_to("vaad").has(grudge)
+  expect later.reply_to("vaad").has(grudge)
 }
 
 test "a doubt that's had out at the feast, and denied, lets them marry at that feast" {

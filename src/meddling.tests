@@ -53,7 +53,7 @@ test "the meddler believes their own slander if it comes back as praise" {
   game.wait(84)
   expect game.app.village.mind_of(:jory).slanders
     .any(slander => phrases.clause(slander.story) == "Cora fritters every penny on ale")
-  expect game.answer_to("vjac") == [
+  expect game.reply_to("vjac") == [
     "Jory's feeling for Cora: indifferent (+1).",
     "Jory believes Cora stood the carters a round (+1).",
   ]

@@ -130,14 +130,14 @@ pub fn Mind.is_from_meddler(self, belief: Belief) -> Bool {
 fn faith_in_matchmaker(now: Watch, beliefs: [Belief]) -> Credence {
   claim result == due_trust(now, beliefs)
 
-  var doubt = 0, has_heard_news = false
+  var points_lost = 0, has_heard_news = false
   for done, belief in beliefs {
     invariant has_heard_news == any at in 0..done { costs_trust(beliefs, at, now) }
 
     if not belief.shows_her_lying() { continue }
     is_recent = now - belief.when < fading_time
     if belief.basis is :seen {
-      doubt += if is_recent { 2 } else { 1 }
+      points_lost += if is_recent { 2 } else { 1 }
     } else if is_recent and not has_seen_lately(belief.when, beliefs) {
       is_ignored =
         belief.teller() is some(teller) and is_discredited(teller, belief.when, beliefs[..done])
@@ -145,8 +145,8 @@ fn faith_in_matchmaker(now: Watch, beliefs: [Belief]) -> Credence {
     }
   }
 
-  if has_heard_news { doubt += 1 }
-  max(full_credence - doubt, 0)
+  if has_heard_news { points_lost += 1 }
+  max(full_credence - points_lost, 0)
 }
 
 // A story that has been softened doesn't.

@@ -15,7 +15,8 @@ pub type Entry =
   | wish(Person, prizes: Virtue)
   | opinion(Person, of: Person, total: Int)
   | no_news(Person)
-  // The listener's memory, and their opinion of its subject before and after.
+  // What she told somebody: the listener's memory, and their opinion of its subject before and
+  // after.
   | told(MemoryId, before: Int, after: Int)
   // The asker's memory, of hearsay that they put to its subject. If it exposed her, it's their
   // memory of her lie, though they may have heard the same story again since.
@@ -28,8 +29,8 @@ pub type Entry =
   // A villager's memory, which was a doubt of theirs when she asked about its subject.
   | doubt(MemoryId)
 
-// Whether it's of a kind that makes up the answer, when she asks what somebody thinks.
-pub fn Entry.is_answer(self) -> Bool {
+// Whether it's of a kind that makes up the reply, when she asks what somebody thinks.
+pub fn Entry.is_part_of_reply(self) -> Bool {
   self is :opinion(_, _, _) | :admitted(_) | :gave_reason(_, _) | :wish(_, _) | :doubt(_)
 }
 

@@ -51,7 +51,7 @@ pub fn villager_page(game: Village, villager: Person) -> List<Line> {
       about_them.reversed().map(id => sourced(game, id)),
     )
     + section("What {villager.title} has said", from_them.reversed().map(id => quoted(game, id)))
-    + section("Where {villager.title}'s stories came from", answers(game, villager))
+    + section("Where {villager.title}'s stories came from", sources(game, villager))
     + section("What you've told {villager.title}", from_you.reversed().map(id => quoted(game, id)))
 }
 
@@ -75,7 +75,7 @@ fn quoted(game: Village, id: MemoryId) -> Line {
 }
 
 // What they said when she asked who had told them, the latest first.
-fn answers(game: Village, villager: Person) -> List<Line> {
+fn sources(game: Village, villager: Person) -> List<Line> {
   var ids = List<MemoryId>()
   for note in reverse game.notes {
     if note.entry is :traced(id, _) | :unmasked(id, _)

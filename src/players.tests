@@ -102,7 +102,7 @@ pub fn eve_of_a_proposal() -> Village {
 }
 
 // One watch of a matchmaker who makes couples only to break them up, and then hears what's said.
-pub fn meddle(edit game: Village) {
+pub fn play_one_spitefully(edit game: Village) {
   if mischief(game) is some((villager, action)) {
     visit(edit game, villager)
     if game.objection(action) is none { return game.play(action) }
@@ -122,8 +122,8 @@ fn mischief(game: Village) -> (Person, Action)? {
   couple = try game.register.couples.first_where(couple => not couple.is_married)
   thinker = game.mind_of(couple.other)
   if opinion.liking(thinker, couple.one) < 0 { return none }
-  slanders = story.Tale.all.map(tale => Story { about: couple.one, topic: :deed(tale), tone: -3 })
-  (couple.other, Action.lie(couple.other, try slanders.min_by(slander => gain(thinker, slander))))
+  lies = story.Tale.all.map(tale => Story { about: couple.one, topic: :deed(tale), tone: -3 })
+  (couple.other, Action.lie(couple.other, try lies.min_by(lie => gain(thinker, lie))))
 }
 
 // One watch of a matchmaker who does anything at all. She visits the villager first.

@@ -15,7 +15,7 @@ test "somebody who was jilted no longer credits the promise, though the jilting'
   game.wait_until(may_feast)
   expect game.press("vffa46").contains("Finn jilts Ada at the May Feast!")
   game.dismiss()
-  expect game.answer_to("vaaf") == [
+  expect game.reply_to("vaaf") == [
     "Ada's feeling for Finn: cool (-10).",
     "Ada believes Finn is sweet on Ada (+12).",
     "Ada believes Finn jilted Ada (-12).",
@@ -34,9 +34,9 @@ test "a promise that's only waiting for the next feast still counts" {
   game.wait_until(may_feast)
   expect game.press("vaff36").contains("Ada tells Finn not yet, at the May Feast.")
   game.dismiss()
-  answer = game.answer_to("vaaf")
-  expect answer[0] == "Ada's feeling for Finn: warm (+14)."
-  expect answer.has("Ada believes Finn is promised to Ada (+12).")
+  reply = game.reply_to("vaaf")
+  expect reply[0] == "Ada's feeling for Finn: warm (+14)."
+  expect reply.has("Ada believes Finn is promised to Ada (+12).")
 }
 
 fn are_pledged(book: Register, one: Person, other: Person) -> Bool {
@@ -67,7 +67,7 @@ fn expect_true_troths(seed: u64, year: Year) -> Size {
   var village = Village.new(seed, year)
   while not village.is_over() {
     (before, first) = (village.register, village.chronicle.memories.size)
-    players.meddle(edit village)
+    players.play_one_spitefully(edit village)
     for memory in village.chronicle.memories[first..] {
       if memory.story.topic is :troth(other) and memory.story.tone > story.put_off {
         is_new = village.proposals.any(

@@ -35,8 +35,8 @@ test "in any year, a row names a confrontation just where there was one, or else
     if whereabouts.place_of(:you) == whereabouts.place_of(memory.holder) {
       is_in_diary = game.notes.any(
         note => note.when == memory.when
-          and note.entry is :confrontation(doubt, outcome)
-          and (doubt == parent or (outcome is :exposed and is_same_belief(record, doubt, parent)))
+          and note.entry is :confrontation(noted, outcome)
+          and (noted == parent or (outcome is :exposed and is_same_belief(record, noted, parent)))
       )
       expect says_confronted(record, id) == (is_in_diary and memory.holder == before.story.about)
     }

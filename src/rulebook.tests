@@ -60,13 +60,13 @@ pub fn Head.at(record: Chronicle, who: Person, prizes: Virtue, now: Watch, size:
 
 // The telling at which a memory was denied, which is when its holder last put it to its subject.
 fn denial_of(record: Chronicle, id: MemoryId) -> MemoryId {
-  doubt = record.memories[id]
+  denied = record.memories[id]
   record.memories.find_last_where(
-    memory => memory.when == doubt.denied
-      and memory.holder == doubt.story.about
+    memory => memory.when == denied.denied
+      and memory.holder == denied.story.about
       and memory.source is :told(parent, _)
-      and record.memories[parent].holder == doubt.holder
-      and record.memories[parent].story == doubt.story
+      and record.memories[parent].holder == denied.holder
+      and record.memories[parent].story == denied.story
   ) else panic("it was denied, but nobody asked")
 }
 

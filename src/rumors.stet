@@ -1,4 +1,5 @@
-// Gathers memories into rumors. A rumor is everything that descends from one event or one lie.
+// Gathers memories into rumors. A rumor is everything that descends from one event, one lie of the
+// matchmaker's or one slander of the meddler's.
 part rumors_proofs
 
 import ./calendar { Watch }
@@ -17,7 +18,7 @@ pub data Rumor {
   is_hers: Bool = false,
 }
 
-// The event or the lie that this memory descends from.
+// The event, the lie or the slander that this memory descends from.
 spec fn ancestor(memories: [Memory], id: MemoryId) -> Origin? {
   decreases id
 
@@ -63,7 +64,7 @@ pub fn all(record: Chronicle) -> List<Rumor> {
 pub data Branch { id: MemoryId, lines: Text }
 
 // The rumor's memories, each followed by those that came from it. At the top are the witnesses, or
-// the liar.
+// whoever made it up.
 pub fn family_tree(record: Chronicle, origin: Origin) -> List<Branch> {
   // It has nothing that belongs to another rumor, and leaves out nothing of this one.
   claim every branch in result { ancestor(record.memories, branch.id) == origin }

@@ -86,8 +86,8 @@ pub fn Table.subjects_offered(edit self, keys: Str) -> List<Person> {
   Person.all.filter(person => items.any(item => item.key == menu.key_of(person)))
 }
 
-// Types keys that ask a villager about somebody, and returns the diary's lines of the answer.
-pub fn Table.answer_to(edit self, keys: Str) -> List<Text> {
+// Types keys that ask a villager about somebody, and returns the diary's lines of the reply.
+pub fn Table.reply_to(edit self, keys: Str) -> List<Text> {
   first = @app.village.notes.size
   _ = @press(keys)
   @app.village.notes[first..]

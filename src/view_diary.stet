@@ -2,18 +2,18 @@
 part of view
 
 // Until she walks, the diary takes as many of the map's rows as it needs for the last watch's
-// answer, which is first among its entries.
+// reply, which is first among its entries.
 fn diary_rows(app: App, columns: Size, rows: Size) -> Size {
   usual = 7 + (rows - min_rows) / 4
   if app.has_walked { return usual }
 
   game = app.village
   fresh = game.notes.filter(note => note.when == game.now() - 1)
-  answer = fresh.filter(note => note.entry.is_answer())
-  answer_rows = answer.sum(note => tui.wrap(diary.line(game, note.entry), columns).size)
+  reply = fresh.filter(note => note.entry.is_part_of_reply())
+  reply_rows = reply.sum(note => tui.wrap(diary.line(game, note.entry), columns).size)
 
   // One more row says that there's other talk. The date, the company and the keys keep their four.
-  needed = answer_rows + if fresh.size > answer.size { 1 } else { 0 }
+  needed = reply_rows + if fresh.size > reply.size { 1 } else { 0 }
   min(max(usual, needed), rows - 4)
 }
 

@@ -37,7 +37,7 @@ pub fn feast_with_a_doubt(feast: Watch) -> Village {
   }
 
   village.register.betroth(:ada, :dunn)
-  village.announce(:ada, :dunn, story.promised)
+  village.witness_troth(:ada, :dunn, story.promised)
   slander = village.chronicle.slander(meddler, ill_deed)
   _ = village.chronicle.tell(slander, :ada, :faithful)
   village

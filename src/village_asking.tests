@@ -30,11 +30,11 @@ test "somebody who distrusts her shows a doubt but no wish, even as their trust 
   _ = game.press("vafd31")
   game.wait_until(summer_1 - 1)
   expect game.press("vafh34va").contains("Ada distrusts you")
-  doubt = game.answer_to("vaah").last() else panic("no answer")
+  doubt = game.reply_to("vaah").last() else panic("no reply")
   expect doubt.starts_with("Ada has a doubt: Hugh ") and not game.app.village.knows_wish_of(:ada)
 
   expect game.press("va").contains("Ada is wary of you")
-  expect game.answer_to("vaah").last_items(2).join(" ")
+  expect game.reply_to("vaah").last_items(2).join(" ")
     == `Ada confides: "I could only love somebody brave." ` + doubt
 }
 
@@ -45,9 +45,9 @@ test "asking shows each doubt once, the oldest first, and no wish that she knows
     game.dismiss()
   }
 
-  answer = game.answer_to("vaad")
-  reason = answer.find_where(line => line.starts_with("Ada believes")) else panic("no reason")
-  expect answer[reason + 1..] == [
+  reply = game.reply_to("vaad")
+  reason = reply.find_where(line => line.starts_with("Ada believes")) else panic("no reason")
+  expect reply[reason + 1..] == [
     "Ada has a doubt: Dunn ran from a yapping dog.",
     "Ada has a doubt: Dunn shrieked at a spark.",
   ]
@@ -55,10 +55,10 @@ test "asking shows each doubt once, the oldest first, and no wish that she knows
 
 test "a doubt that wasn't a reason can be traced and had out, but not passed on" {
   var game = cora_in_love()
-  answer = game.answer_to("vcaf")
-  expect answer[0] == "Cora's feeling for Finn: in love (+36)."
-  expect answer[1].starts_with("You can pass that on as a secret: ")
-  expect answer[4..] == [
+  reply = game.reply_to("vcaf")
+  expect reply[0] == "Cora's feeling for Finn: in love (+36)."
+  expect reply[1].starts_with("You can pass that on as a secret: ")
+  expect reply[4..] == [
     "Cora believes Finn is scared of a mule (-6).",
     `Cora confides: "I could only love somebody brave."`,
     "Cora has a doubt: Finn shrieked at a spark.",
@@ -80,10 +80,10 @@ test "a doubt that has been had out is no longer shown" {
   var game = cora_in_love()
   _ = game.press("vcafvcdf")
   expect game.pick("Finn is scared of a mule").contains("It's hotly denied.")
-  answer = game.answer_to("vcaf")
-  expect answer[0] == "Cora's feeling for Finn: smitten (+27)."
-  reason = answer.find_last_where(line => line.starts_with("Cora believes")) else panic("no reason")
-  expect answer[reason + 1..] == ["Cora has a doubt: Finn shrieked at a spark."]
+  reply = game.reply_to("vcaf")
+  expect reply[0] == "Cora's feeling for Finn: smitten (+27)."
+  reason = reply.find_last_where(line => line.starts_with("Cora believes")) else panic("no reason")
+  expect reply[reason + 1..] == ["Cora has a doubt: Finn shrieked at a spark."]
 }
 
 test "asking ends at the reasons in a gentle year, for another virtue, and for kin or an elder" {
@@ -96,7 +96,7 @@ test "asking ends at the reasons in a gentle year, for another virtue, and for k
   )
   var game = Table.new(Village.new(3, year))
   _ = game.press(lie)
-  [feeling, reason] = game.answer_to(question) else panic("it isn't two lines")
+  [feeling, reason] = game.reply_to(question) else panic("it isn't two lines")
   expect feeling.contains("'s feeling for ") and reason.contains(" believes ")
 }
 

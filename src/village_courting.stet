@@ -75,8 +75,9 @@ fn Village.record(edit self, take proposal: Proposal) {
   @proposals.push(proposal)
 }
 
-// The notebook has an entry of its own for such news, so this doesn't add one.
-fn Village.announce(edit self, about: Person, toward: Person, tone: Tone) {
+// The villagers who are there see how a proposal or a wedding turns out. The matchmaker has it from
+// the notebook's entry for the proposal, wherever she is.
+fn Village.witness_troth(edit self, about: Person, toward: Person, tone: Tone) {
   claim @unnoted_exposures() == (old self).unnoted_exposures()
 
   @chronicle.happen(
@@ -94,11 +95,11 @@ fn Village.propose(edit self, suitor: Person, asked: Person) {
   if proposal.answer.verdict is :yes {
     // allow(slow-guard): there are at most four couples.
     @register.betroth(suitor, asked)
-    @announce(suitor, asked, story.promised)
+    @witness_troth(suitor, asked, story.promised)
   } else if proposal.answer.verdict is :not_yet(_) {
-    @announce(asked, suitor, story.put_off)
+    @witness_troth(asked, suitor, story.put_off)
   } else {
-    @announce(asked, suitor, story.refused)
+    @witness_troth(asked, suitor, story.refused)
   }
 
   @record(proposal)
@@ -128,14 +129,14 @@ fn Village.hold_weddings(edit self) {
     ]
     if vows.first_where(vow => vow.answer.verdict is not :yes | :not_yet(_)) is some(refusal) {
       @register.break_off(couple.one)
-      @announce(refusal.asked, refusal.suitor, story.jilted)
+      @witness_troth(refusal.asked, refusal.suitor, story.jilted)
       @record(refusal)
     } else if vows.first_where(vow => vow.answer.verdict is :not_yet(_)) is some(delay) {
-      @announce(delay.asked, delay.suitor, story.put_off)
+      @witness_troth(delay.asked, delay.suitor, story.put_off)
       @record(delay)
     } else {
       @register.marry(couple.one)
-      @announce(couple.one, couple.other, story.married)
+      @witness_troth(couple.one, couple.other, story.married)
       @record(vows[0])
     }
   }

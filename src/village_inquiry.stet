@@ -4,7 +4,7 @@ part of village
 
 // How she knows that they have it.
 pub table Clue | words: Str {
-  told         | "told you"
+  from_them    | "told you"
   from_you     | "from you"
   traced       | "traced"
   reason       | "a reason"
@@ -37,13 +37,13 @@ pub fn Village.leads(self, villager: Person) -> List<Lead> {
 fn Village.clues_in(self, entry: Entry) -> List<(MemoryId, Story, Clue)> {
   memories = @chronicle.memories
   match entry {
-    :heard(id) | :overheard(id, _) | :confided(id) | :gave_reason(id, _) => @step_up(id, :told)
-    :confrontation(id, :owned | :denied) => [(id, memories[id].story, :told)]
+    :heard(id) | :overheard(id, _) | :confided(id) | :gave_reason(id, _) => @step_up(id, :from_them)
+    :confrontation(id, :owned | :denied) => [(id, memories[id].story, :from_them)]
     :told(id, _, _) => [(id, memories[id].story, :from_you)]
     :traced(id, _) | :unmasked(id, _) =>
-      [(id, memories[id].story, Clue.told)] + @step_up(id, :traced)
+      [(id, memories[id].story, Clue.from_them)] + @step_up(id, :traced)
     :doubt(id) => [(id, memories[id].story, :doubt)]
-    :proposal(position) => clues_in_answer(@proposals[position])
+    :proposal(position) => clues_in_proposal(@proposals[position])
     else => []
   }
 }
@@ -54,7 +54,7 @@ fn Village.step_up(self, id: MemoryId, clue: Clue) -> List<(MemoryId, Story, Clu
   if memory.parent() is some(parent) { [(parent, memory.story, clue)] } else { [] }
 }
 
-fn clues_in_answer(proposal: Proposal) -> List<(MemoryId, Story, Clue)> {
+fn clues_in_proposal(proposal: Proposal) -> List<(MemoryId, Story, Clue)> {
   var reasons = proposal.answer.opinion.reasons + proposal.suitors_opinion.reasons
   var doubts = List<Belief>()
   match proposal.answer.verdict {

@@ -98,7 +98,7 @@ fn Village.converse(edit self, villager: Person, other: Person, edit rng: Rng) {
 
   speaker = @mind_of(villager)
   match conduct.choose_talk(speaker, other, edit rng) {
-    :confront(doubt) => @confront(speaker, doubt)
+    :confront(hearsay) => @confront(speaker, hearsay)
     :remark(tone) =>
       @happen_beside(villager, Story { about: villager, topic: :feeling(other), tone })
     :gossip => @chat(speaker, other, edit rng)
@@ -108,23 +108,25 @@ fn Village.converse(edit self, villager: Person, other: Person, edit rng: Rng) {
 
 // Somebody asks the subject of a story whether it's true. If it's denied, and the matchmaker swore
 // to it, she's caught in a lie before everybody there, whether she's there herself or not.
-fn Village.confront(edit self, asker: Mind, doubt: Belief) {
-  proved require @is_mind_now(asker) and asker.beliefs.has(doubt) and doubt.story.about is not :you
-  proved require doubt.basis is :heard(_, _)
+fn Village.confront(edit self, asker: Mind, hearsay: Belief) {
+  proved require @is_mind_now(asker)
+    and asker.beliefs.has(hearsay)
+    and hearsay.story.about is not :you
+  proved require hearsay.basis is :heard(_, _)
   claim before Village.note(_, entry) { entry is not :wish(_, _) | :doubt(_) }
   claim @unnoted_exposures() == (old self).unnoted_exposures()
   claim before Village.note(village, entry) { is_fair(village, entry) }
   claim before Chronicle.deny(record, id) { is_exposed_if_lie(record, id) }
 
-  subject = doubt.story.about
+  subject = hearsay.story.about
 
   // They may have had it from her as well as from whoever told them last.
   sworn = asker.beliefs.first_where(
-    belief => belief.story == doubt.story
+    belief => belief.story == hearsay.story
       and belief.basis is :heard(:you, true)
       and not belief.is_denied
   )?.id
-  outcome: Outcome = if gossip.owns_up(@mind_of(subject), doubt.story) {
+  outcome: Outcome = if gossip.owns_up(@mind_of(subject), hearsay.story) {
     :owned
   } else if sworn is not none {
     :exposed
@@ -132,16 +134,16 @@ fn Village.confront(edit self, asker: Mind, doubt: Belief) {
     :denied
   }
 
-  _ = @chronicle.tell(doubt.id, subject, :faithful)
+  _ = @chronicle.tell(hearsay.id, subject, :faithful)
   if outcome is :exposed and sworn is some(lie) {
     @note(:confrontation(lie, outcome))
   } else if @chronicle.are_together(subject, :you) {
-    @note(:confrontation(doubt.id, outcome))
+    @note(:confrontation(hearsay.id, outcome))
   }
 
   if outcome is :owned {
     // Nobody likes to be reminded.
-    if doubt.story.tone < 0 {
+    if hearsay.story.tone < 0 {
       @happen_beside(subject, Story { about: subject, topic: :feeling(asker.who), tone: -1 })
     }
 
@@ -151,7 +153,7 @@ fn Village.confront(edit self, asker: Mind, doubt: Belief) {
   for belief in asker.beliefs {
     invariant if outcome is :exposed and sworn is some(lie) { came_of_a_lie(@chronicle, lie) }
 
-    if belief.story == doubt.story and belief.basis is not :seen and not belief.is_denied {
+    if belief.story == hearsay.story and belief.basis is not :seen and not belief.is_denied {
       @chronicle.deny(belief.id)
     }
   }

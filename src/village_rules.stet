@@ -29,11 +29,7 @@ spec fn came_of_a_lie(record: Chronicle, id: MemoryId) -> Bool {
 
 // Whether an entry of the notebook exposes her only over a story that she made up.
 spec fn is_fair(village: Village, entry: Entry) -> Bool {
-  if entry is :confrontation(doubt, :exposed) {
-    came_of_a_lie(village.chronicle, doubt)
-  } else {
-    true
-  }
+  if entry is :confrontation(id, :exposed) { came_of_a_lie(village.chronicle, id) } else { true }
 }
 
 // Whether she has just been exposed, if this memory came of a lie.
@@ -81,7 +77,7 @@ spec fn is_brought_home(record: Chronicle, parent: MemoryId, listener: Person) -
 
 spec fn is_asked_if_own(record: Chronicle, parent: MemoryId, listener: Person) -> Bool {
   not is_brought_home(record, parent, listener)
-    or (last conduct.choose_talk returned :confront(doubt) and doubt.id == parent)
+    or (last conduct.choose_talk returned :confront(hearsay) and hearsay.id == parent)
 }
 
 // Whether they have been asked in this watch, and said yes.
