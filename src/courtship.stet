@@ -4,7 +4,6 @@ import ./chronicle { Chronicle }
 import ./folk { Person, Virtue }
 import ./mind { Belief, Mind }
 import ./opinion { Opinion, liking }
-import ./story { Story }
 
 // How often a suitor has shown or admitted their feelings before they dare to propose.
 const declarations_before_proposing = 2
@@ -16,15 +15,13 @@ const waiting_time = 3 * calendar.watches_per_day
 pub fn partner_of(thinker: Mind, person: Person) -> Person? {
   var partner: Person? = none
   for belief in thinker.beliefs {
-    :troth(other) = belief.story.topic else continue
-    if not belief.story.mentions(person) { continue }
+    other = belief.story.troth_with(person) else continue
     if person == thinker.who and belief.basis is not :seen { continue }
     if thinker.is_from_meddler(belief) { continue }
 
-    match_made = if other == person { belief.story.about } else { other }
-    if belief.story.tone == story.married { return match_made }
-    if belief.story.tone == story.promised { partner = match_made }
-    if belief.story.tone == story.jilted and partner == match_made { partner = none }
+    if belief.story.is_wedding() { return other }
+    if belief.story.is_promise() { partner = other }
+    if belief.story.is_jilting() and partner == other { partner = none }
   }
 
   partner
@@ -33,7 +30,7 @@ pub fn partner_of(thinker: Mind, person: Person) -> Person? {
 fn was_lately_spurned(suitor: Mind, beloved: Person) -> Bool {
   suitor.beliefs.any(
     belief => belief.story.about == beloved
-      and belief.story.topic is :troth(_)
+      and belief.story.is_rejection()
       and belief.is_grudge_of(suitor.who)
       and suitor.age_of(belief) < mind.fading_time
   )
@@ -77,7 +74,9 @@ pub fn doubts(hearer: Mind, suitor: Person, year: Year) -> List<Belief> {
 fn was_lately_put_off(suitor: Mind, beloved: Person) -> Bool {
   suitor.beliefs.any(
     belief => belief.basis is :seen
-      and belief.story == Story { about: beloved, topic: :troth(suitor.who), tone: story.put_off }
+      and belief.story.is_not_yet()
+      and belief.story.about == beloved
+      and belief.story.other() == suitor.who
       and suitor.age_of(belief) < waiting_time
   )
 }

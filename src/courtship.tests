@@ -132,7 +132,7 @@ test "nobody proposes over a doubt of their own" {
 
 test "an unmasked meddler isn't believed even about a troth" {
   news = heard(:ivy, troth(:gwen, :finn, story.promised))
-  unmasking = seen(Story { about: :ivy, topic: :meddling, tone: -2 })
+  unmasking = seen(story.Story { about: :ivy, topic: :meddling, tone: -2 })
   expect partner_of(mind_of(:ada, [news]), :finn) == :gwen
   expect partner_of(mind_of(:ada, [news, unmasking]), :finn) is none
 }

@@ -19,10 +19,13 @@ fn suits_listener(teller: Mind, belief: Belief, listener: Person) -> Bool {
   belief.teller() != listener and not teller.has_told(belief, listener)
 }
 
-fn is_broken_promise(teller: Mind, told: Story) -> Bool {
-  told.topic is :troth(other)
-    and told.tone == story.promised
-    and courtship.partner_of(teller, told.about) != other
+// Whether it's a promise between two people that the teller doesn't think are pledged now.
+//
+// This decides what's worth telling, which only has to be true today. So it covers anybody's
+// promise, takes a neighbor's word for the jilting, and is undone if the two make it up.
+// Mind.saw_broken decides what a promise counts for, and differs in all three.
+fn is_stale_promise(teller: Mind, told: Story) -> Bool {
+  told.is_promise() and courtship.partner_of(teller, told.about) != told.other()
 }
 
 // Bad news travels faster than good, and a scandal fastest.
@@ -45,7 +48,7 @@ pub fn news_for(teller: Mind, listener: Person) -> List<Belief> {
     belief => teller.age_of(belief) < news_time
       and teller.credence(belief) > 0
       and suits_listener(teller, belief, listener)
-      and not is_broken_promise(teller, belief.story)
+      and not is_stale_promise(teller, belief.story)
   )
   news.sort_by(belief => (-relish(belief.story), -belief.when))
   news

@@ -1,4 +1,4 @@
-import ./minds { deed, feeling, heard, mind_of, seen }
+import ./minds { deed, feeling, heard, mind_of, seen, troth }
 
 const gift = deed(:dunn, :rent, 2)
 const debt = deed(:dunn, :rent, -2)
@@ -12,12 +12,19 @@ test "fresh news is passed on, but not to its teller or its subject" {
 }
 
 test "a promise is news until the teller has seen it broken" {
-  promise = Story { about: :dunn, topic: :troth(:gwen), tone: story.promised }
-  jilting = Story { about: :gwen, topic: :troth(:dunn), tone: story.jilted }
+  promise = troth(:dunn, :gwen, story.promised)
+  jilting = troth(:gwen, :dunn, story.jilted)
   expect news_for(mind_of(:ivy, [seen(promise)]), :finn).map(belief => belief.story) == [promise]
 
   after_the_feast = mind_of(:ivy, [seen(promise, 2), seen(jilting, 1)])
   expect news_for(after_the_feast, :finn).map(belief => belief.story) == [jilting]
+}
+
+test "a promise that's made again is news again, though the broken one still counts for nothing" {
+  promise = troth(:dunn, :gwen, story.promised)
+  broken = seen(promise, 3)
+  gwen = mind_of(:gwen, [broken, seen(troth(:dunn, :gwen, story.jilted), 2), seen(promise, 1)])
+  expect news_for(gwen, :finn).has(broken) and gwen.weigh(broken) == 0
 }
 
 test "nobody tells the same person twice" {

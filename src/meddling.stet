@@ -22,7 +22,7 @@ data Mark { who: Person, suitor: Person }
 fn shows_a_match(told: Story) -> Bool {
   match told.topic {
     :feeling(other) => told.tone >= 2 and told.about.may_marry(other)
-    :troth(other) => told.tone > 0 and told.about.may_marry(other)
+    :troth(other) => not told.is_rejection() and told.about.may_marry(other)
     else => false
   }
 }
@@ -48,11 +48,7 @@ fn marks_of(meddler: Mind) -> List<Mark> {
 fn may_wed(meddler: Mind, one: Person, other: Person) -> Bool {
   (courtship.partner_of(meddler, one) else other) == other
     and (courtship.partner_of(meddler, other) else one) == one
-    and not meddler.beliefs.any(
-      belief => belief.story.topic is :troth(_)
-        and belief.story.tone == story.married
-        and belief.story.mentions(one)
-    )
+    and not meddler.beliefs.any(belief => belief.story.is_wedding() and belief.story.mentions(one))
 }
 
 pub data Slander { listener: Person, story: Story }

@@ -211,22 +211,27 @@ fn Mind.care(self, told: Story) -> Int {
     :deed(tale) => if tale.virtue == @prizes { 3 } else { 1 }
     :lying => 2
     :meddling => 0
-    :troth(_) if told.tone == story.put_off => 0
+    :troth(_) if told.is_not_yet() => 0
     :feeling(other) | :troth(other) if other == @who => 2
     :feeling(other) if told.tone < 0 => if other.is_kin(@who) { 1 } else { 0 }
     :feeling(_) => if told.tone >= 2 and @who.may_marry(told.about) { -1 } else { 0 }
-    :troth(_) => if told.tone == story.jilted { 1 } else { 0 }
+    :troth(_) => if told.is_jilting() { 1 } else { 0 }
   }
 }
 
 // Whether it's a promise to them that either of the two has since broken. They'd have seen a new
 // promise for themselves, so any talk of one is of the old.
+//
+// This decides what the promise counts for with the one that it was made to. So it goes by their
+// own eyes, and a broken one stays broken even if the two make it up. Whether a promise is still
+// news is another question, which gossip.is_stale_promise answers.
 fn Mind.saw_broken(self, promise: Belief) -> Bool {
-  promise.story.topic == :troth(@who)
-    and promise.story.tone == story.promised
+  promise.story.is_promise()
+    and promise.story.other() == @who
     and @beliefs.any(
       jilting => jilting.basis is :seen
-        and jilting.story.is_jilting_between(@who, promise.story.about)
+        and jilting.story.is_jilting()
+        and jilting.story.troth_with(@who) == promise.story.about
         and (jilting.when >= promise.when or promise.basis is not :seen)
     )
 }

@@ -51,10 +51,21 @@ pub fn Story.other(self) -> Person? {
 
 pub fn Story.mentions(self, person: Person) -> Bool { @about == person or @other() == person }
 
-// Whether it says that either of these two jilted the other.
-pub fn Story.is_jilting_between(self, one: Person, other: Person) -> Bool {
-  @tone == jilted
-    and ((@about == one and @topic == :troth(other)) or (@about == other and @topic == :troth(one)))
+pub fn Story.is_promise(self) -> Bool { @topic is :troth(_) and @tone == promised }
+
+pub fn Story.is_wedding(self) -> Bool { @topic is :troth(_) and @tone == married }
+
+pub fn Story.is_not_yet(self) -> Bool { @topic is :troth(_) and @tone == put_off }
+
+pub fn Story.is_jilting(self) -> Bool { @topic is :troth(_) and @tone == jilted }
+
+// Whether it's a refusal or a jilting.
+pub fn Story.is_rejection(self) -> Bool { @topic is :troth(_) and @tone < 0 }
+
+// If it's of a troth between this person and another, either way round, this is the other.
+pub fn Story.troth_with(self, person: Person) -> Person? {
+  :troth(toward) = @topic else return none
+  if toward == person { @about } else if @about == person { toward } else { none }
 }
 
 pub type Bend =
@@ -96,4 +107,16 @@ test "each bend changes a story in its own way" {
   expect gift.bent(:soured).tone == -2 and gift.bent(:soured).bent(:darkened).tone == -3
   expect gift.bent(:soured).bent(:softened).bent(:softened).tone == 1
   expect gift.bent(:muddled(:bram)) == Story { ..gift, about: :bram }
+}
+
+test "a troth is one kind of news, about either of its two people" {
+  promise = Story { about: :ada, topic: :troth(:dunn), tone: promised }
+  expect promise.is_promise() and not promise.is_wedding() and not promise.is_rejection()
+  expect promise.troth_with(:ada) == :dunn and promise.troth_with(:dunn) == :ada
+  expect promise.troth_with(:finn) is none
+
+  // A feeling has the same tones, and is none of these.
+  feeling = Story { about: :ada, topic: :feeling(:dunn), tone: each(-2, -1, 1, 2, 3) }
+  expect not (feeling.is_promise() or feeling.is_wedding() or feeling.is_not_yet())
+  expect not (feeling.is_jilting() or feeling.is_rejection()) and feeling.troth_with(:ada) is none
 }
