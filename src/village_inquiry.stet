@@ -2,69 +2,114 @@
 // them, and getting them to have it out.
 part of village
 
-// How she knows that they have it.
-pub table Clue | words: Str {
-  from_them    | "told you"
-  from_you     | "from you"
-  traced       | "traced"
-  reason       | "a reason"
-  doubt        | "a doubt"
+// How she knows that they have it. Tracing gives two clues: the one who's asked has `retraced` the
+// story for her, and it's `traced` to their teller.
+pub table Clue | words: Str | comes_of_tracing: Bool {
+  from_them    | "told you" | false
+  from_you     | "from you" | false
+  retraced     | "told you" | true
+  traced       | "traced"   | true
+  reason       | "a reason" | false
+  doubt        | "a doubt"  | false
 }
 
 // A villager's memory that she knows of. `story` has the words that she knows it by, which aren't
 // the memory's own if they bent it in telling her.
 pub data Lead { id: MemoryId, story: Story, clue: Clue, when: Watch }
 
+// Whether the two would be one row of a menu.
+fn Lead.is_like(self, other: Lead) -> Bool { @id == other.id and @story == other.story }
+
 // The stories that her notebook shows this villager to have, the latest first. Each goes by its
 // latest clue, except that tracing settles nothing, and so leaves a doubt as it was.
 pub fn Village.leads(self, villager: Person) -> List<Lead> {
-  var leads = List<Lead>()
-  for note in @notes {
-    for (id, told, clue) in @clues_in(note.entry).reversed() {
-      if @chronicle.memories[id].holder != villager { continue }
-      if leads.find_where(earlier => earlier.id == id and earlier.story == told) is some(at) {
-        if leads[at].clue is :doubt and note.entry is :traced(_, _) { continue }
-        _ = leads.remove(at)
-      }
+  latest_of_each(without_traced_doubts(@every_lead_to(villager)))
+}
 
-      leads.push(Lead { id, story: told, clue, when: note.when })
+// One for each time that she learned of a story of theirs, the latest first. The next two functions
+// rely on that order, and keep it.
+fn Village.every_lead_to(self, villager: Person) -> List<Lead> {
+  var leads = List<Lead>()
+  for note in reverse @notes {
+    for lead in @leads_in(note) {
+      if @chronicle.memories[lead.id].holder == villager { leads.push(lead) }
     }
   }
 
-  leads.reversed()
+  leads
 }
 
-fn Village.clues_in(self, entry: Entry) -> List<(MemoryId, Story, Clue)> {
-  memories = @chronicle.memories
-  match entry {
-    :heard(id) | :overheard(id, _) | :confided(id) | :gave_reason(id, _) => @step_up(id, :from_them)
-    :confrontation(id, :owned | :denied) => [(id, memories[id].story, :from_them)]
-    :told(id, _, _) => [(id, memories[id].story, :from_you)]
+// Leaves out what came of tracing a story while it was marked as a doubt.
+fn without_traced_doubts(leads: [Lead]) -> List<Lead> {
+  var kept = List<Lead>()
+  for at, lead in leads {
+    is_traced_doubt = lead.clue.comes_of_tracing
+      and leads[at..].first_where(
+        earlier => earlier.is_like(lead) and not earlier.clue.comes_of_tracing
+      )?.clue == :doubt
+    if not is_traced_doubt { kept.push(lead) }
+  }
+
+  kept
+}
+
+fn latest_of_each(leads: [Lead]) -> List<Lead> {
+  var latest = List<Lead>()
+  for lead in leads {
+    if not latest.any(later => later.is_like(lead)) { latest.push(lead) }
+  }
+
+  latest
+}
+
+// What one note shows of anybody's memories.
+fn Village.leads_in(self, note: Note) -> List<Lead> {
+  when = note.when
+  match note.entry {
+    :heard(id) | :overheard(id, _) | :confided(id) | :gave_reason(id, _) =>
+      @lead_to_teller(id, :from_them, when)
+    :confrontation(id, :owned | :denied) => [@lead_to(id, :from_them, when)]
+    :told(id, _, _) => [@lead_to(id, :from_you, when)]
     :traced(id, _) | :unmasked(id, _) =>
-      [(id, memories[id].story, Clue.from_them)] + @step_up(id, :traced)
-    :doubt(id) => [(id, memories[id].story, :doubt)]
-    :proposal(position) => clues_in_proposal(@proposals[position])
+      [@lead_to(id, :retraced, when)] + @lead_to_teller(id, :traced, when)
+    :doubt(id) => [@lead_to(id, :doubt, when)]
+    :proposal(position) => @proposals[position].leads()
     else => []
   }
 }
 
-// The teller's memory, in the words that its hearer had from them.
-fn Village.step_up(self, id: MemoryId, clue: Clue) -> List<(MemoryId, Story, Clue)> {
-  memory = @chronicle.memories[id]
-  if memory.parent() is some(parent) { [(parent, memory.story, clue)] } else { [] }
+fn Village.lead_to(self, id: MemoryId, clue: Clue, when: Watch) -> Lead {
+  Lead { id, story: @chronicle.memories[id].story, clue, when }
 }
 
-fn clues_in_proposal(proposal: Proposal) -> List<(MemoryId, Story, Clue)> {
-  var reasons = proposal.answer.opinion.reasons + proposal.suitors_opinion.reasons
-  var doubts = List<Belief>()
-  match proposal.answer.verdict {
-    :prefers(rival) => reasons.extend(rival.reasons)
-    :not_yet(held) => doubts.extend(held)
-    else => {}
+// The teller's memory, if there was a teller, in the words that its hearer had from them.
+fn Village.lead_to_teller(self, id: MemoryId, clue: Clue, when: Watch) -> List<Lead> {
+  memory = @chronicle.memories[id]
+  parent = memory.parent() else return []
+  [Lead { id: parent, story: memory.story, clue, when }]
+}
+
+// The doubts come first, so that one which is also a reason is marked as a doubt.
+fn Proposal.leads(self) -> List<Lead> {
+  var leads = List<Lead>()
+  if @answer.verdict is :not_yet(doubts) {
+    for doubt in doubts {
+      leads.push(Lead { id: doubt.id, story: doubt.story, clue: :doubt, when: @when })
+    }
   }
 
-  doubts.map(doubt => (doubt.id, doubt.story, Clue.doubt))
-    + reasons.map(reason => (reason.belief.id, reason.belief.story, Clue.reason))
+  for (_, view) in @opinions() {
+    for reason in view.reasons {
+      leads.push(Lead {
+        id: reason.belief.id,
+        story: reason.belief.story,
+        clue: :reason,
+        when: @when,
+      })
+    }
+  }
+
+  leads
 }
 
 // Those of the leads that this villager could put to somebody who's here. Each has the id of the

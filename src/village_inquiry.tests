@@ -229,7 +229,7 @@ fn expect_doubts_outlast_tracing(seed: u64) -> Size {
   for id, memory in memories {
     if memory.holder is :you { continue }
     if not doubts.any(doubt => doubt.id == id or doubt.id == memory.parent()) { continue }
-    answered = Lead { id, story: memory.story, clue: :from_them, when: village.chronicle.now() }
+    answered = Lead { id, story: memory.story, clue: :retraced, when: village.chronicle.now() }
     for _ in 0..2 { village.trace(answered) }
     expect marked_doubts(village) == doubts
 
