@@ -1,5 +1,11 @@
 // The state of a game, and the passing of time.
-part village_asking, village_courting, village_inquiry, village_life, village_rules, village_talk
+part village_asking
+part village_confronting
+part village_courting
+part village_inquiry
+part village_life
+part village_rules
+part village_talk
 
 import bytes { Bytes }
 import random { Rng }

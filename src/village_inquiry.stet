@@ -1,5 +1,5 @@
-// Following a story back: what the matchmaker knows that each villager has, asking who told
-// them, and getting them to have it out.
+// Following a story back: what the matchmaker knows that each villager has, which of those
+// stories they could have out, and asking who told them.
 part of village
 
 // How she knows that they have it. Tracing gives two clues: the one who's asked has `retraced` the
@@ -152,15 +152,4 @@ fn Village.trace(edit self, lead: Lead) {
 
   @note(:unmasked(lead.id, lead.story))
   @happen_beside(memory.holder, Story { about: memory.holder, topic: :meddling, tone: -2 })
-}
-
-fn Village.have_out(edit self, villager: Person, id: MemoryId) {
-  require @chronicle.memories[id].story.about is not :you
-  require @chronicle.memories[id].source is :told(_, _)
-
-  asker = @mind_of(villager)
-  @confront(
-    asker,
-    asker.beliefs.first_where(belief => belief.id == id) else panic("it isn't theirs"),
-  )
 }

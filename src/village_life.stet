@@ -106,71 +106,6 @@ fn Village.converse(edit self, villager: Person, other: Person, edit rng: Rng) {
   }
 }
 
-// Somebody asks the subject of a story whether it's true. If it's denied, and the matchmaker swore
-// to it, she's caught in a lie before everybody there, whether she's there herself or not.
-fn Village.confront(edit self, asker: Mind, hearsay: Belief) {
-  proved require @is_mind_now(asker)
-    and asker.beliefs.has(hearsay)
-    and hearsay.story.about is not :you
-  proved require hearsay.basis is :heard(_, _)
-  claim before Village.note(_, entry) { entry is not :wish(_, _) | :doubt(_) }
-  claim @unnoted_exposures() == (old self).unnoted_exposures()
-  claim before Village.note(village, entry) { is_fair(village, entry) }
-  claim before Chronicle.deny(record, id) { is_exposed_if_lie(record, id) }
-
-  subject = hearsay.story.about
-
-  // They may have had it from her as well as from whoever told them last.
-  sworn = asker.beliefs.first_where(
-    belief => belief.story == hearsay.story
-      and belief.basis is :heard(:you, true)
-      and not belief.is_denied
-  )?.id
-  outcome: Outcome = if gossip.owns_up(@mind_of(subject), hearsay.story) {
-    :owned
-  } else if sworn is not none {
-    :exposed
-  } else {
-    :denied
-  }
-
-  _ = @chronicle.tell(hearsay.id, subject, :faithful)
-  if outcome is :exposed and sworn is some(lie) {
-    @note(:confrontation(lie, outcome))
-  } else if @chronicle.are_together(subject, :you) {
-    @note(:confrontation(hearsay.id, outcome))
-  }
-
-  if outcome is :owned {
-    // Nobody likes to be reminded.
-    if hearsay.story.tone < 0 {
-      @happen_beside(subject, Story { about: subject, topic: :feeling(asker.who), tone: -1 })
-    }
-
-    return
-  }
-
-  for belief in asker.beliefs {
-    invariant if outcome is :exposed and sworn is some(lie) { came_of_a_lie(@chronicle, lie) }
-
-    if belief.story == hearsay.story and belief.basis is not :seen and not belief.is_denied {
-      @chronicle.deny(belief.id)
-    }
-  }
-
-  if outcome is :exposed {
-    @chronicle.happen(
-      @chronicle.place_of(subject),
-      Story { about: :you, topic: :lying, tone: -2 },
-      folk.villagers,
-    )
-  }
-}
-
-pub fn Village.times_caught(self) -> Size {
-  @chronicle.events.count(event => event.story.topic is :lying)
-}
-
 fn Village.chat(edit self, teller: Mind, listener: Person, edit rng: Rng) {
   proved require @is_mind_now(teller)
   claim before Chronicle.tell(record, parent, _, _) { not is_slander_before_her(record, parent) }
