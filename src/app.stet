@@ -24,7 +24,8 @@ pub data App {
   // Where everybody was before they started walking.
   set_out_from: Whereabouts,
   frames_walked: Int = map.walk_frames,
-  // Whether the matchmaker has walked since the last watch.
+  // Whether the matchmaker has walked since the last watch. Until then, a long reply may cover part
+  // of the map.
   has_walked: Bool = false,
   // Whether watches are going by without the player.
   is_time_running: Bool = false,
@@ -49,6 +50,8 @@ pub data App {
 }
 
 pub fn App.new(take game: Village) -> App {
+  // A save doesn't say whether she has walked, so this goes by whether she's still where she spent
+  // the last watch.
   has_walked = game.here() != game.chronicle.place_of(:you)
   var app = App { set_out_from: game.whereabouts, has_walked, village: game }
   if app.village.is_over() { app.open_notebook() }

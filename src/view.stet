@@ -48,10 +48,7 @@ fn village_screen(edit app: App, columns: Size, rows: Size) {
   title_bar(app)
   ui.canvas((edit frame) => map.draw(edit frame, scene_of(app)))
   ui.styled_text(company_line(app, columns), wraps: false)
-  ui.canvas(
-    height: :fixed(diary_rows(app, columns, rows)),
-    (edit frame) => draw_diary(edit frame, app.village),
-  )
+  diary_pane(app, columns, rows)
   if app.is_time_running {
     hints([])
     hints([("Any key", "stops the clock")])

@@ -33,6 +33,7 @@ pub type Village {
   pub readonly whereabouts: Whereabouts,
   pub readonly register: Register = Register.new(),
   pub readonly proposals: List<Proposal> = [],
+  // The earliest first.
   pub readonly notes: List<Note> = [],
   // None in a gentle year, as every year was that was saved without this.
   meddler: Person? = none,
