@@ -45,10 +45,33 @@ pub fn show(edit app: App) {
 }
 
 fn village_screen(edit app: App, columns: Size, rows: Size) {
+  draw_village(app, columns, rows)
+  animate_walking(edit app)
+
+  // The first of these that applies has the keys.
+  if app.tidings.first() is some(entry) {
+    tidings_dialog(edit app, entry, rows)
+  } else if app.is_reading_help {
+    help_dialog(edit app)
+  } else if app.is_time_running {
+    run_time(edit app)
+  } else if app.questions.last() is some(question) {
+    menu_dialog(edit app, question)
+  } else {
+    village_keys(edit app)
+  }
+}
+
+fn draw_village(app: App, columns: Size, rows: Size) {
   title_bar(app)
   ui.canvas((edit frame) => map.draw(edit frame, scene_of(app)))
   ui.styled_text(company_line(app, columns), wraps: false)
   diary_pane(app, columns, rows)
+  village_hints(app)
+}
+
+// They always take two rows, so that the map doesn't jump.
+fn village_hints(app: App) {
   if app.is_time_running {
     hints([])
     hints([("Any key", "stops the clock")])
@@ -56,15 +79,7 @@ fn village_screen(edit app: App, columns: Size, rows: Size) {
     hints([])
     hints([("n", "notebook"), ("q", "quit")])
   } else {
-    hints([
-      ("l", "listen"),
-      ("a", "ask"),
-      ("p", "praise"),
-      ("s", "secret"),
-      ("f", "fib"),
-      ("w", "who told you?"),
-      ("d", "have it out"),
-    ])
+    hints(TalkKey.all.map(talk => (talk.stroke, talk.hint)))
     hints([
       ("Space", "wait"),
       ("v", "visit"),
@@ -76,12 +91,13 @@ fn village_screen(edit app: App, columns: Size, rows: Size) {
       ("q", "quit"),
     ])
   }
+}
 
+fn animate_walking(edit app: App) {
   if app.is_anybody_walking() and ui.every("walk", frame_time) { app.frames_walked += 1 }
-  if app.tidings.first() is some(entry) { return tidings_dialog(edit app, entry, rows) }
-  if app.is_reading_help { return help_dialog(edit app) }
-  if app.is_time_running { return run_time(edit app) }
-  if app.questions.last() is some(question) { return menu_dialog(edit app, question) }
+}
+
+fn village_keys(edit app: App) {
   if ui.is_pressed(:char('q')) { ui.quit() }
   if ui.is_pressed(:char('n')) { app.open_notebook() }
   if ui.is_pressed(:char('?')) { app.is_reading_help = true }
@@ -91,6 +107,21 @@ fn village_screen(edit app: App, columns: Size, rows: Size) {
   talking_keys(edit app)
   if ui.is_pressed(:char(' ')) { app.play(:wait) }
   if ui.is_pressed(:char('r')) { app.is_time_running = true }
+}
+
+const arrows: [(Key, Int, Int); 4] = [(:left, -1, 0), (:right, 1, 0), (:up, 0, -1), (:down, 0, 1)]
+
+fn walking_keys(edit app: App) {
+  for place in Place.all {
+    if ui.is_pressed(:char(map.key_of(place))) { app.walk_to(place) }
+  }
+
+  for (key, right, down) in arrows {
+    if ui.is_pressed(key) { app.walk_to(map.beside(app.village.here(), right, down)) }
+  }
+
+  if ui.is_pressed(:char('v')) { app.choose(:next(:whom_to_visit)) }
+  if ui.is_pressed(:tab) { app.turn_to_next() }
 }
 
 fn hints(keys: [(Str, Str)]) { ui.styled_text(ink.hints(keys), wraps: false) }
@@ -142,19 +173,4 @@ fn title_bar(app: App) {
     ui.spacer()
     ui.label("♥ {game.good_matches()} of {village.goal} good matches")
   })
-}
-
-const arrows: [(Key, Int, Int); 4] = [(:left, -1, 0), (:right, 1, 0), (:up, 0, -1), (:down, 0, 1)]
-
-fn walking_keys(edit app: App) {
-  for place in Place.all {
-    if ui.is_pressed(:char(map.key_of(place))) { app.walk_to(place) }
-  }
-
-  for (key, right, down) in arrows {
-    if ui.is_pressed(key) { app.walk_to(map.beside(app.village.here(), right, down)) }
-  }
-
-  if ui.is_pressed(:char('v')) { app.choose(:next(:whom_to_visit)) }
-  if ui.is_pressed(:tab) { app.turn_to_next() }
 }

@@ -1,30 +1,34 @@
 // The keys that talk to a villager, and the menus that they open.
 part of view
 
+// An inquiry takes more trust than other talk does.
+table TalkKey | stroke: Str | hint: Str       | is_inquiry: Bool {
+  listen      | "l"         | "listen"        | false
+  ask         | "a"         | "ask"           | false
+  praise      | "p"         | "praise"        | false
+  secret      | "s"         | "secret"        | false
+  fib         | "f"         | "fib"           | false
+  who_told    | "w"         | "who told you?" | true
+  have_out    | "d"         | "have it out"   | true
+}
+
+fn TalkKey.choice(self, listener: Person) -> menu.Choice {
+  match self {
+    :listen => :act(:listen(listener))
+    :ask => :next(:whom_to_ask_about(listener))
+    :praise => :next(:whom_to_talk_of(listener, :praise))
+    :secret => :next(:whom_to_talk_of(listener, :secret))
+    :fib => :next(:whom_to_lie_about(listener))
+    :who_told => :next(:whom_to_inquire_about(listener, :source))
+    :have_out => :next(:whom_to_inquire_about(listener, :dispute))
+  }
+}
+
 fn talking_keys(edit app: App) {
-  if ui.is_pressed(:char('l')) and app.listener() is some(listener) { app.play(:listen(listener)) }
-  if ui.is_pressed(:char('a')) and app.listener() is some(listener) {
-    app.choose(:next(:whom_to_ask_about(listener)))
-  }
-
-  if ui.is_pressed(:char('p')) and app.listener() is some(listener) {
-    app.choose(:next(:whom_to_talk_of(listener, :praise)))
-  }
-
-  if ui.is_pressed(:char('s')) and app.listener() is some(listener) {
-    app.choose(:next(:whom_to_talk_of(listener, :secret)))
-  }
-
-  if ui.is_pressed(:char('f')) and app.listener() is some(listener) {
-    app.choose(:next(:whom_to_lie_about(listener)))
-  }
-
-  if ui.is_pressed(:char('w')) and app.confidant() is some(listener) {
-    app.choose(:next(:whom_to_inquire_about(listener, :source)))
-  }
-
-  if ui.is_pressed(:char('d')) and app.confidant() is some(listener) {
-    app.choose(:next(:whom_to_inquire_about(listener, :dispute)))
+  for talk in TalkKey.all {
+    if not ui.is_pressed(:char(Char(talk.stroke[0]))) { continue }
+    willing = if talk.is_inquiry { app.confidant() } else { app.listener() }
+    if willing is some(listener) { app.choose(talk.choice(listener)) }
   }
 }
 
