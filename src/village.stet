@@ -38,6 +38,11 @@ pub type Village {
   // None in a gentle year, as every year was that was saved without this.
   meddler: Person? = none,
 }
+  // The diary says that she's caught just as often as it happens. Those two write any entry that
+  // they're given, so it's up to their callers.
+  claim every method except [note, note_if_present] {
+    @unnoted_exposures() == (old self).unnoted_exposures()
+  }
 
 pub Village is Bytes { is_saved = true }
 
@@ -113,9 +118,6 @@ pub fn Village.play(edit self, action: Action) {
 
   // And no lie is denied to somebody that she swore it to without exposing her.
   claim before Chronicle.deny(record, id) { is_exposed_if_lie(record, id) }
-
-  // The diary says that she's caught just as often as it happens.
-  claim @unnoted_exposures() == (old self).unnoted_exposures()
 
   // Unless the screen showed two points of trust, she learns a villager's feelings from their own
   // lips only by what they do in full view.
@@ -218,8 +220,6 @@ fn Village.happen_beside(edit self, person: Person, told: Story) {
   proved require if told.topic is :meddling {
     @chronicle.memories.any(memory => memory.source is :slander and memory.holder == person)
   }
-
-  claim @unnoted_exposures() == (old self).unnoted_exposures()
 
   first = @chronicle.memories.size
   @chronicle.happen(@chronicle.place_of(person), told, Person.all)

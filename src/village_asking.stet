@@ -2,7 +2,6 @@
 part of village
 
 fn Village.ask(edit self, villager: Person, subject: Person) {
-  claim @unnoted_exposures() == (old self).unnoted_exposures()
   claim before Village.note(_, entry) {
     if entry is :doubt(id) { is_doubt_in((old self).mind_of(villager), subject, id) }
   }
@@ -11,8 +10,6 @@ fn Village.ask(edit self, villager: Person, subject: Person) {
   view = opinion.form(speaker, subject)
   @admit(speaker, subject, view.total())
   for reason in view.reasons.first_items(3) {
-    invariant @unnoted_exposures() == (old self).unnoted_exposures()
-
     @note(:gave_reason(@chronicle.tell(reason.belief.id, :you, :faithful), reason.weight))
   }
 
@@ -23,7 +20,6 @@ fn Village.ask(edit self, villager: Person, subject: Person) {
 fn Village.show_doubts(edit self, speaker: Mind, subject: Person) {
   // Minds and family trees are worked out from the chronicle, so none of them changes.
   claim identical(self, Village { ..old self, notes: @notes })
-  claim @unnoted_exposures() == (old self).unnoted_exposures()
 
   if not speaker.who.may_marry(subject) { return }
   if @register.is_married(speaker.who) or @register.is_married(subject) { return }

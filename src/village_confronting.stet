@@ -5,7 +5,6 @@ fn Village.confront(edit self, asker: Mind, hearsay: Belief) {
   proved require @is_mind_now(asker) and asker.beliefs.has(hearsay)
   proved require hearsay.basis is :heard(_, _) and hearsay.story.about is not :you
   claim before Village.note(_, entry) { entry is not :wish(_, _) | :doubt(_) }
-  claim @unnoted_exposures() == (old self).unnoted_exposures()
   claim before Village.note(village, entry) { is_fair(village, entry) }
   claim before Chronicle.deny(record, id) { is_exposed_if_lie(record, id) }
 
@@ -51,13 +50,15 @@ fn Village.deny(edit self, asker: Mind, told: Story) {
 
 // Her lie is denied, and she's caught before everybody there, whether she's there herself or not.
 fn Village.expose(edit self, asker: Mind, lie: Belief) {
+  proved require came_of_a_lie(@chronicle, lie.id)
+
   @note(:confrontation(lie.id, :exposed))
-  @deny(asker, lie.story)
   @chronicle.happen(
     @chronicle.place_of(lie.story.about),
     Story { about: :you, topic: :lying, tone: -2 },
     folk.villagers,
   )
+  @deny(asker, lie.story)
 }
 
 pub fn Village.times_caught(self) -> Size {

@@ -69,8 +69,6 @@ fn Village.proposal(self, suitor: Person, asked: Person, occasion: Occasion) -> 
 }
 
 fn Village.record(edit self, take proposal: Proposal) {
-  claim @unnoted_exposures() == (old self).unnoted_exposures()
-
   @note(:proposal(@proposals.size))
   @proposals.push(proposal)
 }
@@ -78,8 +76,6 @@ fn Village.record(edit self, take proposal: Proposal) {
 // The villagers who are there see how a proposal or a wedding turns out. The matchmaker has it from
 // the notebook's entry for the proposal, wherever she is.
 fn Village.witness_troth(edit self, about: Person, toward: Person, tone: Tone) {
-  claim @unnoted_exposures() == (old self).unnoted_exposures()
-
   @chronicle.happen(
     @chronicle.place_of(about),
     Story { about, topic: :troth(toward), tone },
@@ -108,8 +104,6 @@ fn Village.propose(edit self, suitor: Person, asked: Person) {
 // At a feast each betrothed couple is asked once more, and either of them may have cooled, or have
 // a doubt.
 fn Village.hold_weddings(edit self) {
-  claim @unnoted_exposures() == (old self).unnoted_exposures()
-
   // Every wedding, jilting and delay is kept with its reasons.
   claim before Village.record(_, vow) { Village.proposal returned vow }
   claim Village.record.calls.size == (old @register).couples.count(couple => not couple.is_married)

@@ -145,7 +145,6 @@ fn Village.trace(edit self, lead: Lead) {
 
   // Any other answer gives nobody a memory, so she has nothing new to pass on.
   claim (old @chronicle).memories[lead.id].source is :slander or @chronicle == old @chronicle
-  claim @unnoted_exposures() == (old self).unnoted_exposures()
 
   memory = @chronicle.memories[lead.id]
   if memory.source is not :slander { return @note(:traced(lead.id, lead.story)) }

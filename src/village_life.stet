@@ -6,8 +6,6 @@ const deed_chance = 10
 const overhearing_chance = 45
 
 fn Village.live(edit self, villager: Person, edit rng: Rng) {
-  claim @unnoted_exposures() == (old self).unnoted_exposures()
-
   if dice.happens(edit rng, deed_chance) {
     @happen_beside(villager, deed_in_character(villager, @nature_of(villager), edit rng))
   }
@@ -27,7 +25,6 @@ fn Village.live(edit self, villager: Person, edit rng: Rng) {
 
 // Returns whether they spent the watch on it.
 fn Village.meddle(edit self, meddler: Person, edit rng: Rng) -> Bool {
-  claim @unnoted_exposures() == (old self).unnoted_exposures()
   claim before meddling.choose_slander(plotter, _, company, _) {
     plotter == (old self).mind_of(meddler) and company == (old @chronicle).company_of(meddler)
   }
@@ -61,7 +58,6 @@ fn deed_in_character(doer: Person, nature: Nature, edit rng: Rng) -> Story {
 
 fn Village.converse(edit self, villager: Person, other: Person, edit rng: Rng) {
   proved require other is not :you
-  claim @unnoted_exposures() == (old self).unnoted_exposures()
   claim before conduct.choose_talk(speaker, listener, _) {
     speaker == (old self).mind_of(villager) and listener == other
   }

@@ -69,7 +69,6 @@ fn Village.talk(edit self, action: Action, edit rng: Rng) {
   claim before Chronicle.happen(record, _, told, _) { is_unmasked_justly(record, told, action) }
   claim before Village.note(village, entry) { is_fair(village, entry) }
   claim before Village.note(village, entry) { is_real_if_doubt(village, entry, action) }
-  claim @unnoted_exposures() == (old self).unnoted_exposures()
 
   // Nothing that she says gets a show of feeling, private or public, from anybody who distrusts
   // her. Only a confrontation or an unmasking can make a scene, and that's in full view.
@@ -110,7 +109,6 @@ fn Village.talk(edit self, action: Action, edit rng: Rng) {
 }
 
 fn Village.listen(edit self, villager: Person, edit rng: Rng) {
-  claim @unnoted_exposures() == (old self).unnoted_exposures()
   claim before Chronicle.tell(record, parent, _, bend) { is_caused(record, parent, bend) }
   claim before Chronicle.tell(record, parent, _, _) { not is_slander_before_her(record, parent) }
 
@@ -140,8 +138,6 @@ fn Village.listen(edit self, villager: Person, edit rng: Rng) {
 
   var tales_left = if villager.is_young() { 2 } else { 4 }
   for belief in gossip.news_for(speaker, :you) {
-    invariant @unnoted_exposures() == (old self).unnoted_exposures()
-
     if tales_left == 0 { break }
     bend = gossip.choose_bend(speaker, belief.story, rng.below(100))
     heard = @retell(belief.id, :you, bend) else continue
@@ -178,8 +174,6 @@ fn untold_secret(speaker: Mind) -> MemoryId? {
 // Any feeling shows. A strong one that's confessed becomes a true story, which the matchmaker can
 // carry.
 fn Village.admit(edit self, speaker: Mind, subject: Person, liking: Int) {
-  claim @unnoted_exposures() == (old self).unnoted_exposures()
-
   @note(:opinion(speaker.who, subject, liking))
   if speaker.shown_trust() < mind.open_hearted { return }
   tone = tone_of_feeling(liking, speaker.who.may_marry(subject)) else return
