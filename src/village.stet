@@ -5,6 +5,7 @@ part village_courting
 part village_inquiry
 part village_life
 part village_rules
+part village_steps
 part village_talk
 
 import bytes { Bytes }
@@ -38,8 +39,8 @@ pub type Village {
   // None in a gentle year, as every year was that was saved without this.
   meddler: Person? = none,
 }
-  // The diary says that she's caught just as often as it happens. Those two write any entry that
-  // they're given, so it's up to their callers.
+  // The diary says that she's caught just as often as it happens. The two exceptions write whatever
+  // entry they're given, so it's up to their callers.
   claim every method except [note, note_if_present] {
     @unnoted_exposures() == (old self).unnoted_exposures()
   }
@@ -106,76 +107,51 @@ pub fn Village.walk_to(edit self, place: Place) {
 }
 
 // Plays one watch, in which the matchmaker has the first word.
+//
+// Its claims are the rules of a whole watch, by subject. village_rules.stet defines their terms.
 pub fn Village.play(edit self, action: Action) {
   require @objection(action) is none
 
-  // A story is bent only for a cause in its own teller's mind, as recalled in this very watch.
-  claim before Chronicle.tell(record, parent, _, bend) { is_caused(record, parent, bend) }
+  // Rounds. The watch is played where everybody had gone, and they all choose afresh for the next.
+  claim before Chronicle.begin_watch(_, whereabouts) { whereabouts == old @whereabouts }
+  claim @is_over() or have_all_chosen(@whereabouts)
 
-  // She's only ever exposed over a story that she made up, and she makes up only what she chose to.
-  claim before Village.note(village, entry) { is_fair(village, entry) }
+  // Gossip. Every bend has a cause, and only a confrontation brings a story to its own subject.
+  claim before Chronicle.tell(record, parent, _, bend) { has_cause_if_bent(record, parent, bend) }
+  claim before Chronicle.tell(record, parent, listener, _) {
+    is_chosen_if_confronting(record, parent, listener) or is_had_out(parent, action)
+  }
+
+  // Lies. She makes up only what she chose to, and is caught just when one of those is denied.
   claim before Chronicle.invent(_, told) { action is :lie(_, chosen) and chosen == told }
-
-  // And no lie is denied to somebody that she swore it to without exposing her.
+  claim before Village.note(village, entry) { is_lie_if_exposed(village, entry) }
   claim before Chronicle.deny(record, id) { is_exposed_if_lie(record, id) }
 
-  // Unless the screen showed two points of trust, she learns a villager's feelings from their own
-  // lips only by what they do in full view.
+  // Trust. A secret, a confession and a wish each take the trust that the screen showed.
+  spec shown = Standing { memories: (old @chronicle).memories, watch: (old @chronicle).now() }
   claim before Chronicle.tell(record, parent, listener, bend) {
-    if record.memories.get(parent) is some(had) and bares_heart(had, listener, bend) {
-      is_open_hearted((old @chronicle).memories, had.holder, (old @chronicle).now())
-    }
+    is_trusted_if_secret(shown, record, parent, listener, bend)
   }
 
   claim before Chronicle.happen(_, _, told, onlookers) {
-    if onlookers.has(:you) and onlookers != Person.all {
-      is_open_hearted((old @chronicle).memories, told.about, (old @chronicle).now())
-    }
+    is_trusted_if_confession(shown, told, onlookers)
   }
 
-  // Nor does she learn their wish, and it takes all three points for any story of themselves.
-  claim before Village.note(_, entry) {
-    if entry is :wish(who, _) {
-      is_open_hearted((old @chronicle).memories, who, (old @chronicle).now())
-    }
-  }
+  claim before Village.note(_, entry) { is_trusted_if_wish(shown, entry) }
 
-  claim before Chronicle.tell(record, parent, listener, bend) {
-    if record.memories.get(parent) is some(had) and tells_of_self(had, listener, bend) {
-      trust_of((old @chronicle).memories, had.holder, (old @chronicle).now()) == 3
-    }
-  }
+  // Doubts. She's shown one only as she asks, and this villager has it of that person.
+  claim before Village.note(village, entry) { is_real_if_doubt(village, entry, action) }
 
-  // A villager is brought a story of themselves only by somebody who chose to confront them with
-  // it, or whom she got to, so that's what a family tree can call it.
-  claim before Chronicle.tell(record, parent, listener, _) {
-    is_asked_if_own(record, parent, listener) or (action is :have_out(_, id) and id == parent)
-  }
-
-  // Only the meddler makes up a slander, and never tells one where she's standing.
+  // The meddler. Only they slander, never before her, and only tracing a slander unmasks them.
   claim @meddler == old @meddler
   claim before Chronicle.slander(_, teller, _) { teller == old @meddler }
   claim before Chronicle.tell(record, parent, _, _) { not is_slander_before_her(record, parent) }
+  claim before Chronicle.happen(record, _, told, _) { is_traced_if_unmasked(record, told, action) }
 
-  // Nobody is unmasked, but for the very slander of theirs that she's asking about.
-  claim before Chronicle.happen(record, _, told, _) { is_unmasked_justly(record, told, action) }
-
-  // She's shown a doubt only as she asks, and it's one that this villager has of that person.
-  claim before Village.note(village, entry) { is_real_if_doubt(village, entry, action) }
-
-  // Nobody is promised without saying yes, or married unless both say it at the altar, or
-  // jilted unless one says no there.
+  // Troths. A promise takes a yes, a wedding takes two at the altar, and a jilting a no there.
   claim before Register.betroth(_, suitor, asked) { said_yes(asked, suitor, :proposal) }
   claim before Register.marry(book, person) { have_vowed(book, person) }
   claim before Register.break_off(_, person) { was_refused_at_altar(person) }
-
-  // The watch is played where everybody had gone, and they all choose afresh for the next.
-  claim before Chronicle.begin_watch(_, whereabouts) { whereabouts == old @whereabouts }
-  claim @is_over() or every villager in folk.villagers {
-    any conduct.destination(walker, _, _) returned place {
-      walker.who == villager and @whereabouts.place_of(villager) == place
-    }
-  }
 
   var rng = random.stream(@seed, @now())
   @chronicle.begin_watch(@whereabouts)

@@ -2,6 +2,7 @@
 part of village
 
 fn Village.ask(edit self, villager: Person, subject: Person) {
+  // A step toward play's rules: any doubt that she's shown is in the mind of the one she asked.
   claim before Village.note(_, entry) {
     if entry is :doubt(id) { is_doubt_in((old self).mind_of(villager), subject, id) }
   }

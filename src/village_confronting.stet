@@ -1,12 +1,13 @@
-// Asking the subject of a story whether it's true, which a villager may choose to do, or be got to.
+// Asking the subject of a story whether it's true. A villager may choose to, or the matchmaker may
+// get them to have it out.
 part of village
 
 fn Village.confront(edit self, asker: Mind, hearsay: Belief) {
   proved require @is_mind_now(asker) and asker.beliefs.has(hearsay)
   proved require hearsay.basis is :heard(_, _) and hearsay.story.about is not :you
-  claim before Village.note(_, entry) { entry is not :wish(_, _) | :doubt(_) }
-  claim before Village.note(village, entry) { is_fair(village, entry) }
-  claim before Chronicle.deny(record, id) { is_exposed_if_lie(record, id) }
+
+  // A step toward play's rules.
+  claim before Village.note(village, entry) { is_entry_among_villagers(village, entry) }
 
   subject = hearsay.story.about
   is_owned = gossip.owns_up(@mind_of(subject), hearsay.story)

@@ -20,6 +20,7 @@ pub fn Proposal.opinions(self) -> List<(Person, Opinion)> {
 
 // Returns whether they spent the watch on it.
 fn Village.court(edit self, villager: Person, edit rng: Rng) -> Bool {
+  // The suit is chosen from their own mind, their company and the kind of year.
   claim before conduct.choose_suit(suitor, company, year, _) {
     suitor == (old self).mind_of(villager)
       and company == (old @chronicle).company_of(villager)
@@ -107,9 +108,6 @@ fn Village.hold_weddings(edit self) {
   // Every wedding, jilting and delay is kept with its reasons.
   claim before Village.record(_, vow) { Village.proposal returned vow }
   claim Village.record.calls.size == (old @register).couples.count(couple => not couple.is_married)
-
-  claim before Register.marry(book, person) { have_vowed(book, person) }
-  claim before Register.break_off(_, person) { was_refused_at_altar(person) }
 
   for done, couple in @register.couples.filter(couple => not couple.is_married) {
     invariant Village.record.calls.size == done

@@ -25,10 +25,12 @@ fn Village.live(edit self, villager: Person, edit rng: Rng) {
 
 // Returns whether they spent the watch on it.
 fn Village.meddle(edit self, meddler: Person, edit rng: Rng) -> Bool {
+  // The slander is chosen from their own mind and their company.
   claim before meddling.choose_slander(plotter, _, company, _) {
     plotter == (old self).mind_of(meddler) and company == (old @chronicle).company_of(meddler)
   }
 
+  // It's told as it was made up, behind the backs of its subject and the matchmaker.
   claim before Chronicle.tell(record, parent, listener, bend) {
     bend is :faithful
       and listener is not :you
@@ -58,26 +60,10 @@ fn deed_in_character(doer: Person, nature: Nature, edit rng: Rng) -> Story {
 
 fn Village.converse(edit self, villager: Person, other: Person, edit rng: Rng) {
   proved require other is not :you
+
+  // What they say is chosen from their own mind.
   claim before conduct.choose_talk(speaker, listener, _) {
     speaker == (old self).mind_of(villager) and listener == other
-  }
-
-  claim before Chronicle.tell(record, parent, _, bend) { is_caused(record, parent, bend) }
-  claim before Chronicle.tell(record, parent, listener, _) {
-    is_asked_if_own(record, parent, listener)
-  }
-
-  claim before Chronicle.tell(record, parent, _, _) { not is_slander_before_her(record, parent) }
-  claim before Village.note(village, entry) { is_fair(village, entry) }
-  claim before Chronicle.deny(record, id) { is_exposed_if_lie(record, id) }
-  claim before Village.note(_, entry) { entry is not :wish(_, _) | :doubt(_) }
-  claim before Chronicle.tell(record, parent, listener, bend) {
-    if record.memories.get(parent) is some(had) { not tells_of_self(had, listener, bend) }
-  }
-
-  claim before Chronicle.happen(_, _, told, _) { told.topic is not :meddling }
-  claim before Chronicle.happen(_, _, _, onlookers) {
-    onlookers == Person.all or not onlookers.has(:you)
   }
 
   // They quarrel or pay a compliment just when they chose to, unless it's a retort to their
@@ -92,6 +78,17 @@ fn Village.converse(edit self, villager: Person, other: Person, edit rng: Rng) {
     }
   }
 
+  // Steps toward play's rules.
+  claim before Village.note(village, entry) { is_entry_among_villagers(village, entry) }
+  claim before Chronicle.tell(record, parent, _, bend) { has_cause_if_bent(record, parent, bend) }
+  claim before Chronicle.tell(record, parent, listener, bend) {
+    is_telling_among_villagers(record, parent, listener, bend)
+  }
+
+  claim before Chronicle.happen(_, _, told, onlookers) {
+    told.topic is not :meddling and not is_for_her_ears(onlookers)
+  }
+
   speaker = @mind_of(villager)
   match conduct.choose_talk(speaker, other, edit rng) {
     :confront(hearsay) => @confront(speaker, hearsay)
@@ -104,6 +101,8 @@ fn Village.converse(edit self, villager: Person, other: Person, edit rng: Rng) {
 
 fn Village.chat(edit self, teller: Mind, listener: Person, edit rng: Rng) {
   proved require @is_mind_now(teller)
+
+  // Steps toward play's rules.
   claim before Chronicle.tell(record, parent, _, _) { not is_slander_before_her(record, parent) }
   claim before Chronicle.tell(record, parent, _, bend) {
     bend is :faithful or is_bent_by(teller, record, parent, bend)

@@ -56,45 +56,25 @@ fn Village.talk(edit self, action: Action, edit rng: Rng) {
     :wait | :listen(_) | :trace(_, _) | :have_out(_, _) => true
   }
 
-  claim before Chronicle.tell(record, parent, listener, _) {
-    not is_brought_home(record, parent, listener) or (action is :have_out(_, id) and id == parent)
-  }
-
-  claim before Village.note(_, entry) {
-    entry is not :confrontation(_, _) or action is :have_out(_, _)
-  }
-
-  claim before Chronicle.tell(record, parent, _, bend) { is_caused(record, parent, bend) }
-  claim before Chronicle.tell(record, parent, _, _) { not is_slander_before_her(record, parent) }
-  claim before Chronicle.happen(record, _, told, _) { is_unmasked_justly(record, told, action) }
-  claim before Village.note(village, entry) { is_fair(village, entry) }
-  claim before Village.note(village, entry) { is_real_if_doubt(village, entry, action) }
+  // The watch has begun, so the screen showed the one before.
+  spec shown = Standing { memories: (old @chronicle).memories, watch: (old @chronicle).now() - 1 }
 
   // Nothing that she says gets a show of feeling, private or public, from anybody who distrusts
   // her. Only a confrontation or an unmasking can make a scene, and that's in full view.
   claim before Chronicle.happen(_, _, told, onlookers) {
     if action is :trace(_, _) | :have_out(_, _) {
-      onlookers == Person.all or not onlookers.has(:you)
+      not is_for_her_ears(onlookers)
     } else {
-      (old self).was_open_hearted(told.about)
+      shown.trust_of(told.about) >= 2
     }
   }
 
+  // Steps toward play's rules.
+  claim before Chronicle.happen(record, _, told, _) { is_traced_if_unmasked(record, told, action) }
+  claim before Village.note(village, entry) { is_entry_of_her_talk(shown, action, village, entry) }
+  claim before Chronicle.tell(record, parent, _, bend) { has_cause_if_bent(record, parent, bend) }
   claim before Chronicle.tell(record, parent, listener, bend) {
-    if record.memories.get(parent) is some(had) and bares_heart(had, listener, bend) {
-      (old self).was_open_hearted(had.holder)
-    }
-  }
-
-  // Or a wish or a secret that their trust doesn't allow.
-  claim before Village.note(_, entry) {
-    if entry is :wish(who, _) { (old self).was_open_hearted(who) }
-  }
-
-  claim before Chronicle.tell(record, parent, listener, bend) {
-    if record.memories.get(parent) is some(had) and tells_of_self(had, listener, bend) {
-      (old self).trust_shown_by(had.holder) == 3
-    }
+    is_telling_of_her_talk(shown, action, record, parent, listener, bend)
   }
 
   match action {
@@ -109,27 +89,10 @@ fn Village.talk(edit self, action: Action, edit rng: Rng) {
 }
 
 fn Village.listen(edit self, villager: Person, edit rng: Rng) {
-  claim before Chronicle.tell(record, parent, _, bend) { is_caused(record, parent, bend) }
-  claim before Chronicle.tell(record, parent, _, _) { not is_slander_before_her(record, parent) }
-
+  // A step toward talk's rule: all that can happen is that somebody who trusts her confesses.
+  spec shown = Standing { memories: (old @chronicle).memories, watch: (old @chronicle).now() - 1 }
   claim before Chronicle.happen(_, _, told, _) {
-    told.topic is :feeling(_) and (old self).was_open_hearted(told.about)
-  }
-
-  claim before Chronicle.tell(record, parent, listener, bend) {
-    if record.memories.get(parent) is some(had) and bares_heart(had, listener, bend) {
-      (old self).was_open_hearted(had.holder)
-    }
-  }
-
-  claim before Village.note(_, entry) {
-    if entry is :wish(who, _) { (old self).was_open_hearted(who) }
-  }
-
-  claim before Chronicle.tell(record, parent, listener, bend) {
-    if record.memories.get(parent) is some(had) and tells_of_self(had, listener, bend) {
-      (old self).trust_shown_by(had.holder) == 3
-    }
+    told.topic is :feeling(_) and shown.trust_of(told.about) >= 2
   }
 
   notes_before = @notes.size
