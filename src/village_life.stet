@@ -45,6 +45,7 @@ fn Village.meddle(edit self, meddler: Person, edit rng: Rng) -> Bool {
   if @is_old_news(slander.listener, slander.story) { return true }
 
   // However often they tell it, it's one rumor.
+  // allow(slow-guard): it only checks that the meddler is one of the four elders.
   id = thinker.slanders.first_where(earlier => earlier.story == slander.story)?.id
     else @chronicle.slander(meddler, slander.story)
   _ = @chronicle.tell(id, slander.listener, :faithful)
